@@ -1,0 +1,127 @@
+// What the delegates enter. Every range is checked here, as the file is read.
+import json { Json }
+import ./units { Percent, Tons }
+
+pub type Name = Text where is_name(it), "must be one line of text that isn't blank"
+pub type Age = Int where 1 <= it <= 100
+pub type Years = Int where 1 <= it <= 1000
+pub type FutureCount = Int where 1 <= it <= 10_000_000
+
+// These ranges keep the model's 32-bit floats finite.
+pub type StockTons = Tons where it >= 1
+pub type DeathPercent = Percent where 1 <= it <= 99
+pub type GrowthRate = F32 where 0.01 <= it <= 10.0, "must be 0.01 to 10"
+pub type Steepness = F32 where 0.2 <= it <= 0.99, "must be 0.2 to 0.99"
+pub type Noise = F32 where 0.0 <= it <= 2.0, "must be 0 to 2"
+pub type Persistence = F32 where 0.0 <= it <= 0.9, "must be 0 to 0.9"
+pub type Bias = F32 where 0.1 <= it <= 10.0, "must be 0.1 to 10"
+
+// Both ends are included.
+pub data Range<T: Ordered> { low: T, high: T } where low <= high, "has its low above its high"
+pub Range<T: Json + Ordered> is Json
+
+pub data Terms is Json {
+  years: Years = 40,
+  futures: FutureCount = 10_000,
+  seed: Int = 1,
+  collapse_below_percent: Percent,  // of the unfished spawning stock
+  max_risk_percent: Percent,
+}
+
+// Each future draws its own value from each range.
+pub data Biology is Json {
+  name: Name,
+  unfished_tons: Range<StockTons>,
+  starting_percent: Range<Percent>,
+  natural_death_percent: Range<DeathPercent>,
+  growth_rate: Range<GrowthRate>,
+  steepness: Range<Steepness>,
+  oldest_age: Age,
+  first_spawning_age: Age,
+  full_spawning_age: Age,
+  spawning_noise: Noise,
+  spawning_persistence: Persistence = 0.0,
+  catchable_percent: Percent = 90,
+}
+  where first_spawning_age <= full_spawning_age <= oldest_age,
+    "needs first_spawning_age <= full_spawning_age <= oldest_age",
+    share_reaching(full_spawning_age, natural_death_percent.high) >= 1e-6,
+    "has fewer than one fish in a million living to full_spawning_age"
+
+pub data SurveyError is Json { noise: Noise, bias: Range<Bias> = Range { low: 1.0, high: 1.0 } }
+
+pub data Fleet is Json {
+  name: Name,
+  share_percent: Percent = 100,  // of its country's quota
+  ages: Range<Age>,
+  other_ages_percent: Percent = 0,
+}
+
+pub data Country is Json {
+  name: Name,
+  share_percent: Percent,
+  lean_below_tons: Tons,
+  fleets: List<Fleet>,
+}
+  where is_whole(fleets.map(fleet => fleet.share_percent)),
+    "needs fleets whose shares add up to 100"
+
+pub type Rule = fixed(FixedRule) | rate(RateRule)
+pub Rule is Json { tag = :member("kind") }
+
+pub data FixedRule { tons: Tons }
+
+pub data RateRule {
+  percent: Percent,
+  closed_below_tons: Tons = 0,
+  full_above_tons: Tons? = none,
+  surveys_averaged: Years = 1,
+  max_change_percent: Percent? = none,
+  max_tons: Tons = units.max_tons,
+}
+  where closed_below_tons <= (full_above_tons else closed_below_tons),
+    "has closed_below_tons above full_above_tons"
+
+// The estimate from which the whole rate applies.
+pub fn RateRule.full_tons(self) -> Tons { @full_above_tons else @closed_below_tons }
+
+pub type NamedShares = Map<Text, Percent> where is_whole(it.values()), "must add up to 100"
+
+// A proposal without shares of its own keeps those that the countries have.
+pub data Proposal is Json { name: Name, rule: Rule, share_percents: NamedShares? = none }
+
+pub data Treaty is Json {
+  terms: Terms,
+  stock: Biology,
+  survey: SurveyError,
+  countries: List<Country>,
+  proposals: List<Proposal>,
+}
+  where is_whole(countries.map(country => country.share_percent)),
+    "needs countries whose shares add up to 100",
+    are_distinct(countries.map(country => country.name)), "has two countries with one name",
+    countries.all(country => country.fleets.all(fleet => fleet.ages.high <= stock.oldest_age)),
+    "has a fleet that prefers ages above oldest_age",
+    not proposals.is_empty(), "needs a proposal",
+    are_distinct(proposals.map(proposal => proposal.name)), "has two proposals with one name",
+    proposals.all(proposal => proposal.shares_among(countries)),
+    "has a proposal whose share_percents doesn't name exactly the treaty's countries"
+
+pub fn parse(source: [u8]) -> Treaty { json.decode_strict<Treaty>(source) }
+
+fn is_name(text: Str) -> Bool {
+  not text.is_blank() and not text.chars.any(c => c < ' ' or c.is_unsafe_to_print())
+}
+
+fn is_whole(shares: [Percent]) -> Bool { shares.sum(share => share.units) == 10_000 }
+
+fn are_distinct(names: [Name]) -> Bool { Set.of(names).size == names.size }
+
+fn share_reaching(age: Age, yearly_death: Percent) -> F32 {
+  (1.0 - units.fraction(yearly_death)).powi(age - 1)
+}
+
+fn Proposal.shares_among(self, countries: [Country]) -> Bool {
+  shares = @share_percents else return true
+  shares.size == countries.size and countries.all(country => shares.has(country.name))
+}

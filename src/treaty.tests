@@ -1,0 +1,45 @@
+import ./samples
+
+fn complaint(original: Str, replacement: Str) -> Text {
+  _ = parse(samples.herring_text().replace(original, replacement)) catch e { return "{e}" }
+  "accepted"
+}
+
+test "the example is read, with defaults for what it leaves out" {
+  draft = samples.herring()
+  expect draft.countries[1].share_percent == 37.5
+  expect draft.countries[1].fleets[0].share_percent == 100
+  expect draft.stock.catchable_percent == 90
+  expect draft.proposals[0].rule == :fixed(FixedRule { tons: 380_000 })
+  expect draft.proposals[2].rule == :rate(RateRule { percent: 25 })
+}
+
+test "a value that's out of range is refused with its place" {
+  expect complaint(`"years": 40`, `"years": 0`) == `"terms.years": must be 1 to 1000`
+  expect complaint("0.85", "1") == `"stock.steepness.high": must be 0.2 to 0.99`
+  expect complaint("0.85", `"NaN"`) == `"stock.steepness.high": must be 0.2 to 0.99`
+  expect complaint("0.85", "0.5") == `"stock.steepness": has its low above its high`
+  expect complaint("37.5", "37.499").contains("at most 2 digits")
+  expect complaint("380000", "1000000001").contains("proposals[0].rule.tons")
+  expect complaint("Deep cut", each(" ", `a\nb`, `\u001b[2J`)).contains("one line of text")
+}
+
+test "a misspelled field isn't mistaken for a missing one" {
+  expect complaint(`"seed"`, `"sed"`).contains("Did you mean seed?")
+}
+
+test "every set of shares adds up to 100" {
+  expect complaint("37.5", "37.49") == "needs countries whose shares add up to 100"
+  expect complaint(": 70", ": 71") == `"countries[0]": needs fleets whose shares add up to 100`
+  expect complaint("43.5", "43") == `"proposals[6].share_percents": must add up to 100`
+}
+
+test "parts that contradict each other are refused" {
+  expect complaint("Deep cut", "Status quo") == "has two proposals with one name"
+  expect complaint(`: "Vestmark"`, `: "Norland"`) == "has two countries with one name"
+  expect complaint(`"Norland":`, `"Nordland":`).contains("exactly the treaty's countries")
+  expect complaint("1200000", "499999").contains("closed_below_tons above full_above_tons")
+  expect complaint(`"oldest_age": 12`, `"oldest_age": 4`).contains("<= oldest_age")
+  expect complaint(`"high": 22`, `"high": 99`).contains("one fish in a million")
+  expect complaint(`"oldest_age": 12`, `"oldest_age": 11`).contains("ages above oldest_age")
+}
