@@ -11,3 +11,17 @@ pub type Percent = Hundredths where 0 <= it <= 100
 pub fn fraction(percent: Percent) -> F32 { F32(percent.units) / 10_000.0 }
 
 expect fraction(12.5) == 0.125
+
+// A basis point is a hundredth of a percent.
+pub const whole = 10_000
+
+pub type BasisPoints = u32 where it <= whole
+
+pub fn basis_points(percent: Percent) -> BasisPoints { u32(percent.units) }
+
+// Returns that share of `tons`, to the nearest ton. It works in two parts to stay within 32 bits.
+pub inline fn share_of(tons: Tons, share: BasisPoints) -> Tons {
+  claim result == (tons * share + whole / 2) / whole
+
+  tons / whole * share + (tons % whole * share + whole / 2) / whole
+}
