@@ -25,3 +25,9 @@ pub inline fn share_of(tons: Tons, share: BasisPoints) -> Tons {
 
   tons / whole * share + (tons % whole * share + whole / 2) / whole
 }
+
+pub inline fn share_rounded_up(tons: Tons, share: BasisPoints) -> Tons {
+  claim result == (tons * share + whole - 1) / whole
+
+  tons / whole * share + (tons % whole * share + whole - 1) / whole
+}
