@@ -1,0 +1,110 @@
+// The true stock: how fish grow, die and breed. Each list has an item for each age from 1 up, and
+// the last is for all that are at least the oldest age.
+import ./futures { Futures }
+import ./lanes { Row, row }
+import ./treaty { Biology }
+
+// Less than this is no fish at all. Without it a ruined stock would dwindle into subnormal floats,
+// which are many times slower.
+const trace_tons = 1e-20
+
+pub type Stock {
+  pub tons_by_age: List<Row>,
+  yearly_factor: List<Row>,  // what a ton of fish becomes in a year, by growing and by dying
+  maturity: List<F32>,
+  unfished_tons: Row,
+  unfished_young: Row,
+  steepness: Row,
+}
+
+// The stock starts with the mix of ages that it would have if it were never fished.
+pub simd fn Stock.new(biology: Biology, drawn: Futures) -> Stock {
+  maturity = List.filled_by(biology.oldest_age, i => mature_share(biology, i + 1))
+  yearly_factor = yearly_factors(biology.oldest_age, drawn)
+
+  // This is the stock that one ton of young each year would build up.
+  var tons_by_age: List<Row> = [[1.0; lanes.width]]
+  oldest = biology.oldest_age - 1
+  for i in 0..oldest {
+    tons_by_age.push(row(k => tons_by_age[i][k] * yearly_factor[i][k]))
+  }
+
+  tons_by_age[oldest] = row(k => tons_by_age[oldest][k] / drawn.natural_death[k])
+
+  spawners = mature_tons(tons_by_age, maturity)
+  unfished_young = row(k => drawn.unfished_tons[k] / spawners[k])
+  for edit tons in tons_by_age {
+    tons = row(k => tons[k] * unfished_young[k] * drawn.starting_share[k])
+  }
+
+  Stock {
+    tons_by_age,
+    yearly_factor,
+    maturity,
+    unfished_tons: drawn.unfished_tons,
+    unfished_young,
+    steepness: drawn.steepness,
+  }
+}
+
+pub inline fn Stock.spawning_tons(self) -> Row { mature_tons(@tons_by_age, @maturity) }
+
+// Ages the fish by a year, and adds the young of `spawners`.
+pub simd fn Stock.pass_year(edit self, spawners: Row, luck: Row) {
+  var arriving = row(k => {
+    @unfished_young[k] * young_share(spawners[k] / @unfished_tons[k], @steepness[k]) * luck[k]
+  })
+
+  for i, edit tons in @tons_by_age {
+    leaving = row(k => tons[k] * @yearly_factor[i][k])
+    tons = without_traces(arriving)
+    arriving = leaving
+  }
+
+  edit oldest = @tons_by_age[@tons_by_age.size - 1]
+  oldest = without_traces(row(k => oldest[k] + arriving[k]))
+}
+
+inline fn without_traces(tons: Row) -> Row {
+  row(k => if tons[k] < trace_tons { 0.0 } else { tons[k] })
+}
+
+// This is the Beverton-Holt curve, in shares of the unfished stock's spawners and young.
+inline fn young_share(spawner_share: F32, steepness: F32) -> F32 {
+  4.0 * steepness * spawner_share / (1.0 - steepness + (5.0 * steepness - 1.0) * spawner_share)
+}
+
+// It rises in even steps, from none in the year before the first spawning age.
+fn mature_share(biology: Biology, age: Int) -> F32 {
+  steps = biology.full_spawning_age - biology.first_spawning_age + 1
+  F32((age - biology.first_spawning_age + 1).clamp(0, steps)) / F32(steps)
+}
+
+inline fn mature_tons(tons_by_age: [Row], maturity: [F32]) -> Row {
+  var total = lanes.zeros
+  for i, tons in tons_by_age {
+    share = maturity[i]
+    total = row(k => total[k] + tons[k] * share)
+  }
+
+  total
+}
+
+inline fn yearly_factors(oldest_age: Int, drawn: Futures) -> List<Row> {
+  survival = row(k => 1.0 - drawn.natural_death[k])
+  var factors = List<Row>(), weight = weight_at(1, drawn.growth_rate)
+  for age in 2..=oldest_age {
+    grown = weight_at(age, drawn.growth_rate)
+    factors.push(row(k => survival[k] * grown[k] / weight[k]))
+    weight = grown
+  }
+
+  factors.push(survival)  // The oldest fish have stopped growing.
+  factors
+}
+
+// This is von Bertalanffy's curve, as a share of a full-grown fish's weight.
+inline fn weight_at(age: Int, growth_rate: Row) -> Row {
+  length = row(k => 1.0 - (-growth_rate[k] * F32(age)).exp())
+  row(k => length[k] * length[k] * length[k])
+}
