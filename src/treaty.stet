@@ -6,6 +6,7 @@ pub type Name = Text where is_name(it), "must be one line of text that isn't bla
 pub type Age = Int where 1 <= it <= 100
 pub type Years = Int where 1 <= it <= 1000
 pub type FutureCount = Int where 1 <= it <= 10_000_000
+pub type CatchablePercent = Percent where 1 <= it <= 99
 
 // These ranges keep the model's 32-bit floats finite.
 pub type StockTons = Tons where it >= 1
@@ -41,7 +42,8 @@ pub data Biology is Json {
   full_spawning_age: Age,
   spawning_noise: Noise,
   spawning_persistence: Persistence = 0.0,
-  catchable_percent: Percent = 90,
+  // the most that all fleets can take of one age in a year
+  catchable_percent: CatchablePercent = 90,
 }
   where first_spawning_age <= full_spawning_age <= oldest_age,
     "needs first_spawning_age <= full_spawning_age <= oldest_age",

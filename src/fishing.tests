@@ -1,0 +1,74 @@
+import ./samples
+import ./treaty { CatchablePercent, Range }
+import ./units { Percent, Tons }
+
+type SmallAge = Int where 1 <= it <= 3
+
+data Trip { quota: Tons, from: SmallAge = 1, to: SmallAge = 3, others: Percent = 0 }
+  where from <= to
+
+data Season { landed: List<Int>, left: List<F32> }
+
+fn season(tons_by_age: [Tons; 3], trips: [Trip], catchable: CatchablePercent = 75) -> Season {
+  biology = Biology {
+    ..samples.herring().stock,
+    oldest_age: 3,
+    full_spawning_age: 3,
+    catchable_percent: catchable,
+  }
+
+  fleets = trips.map(trip => Fleet {
+    name: "boats",
+    ages: Range { low: trip.from, high: trip.to },
+    other_ages_percent: trip.others,
+  })
+
+  var fishery = Fishery(biology, fleets)
+  var sea: List<Row> = tons_by_age.map(tons => [F32(tons); width])
+  var landings = List.filled(trips.size, lanes.no_tons)
+  fishery.fish(edit sea, trips.map(trip => [trip.quota; width]), edit landings)
+  Season { landed: landings.map(tons => Int(tons[0])), left: sea.map(tons => tons[0]) }
+}
+
+fn Season.rounded(self) -> Season { Season { ..self, left: @left.map(tons => tons.round()) } }
+
+test "a fleet takes its quota from the ages that it prefers" {
+  expect season([900, 300, 100], [Trip { quota: 100, from: 2 }]).rounded()
+    == Season { landed: [100], left: [900.0, 225.0, 75.0] }
+  expect season([1000, 300, 100], [Trip { quota: 100, from: 2, others: 10 }]).rounded()
+    == Season { landed: [100], left: [980.0, 240.0, 80.0] }
+}
+
+test "a fleet whose ages are gone lands nothing, whatever its quota" {
+  expect season([900, 0, 0], [Trip { quota: 500, from: 2 }])
+    == Season { landed: [0], left: [900.0, 0.0, 0.0] }
+}
+
+test "fleets that want the same scarce fish are cut back alike, in either order" {
+  large = Trip { quota: 80, from: 3 }
+  small = Trip { quota: 40, from: 3 }
+  expect season([900, 0, 101], [large, small]).landed == [50, 25]
+  expect season([900, 0, 101], [small, large]).landed == [25, 50]
+}
+
+test "a quota is filled to the ton when there's plenty" (sea: [Tons; 3], quota: Tons) {
+  modest = min(Int(quota), sea.sum(tons => Int(tons)) / 2)
+  expect season(sea, [Trip { quota: u32(modest) }]).landed == [modest]
+}
+
+test "the fleets together never land fish that aren't there" (
+  sea: [Tons; 3],
+  trips: List<Trip>,
+  catchable: CatchablePercent,
+) {
+  Season { landed, left } = season(sea, trips, catchable)
+  before = sea.sum(tons => Int(tons))
+  expect landed.sum() <= before
+  for fleet, trip in trips { expect landed[fleet] <= trip.quota }
+
+  // What's landed has left the sea, and the uncatchable share hasn't, apart from rounding.
+  expect F64(landed.sum()) + left[0] + left[1] + left[2] <= F64(before) * 1.00001
+  for age, tons in sea {
+    expect F32(tons) * (0.99999 - units.fraction(catchable)) <= left[age] <= F32(tons)
+  }
+}
