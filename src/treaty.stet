@@ -111,6 +111,12 @@ pub data Treaty is Json {
 
 pub fn parse(source: [u8]) -> Treaty { json.decode_strict<Treaty>(source) }
 
+// Returns each country's share under a proposal, in the order of `countries`.
+pub fn Treaty.shares_under(self, proposal: Proposal) -> List<Percent> {
+  shares = proposal.share_percents else return @countries.map(country => country.share_percent)
+  @countries.map(country => shares.get(country.name) else panic("a proposal names every country"))
+}
+
 fn is_name(text: Str) -> Bool {
   not text.is_blank() and not text.chars.any(c => c < ' ' or c.is_unsafe_to_print())
 }
