@@ -1,6 +1,155 @@
 // The plain run: one future at a time, with no vectors. It's what the lanes are checked against, so
-// it mustn't share their code.
-import ./units { BasisPoints, Tons }
+// it mustn't share their code. Its floats are worked out in the same order, to agree to the last
+// bit.
+import math { tau }
+import random
+import ./logbook { Year }
+import ./treaty { Biology, Fleet, Proposal, RateRule, Rule, Treaty }
+import ./units { BasisPoints, Percent, Tons, fraction }
+
+pub fn follow(draft: Treaty, proposal: Proposal, future: Size) -> List<Year<F32, Tons>> {
+  biology = draft.stock
+  var die = Die(draft.terms.seed, future)
+  var stock = draw_stock(biology, edit die)
+  bias = die.between(draft.survey.bias.low, draft.survey.bias.high)
+
+  var years = List<Year<F32, Tons>>(), surveys = List<F32>()
+  var limit: Tons = 0, conditions: F32 = 0.0
+  for year in 0..draft.terms.years {
+    (change, miscount) = die.normal_pair()
+    kept: F32 = if year == 0 { 0.0 } else { biology.spawning_persistence }
+    conditions = kept * conditions + (1.0 - kept * kept).sqrt() * change
+
+    spawners = spawning_tons(biology, stock.sea)
+    surveyed = spawners * (bias * lognormal(miscount, draft.survey.noise))
+    surveys.push(surveyed)
+    limit = next_limit(proposal.rule, surveys, limit)
+    quotas = split(limit, draft.shares_under(proposal))
+    catches = fish(draft, quotas, edit stock.sea)
+    stock.pass_year(spawners, lognormal(conditions, biology.spawning_noise))
+    spawners_after = spawning_tons(biology, stock.sea)
+    years.push(Year { spawners, surveyed, limit, quotas, catches, spawners_after })
+  }
+
+  years
+}
+
+type Die { a: u32, b: u32, c: u32, d: u32 }
+
+fn Die.new(seed: Int, future: Size) -> Die {
+  var source = random.stream(seed, future)
+  words = List.filled_by(4, _ => u32.wrap(source.next()))
+  Die { a: words[0] | 1, b: words[1], c: words[2], d: words[3] }
+}
+
+fn Die.between(edit self, low: F32, high: F32) -> F32 {
+  word = (@a +% @d).rotate_left(7) +% @a
+  shifted = @b <<% 9
+  @c ^= @a
+  @d ^= @b
+  @b ^= @c
+  @a ^= @d
+  @c ^= shifted
+  @d = @d.rotate_left(11)
+  low + (high - low) * (F32(word / 256 + 1) / 16_777_216.0)
+}
+
+fn Die.normal_pair(edit self) -> (F32, F32) {
+  radius = (-2.0 * @between(0.0, 1.0).ln()).sqrt()
+  angle = @between(0.0, tau)
+  (radius * angle.cos(), radius * angle.sin())
+}
+
+fn lognormal(normal: F32, noise: F32) -> F32 { (noise * normal - 0.5 * noise * noise).exp() }
+
+type Stock {
+  sea: List<F32>,
+  factors: List<F32>,
+  unfished: F32,
+  unfished_young: F32,
+  steepness: F32,
+}
+
+fn draw_stock(biology: Biology, edit die: Die) -> Stock {
+  unfished = die.between(F32(biology.unfished_tons.low), F32(biology.unfished_tons.high))
+  Biology { starting_percent: starts, natural_death_percent: deaths, .. } = biology
+  start = die.between(fraction(starts.low), fraction(starts.high))
+  death = die.between(fraction(deaths.low), fraction(deaths.high))
+  growth = die.between(biology.growth_rate.low, biology.growth_rate.high)
+  steepness = die.between(biology.steepness.low, biology.steepness.high)
+
+  var factors = List<F32>(), per_young: List<F32> = [1.0]
+  for age in 1..biology.oldest_age {
+    factor = (1.0 - death) * weight(age + 1, growth) / weight(age, growth)
+    factors.push(factor)
+    per_young.push(per_young[age - 1] * factor)
+  }
+
+  factors.push(1.0 - death)
+  per_young[biology.oldest_age - 1] /= death
+  unfished_young = unfished / spawning_tons(biology, per_young)
+  sea = per_young.map(tons => tons * unfished_young * start)
+  Stock { sea, factors, unfished, unfished_young, steepness }
+}
+
+fn weight(age: Int, growth: F32) -> F32 {
+  length = 1.0 - (-growth * F32(age)).exp()
+  length * length * length
+}
+
+fn spawning_tons(biology: Biology, sea: [F32]) -> F32 {
+  Biology { first_spawning_age: first, full_spawning_age: full, .. } = biology
+  var total: F32 = 0.0
+  for age in first..=sea.size {
+    mature = if age < full { F32(age - first + 1) / F32(full - first + 1) } else { 1.0 }
+    total += sea[age - 1] * mature
+  }
+
+  total
+}
+
+fn Stock.pass_year(edit self, spawners: F32, luck: F32) {
+  share = spawners / @unfished
+  young = 4.0 * @steepness * share / (1.0 - @steepness + (5.0 * @steepness - 1.0) * share)
+  var next = List.filled(@sea.size, F32(0))
+  next[0] = @unfished_young * young * luck
+  for i, tons in @sea { next[min(i + 1, next.size - 1)] += tons * @factors[i] }
+  @sea = next.map(tons => if tons < 1e-20 { 0.0 } else { tons })
+}
+
+pub fn next_limit(rule: Rule, surveys: [F32], last: Tons) -> Tons {
+  rate = match rule {
+    :fixed(fixed) => return fixed.tons
+    :rate(rate) => rate
+  }
+
+  now = estimate(rate, surveys)
+  closed = F32(rate.closed_below_tons)
+  full = F32(rate.full_tons())
+  if now < closed { return 0 }
+
+  var tons = now * fraction(rate.percent)
+  if now < full { tons *= (now - closed) / (full - closed) }
+  var limit = tons.round_half_even().to_int_clamped(0, units.max_tons)
+
+  is_steady = last > 0 and now >= full and estimate(rate, surveys[..surveys.size - 1]) >= full
+  if is_steady and rate.max_change_percent is some(percent) {
+    step = (Int(last) * percent.units).ceil_div(10_000)
+    limit = limit.clamp(last - step, last + step)
+  }
+
+  u32(min(limit, rate.max_tons))
+}
+
+fn estimate(rate: RateRule, surveys: [F32]) -> F32 {
+  recent = surveys.last_items(rate.surveys_averaged)
+  recent.sum() / F32(recent.size)
+}
+
+fn split(limit: Tons, percents: [Percent]) -> List<Tons> {
+  shares = percents.map(units.basis_points)
+  List.filled_by(shares.size, party => u32(quota(limit, shares, party)))
+}
 
 // Lays the shares end to end, and rounds each boundary between them to the nearest ton.
 pub fn quota(limit: Tons, shares: [BasisPoints], party: Size) -> Int {
@@ -9,4 +158,47 @@ pub fn quota(limit: Tons, shares: [BasisPoints], party: Size) -> Int {
   start = shares[..party].sum(share => Int(share))
   end = start + shares[party]
   (limit * end + 5000) / 10_000 - (limit * start + 5000) / 10_000
+}
+
+data Voyage { country: Int, fleet: read Fleet, quota: Tons, effort: F32, caught: F32 = 0.0 }
+
+// Returns each country's catch.
+fn fish(draft: Treaty, quotas: [Tons], edit sea: [F32]) -> List<Tons> {
+  var voyages = List<Voyage>()
+  for country, party in draft.countries {
+    fleet_quotas = split(quotas[country], party.fleets.map(fleet => fleet.share_percent))
+    for i, fleet in party.fleets {
+      effort = needed_effort(fleet, fleet_quotas[i], sea)
+      voyages.push(Voyage { country, fleet, quota: fleet_quotas[i], effort })
+    }
+  }
+
+  most = fraction(draft.stock.catchable_percent)
+  for i, edit left in sea {
+    demand = voyages.sum(voyage => voyage.effort * liking(voyage.fleet, i + 1))
+    reachable = if demand > most { left * most / demand } else { left }
+    for edit voyage in voyages {
+      taken = min(voyage.effort * liking(voyage.fleet, i + 1) * reachable, left)
+      left -= taken
+      voyage.caught += taken
+    }
+  }
+
+  var catches = List.filled(quotas.size, Tons(0))
+  for voyage in voyages {
+    catches[voyage.country] += u32(min(Int(voyage.caught), voyage.quota))
+  }
+
+  catches
+}
+
+fn needed_effort(fleet: Fleet, fleet_quota: Tons, sea: [F32]) -> F32 {
+  var available: F32 = 0.0
+  for i, tons in sea { available += tons * liking(fleet, i + 1) }
+  wanted = F32(fleet_quota) * 1.00002
+  if wanted < available { wanted / available } else { 1.0 }
+}
+
+fn liking(fleet: Fleet, age: Int) -> F32 {
+  if fleet.ages.low <= age <= fleet.ages.high { 1.0 } else { fraction(fleet.other_ages_percent) }
 }

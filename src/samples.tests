@@ -1,8 +1,104 @@
 // Treaties that several modules' tests share.
-import ./treaty { Treaty }
+import sim
+import ./treaty {
+  Biology, Country, FixedRule, Fleet, Proposal, Range, RateRule, Rule, Terms, Treaty,
+}
+import ./units { Hundredths, Percent, Tons }
 
 const herring_bytes: [u8] = embed "../examples/herring.json"
 
 pub fn herring_text() -> Text { herring_bytes.utf8_lossy() }
 
 pub fn herring() -> Treaty { treaty.parse(herring_bytes) }
+
+// Makes a short, valid treaty, whose numbers are often at the very ends of their ranges.
+pub fn any_treaty() -> Treaty {
+  stock = any_biology()
+  shares = any_shares(1 + Sim.below(3))
+  countries = List.filled_by(shares.size, i => Country {
+    name: "country {i}",
+    share_percent: shares[i],
+    lean_below_tons: any_tons(),
+    fleets: any_shares(1 + Sim.below(2)).map(share => any_fleet(share, stock.oldest_age)),
+  })
+
+  proposals = List.filled_by(1 + Sim.below(2), i => Proposal { name: "plan {i}", rule: any_rule() })
+  terms = Terms {
+    years: 1 + Sim.below(6),
+    futures: sim.one_of([1, 15, 16, 17]),
+    seed: Sim.below(1000),
+    collapse_below_percent: any_percent(),
+    max_risk_percent: any_percent(),
+  }
+
+  bias = sim.one_of([F32(1), 0.1, 10.0])
+  survey = treaty.SurveyError { noise: any_noise(), bias: Range { low: bias, high: bias } }
+  Treaty { terms, stock, survey, countries, proposals }
+}
+
+fn any_biology() -> Biology {
+  oldest_age = sim.one_of([6, 1, 2, 4, 9])
+  full_spawning_age = 1 + Sim.below(min(oldest_age, 3))
+  death = Hundredths.units(sim.one_of([2000, 100, 9900]))
+  growth = sim.one_of([F32(0.3), 0.01, 5.0])
+  Biology {
+    name: "cod",
+    unfished_tons: Range { low: 1, high: max(any_tons(), 1) },
+    starting_percent: Range { low: 0, high: any_percent() },
+    natural_death_percent: Range { low: death, high: death },
+    growth_rate: Range { low: growth, high: growth * 2.0 },
+    steepness: Range { low: 0.2, high: 0.99 },
+    oldest_age,
+    first_spawning_age: 1 + Sim.below(full_spawning_age),
+    full_spawning_age,
+    spawning_noise: any_noise(),
+    spawning_persistence: sim.one_of([F32(0), 0.9]),
+    catchable_percent: Hundredths.units(sim.one_of([9000, 100, 9900])),
+  }
+}
+
+fn any_fleet(share_percent: Percent, oldest_age: Int) -> Fleet {
+  high = 1 + Sim.below(oldest_age)
+  low = 1 + Sim.below(high)
+  Fleet {
+    name: "boats",
+    share_percent,
+    ages: Range { low, high },
+    other_ages_percent: any_percent(),
+  }
+}
+
+fn any_rule() -> Rule {
+  if Sim.below(4) == 0 { return :fixed(FixedRule { tons: any_tons() }) }
+  full = any_tons()
+  :rate(RateRule {
+    percent: any_percent(),
+    closed_below_tons: min(any_tons(), full),
+    full_above_tons: full,
+    surveys_averaged: 1 + Sim.below(3),
+    max_change_percent: if Sim.below(2) == 0 { any_percent() } else { none },
+    max_tons: max(any_tons(), any_tons()),
+  })
+}
+
+fn any_shares(count: Int) -> List<Percent> {
+  var shares = List<Percent>(), left = units.whole
+  for _ in 1..count {
+    share = Sim.below(left + 1)
+    shares.push(Hundredths.units(share))
+    left -= share
+  }
+
+  shares.push(Hundredths.units(left))
+  shares
+}
+
+fn any_tons() -> Tons {
+  u32(sim.one_of([1_000_003, 0, 7, 30_001, 200_000, units.max_tons]))
+}
+
+fn any_percent() -> Percent {
+  Hundredths.units(sim.one_of([2000, 0, 1, 777, 6000, 10_000]))
+}
+
+fn any_noise() -> F32 { sim.one_of([F32(0.4), 0.0, 2.0]) }

@@ -1,6 +1,7 @@
 import ./samples
 import ./treaty { Range, SurveyError }
 import ./units
+import ./plain
 
 fn history(draft: Treaty, proposal: Proposal, first: Size = 0) -> List<Year<Row, TonsRow>> {
   var years = List<Year<Row, TonsRow>>()
@@ -25,7 +26,7 @@ test "a proposal's own shares go to the countries that it names" {
   expect years[0].quotas.map(tons => Int(tons[0])) == [19_000, 0, 171_000]
 }
 
-test "a rule is fooled by a survey that counts half the fish twice" {
+test "a rule is fooled by a survey that counts every fish twice" {
   honest = Treaty { ..samples.herring(), survey: SurveyError { noise: 0.2 } }
   var fooled = copy honest
   fooled.survey.bias = Range { low: 2.0, high: 2.0 }
@@ -36,4 +37,54 @@ test "a rule is fooled by a survey that counts half the fish twice" {
   halved = history(fooled, proposal)[0]
   expect halved.spawners == row(k => real.spawners[k] / 2.0)
   expect halved.limit == real.limit
+}
+
+fn lane(year: Year<Row, TonsRow>, k: Int) -> Year<F32, units.Tons> {
+  Year {
+    spawners: year.spawners[k],
+    surveyed: year.surveyed[k],
+    limit: year.limit[k],
+    quotas: year.quotas.map(tons => tons[k]),
+    catches: year.catches.map(tons => tons[k]),
+    spawners_after: year.spawners_after[k],
+  }
+}
+
+fn expect_plain_answers(draft: Treaty, proposal: Proposal, first: Size) {
+  years = history(draft, proposal, first)
+  for k in 0..lanes.width {
+    expect years.map(year => lane(year, k)) == plain.follow(draft, proposal, first + k)
+  }
+}
+
+test "each lane of the example matches a plain run, to the last bit" {
+  draft = samples.herring()
+  expect_plain_answers(draft, draft.proposals[each(0..7)], 32)
+}
+
+test "each lane of any treaty matches a plain run" (first: u16) {
+  draft = samples.any_treaty()
+  expect_plain_answers(draft, draft.proposals[0], first)
+}
+
+test "every limit can be worked out again from the surveys alone" (first: u16) {
+  draft = samples.any_treaty()
+  var surveys = List<F32>(), limit: units.Tons = 0
+  for year in history(draft, draft.proposals[0], first) {
+    surveys.push(year.surveyed[3])
+    limit = plain.next_limit(draft.proposals[0].rule, surveys, limit)
+    expect year.limit[3] == limit
+  }
+}
+
+test "every year's books balance" (first: u16) {
+  draft = samples.any_treaty()
+  for rows in history(draft, draft.proposals[0], first) {
+    for k in 0..lanes.width {
+      year = lane(rows, k)
+      expect year.quotas.sum(tons => Int(tons)) == year.limit
+      for country, tons in year.catches { expect tons <= year.quotas[country] }
+      expect year.spawners_after.is_finite() and year.spawners_after >= 0.0
+    }
+  }
 }
