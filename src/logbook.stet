@@ -5,5 +5,5 @@ pub data Year<Amount, WholeTons> {
   limit: WholeTons,
   quotas: List<WholeTons>,   // for each country
   catches: List<WholeTons>,  // for each country
-  spawners_after: Amount,
+  ending_share: Amount,      // the spawning stock as the year ended, as a share of the unfished one
 }

@@ -4,8 +4,25 @@
 import math { tau }
 import random
 import ./logbook { Year }
+import ./outcome { Outcome, Tally }
 import ./treaty { Biology, Fleet, Proposal, RateRule, Rule, Treaty }
 import ./units { BasisPoints, Percent, Tons, fraction }
+
+pub fn run(draft: Treaty) -> List<Outcome> {
+  collapse_below = fraction(draft.terms.collapse_below_percent)
+  draft.proposals.map(proposal => {
+    var tally = Tally(draft.terms.years, draft.countries.size)
+    for future in 0..draft.terms.futures {
+      years = follow(draft, proposal, future)
+      tally.add_future(years.any(year => year.ending_share < collapse_below), country => {
+        catches = years.map(year => Int(year.catches[country]))
+        (catches.sum(), catches.count(tons => tons < draft.countries[country].lean_below_tons))
+      })
+    }
+
+    tally.outcome()
+  })
+}
 
 pub fn follow(draft: Treaty, proposal: Proposal, future: Size) -> List<Year<F32, Tons>> {
   biology = draft.stock
@@ -27,8 +44,8 @@ pub fn follow(draft: Treaty, proposal: Proposal, future: Size) -> List<Year<F32,
     quotas = split(limit, draft.shares_under(proposal))
     catches = fish(draft, quotas, edit stock.sea)
     stock.pass_year(spawners, lognormal(conditions, biology.spawning_noise))
-    spawners_after = spawning_tons(biology, stock.sea)
-    years.push(Year { spawners, surveyed, limit, quotas, catches, spawners_after })
+    ending_share = spawning_tons(biology, stock.sea) / stock.unfished
+    years.push(Year { spawners, surveyed, limit, quotas, catches, ending_share })
   }
 
   years

@@ -32,20 +32,22 @@ pub simd fn follow(
     limit: lanes.no_tons,
     quotas: List.filled(draft.countries.size, lanes.no_tons),
     catches: List.filled(draft.countries.size, lanes.no_tons),
-    spawners_after: fish.spawning_tons(),
+    ending_share: lanes.zeros,
   }
 
+  var spawners = fish.spawning_tons()
   for luck in drawn.years {
-    year.spawners = year.spawners_after
-    latest = Survey(year.spawners, luck.survey_error)
+    year.spawners = spawners
+    latest = Survey(spawners, luck.survey_error)
     year.surveyed = latest.tons
     year.limit = manager.set_limit(latest)
     quotas.split(year.limit, country_shares, edit year.quotas)
     split_among_fleets(year.quotas, fleet_shares, edit fleet_quotas)
     fishery.fish(edit fish.tons_by_age, fleet_quotas, edit landings)
     total_by_country(landings, fleet_shares, edit year.catches)
-    fish.pass_year(year.spawners, luck.spawning)
-    year.spawners_after = fish.spawning_tons()
+    fish.pass_year(spawners, luck.spawning)
+    spawners = fish.spawning_tons()
+    year.ending_share = row(k => spawners[k] / drawn.unfished_tons[k])
     record(year)
   }
 }

@@ -46,7 +46,7 @@ fn lane(year: Year<Row, TonsRow>, k: Int) -> Year<F32, units.Tons> {
     limit: year.limit[k],
     quotas: year.quotas.map(tons => tons[k]),
     catches: year.catches.map(tons => tons[k]),
-    spawners_after: year.spawners_after[k],
+    ending_share: year.ending_share[k],
   }
 }
 
@@ -84,7 +84,7 @@ test "every year's books balance" (first: u16) {
       year = lane(rows, k)
       expect year.quotas.sum(tons => Int(tons)) == year.limit
       for country, tons in year.catches { expect tons <= year.quotas[country] }
-      expect year.spawners_after.is_finite() and year.spawners_after >= 0.0
+      expect year.ending_share.is_finite() and year.ending_share >= 0.0
     }
   }
 }
