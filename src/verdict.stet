@@ -1,0 +1,115 @@
+// Compares the proposals' outcomes. A proposal is known here by its position in the treaty.
+import ./outcome { Outcome }
+import ./units { Percent, whole }
+
+pub fn is_acceptable(tried: Outcome, max_risk: Percent) -> Bool {
+  tried.collapses * whole <= max_risk.units * tried.futures
+}
+
+// Counts of collapses can only be compared if they're out of the same number of futures.
+pub fn are_comparable(a: Outcome, b: Outcome) -> Bool {
+  a.futures == b.futures and a.prospects.size == b.prospects.size
+}
+
+// Returns true if nobody is worse off under `a` than under `b`, and somebody is better off.
+pub fn improves_on(a: Outcome, b: Outcome) -> Bool {
+  require are_comparable(a, b)
+
+  claim result == is_improvement(a, b)
+
+  is_no_worse(a, b) and not is_no_worse(b, a)
+}
+
+fn is_no_worse(a: Outcome, b: Outcome) -> Bool {
+  require are_comparable(a, b)
+
+  claim result == nobody_loses(a, b)
+
+  for country, offered in a.prospects {
+    other = b.prospects[country]
+    if offered.average_tons < other.average_tons { return false }
+    if offered.lean_years > other.lean_years { return false }
+  }
+
+  a.collapses <= b.collapses
+}
+
+pub fn recommend(outcomes: [Outcome], max_risk: Percent) -> Int? {
+  require every tried in outcomes { are_comparable(tried, outcomes[0]) }
+
+  // It's never over the agreed risk, and no other proposal improves on it.
+  claim if result is some(chosen) {
+    0 <= chosen < outcomes.size and not is_too_risky(outcomes[chosen], max_risk)
+  }
+
+  claim if result is some(chosen) {
+    every other in outcomes { not is_improvement(other, outcomes[chosen]) }
+  }
+
+  // There's a recommendation unless every proposal is too risky.
+  claim if result is none {
+    every tried in outcomes { is_too_risky(tried, max_risk) }
+  }
+
+  // Several may be equally fair, and then one of them may still improve on another.
+  var chosen = try fairest(outcomes, max_risk)
+  for index, other in outcomes {
+    invariant 0 <= chosen < outcomes.size and not is_too_risky(outcomes[chosen], max_risk)
+    invariant every done in 0..index { not is_improvement(outcomes[done], outcomes[chosen]) }
+
+    if improves_on(other, outcomes[chosen]) { chosen = index }
+  }
+
+  chosen
+}
+
+// Finds the acceptable proposal that's kindest to the country that gives up most for it.
+fn fairest(outcomes: [Outcome], max_risk: Percent) -> Int? {
+  claim match result {
+    some(index) => 0 <= index < outcomes.size and not is_too_risky(outcomes[index], max_risk)
+    none => every tried in outcomes { is_too_risky(tried, max_risk) }
+  }
+
+  var best: Int? = none, best_share = 0.0
+  for index, tried in outcomes {
+    if not is_acceptable(tried, max_risk) { continue }
+    share = least_share_of_best(tried, outcomes, max_risk)
+    if best is none or share > best_share { (best, best_share) = (index, share) }
+  }
+
+  best
+}
+
+// Compares each country's catch under `tried` with the most that any acceptable proposal gives it,
+// and returns the smallest of those shares.
+pub fn least_share_of_best(tried: Outcome, outcomes: [Outcome], max_risk: Percent) -> F64 {
+  var least = 1.0
+  for other in outcomes {
+    if not is_acceptable(other, max_risk) { continue }
+    for country, prospect in tried.prospects {
+      elsewhere = other.prospects[country].average_tons
+      if elsewhere > 0 {
+        least = min(least, F64(prospect.average_tons) / F64(elsewhere))
+      }
+    }
+  }
+
+  least
+}
+
+spec fn is_too_risky(tried: Outcome, max_risk: Percent) -> Bool {
+  tried.collapses > tried.futures * max_risk.units / 10_000
+}
+
+spec fn nobody_loses(a: Outcome, b: Outcome) -> Bool {
+  a.prospects.size == b.prospects.size
+    and a.collapses <= b.collapses
+    and every i in 0..a.prospects.size {
+      a.prospects[i].average_tons >= b.prospects[i].average_tons
+        and a.prospects[i].lean_years <= b.prospects[i].lean_years
+    }
+}
+
+spec fn is_improvement(a: Outcome, b: Outcome) -> Bool {
+  nobody_loses(a, b) and not nobody_loses(b, a)
+}

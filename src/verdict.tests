@@ -1,0 +1,46 @@
+import ./outcome { Prospect }
+
+fn offer(catches: [Int], collapses: Size = 0, lean_years: units.Hundredths = 0) -> Outcome {
+  prospects = catches.map(tons => Prospect {
+    average_tons: tons,
+    low_tons: tons,
+    high_tons: tons,
+    lean_years,
+  })
+
+  Outcome { futures: 1000, collapses, prospects }
+}
+
+test "a risk at the limit is acceptable, and one more collapse isn't" {
+  expect recommend([offer([1, 1]), offer([9, 9], collapses: 50)], 5) == 1
+  expect recommend([offer([1, 1]), offer([9, 9], collapses: 51)], 5) == 0
+}
+
+test "nothing is recommended if nothing is safe enough" {
+  expect recommend([offer([9, 9], collapses: 1)], 0) is none
+  expect recommend([], 100) is none
+}
+
+test "an improvement helps someone and hurts nobody" {
+  base = offer([5, 5], collapses: 10, lean_years: 2)
+  expect improves_on(offer([5, 6], collapses: 10, lean_years: 2), base)
+  expect improves_on(offer([5, 5], collapses: 9, lean_years: 2), base)
+  expect improves_on(offer([5, 5], collapses: 10, lean_years: 1.99), base)
+  expect not improves_on(base, base)
+  expect not improves_on(offer([900, 4]), base)
+  expect not improves_on(offer([9, 9], collapses: 11), base)
+  expect not improves_on(offer([9, 9], lean_years: 2.01), base)
+}
+
+test "a small country's loss counts as much as a large one's" {
+  expect recommend([offer([1000, 2]), offer([800, 8]), offer([500, 10])], 5) == 1
+}
+
+test "a proposal that's too risky doesn't raise anyone's expectations" {
+  expect recommend([offer([10, 9]), offer([8, 10]), offer([1, 900], collapses: 999)], 5) == 0
+}
+
+test "a tie goes to the proposal that improves on the other, and then to the first" {
+  expect recommend([offer([5, 5], lean_years: 1), offer([5, 5]), offer([5, 5])], 5) == 1
+  expect recommend([offer([0, 0]), offer([0, 0])], 5) == 0
+}
