@@ -1,12 +1,16 @@
-// fishstock TREATY
+// fishstock TREATY [--plain]
 import cli
 import io
 import system
+import ./briefing
+import ./plain
 import ./treaty
+import ./trials
 
 // Tests proposed catch rules on thousands of possible fish stocks.
 data Options {
   file: cli.File,  // a JSON file with the stock, the countries and the proposals
+  plain: Bool,     // follow one future at a time: much slower, with the same answers
 }
 
 Options is cli.Cli { file as "TREATY" }
@@ -19,6 +23,10 @@ fn main() -> u8 {
   options = cli.read<Options>("fishstock") catch e { return cli.report(e) }
   source = io.read(options.file.path()) catch e { return report_error(2, "{e}") }
   draft = treaty.parse(source) catch e { return report_error(1, "invalid treaty: {e}") }
-  Console.print("{draft.stock.name}: {draft.proposals.size.with_noun("proposal", "proposals")}")
+  outcomes = if options.plain { plain.run(draft) } else { trials.run(draft) }
+  io.write_stdout(briefing.write(draft, outcomes)) catch e {
+    return report_error(3, "the output is incomplete: {e}")
+  }
+
   0
 }

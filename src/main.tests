@@ -1,14 +1,26 @@
 // These tests run the real main on a simulated machine.
 import server/scenarios { CommandResult, run_command, write_file }
-import ./samples
+
+const pond: [u8] = embed "../test/pond.json"
+const pond_briefing: [u8] = embed "../test/pond.out"
 
 fn with_tool(scene: fn()) {
-  scenarios.run(main, autostart: false, files: [("herring.json", samples.herring_text())], scene)
+  scenarios.run(main, autostart: false, files: [("pond.json", pond.utf8_lossy())], scene)
 }
 
-test "a treaty is read from its file" with scenarios {
+test "a treaty that can be worked out by hand gives its briefing, in lanes or not" with scenarios {
   with_tool(() => {
-    expect run_command("herring.json").stdout == "Northern Shelf herring: 7 proposals\n"
+    expect run_command(each("pond.json", "pond.json --plain"))
+      == CommandResult { stdout: pond_briefing.utf8_lossy() }
+  })
+}
+
+test "nothing is recommended if every proposal is too risky" with scenarios {
+  with_tool(() => {
+    write_file("strict.json", pond.replace(`below_percent": 20`, `below_percent": 99`))
+    output = run_command("strict.json").stdout
+    expect output.contains("No proposal is recommended")
+    expect not output.contains("Recommended:") and not output.contains("acceptable")
   })
 }
 

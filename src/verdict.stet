@@ -70,26 +70,26 @@ fn fairest(outcomes: [Outcome], max_risk: Percent) -> Int? {
     none => every tried in outcomes { is_too_risky(tried, max_risk) }
   }
 
-  var best: Int? = none, best_share = 0.0
+  var best: Int? = none, best_points = 0
   for index, tried in outcomes {
     if not is_acceptable(tried, max_risk) { continue }
-    share = least_share_of_best(tried, outcomes, max_risk)
-    if best is none or share > best_share { (best, best_share) = (index, share) }
+    points = least_points_of_best(tried, outcomes, max_risk)
+    if best is none or points > best_points { (best, best_points) = (index, points) }
   }
 
   best
 }
 
 // Compares each country's catch under `tried` with the most that any acceptable proposal gives it,
-// and returns the smallest of those shares.
-pub fn least_share_of_best(tried: Outcome, outcomes: [Outcome], max_risk: Percent) -> F64 {
-  var least = 1.0
+// and returns the smallest of those shares, in basis points.
+pub fn least_points_of_best(tried: Outcome, outcomes: [Outcome], max_risk: Percent) -> Int {
+  var least = whole
   for other in outcomes {
     if not is_acceptable(other, max_risk) { continue }
     for country, prospect in tried.prospects {
       elsewhere = other.prospects[country].average_tons
       if elsewhere > 0 {
-        least = min(least, F64(prospect.average_tons) / F64(elsewhere))
+        least = min(least, prospect.average_tons * whole / elsewhere)
       }
     }
   }

@@ -1,0 +1,101 @@
+// Writes what the delegates read.
+import unicode { Align }
+import ./outcome { Outcome }
+import ./treaty { Treaty }
+import ./units { Hundredths, Percent }
+import ./verdict
+
+// `outcomes` has one for each of the treaty's proposals.
+pub fn write(draft: Treaty, outcomes: [Outcome]) -> Text {
+  var sections: List<Text> = [heading(draft), advice(draft, outcomes), comparison(draft, outcomes)]
+  for country in 0..draft.countries.size { sections.push(prospects(draft, outcomes, country)) }
+  sections.push(legend)
+  sections.join("\n")
+}
+
+const legend = """
+  Catches are in tons a year. One future in ten averages less than "Poor",
+  and one in ten more than "Good". A proposal improves on another if it's no
+  worse for any country's average catch or lean years, or for the risk of
+  collapse, and is better for at least one of them.
+
+  """
+
+fn heading(draft: Treaty) -> Text {
+  terms = draft.terms
+  futures = if terms.futures == 1 { "future" } else { "futures" }
+  years = terms.years.with_noun("year", "years")
+  """
+    {draft.stock.name}: {terms.futures.with_commas()} {futures} of {years} (seed {terms.seed})
+    A collapse is a fall below {percent_text(terms.collapse_below_percent)} of the unfished spawning stock.
+    The agreed risk of one is at most {percent_text(terms.max_risk_percent)}.
+
+    """
+}
+
+fn advice(draft: Treaty, outcomes: [Outcome]) -> Text {
+  max_risk = draft.terms.max_risk_percent
+  chosen = verdict.recommend(outcomes, max_risk)
+    else return "No proposal is recommended: each is over the agreed risk.\n"
+  percent = verdict.least_points_of_best(outcomes[chosen], outcomes, max_risk) / 100
+  """
+    Recommended: {draft.proposals[chosen].name}
+    Each country gets at least {percent}% of its best average catch within the agreed risk.
+
+    """
+}
+
+fn comparison(draft: Treaty, outcomes: [Outcome]) -> Text {
+  var rows: List<List<Text>> = [["Proposal", "Collapse risk", "Standing", "Improved on by"]]
+  for index, tried in outcomes {
+    var better = List<Str>()
+    for rival, other in outcomes {
+      if verdict.improves_on(other, tried) { better.push(draft.proposals[rival].name) }
+    }
+
+    is_acceptable = verdict.is_acceptable(tried, draft.terms.max_risk_percent)
+    rows.push([
+      draft.proposals[index].name,
+      "{shown_risk(tried)}%",
+      if is_acceptable { "acceptable" } else { "TOO RISKY" },
+      if better.is_empty() { "-" } else { better.join(", ") },
+    ])
+  }
+
+  unicode.format_table(rows, [Align.left, :right])
+}
+
+// It's rounded up, so that a proposal that's just over the agreed risk never looks within it.
+fn shown_risk(tried: Outcome) -> Hundredths {
+  claim every agreed: Percent { (result <= agreed) == verdict.is_acceptable(tried, agreed) }
+
+  Hundredths.units((tried.collapses * units.whole).ceil_div(tried.futures))
+}
+
+fn prospects(draft: Treaty, outcomes: [Outcome], country: Size) -> Text {
+  var rows: List<List<Text>> = [
+    ["Proposal", "Share", "Average catch", "Poor", "Good", "Lean years"],
+  ]
+  for index, proposal in draft.proposals {
+    prospect = outcomes[index].prospects[country]
+    var cells: List<Text> = [
+      proposal.name,
+      "{draft.shares_under(proposal)[country]}%",
+      prospect.average_tons.with_commas(),
+      prospect.low_tons.with_commas(),
+      prospect.high_tons.with_commas(),
+      "{prospect.lean_years}",
+    ]
+    if not verdict.is_acceptable(outcomes[index], draft.terms.max_risk_percent) {
+      cells.push("TOO RISKY")
+    }
+
+    rows.push(cells)
+  }
+
+  party = draft.countries[country]
+  "{party.name} (a lean year is under {Int(party.lean_below_tons).with_commas()} tons)\n"
+    + unicode.format_table(rows, [Align.left, :right, :right, :right, :right, :right])
+}
+
+fn percent_text(percent: Percent) -> Text { "{percent.text().without_trailing_zeros()}%" }
