@@ -33,6 +33,7 @@ fn heading(draft: Treaty) -> Text {
     """
 }
 
+// allow(slow-guard): the outcomes are checked once for the whole briefing.
 fn advice(draft: Treaty, outcomes: [Outcome]) -> Text {
   max_risk = draft.terms.max_risk_percent
   chosen = verdict.recommend(outcomes, max_risk)

@@ -1,5 +1,4 @@
 // A row holds one value for each of 16 futures, and is one AVX-512 vector or two of AVX2's.
-import arrays
 import ./units { Tons }
 
 pub const width = 16
@@ -11,4 +10,20 @@ pub const zeros: Row = [0.0; width]
 pub const no_tons: TonsRow = [0; width]
 
 // In a `simd fn`, this becomes one vector instruction for each operation in `value`.
-pub inline fn row<T: Plain>(value: fn(Int) -> T) -> [T; width] { arrays.filled_by(value) }
+pub inline fn row<T: Plain>(value: pure fn(Int) -> T) -> [T; width] {
+  // Lane 0 is set again in the loop, since a loop from 1, as in `arrays.filled_by`, would leave it
+  // as scalar code beside every vector instruction.
+  var values = [value(0); width]
+  for k in 0..width { values[k] = value(k) }
+  values
+}
+
+pub inline fn add_tons(a: TonsRow, b: TonsRow) -> TonsRow {
+  sums: [u32; width] = row(k => a[k] + b[k])
+  var largest: u32 = 0
+  for k in 0..width { largest = max(largest, sums[k]) }
+
+  // Guarding each lane's range would take scalar code, so only the largest is guarded.
+  bound = Tons(largest)
+  row(k => min(sums[k], bound))
+}

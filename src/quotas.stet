@@ -5,6 +5,7 @@ import ./units { BasisPoints, Percent, share_of, whole }
 
 pub type Shares = List<BasisPoints> where it.sum(share => Int(share)) == whole
 
+// allow(slow-guard): the sum is checked once, before the years are followed.
 pub fn shares(percents: [Percent]) -> Shares { percents.map(units.basis_points) }
 
 // Rounding each quota by itself could lose or invent a ton, so this rounds their running total.

@@ -68,7 +68,7 @@ inline fn total_by_country(by_fleet: [TonsRow], fleet_shares: [Shares], edit nat
   var first = 0
   for country, shares in fleet_shares {
     var total = lanes.no_tons
-    for tons in by_fleet[first..first + shares.size] { total = row(k => total[k] + tons[k]) }
+    for tons in by_fleet[first..first + shares.size] { total = lanes.add_tons(total, tons) }
     national[country] = total
     first += shares.size
   }
