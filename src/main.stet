@@ -1,19 +1,35 @@
-// fishstock TREATY [--plain]
+// fishstock TREATY [--plain] [--follow N]
 import cli
 import io
 import system
 import ./briefing
+import ./logbook
 import ./plain
-import ./treaty
+import ./treaty { FutureCount, Treaty }
 import ./trials
 
 // Tests proposed catch rules on thousands of possible fish stocks.
 data Options {
-  file: cli.File,  // a JSON file with the stock, the countries and the proposals
-  plain: Bool,     // follow one future at a time: much slower, with the same answers
+  file: cli.File,        // a JSON file with the stock, the countries and the proposals
+  plain: Bool,           // follow one future at a time: much slower, with the same answers
+  follow: FutureCount?,  // print future N year by year, in place of the briefing
 }
 
-Options is cli.Cli { file as "TREATY" }
+Options is cli.Cli { file as "TREATY", follow as "--follow N" }
+
+fn logbooks(draft: Treaty, number: FutureCount) -> Text {
+  pages = draft.proposals.map(proposal => {
+    years = plain.follow(draft, proposal, number - 1)
+    "{proposal.name}, in future {number}\n{logbook.write(draft.countries, years)}"
+  })
+
+  pages.join("\n")
+}
+
+fn answer(draft: Treaty, options: Options) -> Text uses nothing {
+  if options.follow is some(number) { return logbooks(draft, number) }
+  briefing.write(draft, if options.plain { plain.run(draft) } else { trials.run(draft) })
+}
 
 fn report_error(exit_code: u8, message: Str) -> u8 {
   io.report(exit_code, "fishstock: {system.unquoted_line(message)}")
@@ -23,8 +39,11 @@ fn main() -> u8 {
   options = cli.read<Options>("fishstock") catch e { return cli.report(e) }
   source = io.read(options.file.path()) catch e { return report_error(2, "{e}") }
   draft = treaty.parse(source) catch e { return report_error(1, "invalid treaty: {e}") }
-  outcomes = if options.plain { plain.run(draft) } else { trials.run(draft) }
-  io.write_stdout(briefing.write(draft, outcomes)) catch e {
+  if options.follow is some(number) and number > draft.terms.futures {
+    return report_error(2, "--follow must be 1 to {draft.terms.futures} for this treaty")
+  }
+
+  io.write_stdout(answer(draft, options)) catch e {
     return report_error(3, "the output is incomplete: {e}")
   }
 

@@ -24,6 +24,25 @@ test "nothing is recommended if every proposal is too risky" with scenarios {
   })
 }
 
+test "one future can be followed year by year" with scenarios {
+  with_tool(() => {
+    greedy = """
+      Greedy, in future 3
+      Year  Spawners  Survey  Limit  East quota  caught  West quota  caught  Stock left
+         1      1001    1001   1500         900     540         600     360       19.0%
+
+      Timid, in future 3
+      """
+    expect run_command("pond.json --follow 3").stdout.starts_with(greedy)
+    expect run_command("pond.json --follow 4") == CommandResult {
+      exit_code: 2,
+      stderr: "fishstock: --follow must be 1 to 3 for this treaty\n",
+    }
+
+    expect run_command("pond.json --follow 0").exit_code == 2
+  })
+}
+
 test "each kind of mistake has its exit code" with scenarios {
   with_tool(() => {
     write_file("empty.json", `{}`)
