@@ -61,14 +61,24 @@ test "the fleets together never land fish that aren't there" (
   trips: List<Trip>,
   catchable: CatchablePercent,
 ) {
+  expect_honest_season(sea, trips, catchable)
+}
+
+test "hundreds of fleets can share three tons" {
+  expect_honest_season([0, 0, 3], List.filled(257, Trip { quota: 2 }), 1.01)
+}
+
+fn expect_honest_season(sea: [Tons; 3], trips: [Trip], catchable: CatchablePercent) {
   Season { landed, left } = season(sea, trips, catchable)
   before = sea.sum(tons => Int(tons))
   expect landed.sum() <= before
   for fleet, trip in trips { expect landed[fleet] <= trip.quota }
 
-  // What's landed has left the sea, and the uncatchable share hasn't, apart from rounding.
-  expect F64(landed.sum()) + left[0] + left[1] + left[2] <= F64(before) * 1.00001
+  // What's landed has left the sea, and the uncatchable share hasn't, apart from rounding. Each
+  // fleet rounds twice, as it's added to the demand and as its catch is subtracted.
+  rounding = F32(trips.size + 4) * F32.epsilon()
+  expect F64(landed.sum()) + left[0] + left[1] + left[2] <= F64(before) * (1.0 + rounding)
   for age, tons in sea {
-    expect F32(tons) * (0.99999 - units.fraction(catchable)) <= left[age] <= F32(tons)
+    expect F32(tons) * (1.0 - rounding - units.fraction(catchable)) <= left[age] <= F32(tons)
   }
 }
