@@ -18,3 +18,24 @@
 5. A proposal over the agreed risk of collapse is never recommended.
 6. A proposal is only said to improve on another if no country is worse off.
 7. Every proposal meets the same futures, and the same file always gives the same briefing.
+
+## Other rules
+- A risk exactly at the agreed one is acceptable. It's the share of the futures that were tried, with
+  no margin for sampling error, and it's shown rounded up.
+- Proposals are compared on catches and lean years as they're printed, and on the exact count of
+  collapses. One that's too risky can still be listed as improving on a riskier one.
+- Among equally fair proposals, one that improves on the others wins, and then the first listed.
+- "No proposal is recommended" is an answer, so the exit code is 0.
+- Quotas come from rounding the running total of the shares, so the order of the countries can decide
+  who gets an odd ton. A country's quota is split among its fleets in the same way.
+- A year goes: survey and spawning, limit, fishing, and then growth and natural death. The young join
+  the next year, at age 1.
+- The stock starts with the mix of ages of an unfished one. Fish stop growing at the oldest age.
+- Fleets that together want too much of an age are cut back in proportion. What a fleet can't catch
+  isn't made up from other ages, passed to another fleet or carried to the next year.
+- Catches are rounded down to whole tons. A fleet may kill 0.002% more than its quota, and doesn't
+  land that.
+- `max_change_percent` holds only if this year's and last year's estimates both reach
+  `full_above_tons`, and last year's limit wasn't 0. The step is rounded up to a whole ton.
+- A stock in which fewer than one fish in a million lives to the full spawning age is refused, since
+  its numbers could overflow.

@@ -1,3 +1,93 @@
 # fishstock
 
-Tests proposed catch rules on thousands of possible fish stocks. See SPEC.md.
+Countries that share a fish stock have to agree on a rule that turns each year's survey into a catch
+limit. This command tries their proposals on thousands of possible futures, and shows each country's
+likely catch and lean years, the risk of collapse, and which proposals another improves on for everyone.
+
+    stet build -o tmp/fishstock
+    tmp/fishstock examples/herring.json              # the briefing
+    tmp/fishstock examples/herring.json --plain      # the same, worked out one future at a time
+    tmp/fishstock examples/herring.json --follow 17  # one future's surveys, quotas and catches
+
+The briefing begins like this, and goes on with a table for each country.
+
+    Northern Shelf herring: 10,000 futures of 40 years (seed 2027)
+    A collapse is a fall below 15% of the unfished spawning stock.
+    The agreed risk of one is at most 5%.
+
+    Recommended: Island deal
+    Each country gets at least 97% of its best average catch within the agreed risk.
+
+    Proposal       Collapse risk  Standing    Improved on by
+    Status quo            96.42%  TOO RISKY   One quarter, One tenth, Sliding scale, Steady hand, Island deal
+    Deep cut               5.89%  TOO RISKY   -
+    One quarter           31.04%  TOO RISKY   -
+    One tenth              0.00%  acceptable  -
+    Sliding scale          0.08%  acceptable  -
+    Steady hand            0.04%  acceptable  -
+    Island deal            0.07%  acceptable  -
+
+It exits with 1 for an invalid treaty, 2 for a wrong option or an unreadable file, and 3 if output was lost.
+
+Each of 16 SIMD lanes follows one future, on every core. With AVX-512, the example takes 0.05 s on one
+core, against 1 s with `--plain`. Ten million of its futures take 12 s and 1.3 GB on four cores.
+
+## The treaty file
+Start from [examples/herring.json](examples/herring.json), whose stock is made up. A *range* is
+`{ "low": …, "high": … }`, and each future draws its own stock and survey bias evenly from those. Tons are
+whole numbers up to a billion, and percents have up to two decimals. Defaults are in brackets.
+
+| In | Field | Meaning |
+|-|-|-|
+| `terms` | `years` [40], `futures` [10000], `seed` [1] | Up to 1,000 years and ten million futures |
+| | `collapse_below_percent` | A future collapses if its spawning stock ends any year below this much of the unfished one |
+| | `max_risk_percent` | The most futures that may collapse |
+| `stock` | `name` | |
+| | `unfished_tons`, `starting_percent` | Ranges: the spawning stock with no fishing, and how much of it there is today |
+| | `natural_death_percent` | Range, 1 to 99: the fish that die each year without fishing |
+| | `growth_rate` | Range, 0.01 to 10: von Bertalanffy's *K* |
+| | `steepness` | Range, 0.2 to 0.99: the share of the young that a fifth of the spawners still have (Beverton-Holt) |
+| | `first_spawning_age`, `full_spawning_age`, `oldest_age` | 1 to 100. Older fish count as the oldest age |
+| | `spawning_noise`, `spawning_persistence` [0] | 0 to 2: the log standard deviation of spawning. 0 to 0.9: its correlation with last year's |
+| | `catchable_percent` [90] | 1 to 99: the most of one age that all fleets can catch in a year |
+| `survey` | `noise`, `bias` [1] | 0 to 2: the log standard deviation of its count of spawners. Range, 0.1 to 10: a lasting factor on it |
+| `countries` | `name`, `share_percent`, `fleets` | The shares add up to 100 |
+| | `lean_below_tons` | A year with a smaller catch is lean |
+| `fleets` | `name`, `share_percent` [100] | Its share of its country's quota |
+| | `ages`, `other_ages_percent` [0] | The range of ages that it prefers, and how readily it catches the rest |
+| `proposals` | `name`, `rule` | |
+| | `share_percents` [the countries' own] | New shares, by country name |
+
+A rule is `{ "kind": "fixed", "tons": … }`, or `{ "kind": "rate", "percent": … }`, which takes that much of
+the estimated spawning stock. A rate can also have these.
+
+| Field | Meaning |
+|-|-|
+| `surveys_averaged` [1] | How many of the latest surveys make the estimate |
+| `closed_below_tons` [0], `full_above_tons` [the same] | The rate slides from nothing at the first estimate to all of it at the second |
+| `max_change_percent` | The most that the limit moves in a year while the stock looks healthy |
+| `max_tons` [a billion] | A cap on the limit |
+
+[NOTES.md](NOTES.md) has the model's finer points.
+
+## What's proved, and what's tested
+**Proved,** for every input:
+- In every lane, a limit is split into whole-ton quotas that add up to it exactly. Each is less than a ton
+  from the exact share, and is the quota that the plain run gives for that limit.
+- No fleet lands more than its quota, and fishing never leaves less than no fish of any age.
+- A fixed rule gives its tons. A rate never passes its cap, and gives nothing while its estimate is under
+  its closing level.
+- Going by the tallied figures, the chosen proposal is never over the agreed risk, no other improves on it,
+  and one is chosen unless all are too risky. "Improves on" means that no country's average catch or lean
+  years is worse, nor the risk, and one of them is better. Rounding a risk never moves it across the agreed one.
+
+**Enforced by the compiler:** a catch rule's only inputs are its own terms and the surveys.
+
+**Only tested:**
+- The lanes' stocks, surveys, limits and catches match the plain run's to the last bit, on the example and on
+  generated treaties. Every proposal meets the same futures.
+- What the fleets land has left the sea, to within the rounding of 32-bit floats, and is never more than was in it.
+- The biology, the random draws, the size of a rate's limit, the tallies, the choice of the fairest
+  proposal, and the printing of the briefing.
+
+**Checked on every run:** the treaty's ranges, and that its shares add up to 100.
