@@ -3,6 +3,8 @@ import ./outcome { Outcome }
 import ./units { Percent, whole }
 
 pub fn is_acceptable(tried: Outcome, max_risk: Percent) -> Bool {
+  claim result == not is_too_risky(tried, max_risk)
+
   tried.collapses * whole <= max_risk.units * tried.futures
 }
 
@@ -55,6 +57,8 @@ pub fn recommend(outcomes: [Outcome], max_risk: Percent) -> Int? {
   var chosen = try fairest(outcomes, max_risk)
   for index, other in outcomes {
     invariant 0 <= chosen < outcomes.size and not is_too_risky(outcomes[chosen], max_risk)
+
+    // One pass is enough, since whatever improves on a new choice improved on the old one too.
     invariant every done in 0..index { not is_improvement(outcomes[done], outcomes[chosen]) }
 
     if improves_on(other, outcomes[chosen]) { chosen = index }
