@@ -7,7 +7,7 @@ fn mean(figure: fn(Futures, Int) -> F32) -> F32 {
   var total = 0.0
   for first in 0..4000 by width {
     drawn = draw(Terms { ..draft.terms, years: 2 }, draft.stock, draft.survey, first)
-    for k in 0..width { total += figure(drawn, k) }
+    for k in 0..min(width, 4000 - first) { total += figure(drawn, k) }
   }
 
   F32(total / 4000.0)

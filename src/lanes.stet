@@ -1,7 +1,8 @@
-// A row holds one value for each of 16 futures, and is one AVX-512 vector or two of AVX2's.
+// A row holds one value for each future in a block. It's several vectors wide, so that the
+// processor has others to work on while it waits for one sum.
 import ./units { Tons }
 
-pub const width = 16
+pub const width = 64
 
 pub type Row = [F32; width]
 pub type TonsRow = [Tons; width]

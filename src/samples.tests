@@ -1,5 +1,6 @@
 // Treaties that several modules' tests share.
 import sim
+import ./lanes { width }
 import ./treaty {
   Biology, Country, FixedRule, Fleet, Proposal, Range, RateRule, Rule, Terms, Treaty,
 }
@@ -25,7 +26,7 @@ pub fn any_treaty() -> Treaty {
   proposals = List.filled_by(1 + Sim.below(2), i => Proposal { name: "plan {i}", rule: any_rule() })
   terms = Terms {
     years: 1 + Sim.below(6),
-    futures: sim.one_of([1, 15, 16, 17]),
+    futures: sim.one_of([1, 15, 16, 17, width - 1, width, width + 1]),
     seed: Sim.below(1000),
     collapse_below_percent: any_percent(),
     max_risk_percent: any_percent(),

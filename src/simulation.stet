@@ -1,4 +1,4 @@
-// The yearly round of survey, limit, quotas, fishing and breeding, for 16 futures at once.
+// The yearly round of survey, limit, quotas, fishing and breeding, for a block of futures.
 import ./fishing { Fishery }
 import ./futures { Futures }
 import ./lanes { Row, TonsRow, row }
