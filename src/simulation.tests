@@ -88,3 +88,13 @@ test "every year's books balance" (first: u16) {
     }
   }
 }
+
+const pond: [u8] = embed "../test/pond.json"
+
+test "a stock that dwindles to nothing still matches a plain run" {
+  var draft = treaty.parse(pond)
+  draft.terms.years = 70
+  draft.stock.steepness = Range { low: 0.2, high: 0.3 }
+  expect history(draft, draft.proposals[0])[69].spawners == lanes.zeros
+  expect_plain_answers(draft, draft.proposals[0], 0)
+}

@@ -55,14 +55,13 @@ pub simd fn Stock.pass_year(edit self, spawners: Row, luck: Row) {
     @unfished_young[k] * young_share(spawners[k] / @unfished_tons[k], @steepness[k]) * luck[k]
   })
 
+  oldest = @tons_by_age.size - 1
   for i, edit tons in @tons_by_age {
     leaving = row(k => tons[k] * @yearly_factor[i][k])
+    if i == oldest { arriving = row(k => arriving[k] + leaving[k]) }
     tons = without_traces(arriving)
     arriving = leaving
   }
-
-  edit oldest = @tons_by_age[@tons_by_age.size - 1]
-  oldest = without_traces(row(k => oldest[k] + arriving[k]))
 }
 
 inline fn without_traces(tons: Row) -> Row {
