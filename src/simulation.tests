@@ -5,8 +5,8 @@ import ./plain
 
 fn history(draft: Treaty, proposal: Proposal, first: Size = 0) -> List<Year<Row, TonsRow>> {
   var years = List<Year<Row, TonsRow>>()
-  drawn = futures.draw(draft.terms, draft.stock, draft.survey, first)
-  follow(draft, proposal, drawn, year => years.push(year))
+  var model = Simulation(draft, futures.draw(draft.terms, draft.stock, draft.survey, first))
+  model.follow(Policy(draft, proposal), year => years.push(year))
   years
 }
 

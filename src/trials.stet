@@ -1,10 +1,10 @@
 // Tries every proposal on every future, on all cores.
 import parallel
-import ./futures { Futures }
+import ./futures
 import ./lanes { row, width }
 import ./outcome { Outcome, Tally }
-import ./simulation
-import ./treaty { Proposal, Treaty }
+import ./simulation { Policy, Simulation }
+import ./treaty { Treaty }
 import ./units
 
 // There are many more parts than cores, so that the cores finish together.
@@ -13,16 +13,17 @@ const parts = 64
 // Returns an outcome for each proposal.
 pub fn run(draft: Treaty) -> List<Outcome> uses nothing {
   terms = draft.terms
+  policies = draft.proposals.map(proposal => Policy(draft, proposal))
   tallies = parallel.fold(
     terms.futures.ceil_div(width),
     parts,
     List.filled(draft.proposals.size, Tally(terms.years, draft.countries.size)),
     (edit part, block) => {
       first = block * width
-      drawn = futures.draw(terms, draft.stock, draft.survey, first)
+      var model = Simulation(draft, futures.draw(terms, draft.stock, draft.survey, first))
       used_lanes = min(width, terms.futures - first)
-      for index, proposal in draft.proposals {
-        try_proposal(draft, proposal, drawn, used_lanes, edit part[index])
+      for index, policy in policies {
+        try_proposal(draft, policy, edit model, used_lanes, edit part[index])
       }
     },
     (edit total, take part) => {
@@ -36,14 +37,14 @@ data Fortunes { tons: [Int; width] = [0; width], lean_years: [u32; width] = [0; 
 
 simd fn try_proposal(
   draft: Treaty,
-  proposal: Proposal,
-  drawn: Futures,
+  policy: Policy,
+  edit model: Simulation,
   used_lanes: Int,
   edit tally: Tally,
 ) {
   collapse_below = units.fraction(draft.terms.collapse_below_percent)
   var collapsed = [u32(0); width], fortunes = List.filled(draft.countries.size, Fortunes {})
-  simulation.follow(draft, proposal, drawn, year => {
+  model.follow(policy, year => {
     collapsed = row(k => collapsed[k] | u32(year.ending_share[k] < collapse_below))
     for country, edit fortune in fortunes {
       caught = year.catches[country]

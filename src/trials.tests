@@ -1,7 +1,7 @@
 import ./outcome { Prospect }
 import ./plain
 import ./samples
-import ./treaty { FixedRule, Range }
+import ./treaty { FixedRule, Proposal, Range }
 
 fn with_fixed_limit(tons: units.Tons) -> Treaty {
   var draft = samples.herring()
