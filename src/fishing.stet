@@ -1,4 +1,6 @@
 // One season, in which each fleet tries to fill its quota from the ages that it prefers.
+import hint
+import ./gears { Band, Gear }
 import ./lanes { Row, TonsRow, row, width }
 import ./treaty { Biology, Fleet }
 import ./units
@@ -7,96 +9,99 @@ import ./units
 // floats' own rounding can't leave them a ton short. The excess leaves the sea and isn't landed.
 const aim = 1.00002
 
-// How readily a fleet catches each age, from 0 to 1.
-type Gear = List<F32>
-
 pub type Fishery {
-  gears: List<Gear>,
+  fleets: List<Gear>,
+  bands: List<Band>,
   catchable_share: F32,
-  efforts: List<Row>,    // scratch space, for each fleet
-  reachable: List<Row>,  // scratch space, for each age
+  efforts: List<Row>,  // scratch space: the share of an age that each net tries to catch
+  caught: List<Row>,   // scratch space, for each fleet
 }
 
-pub fn Fishery.new(biology: Biology, fleets: [Fleet]) -> Fishery {
+pub fn Fishery.new(biology: Biology, listed: [Fleet]) -> Fishery {
+  fleets = listed.map(fleet => Gear(fleet))
   Fishery {
-    gears: fleets.map(fleet => List.filled_by(biology.oldest_age, i => preference(fleet, i + 1))),
+    bands: gears.bands(fleets, biology.oldest_age),
     catchable_share: units.fraction(biology.catchable_percent),
-    efforts: List.filled(fleets.size, lanes.zeros),
-    reachable: List.filled(biology.oldest_age, lanes.zeros),
-  }
-}
-
-fn preference(fleet: Fleet, age: Int) -> F32 {
-  if fleet.ages.low <= age <= fleet.ages.high {
-    1.0
-  } else {
-    units.fraction(fleet.other_ages_percent)
+    efforts: List.filled(2 * fleets.size, lanes.zeros),
+    caught: List.filled(fleets.size, lanes.zeros),
+    fleets,
   }
 }
 
 // `sea` has the tons at each age. `quotas` and `landings` have a row for each fleet.
 pub simd fn Fishery.fish(edit self, edit sea: [Row], quotas: [TonsRow], edit landings: [TonsRow]) {
-  require quotas.size == @gears.size, landings.size == @gears.size
+  require quotas.size == @fleets.size, landings.size == @fleets.size
 
-  claim every fleet in 0..quotas.size, k in 0..width { landings[fleet][k] <= quotas[fleet][k] }
-  claim if none_overdrawn(old sea) { none_overdrawn(sea) }
+  tested claim every fleet in 0..quotas.size, k in 0..width {
+    landings[fleet][k] <= quotas[fleet][k]
+  }
 
-  for fleet, gear in @gears { @efforts[fleet] = effort_for(quotas[fleet], sea, gear) }
+  tested claim if none_overdrawn(old sea) { none_overdrawn(sea) }
 
-  // Where the fleets together want too much of one age, all are cut back in the same proportion,
-  // so that it doesn't matter which is listed first.
-  for age, tons in sea {
-    var demand = lanes.zeros
-    for fleet, effort in @efforts {
-      liking = @gears[fleet][age]
-      demand = row(k => demand[k] + effort[k] * liking)
+  @set_efforts(sea, quotas)
+  @haul(edit sea)
+  for fleet, quota in quotas {
+    caught = @caught[fleet]
+    landings[fleet] = row(k => min(u32(caught[k].to_int_clamped(0, units.max_tons)), quota[k]))
+  }
+}
+
+// Works out the share of its preferred fish that each fleet has to catch to fill its quota.
+simd fn Fishery.set_efforts(edit self, sea: [Row], quotas: [TonsRow]) {
+  hint.no_inline()  // Rows only stay in registers while each function is small.
+  for fleet, gear in @fleets {
+    available = gear.available(sea)
+    quota = quotas[fleet]
+    effort = row(k => at_most(F32(quota[k]) * aim / available[k], 1.0))
+    @efforts[gears.main_net(fleet)] = effort
+    if gear.others > 0.0 {
+      @efforts[gears.side_net(fleet)] = row(k => effort[k] * gear.others)
     }
-
-    most = @catchable_share
-    @reachable[age] = row(k => if demand[k] > most { tons[k] * most / demand[k] } else { tons[k] })
-  }
-
-  for fleet, gear in @gears {
-    landings[fleet] = haul(edit sea, @reachable, gear, @efforts[fleet], quotas[fleet])
   }
 }
 
-// Returns the share of its preferred fish that a fleet has to catch to fill its quota.
-inline fn effort_for(quota: TonsRow, sea: [Row], gear: Gear) -> Row {
-  var available = lanes.zeros
-  for age, tons in sea {
-    liking = gear[age]
-    available = row(k => available[k] + tons[k] * liking)
+// Returns the share of each of a band's ages that the fleets together try to catch.
+inline fn demand_on(band: Band, efforts: [Row]) -> Row {
+  var demand = lanes.zeros
+  for net in band.nets {
+    effort = efforts[net]
+    demand = row(k => demand[k] + effort[k])
   }
 
-  wanted = row(k => F32(quota[k]) * aim)
-  row(k => if wanted[k] < available[k] { wanted[k] / available[k] } else { 1.0 })
+  demand
 }
 
-// Takes one fleet's catch out of the sea, and returns what it lands.
-inline fn haul(
-  edit sea: [Row],
-  reachable: [Row],
-  gear: Gear,
-  effort: Row,
-  quota: TonsRow,
-) -> TonsRow {
-  claim every k in 0..width { result[k] <= quota[k] }
-  claim none_overdrawn(sea)
+// Where the fleets together want too much of one age, all are cut back in the same proportion,
+// so that it doesn't matter which is listed first.
+simd fn Fishery.haul(edit self, edit sea: [Row]) {
+  hint.no_inline()
+  most = @catchable_share
+  for edit caught in @caught { caught = lanes.zeros }
+  for band in @bands {
+    demand = demand_on(band, @efforts)
+    is_scarce = lanes.any(k => demand[k] > most)
+    for edit tons in sea[band.start..band.end] {
+      var in_reach = tons, left = tons
+      if is_scarce {
+        in_reach = row(k => if demand[k] > most { left[k] * most / demand[k] } else { left[k] })
+      }
 
-  var caught = lanes.zeros
-  for age, edit left in sea {
-    liking = gear[age]
-    in_reach = reachable[age]
-    taken = row(k => at_most(effort[k] * liking * in_reach[k], left[k]))
-    left = row(k => left[k] - taken[k])
-    caught = row(k => caught[k] + taken[k])
+      for net in band.nets {
+        effort = @efforts[net]
+        edit caught = @caught[gears.owner(net)]
+        for k in 0..width {
+          taken = at_most(effort[k] * in_reach[k], left[k])
+          left[k] -= taken
+          caught[k] += taken
+        }
+      }
+
+      tons = left
+    }
   }
-
-  row(k => min(u32(caught[k].to_int_clamped(0, units.max_tons)), quota[k]))
 }
 
-// This is one instruction, where `min` of floats is three.
+// This is one instruction, where `min` of floats is three. It gives `there` for the NaN of 0 / 0.
 inline fn at_most(wanted: F32, there: F32) -> F32 {
   if wanted < there { wanted } else { there }
 }
