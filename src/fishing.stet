@@ -7,14 +7,25 @@ import ./units
 
 // Landings are rounded down to whole tons. Fleets aim this little over their quota, so that the
 // floats' own rounding can't leave them a ton short. The excess leaves the sea and isn't landed.
+// With 100 ages, there are 204 roundings of up to 2^-24 each, or 0.000012 in all.
 const aim = 1.00002
+
+// At least 1% of each age can't be caught, and the roundings of this many fleets can't use that up.
+// More fleets are allowed, but their catches are always counted.
+const max_uncounted_fleets = 10_000
+
+// In a season of plenty, no age is overfished, and so every fleet lands exactly its quota.
+pub type Landings = whole_quotas | counted
 
 pub type Fishery {
   fleets: List<Gear>,
   bands: List<Band>,
   catchable_share: F32,
-  efforts: List<Row>,  // scratch space: the share of an age that each net tries to catch
-  caught: List<Row>,   // scratch space, for each fleet
+
+  // The rest is scratch space, which each season overwrites.
+  efforts: List<Row>,               // the share of an age that each net tries to catch
+  total_effort: Row = lanes.zeros,  // of the main nets
+  caught: List<Row>,                // for each fleet
 }
 
 pub fn Fishery.new(biology: Biology, listed: [Fleet]) -> Fishery {
@@ -28,27 +39,41 @@ pub fn Fishery.new(biology: Biology, listed: [Fleet]) -> Fishery {
   }
 }
 
-// `sea` has the tons at each age. `quotas` and `landings` have a row for each fleet.
-pub simd fn Fishery.fish(edit self, edit sea: [Row], quotas: [TonsRow], edit landings: [TonsRow]) {
-  require quotas.size == @fleets.size, landings.size == @fleets.size
+// `sea` has the tons at each age. `quotas` and `landed` have a row for each fleet, and `landed` is
+// only written if the result is `:counted`.
+pub inline fn Fishery.fish(
+  edit self,
+  edit sea: [Row],
+  quotas: [TonsRow],
+  edit landed: [TonsRow],
+) -> Landings {
+  require quotas.size == @fleets.size, landed.size == @fleets.size
 
-  tested claim every fleet in 0..quotas.size, k in 0..width {
-    landings[fleet][k] <= quotas[fleet][k]
+  tested claim if result is :counted {
+    every fleet in 0..quotas.size, k in 0..width { landed[fleet][k] <= quotas[fleet][k] }
   }
 
   tested claim if none_overdrawn(old sea) { none_overdrawn(sea) }
 
   @set_efforts(sea, quotas)
-  @haul(edit sea)
+  if @fleets.size <= max_uncounted_fleets and @has_plenty() {
+    @haul_freely(edit sea)
+    return :whole_quotas
+  }
+
+  @haul_and_count(edit sea)
   for fleet, quota in quotas {
     caught = @caught[fleet]
-    landings[fleet] = row(k => min(u32(caught[k].to_int_clamped(0, units.max_tons)), quota[k]))
+    landed[fleet] = row(k => min(u32(caught[k].to_int_clamped(0, units.max_tons)), quota[k]))
   }
+
+  :counted
 }
 
 // Works out the share of its preferred fish that each fleet has to catch to fill its quota.
 simd fn Fishery.set_efforts(edit self, sea: [Row], quotas: [TonsRow]) {
   hint.no_inline()  // Rows only stay in registers while each function is small.
+  var total = lanes.zeros
   for fleet, gear in @fleets {
     available = gear.available(sea)
     quota = quotas[fleet]
@@ -57,7 +82,24 @@ simd fn Fishery.set_efforts(edit self, sea: [Row], quotas: [TonsRow]) {
     if gear.others > 0.0 {
       @efforts[gears.side_net(fleet)] = row(k => effort[k] * gear.others)
     }
+
+    total = row(k => total[k] + effort[k])
   }
+
+  @total_effort = total
+}
+
+// Returns true if the demand on every age, in every lane, is within the catchable share. No demand
+// is above the total effort, and that's usually enough to go by.
+inline fn Fishery.has_plenty(self) -> Bool {
+  if not lanes.any(k => @total_effort[k] > @catchable_share) { return true }
+  for band in @bands {
+    if not band.is_peak { continue }
+    demand = demand_on(band, @efforts)
+    if lanes.any(k => demand[k] > @catchable_share) { return false }
+  }
+
+  true
 }
 
 // Returns the share of each of a band's ages that the fleets together try to catch.
@@ -71,9 +113,27 @@ inline fn demand_on(band: Band, efforts: [Row]) -> Row {
   demand
 }
 
+// When there's plenty, this leaves the sea as `haul_and_count` would, for half of the work.
+simd fn Fishery.haul_freely(self, edit sea: [Row]) {
+  hint.no_inline()
+  for band in @bands {
+    for edit tons in sea[band.start..band.end] {
+      there = tons
+      var left = tons
+      for net in band.nets {
+        effort = @efforts[net]
+        left = row(k => left[k] - effort[k] * there[k])
+      }
+
+      // A stock can start with subnormal amounts of old fish, and those round very coarsely.
+      tons = row(k => if left[k] > 0.0 { left[k] } else { 0.0 })
+    }
+  }
+}
+
 // Where the fleets together want too much of one age, all are cut back in the same proportion,
 // so that it doesn't matter which is listed first.
-simd fn Fishery.haul(edit self, edit sea: [Row]) {
+simd fn Fishery.haul_and_count(edit self, edit sea: [Row]) {
   hint.no_inline()
   most = @catchable_share
   for edit caught in @caught { caught = lanes.zeros }

@@ -1,3 +1,4 @@
+import sim
 import ./samples
 import ./treaty { CatchablePercent, Range }
 import ./units { Percent, Tons }
@@ -26,7 +27,8 @@ fn season(tons_by_age: [Tons; 3], trips: [Trip], catchable: CatchablePercent = 7
   var fishery = Fishery(biology, fleets)
   var sea: List<Row> = tons_by_age.map(tons => [F32(tons); width])
   var landings = List.filled(trips.size, lanes.no_tons)
-  fishery.fish(edit sea, trips.map(trip => [trip.quota; width]), edit landings)
+  quotas: List<TonsRow> = trips.map(trip => [trip.quota; width])
+  if fishery.fish(edit sea, quotas, edit landings) is :whole_quotas { landings = quotas }
   Season { landed: landings.map(tons => Int(tons[0])), left: sea.map(tons => tons[0]) }
 }
 
@@ -81,4 +83,40 @@ fn expect_honest_season(sea: [Tons; 3], trips: [Trip], catchable: CatchablePerce
   for age, tons in sea {
     expect F32(tons) * (1.0 - rounding - units.fraction(catchable)) <= left[age] <= F32(tons)
   }
+}
+
+// Fishes the same sea twice, the second time beside an empty lane, which forces a count.
+fn expect_count_agrees(tons_by_age: [F32], fleets: [Fleet], wanted: [Tons]) -> Landings {
+  biology = Biology { ..samples.herring().stock, oldest_age: tons_by_age.size }
+  quotas: List<TonsRow> = wanted.map(tons => [tons; width])
+  var fishery = Fishery(biology, fleets), landed = List.filled(fleets.size, lanes.no_tons)
+  var sea: List<Row> = tons_by_age.map(tons => [tons; width])
+  var patchy = sea.map(tons => row(k => if k == width - 1 { F32(0) } else { tons[k] }))
+
+  landings = fishery.fish(edit sea, quotas, edit landed)
+  expected = (if landings is :whole_quotas { quotas } else { landed }).map(tons => tons[0])
+  expect fishery.fish(edit patchy, quotas, edit landed) == :counted
+  expect landed.map(tons => tons[0]) == expected
+  expect patchy.map(tons => tons[0]) == sea.map(tons => tons[0])
+  landings
+}
+
+test "counting the catch changes nothing, with up to 100 ages" (size: u8) {
+  ages = sim.one_of([5, 20, 100])
+  sea = List.filled_by(ages, _ => F32(Sim.below(1_000_000_000)) / 97.0)
+  fleets = List.filled_by(size % 4 + 1, _ => samples.any_fleet(100, ages))
+  _ = expect_count_agrees(sea, fleets, fleets.map(_ => Tons(u32(Sim.below(ages * 500_000)))))
+}
+
+test "a quota is filled even if every rounding goes against the fleet" {
+  // Each old age is just over half of the sum's last place, so that it's always rounded up.
+  sea = List.filled_by(100, age => if age == 0 { F32(1 << 30) } else { F32(64.01) })
+  fleet = Fleet { name: "boats", ages: Range { low: 1, high: 100 } }
+  expect expect_count_agrees(sea, [fleet], [540_000_000]) == :whole_quotas
+}
+
+test "a subnormal amount of fish isn't overdrawn" {
+  sea = [F32(1000), 0.0, 0.0, 0.0, F32.from_bits(3)]
+  fleets = List.filled(4, Fleet { name: "boats", ages: Range { low: 1, high: 5 } })
+  expect expect_count_agrees(sea, fleets, [200, 200, 200, 200]) == :whole_quotas
 }

@@ -35,13 +35,19 @@ pub inline fn owner(net: Net) -> Size { net / 2 }
 
 // A run of ages that meet the same nets. Those are in the order of their fleets, and leave out any
 // that catch nothing.
-pub data Band { start: Size, end: Size, nets: List<Net> }
+pub data Band {
+  start: Size,
+  end: Size,
+  nets: List<Net>,
+  is_peak: Bool,  // If not, there's a peak that every fleet likes at least as much.
+}
 
 pub fn bands(fleets: [Gear], ages: Size) -> List<Band> {
   var found = List<Band>(), start: Size = 0
   for end in 1..=ages {
     if end == ages or fleets.any(gear => gear.start == end or gear.end == end) {
-      found.push(Band { start, end, nets: nets_at(start, fleets) })
+      is_peak = fleets.any(gear => gear.start == start) and fleets.any(gear => gear.end == end)
+      found.push(Band { start, end, nets: nets_at(start, fleets), is_peak })
       start = end
     }
   }

@@ -58,7 +58,7 @@ fn any_biology() -> Biology {
   }
 }
 
-fn any_fleet(share_percent: Percent, oldest_age: Int) -> Fleet {
+pub fn any_fleet(share_percent: Percent, oldest_age: Int) -> Fleet {
   high = 1 + Sim.below(oldest_age)
   low = 1 + Sim.below(high)
   Fleet {

@@ -62,8 +62,11 @@ pub simd fn Simulation.follow(edit self, policy: Policy, record: fn(Year<Row, To
     year.limit = manager.set_limit(latest)
     quotas.split(year.limit, policy.country_shares, edit year.quotas)
     split_among_fleets(year.quotas, @fleet_shares, edit @fleet_quotas)
-    @fishery.fish(edit fish.tons_by_age, @fleet_quotas, edit @landings)
-    total_by_country(@landings, @fleet_shares, edit year.catches)
+    match @fishery.fish(edit fish.tons_by_age, @fleet_quotas, edit @landings) {
+      :whole_quotas => for country, quota in year.quotas { year.catches[country] = quota }
+      :counted => total_by_country(@landings, @fleet_shares, edit year.catches)
+    }
+
     fish.pass_year(spawners, luck.spawning)
     spawners = fish.spawning_tons()
     year.ending_share = row(k => spawners[k] / @drawn.unfished_tons[k])
