@@ -1,5 +1,6 @@
 // fishstock TREATY [--plain] [--follow N]
 import cli
+import cores
 import io
 import system
 import ./briefing
@@ -26,9 +27,12 @@ fn logbooks(draft: Treaty, number: FutureCount) -> Text {
   pages.join("\n")
 }
 
-fn answer(draft: Treaty, options: Options) -> Text uses nothing {
+fn answer(draft: Treaty, options: Options) -> Text {
   if options.follow is some(number) { return logbooks(draft, number) }
-  briefing.write(draft, if options.plain { plain.run(draft) } else { trials.run(draft) })
+  briefing.write(
+    draft,
+    if options.plain { plain.run(draft) } else { trials.run(draft, cores.count()) },
+  )
 }
 
 fn report_error(exit_code: u8, message: Str) -> u8 {

@@ -1,8 +1,11 @@
 // Sums up all of a proposal's futures. Everything is counted in whole numbers, so the order in
 // which the futures are added can't change a figure.
-import sorted/numbers
-import ./treaty { Years }
-import ./units { Hundredths }
+import masks
+import math
+import ./lanes { Row, TonsRow, row, width }
+import ./sieve { Margin, Sieve, Target }
+import ./treaty { Terms, Years }
+import ./units { Hundredths, Tons }
 
 // What one country can expect. Its catch in a future is the average over that future's years.
 pub data Prospect {
@@ -15,7 +18,18 @@ pub data Prospect {
 pub data Outcome { futures: Size, collapses: Size, prospects: List<Prospect> }
   where futures > 0, collapses <= futures
 
-type CountryTally { total_tons: i128 = 0, lean_years: Int = 0, yearly_tons: List<u32> = [] }
+// A country's totals in each of a block's futures. They're whole numbers that floats hold exactly,
+// being at most 1,000 years of a billion tons, and floats need no test for overflow.
+pub type Fortunes { tons: [F64; width], lean_years: Row }
+
+pub fn Fortunes.new() -> Fortunes { Fortunes { tons: [0.0; width], lean_years: lanes.zeros } }
+
+pub inline fn Fortunes.add_year(edit self, caught: TonsRow, lean_below: Tons) {
+  for k in 0..width { @tons[k] += F64(caught[k]) }
+  @lean_years = row(k => if caught[k] < lean_below { @lean_years[k] + 1.0 } else { @lean_years[k] })
+}
+
+type CountryTally { total_tons: i128 = 0, lean_years: Int = 0, poor: Sieve, good: Sieve }
 
 pub type Tally {
   years: Years,
@@ -24,45 +38,68 @@ pub type Tally {
   countries: List<CountryTally>,
 }
 
-pub fn Tally.new(years: Years, countries: Size) -> Tally {
-  Tally { years, countries: List.filled(countries, CountryTally {}) }
+pub fn Tally.new(terms: Terms, countries: Size, margin: Margin) -> Tally {
+  total = terms.futures
+  tenth = (total - 1) / 10
+  country = CountryTally {
+    poor: Sieve(Target { rank: tenth, total, margin }),
+    good: Sieve(Target { rank: total - 1 - tenth, total, margin }),
+  }
+
+  Tally { years: terms.years, countries: List.filled(countries, country) }
 }
 
-// `fortune` gives a country's total catch in this future, and its number of lean years.
-pub fn Tally.add_future(edit self, has_collapsed: Bool, fortune: fn(Int) -> (Int, Int)) {
-  @futures += 1
-  @collapses += Int(has_collapsed)
+// Returns an empty tally, for another core to fill and this one to merge.
+pub fn Tally.branch(self) -> Tally {
+  countries = @countries.map(country => {
+    CountryTally { poor: country.poor.branch(), good: country.good.branch() }
+  })
+
+  Tally { years: @years, countries }
+}
+
+// Adds the futures in a block's first `count` lanes. `collapsed` has a bit for each lane.
+pub simd fn Tally.add_block(edit self, count: Size, collapsed: u64, fortunes: [Fortunes]) {
+  require count <= width
+
+  used = masks.bitmask_x64(k => k < count)
+  @futures += count
+  @collapses += (collapsed & used).count_ones()
+  (years, half) = (F64(@years), F64(@years / 2))
   for index, edit country in @countries {
-    (tons, lean_years) = fortune(index)
-    country.total_tons += tons
-    country.lean_years += lean_years
-    country.yearly_tons.push(u32(rounded_ratio(tons, @years)))
+    fortune = fortunes[index]
+    country.total_tons += Int(math.sum(fortune.tons[..count]))
+    country.lean_years += Int(math.sum(fortune.lean_years[..count]))
+    yearly_tons: TonsRow =
+      row(k => u32(((fortune.tons[k] + half) / years).to_int_clamped(0, units.max_tons)))
+    country.poor.add_row(yearly_tons, used)
+    country.good.add_row(yearly_tons, used)
   }
 }
 
-pub fn Tally.merge(edit self, other: Tally) {
-  @futures += other.futures
-  @collapses += other.collapses
+pub fn Tally.merge(edit self, branch: Tally) {
+  @futures += branch.futures
+  @collapses += branch.collapses
   for index, edit country in @countries {
-    more = other.countries[index]
+    more = branch.countries[index]
     country.total_tons += more.total_tons
     country.lean_years += more.lean_years
-    country.yearly_tons.extend(more.yearly_tons)
+    country.poor.merge(more.poor)
+    country.good.merge(more.good)
   }
 }
 
-pub fn Tally.outcome(self) -> Outcome {
-  prospects = @countries.map(country => {
-    var catches = copy country.yearly_tons
-    numbers.sort_u32s(edit catches)
-    tenth = (catches.size - 1) / 10
-    Prospect {
+// Returns none if the margin was too small to find a percentile.
+pub fn Tally.outcome(edit self) -> Outcome? {
+  var prospects = List<Prospect>()
+  for edit country in @countries {
+    prospects.push(Prospect {
       average_tons: rounded_ratio(country.total_tons, @futures * @years),
-      low_tons: catches[tenth],
-      high_tons: catches[catches.size - 1 - tenth],
+      low_tons: try country.poor.percentile(),
+      high_tons: try country.good.percentile(),
       lean_years: Hundredths.units(rounded_ratio(country.lean_years * 100, @futures)),
-    }
-  })
+    })
+  }
 
   Outcome { futures: @futures, collapses: @collapses, prospects }
 }

@@ -1,16 +1,32 @@
+fn empty_tally(years: Years, futures: Int) -> Tally {
+  terms = Terms { years, futures, collapse_below_percent: 20, max_risk_percent: 5 }
+  Tally(terms, countries: 1, margin: 5.0)
+}
+
+// The other lanes have the same future, and mustn't be counted.
+fn Tally.add_future(edit self, has_collapsed: Bool, catches: [Int], lean_below: Tons) {
+  var fortunes = Fortunes()
+  for tons in catches { fortunes.add_year([Tons(u32(tons)); width], lean_below) }
+  @add_block(1, if has_collapsed { u64.max_value() } else { 0 }, [fortunes])
+}
+
 test "tallies are merged into an average, a range and a count of collapses" {
-  var early = Tally(years: 2, countries: 1), late = Tally(years: 2, countries: 1)
-  for n in 1..=60 { early.add_future(n <= 3, _ => (n * 20, 1)) }
-  for n in 61..=100 { late.add_future(n == 100, _ => (n * 20, 0)) }
+  var late = empty_tally(years: 2, futures: 100)
+  var early = late.branch()
+  for n in 1..=60 { early.add_future(n <= 3, [n * 20, 0], lean_below: 1) }
+  for n in 61..=100 { late.add_future(n == 100, [n * 10, n * 10], lean_below: 1) }
   late.merge(early)
   prospect = Prospect { average_tons: 505, low_tons: 100, high_tons: 910, lean_years: 0.6 }
   expect late.outcome() == Outcome { futures: 100, collapses: 4, prospects: [prospect] }
 }
 
 test "a single future is its own range" {
-  var tally = Tally(years: 1000, countries: 1)
-  tally.add_future(false, _ => (1000 * units.max_tons - 1, 1000))
   most = units.max_tons
-  expect tally.outcome().prospects
-    == [Prospect { average_tons: most, low_tons: most, high_tons: most, lean_years: 1000 }]
+  (short_years, tons) = each((1, most), (500, most), (501, most - 1), (1000, most - 1))
+  var tally = empty_tally(years: 1000, futures: 1)
+  catches = List.filled_by(1000, year => most - Int(year < short_years))
+  tally.add_future(false, catches, lean_below: units.max_tons)
+  lean_years = Hundredths.units(short_years * 100)
+  prospect = Prospect { average_tons: tons, low_tons: tons, high_tons: tons, lean_years }
+  expect tally.outcome() == Outcome { futures: 1, collapses: 0, prospects: [prospect] }
 }

@@ -4,25 +4,50 @@
 import math { tau }
 import random
 import ./logbook { Year }
-import ./outcome { Outcome, Tally }
-import ./treaty { Biology, Fleet, Proposal, RateRule, Rule, Treaty }
-import ./units { BasisPoints, Percent, Tons, fraction }
+import ./outcome { Outcome, Prospect }
+import ./treaty { Biology, Fleet, Proposal, RateRule, Rule, Terms, Treaty }
+import ./units { BasisPoints, Hundredths, Percent, Tons, fraction }
 
 pub fn run(draft: Treaty) -> List<Outcome> {
-  collapse_below = fraction(draft.terms.collapse_below_percent)
-  draft.proposals.map(proposal => {
-    var tally = Tally(draft.terms.years, draft.countries.size)
-    for future in 0..draft.terms.futures {
-      years = follow(draft, proposal, future)
-      tally.add_future(years.any(year => year.ending_share < collapse_below), country => {
-        catches = years.map(year => Int(year.catches[country]))
-        (catches.sum(), catches.count(tons => tons < draft.countries[country].lean_below_tons))
-      })
-    }
-
-    tally.outcome()
-  })
+  draft.proposals.map(proposal => try_proposal(draft, proposal))
 }
+
+// One country's catches, with each future's yearly average.
+type Ledger { tons: i128 = 0, lean_years: Int = 0, averages: List<u32> = [] }
+
+fn try_proposal(draft: Treaty, proposal: Proposal) -> Outcome {
+  terms = draft.terms
+  var collapses = 0, ledgers = List.filled(draft.countries.size, Ledger {})
+  for future in 0..terms.futures {
+    years = follow(draft, proposal, future)
+    collapses += Int(years.any(year => year.ending_share < fraction(terms.collapse_below_percent)))
+    for country, edit ledger in ledgers {
+      catches = years.map(year => Int(year.catches[country]))
+      ledger.tons += catches.sum()
+      ledger.lean_years += catches.count(tons => tons < draft.countries[country].lean_below_tons)
+      ledger.averages.push(u32(nearest(catches.sum(), terms.years)))
+    }
+  }
+
+  Outcome {
+    futures: terms.futures,
+    collapses,
+    prospects: ledgers.map(ledger => ledger.prospect(terms)),
+  }
+}
+
+fn Ledger.prospect(self, terms: Terms) -> Prospect {
+  ranked = @averages.sorted()
+  tenth = (ranked.size - 1) / 10
+  Prospect {
+    average_tons: nearest(@tons, terms.futures * terms.years),
+    low_tons: ranked[tenth],
+    high_tons: ranked[ranked.size - 1 - tenth],
+    lean_years: Hundredths.units(nearest(@lean_years * 100, terms.futures)),
+  }
+}
+
+fn nearest(total: i128, count: Int) -> Int { Int((total + count / 2) / count) }
 
 pub fn follow(draft: Treaty, proposal: Proposal, future: Size) -> List<Year<F32, Tons>> {
   biology = draft.stock

@@ -1,60 +1,91 @@
 // Tries every proposal on every future, on all cores.
+import masks
 import parallel
 import ./futures
-import ./lanes { row, width }
-import ./outcome { Outcome, Tally }
+import ./lanes { width }
+import ./outcome { Fortunes, Outcome, Tally }
+import ./sieve { Margin }
 import ./simulation { Policy, Simulation }
-import ./treaty { Treaty }
+import ./treaty { Proposal, Treaty }
 import ./units
 
-// There are many more parts than cores, so that the cores finish together.
-const parts = 64
+// At this margin, a sieve misses a few times in a million.
+const usual_margin = 5.0
 
-// Returns an outcome for each proposal.
-pub fn run(draft: Treaty) -> List<Outcome> uses nothing {
-  terms = draft.terms
-  policies = draft.proposals.map(proposal => Policy(draft, proposal))
-  tallies = parallel.fold(
-    terms.futures.ceil_div(width),
-    parts,
-    List.filled(draft.proposals.size, Tally(terms.years, draft.countries.size)),
-    (edit part, block) => {
-      first = block * width
-      var model = Simulation(draft, futures.draw(terms, draft.stock, draft.survey, first))
-      used_lanes = min(width, terms.futures - first)
-      for index, policy in policies {
-        try_proposal(draft, policy, edit model, used_lanes, edit part[index])
-      }
-    },
-    (edit total, take part) => {
-      for index, edit tally in total { tally.merge(part[index]) }
-    },
-  )
-  parallel.map(tallies, tally => tally.outcome())
+pub type CoreCount = Int where it >= 1
+
+// Returns an outcome for each proposal. `cores` and `margin` only change the time and the memory.
+pub fn run(draft: Treaty, cores: CoreCount = 1, margin: Margin = usual_margin) -> List<Outcome> {
+  var tallies = tally_all(draft, cores, margin), outcomes = List<Outcome>()
+  for index, edit tally in tallies {
+    outcomes.push(tally.outcome() else retry(draft, draft.proposals[index], cores, margin))
+  }
+
+  outcomes
 }
 
-data Fortunes { tons: [Int; width] = [0; width], lean_years: [u32; width] = [0; width] }
+// A wide enough margin keeps every catch, so this can't go on forever.
+fn retry(draft: Treaty, proposal: Proposal, cores: CoreCount, too_small: Margin) -> Outcome {
+  run(Treaty { ..draft, proposals: [proposal] }, cores, 2.0 * too_small + 1.0)[0]
+}
 
+// `next` is the first future that no job has taken. There's a tally for each proposal.
+type Agenda { next: Size = 0, tallies: List<Tally> }
+type Job { start: Size, end: Size, tallies: List<Tally> }
+
+fn tally_all(draft: Treaty, cores: CoreCount, margin: Margin) -> List<Tally> {
+  policies = draft.proposals.map(proposal => Policy(draft, proposal))
+  empty = Tally(draft.terms, draft.countries.size, margin)
+  parallel.work_through(
+    Agenda { tallies: List.filled(policies.size, empty) },
+    at_once: cores,
+    next: (edit agenda) => agenda.take_job(draft.terms.futures, cores),
+    run: (take job) => carry_out(job, draft, policies),
+    finish: (edit agenda, take branches) => {
+      for index, edit tally in agenda.tallies { tally.merge(branches[index]) }
+    },
+  ).tallies
+}
+
+// Early jobs are small because their sieves still keep most catches, and late ones so that the
+// cores finish together.
+fn Agenda.take_job(edit self, total: Size, cores: CoreCount) -> Job? {
+  start = @next
+  if start == total { return none }
+  blocks = 1 + min(start, total - start) / width / cores / 4
+  @next = min(start + blocks * width, total)
+  Job { start, end: @next, tallies: @tallies.map(tally => tally.branch()) }
+}
+
+fn carry_out(take job: Job, draft: Treaty, policies: [Policy]) -> List<Tally> uses nothing {
+  var fortunes = List.filled(draft.countries.size, Fortunes())
+  for first in job.start..job.end by width {
+    var model = Simulation(draft, futures.draw(draft.terms, draft.stock, draft.survey, first))
+    for index, policy in policies {
+      collapsed = try_proposal(draft, policy, edit model, edit fortunes)
+      job.tallies[index].add_block(min(width, job.end - first), collapsed, fortunes)
+    }
+  }
+
+  job.tallies
+}
+
+// Sets each country's fortunes, and returns a bit for each lane whose stock collapsed.
 simd fn try_proposal(
   draft: Treaty,
   policy: Policy,
   edit model: Simulation,
-  used_lanes: Int,
-  edit tally: Tally,
-) {
+  edit fortunes: [Fortunes],
+) -> u64 {
   collapse_below = units.fraction(draft.terms.collapse_below_percent)
-  var collapsed = [u32(0); width], fortunes = List.filled(draft.countries.size, Fortunes {})
+  var collapsed: u64 = 0
+  for edit fortune in fortunes { fortune = Fortunes() }
   model.follow(policy, year => {
-    collapsed = row(k => collapsed[k] | u32(year.ending_share[k] < collapse_below))
+    collapsed |= masks.bitmask_x64(k => year.ending_share[k] < collapse_below)
     for country, edit fortune in fortunes {
-      caught = year.catches[country]
-      lean_below = draft.countries[country].lean_below_tons
-      fortune.tons = row(k => fortune.tons[k] + caught[k])
-      fortune.lean_years = row(k => fortune.lean_years[k] + u32(caught[k] < lean_below))
+      fortune.add_year(year.catches[country], draft.countries[country].lean_below_tons)
     }
   })
 
-  for k in 0..used_lanes {
-    tally.add_future(collapsed[k] != 0, i => (fortunes[i].tons[k], fortunes[i].lean_years[k]))
-  }
+  collapsed
 }

@@ -1,7 +1,8 @@
+import sim
 import ./outcome { Prospect }
 import ./plain
 import ./samples
-import ./treaty { FixedRule, Proposal, Range }
+import ./treaty { FixedRule, Range, Terms }
 
 fn with_fixed_limit(tons: units.Tons) -> Treaty {
   var draft = samples.herring()
@@ -47,4 +48,29 @@ test "a proposal's outcome doesn't depend on what else is proposed" {
   var draft = samples.herring()
   draft.terms.futures = 21
   expect run(Treaty { ..draft, proposals: [draft.proposals[5]] }) == [run(draft)[5]]
+}
+
+test "a percentile that's missed is found on another try" {
+  var draft = samples.herring()
+  (draft.terms.years, draft.terms.futures) = (2, 700)
+  draft.proposals.truncate(3)
+  var tallies = tally_all(draft, cores: 1, margin: 0.0)
+  expect tallies[2].outcome() is none
+  expect run(draft, cores: each(1, 3), margin: 0.0) == plain.run(draft)
+}
+
+test "jobs that overlap may finish in any order" (seed: Int) {
+  var draft = samples.herring()
+  draft.terms = Terms { ..draft.terms, years: 1, futures: 300, seed }
+  draft.proposals = [draft.proposals[2]]
+  policies = [Policy(draft, draft.proposals[0])]
+  var agenda = Agenda { tallies: [Tally(draft.terms, 3, usual_margin)] }, running = List<Job>()
+  loop {
+    while running.size < 3 and agenda.take_job(300, cores: 3) is some(job) { running.push(job) }
+    if running.is_empty() { break }
+    branches = carry_out(running.remove(Sim.below(running.size)), draft, policies)
+    agenda.tallies[0].merge(branches[0])
+  }
+
+  expect agenda.tallies[0].outcome() == run(draft)[0]
 }
