@@ -39,19 +39,9 @@ pub fn Fishery.new(biology: Biology, listed: [Fleet]) -> Fishery {
   }
 }
 
-// `sea` has the tons at each age. `quotas` and `landed` have a row for each fleet, and `landed` is
-// only written if the result is `:counted`.
-pub inline fn Fishery.fish(
-  edit self,
-  edit sea: [Row],
-  quotas: [TonsRow],
-  edit landed: [TonsRow],
-) -> Landings {
-  require quotas.size == @fleets.size, landed.size == @fleets.size
-
-  tested claim if result is :counted {
-    every fleet in 0..quotas.size, k in 0..width { landed[fleet][k] <= quotas[fleet][k] }
-  }
+// `sea` has the tons at each age, and `quotas` has a row for each fleet.
+pub inline fn Fishery.fish(edit self, edit sea: [Row], quotas: [Row]) -> Landings {
+  require quotas.size == @fleets.size
 
   tested claim if none_overdrawn(old sea) { none_overdrawn(sea) }
 
@@ -62,22 +52,25 @@ pub inline fn Fishery.fish(
   }
 
   @haul_and_count(edit sea)
-  for fleet, quota in quotas {
-    caught = @caught[fleet]
-    landed[fleet] = row(k => min(u32(caught[k].to_int_clamped(0, units.max_tons)), quota[k]))
-  }
-
   :counted
 }
 
+// Returns what a fleet landed in the last season, if that was `:counted`.
+pub inline fn Fishery.landed(self, fleet: Size, quota: TonsRow) -> TonsRow {
+  tested claim every k in 0..width { result[k] <= quota[k] }
+
+  caught = lanes.whole_tons(@caught[fleet])
+  row(k => min(caught[k], quota[k]))
+}
+
 // Works out the share of its preferred fish that each fleet has to catch to fill its quota.
-simd fn Fishery.set_efforts(edit self, sea: [Row], quotas: [TonsRow]) {
+simd fn Fishery.set_efforts(edit self, sea: [Row], quotas: [Row]) {
   hint.no_inline()  // Rows only stay in registers while each function is small.
   var total = lanes.zeros
   for fleet, gear in @fleets {
     available = gear.available(sea)
     quota = quotas[fleet]
-    effort = row(k => at_most(F32(quota[k]) * aim / available[k], 1.0))
+    effort = row(k => at_most(quota[k] * aim / available[k], 1.0))
     @efforts[gears.main_net(fleet)] = effort
     if gear.others > 0.0 {
       @efforts[gears.side_net(fleet)] = row(k => effort[k] * gear.others)

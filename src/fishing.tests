@@ -10,6 +10,15 @@ data Trip { quota: Tons, from: SmallAge = 1, to: SmallAge = 3, others: Percent =
 
 data Season { landed: List<Int>, left: List<F32> }
 
+// Returns what each fleet lands in lane 0.
+fn Fishery.fish_for(edit self, quotas: [Tons], edit sea: [Row]) -> (Landings, List<Tons>) {
+  if @fish(edit sea, quotas.map(tons => [F32(tons); width])) is :whole_quotas {
+    return (:whole_quotas, copy quotas)
+  }
+
+  (:counted, List.filled_by(quotas.size, fleet => @landed(fleet, [quotas[fleet]; width])[0]))
+}
+
 fn season(tons_by_age: [Tons; 3], trips: [Trip], catchable: CatchablePercent = 75) -> Season {
   biology = Biology {
     ..samples.herring().stock,
@@ -26,10 +35,8 @@ fn season(tons_by_age: [Tons; 3], trips: [Trip], catchable: CatchablePercent = 7
 
   var fishery = Fishery(biology, fleets)
   var sea: List<Row> = tons_by_age.map(tons => [F32(tons); width])
-  var landings = List.filled(trips.size, lanes.no_tons)
-  quotas: List<TonsRow> = trips.map(trip => [trip.quota; width])
-  if fishery.fish(edit sea, quotas, edit landings) is :whole_quotas { landings = quotas }
-  Season { landed: landings.map(tons => Int(tons[0])), left: sea.map(tons => tons[0]) }
+  (_, landings) = fishery.fish_for(trips.map(trip => trip.quota), edit sea)
+  Season { landed: landings.map(tons => Int(tons)), left: sea.map(tons => tons[0]) }
 }
 
 fn Season.rounded(self) -> Season { Season { ..self, left: @left.map(tons => tons.round()) } }
@@ -86,17 +93,14 @@ fn expect_honest_season(sea: [Tons; 3], trips: [Trip], catchable: CatchablePerce
 }
 
 // Fishes the same sea twice, the second time beside an empty lane, which forces a count.
-fn expect_count_agrees(tons_by_age: [F32], fleets: [Fleet], wanted: [Tons]) -> Landings {
+fn expect_count_agrees(tons_by_age: [F32], fleets: [Fleet], quotas: [Tons]) -> Landings {
   biology = Biology { ..samples.herring().stock, oldest_age: tons_by_age.size }
-  quotas: List<TonsRow> = wanted.map(tons => [tons; width])
-  var fishery = Fishery(biology, fleets), landed = List.filled(fleets.size, lanes.no_tons)
+  var fishery = Fishery(biology, fleets)
   var sea: List<Row> = tons_by_age.map(tons => [tons; width])
   var patchy = sea.map(tons => row(k => if k == width - 1 { F32(0) } else { tons[k] }))
 
-  landings = fishery.fish(edit sea, quotas, edit landed)
-  expected = (if landings is :whole_quotas { quotas } else { landed }).map(tons => tons[0])
-  expect fishery.fish(edit patchy, quotas, edit landed) == :counted
-  expect landed.map(tons => tons[0]) == expected
+  (landings, landed) = fishery.fish_for(quotas, edit sea)
+  expect fishery.fish_for(quotas, edit patchy) == (:counted, landed)
   expect patchy.map(tons => tons[0]) == sea.map(tons => tons[0])
   landings
 }

@@ -40,12 +40,23 @@ pub inline fn row<T: Plain + Value>(value: pure fn(Int) -> T) -> [T; width] {
 
 pub inline fn any(test: pure fn(Int) -> Bool) -> Bool { masks.bitmask_x64(k => test(k)) != 0 }
 
+// Rounds down.
+pub inline fn whole_tons(tons: Row) -> TonsRow {
+  row(k => u32(tons[k].to_int_clamped(0, units.max_tons)))
+}
+
+pub inline fn largest(tons: TonsRow) -> Tons {
+  var most: Tons = 0
+  for k in 0..width { most = max(most, tons[k]) }
+  most
+}
+
 pub inline fn add_tons(a: TonsRow, b: TonsRow) -> TonsRow {
   sums: [u32; width] = row(k => a[k] + b[k])
-  var largest: u32 = 0
-  for k in 0..width { largest = max(largest, sums[k]) }
+  var most: u32 = 0
+  for k in 0..width { most = max(most, sums[k]) }
 
   // Guarding each lane's range would take scalar code, so only the largest is guarded.
-  bound = Tons(largest)
+  bound = Tons(most)
   row(k => min(sums[k], bound))
 }

@@ -188,7 +188,7 @@ fn estimate(rate: RateRule, surveys: [F32]) -> F32 {
   recent.sum() / F32(recent.size)
 }
 
-fn split(limit: Tons, percents: [Percent]) -> List<Tons> {
+pub fn split(limit: Tons, percents: [Percent]) -> List<Tons> {
   shares = percents.map(units.basis_points)
   List.filled_by(shares.size, party => u32(quota(limit, shares, party)))
 }

@@ -82,7 +82,7 @@ fn any_rule() -> Rule {
   })
 }
 
-fn any_shares(count: Int) -> List<Percent> {
+pub fn any_shares(count: Int) -> List<Percent> {
   var shares = List<Percent>(), left = units.whole
   for _ in 1..count {
     share = Sim.below(left + 1)

@@ -1,8 +1,9 @@
 // The yearly round of survey, limit, quotas, fishing and breeding, for a block of futures.
+import hint
+import ./allotment { FleetQuotas, Sharing }
 import ./fishing { Fishery }
 import ./futures { Futures }
 import ./lanes { Row, TonsRow, row }
-import ./quotas { Shares }
 import ./rules { Manager }
 import ./stock { Stock }
 import ./survey { Survey }
@@ -10,10 +11,11 @@ import ./treaty { Proposal, Rule, Treaty }
 import ./logbook { Year }
 
 // What a proposal decides, in the form that the yearly round needs.
-pub type Policy { rule: Rule, country_shares: Shares }
+pub type Policy { rule: Rule, sharing: Sharing }
 
 pub fn Policy.new(draft: Treaty, proposal: Proposal) -> Policy {
-  Policy { rule: proposal.rule, country_shares: quotas.shares(draft.shares_under(proposal)) }
+  fleet_shares = draft.countries.map(country => country.fleets.map(fleet => fleet.share_percent))
+  Policy { rule: proposal.rule, sharing: Sharing(draft.shares_under(proposal), fleet_shares) }
 }
 
 // All that's the same under every proposal, which is worked out once for a block of futures.
@@ -21,11 +23,10 @@ pub type Simulation {
   drawn: Futures,
   starting_stock: Stock,
   fishery: Fishery,
-  fleet_shares: List<Shares>,
+  fleet_counts: List<Size>,  // for each country
 
   // The rest is scratch space, which each year overwrites.
-  fleet_quotas: List<TonsRow>,
-  landings: List<TonsRow>,
+  fleet_quotas: FleetQuotas,
   year: Year<Row, TonsRow>,
 }
 
@@ -35,11 +36,8 @@ pub fn Simulation.new(draft: Treaty, take drawn: Futures) -> Simulation {
     starting_stock: Stock(draft.stock, drawn),
     drawn,
     fishery: Fishery(draft.stock, fleets),
-    fleet_shares: draft.countries.map(country => {
-      quotas.shares(country.fleets.map(fleet => fleet.share_percent))
-    }),
-    fleet_quotas: List.filled(fleets.size, lanes.no_tons),
-    landings: List.filled(fleets.size, lanes.no_tons),
+    fleet_counts: draft.countries.map(country => country.fleets.size),
+    fleet_quotas: FleetQuotas(fleets.size),
     year: Year {
       spawners: lanes.zeros,
       surveyed: lanes.zeros,
@@ -60,11 +58,10 @@ pub simd fn Simulation.follow(edit self, policy: Policy, record: fn(Year<Row, To
     latest = Survey(spawners, luck.survey_error)
     year.surveyed = latest.tons
     year.limit = manager.set_limit(latest)
-    quotas.split(year.limit, policy.country_shares, edit year.quotas)
-    split_among_fleets(year.quotas, @fleet_shares, edit @fleet_quotas)
-    match @fishery.fish(edit fish.tons_by_age, @fleet_quotas, edit @landings) {
+    policy.sharing.allot(year.limit, edit year.quotas, edit @fleet_quotas)
+    match @fishery.fish(edit fish.tons_by_age, @fleet_quotas.as_floats) {
       :whole_quotas => for country, quota in year.quotas { year.catches[country] = quota }
-      :counted => total_by_country(@landings, @fleet_shares, edit year.catches)
+      :counted => total_by_country(@fishery, @fleet_quotas, @fleet_counts, edit year.catches)
     }
 
     fish.pass_year(spawners, luck.spawning)
@@ -74,24 +71,21 @@ pub simd fn Simulation.follow(edit self, policy: Policy, record: fn(Year<Row, To
   }
 }
 
-inline fn split_among_fleets(
-  national: [TonsRow],
-  fleet_shares: [Shares],
-  edit by_fleet: [TonsRow],
+simd fn total_by_country(
+  fishery: Fishery,
+  quotas: FleetQuotas,
+  fleet_counts: [Size],
+  edit catches: [TonsRow],
 ) {
+  hint.no_inline()
   var first = 0
-  for country, shares in fleet_shares {
-    quotas.split(national[country], shares, edit by_fleet[first..first + shares.size])
-    first += shares.size
-  }
-}
-
-inline fn total_by_country(by_fleet: [TonsRow], fleet_shares: [Shares], edit national: [TonsRow]) {
-  var first = 0
-  for country, shares in fleet_shares {
+  for country, count in fleet_counts {
     var total = lanes.no_tons
-    for tons in by_fleet[first..first + shares.size] { total = lanes.add_tons(total, tons) }
-    national[country] = total
-    first += shares.size
+    for fleet in first..first + count {
+      total = lanes.add_tons(total, fishery.landed(fleet, quotas.in_whole_tons(fleet)))
+    }
+
+    catches[country] = total
+    first += count
   }
 }
