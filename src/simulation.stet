@@ -52,21 +52,22 @@ pub fn Simulation.new(draft: Treaty, take drawn: Futures) -> Simulation {
 pub simd fn Simulation.follow(edit self, policy: Policy, record: fn(Year<Row, TonsRow>)) {
   var fish = copy @starting_stock, manager = Manager(policy.rule)
   edit year = @year
-  var spawners = fish.spawning_tons()
-  for luck in @drawn.years {
-    year.spawners = spawners
-    latest = Survey(spawners, luck.survey_error)
+  for index, luck in @drawn.years {
+    year.spawners = fish.spawners
+    latest = Survey(fish.spawners, luck.survey_error)
     year.surveyed = latest.tons
-    year.limit = manager.set_limit(latest)
-    policy.sharing.allot(year.limit, edit year.quotas, edit @fleet_quotas)
+    if index == 0 or policy.rule is not :fixed(_) {
+      year.limit = manager.set_limit(latest)
+      policy.sharing.allot(year.limit, edit year.quotas, edit @fleet_quotas)
+    }
+
     match @fishery.fish(edit fish.tons_by_age, @fleet_quotas.as_floats) {
       :whole_quotas => for country, quota in year.quotas { year.catches[country] = quota }
       :counted => total_by_country(@fishery, @fleet_quotas, @fleet_counts, edit year.catches)
     }
 
-    fish.pass_year(spawners, luck.spawning)
-    spawners = fish.spawning_tons()
-    year.ending_share = row(k => spawners[k] / @drawn.unfished_tons[k])
+    fish.pass_year(luck.spawning)
+    year.ending_share = fish.spawner_share
     record(year)
   }
 }

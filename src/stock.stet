@@ -1,5 +1,6 @@
 // The true stock: how fish grow, die and breed. Each list has an item for each age from 1 up, and
 // the last is for all that are at least the oldest age.
+import hint
 import ./futures { Futures }
 import ./lanes { Row, row }
 import ./treaty { Biology }
@@ -11,15 +12,22 @@ const trace_tons = 1e-20
 pub type Stock {
   pub tons_by_age: List<Row>,
   yearly_factor: List<Row>,  // what a ton of fish becomes in a year, by growing and by dying
-  maturity: List<F32>,
+  maturity: Maturity,
   unfished_tons: Row,
   unfished_young: Row,
   steepness: Row,
+
+  // These are as the year began, before any fishing.
+  pub readonly spawners: Row,
+  pub readonly spawner_share: Row,  // of the unfished stock's
 }
+
+// The ages from index `start` on spawn in the given `shares`, and all older fish spawn.
+type Maturity { start: Size, shares: List<F32> }
 
 // The stock starts with the mix of ages that it would have if it were never fished.
 pub simd fn Stock.new(biology: Biology, drawn: Futures) -> Stock {
-  maturity = List.filled_by(biology.oldest_age, i => mature_share(biology, i + 1))
+  maturity = Maturity(biology)
   yearly_factor = yearly_factors(biology.oldest_age, drawn)
 
   // This is the stock that one ton of young each year would build up.
@@ -31,12 +39,13 @@ pub simd fn Stock.new(biology: Biology, drawn: Futures) -> Stock {
 
   tons_by_age[oldest] = row(k => tons_by_age[oldest][k] / drawn.natural_death[k])
 
-  spawners = mature_tons(tons_by_age, maturity)
-  unfished_young = row(k => drawn.unfished_tons[k] / spawners[k])
+  spawners_per_young = maturity.spawners_in(tons_by_age)
+  unfished_young = row(k => drawn.unfished_tons[k] / spawners_per_young[k])
   for edit tons in tons_by_age {
     tons = row(k => tons[k] * unfished_young[k] * drawn.starting_share[k])
   }
 
+  spawners = maturity.spawners_in(tons_by_age)
   Stock {
     tons_by_age,
     yearly_factor,
@@ -44,24 +53,27 @@ pub simd fn Stock.new(biology: Biology, drawn: Futures) -> Stock {
     unfished_tons: drawn.unfished_tons,
     unfished_young,
     steepness: drawn.steepness,
+    spawners,
+    spawner_share: row(k => spawners[k] / drawn.unfished_tons[k]),
   }
 }
 
-pub inline fn Stock.spawning_tons(self) -> Row { mature_tons(@tons_by_age, @maturity) }
-
-// Ages the fish by a year, and adds the young of `spawners`.
-pub simd fn Stock.pass_year(edit self, spawners: Row, luck: Row) {
-  var arriving = row(k => {
-    @unfished_young[k] * young_share(spawners[k] / @unfished_tons[k], @steepness[k]) * luck[k]
-  })
-
+// Ages the fish by a year, and adds the young of the year's spawners.
+pub simd fn Stock.pass_year(edit self, luck: Row) {
+  hint.no_inline()
+  var arriving =
+    row(k => @unfished_young[k] * young_share(@spawner_share[k], @steepness[k]) * luck[k])
   oldest = @tons_by_age.size - 1
-  for i, edit tons in @tons_by_age {
+  for i, edit tons in @tons_by_age[..oldest] {
     leaving = row(k => tons[k] * @yearly_factor[i][k])
-    if i == oldest { arriving = row(k => arriving[k] + leaving[k]) }
     tons = without_traces(arriving)
     arriving = leaving
   }
+
+  edit elders = @tons_by_age[oldest]
+  elders = without_traces(row(k => arriving[k] + elders[k] * @yearly_factor[oldest][k]))
+  @spawners = @maturity.spawners_in(@tons_by_age)
+  @spawner_share = row(k => @spawners[k] / @unfished_tons[k])
 }
 
 inline fn without_traces(tons: Row) -> Row {
@@ -74,18 +86,20 @@ inline fn young_share(spawner_share: F32, steepness: F32) -> F32 {
 }
 
 // It rises in even steps, from none in the year before the first spawning age.
-fn mature_share(biology: Biology, age: Int) -> F32 {
+fn Maturity.new(biology: Biology) -> Maturity {
   steps = biology.full_spawning_age - biology.first_spawning_age + 1
-  F32((age - biology.first_spawning_age + 1).clamp(0, steps)) / F32(steps)
+  shares = List.filled_by(steps - 1, i => F32(i + 1) / F32(steps))
+  Maturity { start: biology.first_spawning_age - 1, shares }
 }
 
-inline fn mature_tons(tons_by_age: [Row], maturity: [F32]) -> Row {
+inline fn Maturity.spawners_in(self, tons_by_age: [Row]) -> Row {
   var total = lanes.zeros
-  for i, tons in tons_by_age {
-    share = maturity[i]
+  for i, share in @shares {
+    tons = tons_by_age[@start + i]
     total = row(k => total[k] + tons[k] * share)
   }
 
+  for tons in tons_by_age[@start + @shares.size..] { total = row(k => total[k] + tons[k]) }
   total
 }
 

@@ -22,7 +22,7 @@ fn small_stock(starting_share: F32) -> Stock {
 }
 
 fn Stock.wait(edit self, years: Int, luck: F32 = 1.0) {
-  for _ in 0..years { @pass_year(@spawning_tons(), [luck; width]) }
+  for _ in 0..years { @pass_year([luck; width]) }
 }
 
 fn Stock.has_about(self, expected: [F32; 3]) -> Bool {
@@ -33,7 +33,7 @@ test "an unfished stock has the ages worked out by hand, and keeps them" {
   var fish = small_stock(1.0)
   fish.wait(each(0, 1, 50))
   expect fish.has_about([256.0, 432.0, 686.0])
-  expect fish.spawning_tons()[0].is_near(902.0, 0.01)
+  expect fish.spawners[0].is_near(902.0, 0.01)
 }
 
 test "steepness is the share of the young that a fifth of the spawners have" {
