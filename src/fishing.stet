@@ -1,7 +1,7 @@
 // One season, in which each fleet tries to fill its quota from the ages that it prefers.
 import hint
 import ./gears { Band, Gear }
-import ./lanes { Row, TonsRow, row, width }
+import ./lanes { Row, TonsRow, at_most, row, width }
 import ./treaty { Biology, Fleet }
 import ./units
 
@@ -152,11 +152,6 @@ simd fn Fishery.haul_and_count(edit self, edit sea: [Row]) {
       tons = left
     }
   }
-}
-
-// This is one instruction, where `min` of floats is three. It gives `there` for the NaN of 0 / 0.
-inline fn at_most(wanted: F32, there: F32) -> F32 {
-  if wanted < there { wanted } else { there }
 }
 
 spec fn none_overdrawn(sea: [Row]) -> Bool {

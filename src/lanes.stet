@@ -38,7 +38,17 @@ pub inline fn row<T: Plain + Value>(value: pure fn(Int) -> T) -> [T; width] {
   values
 }
 
-pub inline fn any(test: pure fn(Int) -> Bool) -> Bool { masks.bitmask_x64(k => test(k)) != 0 }
+// It tests a vector at a time, since a mask of all 64 lanes would first be packed into bytes.
+pub inline fn any(test: pure fn(Int) -> Bool) -> Bool {
+  var found: u16 = 0
+  for vector in 0..width / 16 { found |= masks.bitmask_x16(k => test(16 * vector + k)) }
+  found != 0
+}
+
+// This is one instruction, where `min` of floats is three. It gives `most` if `value` is NaN.
+pub inline fn at_most(value: F32, most: F32) -> F32 {
+  if value < most { value } else { most }
+}
 
 // Rounds down.
 pub inline fn whole_tons(tons: Row) -> TonsRow {

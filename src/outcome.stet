@@ -25,7 +25,7 @@ pub type Fortunes { tons: [F64; width], lean_years: Row }
 pub fn Fortunes.new() -> Fortunes { Fortunes { tons: [0.0; width], lean_years: lanes.zeros } }
 
 pub inline fn Fortunes.add_year(edit self, caught: TonsRow, lean_below: Tons) {
-  for k in 0..width { @tons[k] += F64(caught[k]) }
+  for k in 0..width { @tons[k] += F64(i32(caught[k])) }  // An i32 converts faster.
   @lean_years = row(k => if caught[k] < lean_below { @lean_years[k] + 1.0 } else { @lean_years[k] })
 }
 

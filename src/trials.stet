@@ -2,7 +2,7 @@
 import masks
 import parallel
 import ./futures
-import ./lanes { width }
+import ./lanes { at_most, row, width }
 import ./outcome { Fortunes, Outcome, Tally }
 import ./sieve { Margin }
 import ./simulation { Policy, Simulation }
@@ -78,14 +78,14 @@ simd fn try_proposal(
   edit fortunes: [Fortunes],
 ) -> u64 {
   collapse_below = units.fraction(draft.terms.collapse_below_percent)
-  var collapsed: u64 = 0
+  var lowest_share = [F32.infinity(); width]
   for edit fortune in fortunes { fortune = Fortunes() }
   model.follow(policy, year => {
-    collapsed |= masks.bitmask_x64(k => year.ending_share[k] < collapse_below)
+    lowest_share = row(k => at_most(year.ending_share[k], lowest_share[k]))
     for country, edit fortune in fortunes {
       fortune.add_year(year.catches[country], draft.countries[country].lean_below_tons)
     }
   })
 
-  collapsed
+  masks.bitmask_x64(k => lowest_share[k] < collapse_below)
 }
