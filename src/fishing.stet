@@ -1,6 +1,6 @@
 // One season, in which each fleet tries to fill its quota from the ages that it prefers.
 import hint
-import ./gears { Band, Gear }
+import ./gears { Band, Gear, Net }
 import ./lanes { Row, TonsRow, at_most, row, width }
 import ./treaty { Biology, Fleet }
 import ./units
@@ -110,17 +110,30 @@ inline fn demand_on(band: Band, efforts: [Row]) -> Row {
 simd fn Fishery.haul_freely(self, edit sea: [Row]) {
   hint.no_inline()
   for band in @bands {
-    for edit tons in sea[band.start..band.end] {
-      there = tons
-      var left = tons
-      for net in band.nets {
-        effort = @efforts[net]
-        left = row(k => left[k] - effort[k] * there[k])
-      }
-
-      // A stock can start with subnormal amounts of old fish, and those round very coarsely.
-      tons = row(k => if left[k] > 0.0 { left[k] } else { 0.0 })
+    // Two ages at a time share the loads and the loop's own work.
+    var age = band.start
+    while age + 2 <= band.end {
+      take_freely<2>(edit sea[age..age + 2], band.nets, @efforts)
+      age += 2
     }
+
+    if age < band.end { take_freely<1>(edit sea[age..age + 1], band.nets, @efforts) }
+  }
+}
+
+inline fn take_freely<n>(edit ages: [Row], nets: [Net], efforts: [Row]) {
+  require ages.size == n
+
+  var there = [lanes.zeros; n], left = [lanes.zeros; n]
+  for i in 0..n { (there[i], left[i]) = (ages[i], ages[i]) }
+  for net in nets {
+    effort = efforts[net]
+    for i in 0..n { left[i] = row(k => left[i][k] - effort[k] * there[i][k]) }
+  }
+
+  // A stock can start with subnormal amounts of old fish, and those round very coarsely.
+  for i in 0..n {
+    ages[i] = row(k => if left[i][k] > 0.0 { left[i][k] } else { 0.0 })
   }
 }
 
