@@ -1,4 +1,5 @@
 // Turns each year's survey into a catch limit. This module mustn't import the stock or the futures.
+import hint
 import ./lanes { Row, TonsRow, row, width }
 import ./survey { Survey }
 import ./treaty { Rule }
@@ -7,7 +8,7 @@ import ./units { BasisPoints, Tons }
 // Follows one rule through the years. A Survey is the only thing that it can be told.
 pub type Manager {
   rule: Rule,
-  surveys: List<Survey> = [],
+  surveys: Deque<Survey> = Deque(),  // just those that are averaged
   estimate: Row = lanes.zeros,
   limit: TonsRow = lanes.no_tons,
 }
@@ -30,13 +31,15 @@ pub simd fn Manager.set_limit(edit self, latest: Survey) -> TonsRow uses nothing
     }
   }
 
+  hint.no_inline()
   rate = match @rule {
     :fixed(fixed) => return [fixed.tons; width]
     :rate(rate) => rate
   }
 
-  @surveys.push(latest)
-  estimate = average(@surveys.last_items(rate.surveys_averaged))
+  if @surveys.size == rate.surveys_averaged { _ = @surveys.pop_front() }
+  @surveys.push_back(latest)
+  estimate = if @surveys.size == 1 { latest.tons } else { average(@surveys) }
   share = units.fraction(rate.percent)
   closed = F32(rate.closed_below_tons)
   full = F32(rate.full_tons())
@@ -57,7 +60,7 @@ pub simd fn Manager.set_limit(edit self, latest: Survey) -> TonsRow uses nothing
   @limit
 }
 
-inline fn average(surveys: [Survey]) -> Row {
+inline fn average(surveys: Deque<Survey>) -> Row {
   var total = lanes.zeros
   for taken in surveys { total = row(k => total[k] + taken.tons[k]) }
   row(k => total[k] / F32(surveys.size))
