@@ -53,14 +53,19 @@ pub inline fn Sieve.add_row(edit self, tons: TonsRow, used: u64) {
 pub fn Sieve.merge(edit self, branch: Sieve) {
   require branch.low <= @low, @high <= branch.high
 
+  // The most are kept halfway through. Growing to that by doubling would take twice the memory.
+  if @between.is_empty() and not branch.between.is_empty() {
+    @between.reserve_exact(@target.reach(@target.total / 2) * 11 / 4)
+  }
+
   @seen += branch.seen
   @below += branch.below
   @add(branch.low, branch.at_low)
   for tons in branch.between { @add(tons, 1) }
   @add(branch.high, branch.at_high)
 
-  // Narrowing takes a sort, so it waits until it can drop about a quarter of the catches.
-  if @between.size * 3 > @reach() * 8 { @narrow() }
+  // Narrowing takes a sort, so it waits until it can drop about a fifth of the catches.
+  if @between.size > @target.reach(@seen) * 5 / 2 { @narrow() }
 }
 
 // Returns none if the window has missed it.
@@ -85,18 +90,19 @@ fn Sieve.add(edit self, tons: u32, copies: Size) {
 
 // Returns the margin in ranks. The number of catches so far that will end up under the percentile
 // has a hypergeometric distribution. The added 1 allows for its skew while there are few.
-fn Sieve.reach(self) -> Int {
-  share = F64(@target.rank) / F64(@target.total)
-  unseen = 1.0 - F64(@seen) / F64(@target.total)
-  deviation = (F64(@seen) * share * (1.0 - share) * unseen).sqrt()
-  (@target.margin * (deviation + 1.0)).to_int_clamped(0, @target.total)
+fn Target.reach(self, seen: Size) -> Int {
+  share = F64(@rank) / F64(@total)
+  unseen = 1.0 - F64(seen) / F64(@total)
+  deviation = (F64(seen) * share * (1.0 - share) * unseen).sqrt()
+  (@margin * (deviation + 1.0)).to_int_clamped(0, @total)
 }
 
 fn Sieve.narrow(edit self) {
   numbers.sort_u32s(edit @between)
   expected = @seen * @target.rank / @target.total
-  low = @at_rank(expected - @reach()) else @low
-  high = @at_rank(expected + @reach()) else @high
+  reach = @target.reach(@seen)
+  low = @at_rank(expected - reach) else @low
+  high = @at_rank(expected + reach) else @high
 
   ends = [(@low, replace(edit @at_low, 0)), (@high, replace(edit @at_high, 0))]
   (@low, @high) = (low, high)
