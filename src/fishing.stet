@@ -21,6 +21,7 @@ pub type Fishery {
   fleets: List<Gear>,
   bands: List<Band>,
   catchable_share: F32,
+  always_counts: Bool,
 
   // The rest is scratch space, which each season overwrites.
   efforts: List<Row>,               // the share of an age that each net tries to catch
@@ -29,10 +30,11 @@ pub type Fishery {
 }
 
 pub fn Fishery.new(biology: Biology, listed: [Fleet]) -> Fishery {
-  fleets = listed.map(fleet => Gear(fleet))
+  fleets = listed.map(fleet => Gear(fleet, biology.can_overflow()))
   Fishery {
     bands: gears.bands(fleets, biology.oldest_age),
     catchable_share: units.fraction(biology.catchable_percent),
+    always_counts: fleets.size > max_uncounted_fleets or biology.can_overflow(),
     efforts: List.filled(2 * fleets.size, lanes.zeros),
     caught: List.filled(fleets.size, lanes.zeros),
     fleets,
@@ -46,7 +48,7 @@ pub inline fn Fishery.fish(edit self, edit sea: [Row], quotas: [Row]) -> Landing
   tested claim if none_overdrawn(old sea) { none_overdrawn(sea) }
 
   @set_efforts(sea, quotas)
-  if @fleets.size <= max_uncounted_fleets and @has_plenty() {
+  if not @always_counts and @has_plenty() {
     @haul_freely(edit sea)
     return :whole_quotas
   }
@@ -72,7 +74,7 @@ simd fn Fishery.set_efforts(edit self, sea: [Row], quotas: [Row]) {
     quota = quotas[fleet]
     effort = row(k => at_most(quota[k] * aim / available[k], 1.0))
     @efforts[gears.main_net(fleet)] = effort
-    if gear.others > 0.0 {
+    if gear.has_side_net {
       @efforts[gears.side_net(fleet)] = row(k => effort[k] * gear.others)
     }
 

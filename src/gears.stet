@@ -4,37 +4,39 @@ import ./treaty { Fleet }
 import ./units
 
 // A fleet's liking is 1 for the ages in `start..end`, and `others` for the rest.
-pub data Gear { start: Size, end: Size, others: F32 } where start < end
+pub data Gear { start: Size, end: Size, others: F32, has_side_net: Bool = true }
+  where start < end, has_side_net or others == 0.0
 
-pub fn Gear.new(fleet: Fleet) -> Gear {
+// Ages with a liking of 0 can be skipped, unless there may be an infinity to multiply by it.
+pub fn Gear.new(fleet: Fleet, can_overflow: Bool) -> Gear {
   others = units.fraction(fleet.other_ages_percent)
-  Gear { start: fleet.ages.low - 1, end: fleet.ages.high, others }
+  has_side_net = others > 0.0 or can_overflow
+  Gear { start: fleet.ages.low - 1, end: fleet.ages.high, others, has_side_net }
 }
 
 // Adds up each age's tons times the liking for it. A liking of 0 or 1 needs no multiplication.
 pub inline fn Gear.available(self, sea: [Row]) -> Row {
   var total = lanes.zeros
-  if @others > 0.0 {
+  if @has_side_net {
     for tons in sea[..@start] { total = row(k => total[k] + tons[k] * @others) }
   }
 
   for tons in sea[@start..@end] { total = row(k => total[k] + tons[k]) }
-  if @others > 0.0 {
+  if @has_side_net {
     for tons in sea[@end..] { total = row(k => total[k] + tons[k] * @others) }
   }
 
   total
 }
 
-// Each fleet has two nets: a main one for the ages that it prefers, and a side one for the rest.
+// A fleet has a main net for the ages that it prefers, and may have a side net for the rest.
 pub type Net = Size
 
 pub inline fn main_net(fleet: Size) -> Net { 2 * fleet }
 pub inline fn side_net(fleet: Size) -> Net { 2 * fleet + 1 }
 pub inline fn owner(net: Net) -> Size { net / 2 }
 
-// A run of ages that meet the same nets. Those are in the order of their fleets, and leave out any
-// that catch nothing.
+// A run of ages that meet the same nets, which are in the order of their fleets.
 pub data Band {
   start: Size,
   end: Size,
@@ -60,7 +62,7 @@ fn nets_at(age: Size, fleets: [Gear]) -> List<Net> {
   for fleet, gear in fleets {
     if gear.start <= age < gear.end {
       nets.push(main_net(fleet))
-    } else if gear.others > 0.0 {
+    } else if gear.has_side_net {
       nets.push(side_net(fleet))
     }
   }

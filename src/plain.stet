@@ -142,8 +142,8 @@ fn weight(age: Int, growth: F32) -> F32 {
 fn spawning_tons(biology: Biology, sea: [F32]) -> F32 {
   Biology { first_spawning_age: first, full_spawning_age: full, .. } = biology
   var total: F32 = 0.0
-  for age in first..=sea.size {
-    mature = if age < full { F32(age - first + 1) / F32(full - first + 1) } else { 1.0 }
+  for age in 1..=sea.size {
+    mature = if age < full { F32(max(age - first + 1, 0)) / F32(full - first + 1) } else { 1.0 }
     total += sea[age - 1] * mature
   }
 
@@ -220,7 +220,8 @@ fn fish(draft: Treaty, quotas: [Tons], edit sea: [F32]) -> List<Tons> {
     demand = voyages.sum(voyage => voyage.effort * liking(voyage.fleet, i + 1))
     reachable = if demand > most { left * most / demand } else { left }
     for edit voyage in voyages {
-      taken = min(voyage.effort * liking(voyage.fleet, i + 1) * reachable, left)
+      sought = voyage.effort * liking(voyage.fleet, i + 1) * reachable
+      taken = if sought < left { sought } else { left }
       left -= taken
       voyage.caught += taken
     }
@@ -228,7 +229,7 @@ fn fish(draft: Treaty, quotas: [Tons], edit sea: [F32]) -> List<Tons> {
 
   var catches = List.filled(quotas.size, Tons(0))
   for voyage in voyages {
-    catches[voyage.country] += u32(min(Int(voyage.caught), voyage.quota))
+    catches[voyage.country] += u32(voyage.caught.to_int_clamped(0, voyage.quota))
   }
 
   catches

@@ -48,7 +48,7 @@ fn any_biology() -> Biology {
     starting_percent: Range { low: 0, high: any_percent() },
     natural_death_percent: Range { low: death, high: death },
     growth_rate: Range { low: growth, high: growth * 2.0 },
-    steepness: Range { low: 0.2, high: 0.99 },
+    steepness: Range { low: sim.one_of([F32(0.6), 0.2, 0.21]), high: 0.99 },
     oldest_age,
     first_spawning_age: 1 + Sim.below(full_spawning_age),
     full_spawning_age,

@@ -22,8 +22,8 @@ pub type Stock {
   pub readonly spawner_share: Row,  // of the unfished stock's
 }
 
-// The ages from index `start` on spawn in the given `shares`, and all older fish spawn.
-type Maturity { start: Size, shares: List<F32> }
+// The share that spawns at each age below the full spawning age. All older fish spawn.
+type Maturity { shares: List<F32> }
 
 // The stock starts with the mix of ages that it would have if it were never fished.
 pub simd fn Stock.new(biology: Biology, drawn: Futures) -> Stock {
@@ -87,19 +87,19 @@ inline fn young_share(spawner_share: F32, steepness: F32) -> F32 {
 
 // It rises in even steps, from none in the year before the first spawning age.
 fn Maturity.new(biology: Biology) -> Maturity {
-  steps = biology.full_spawning_age - biology.first_spawning_age + 1
-  shares = List.filled_by(steps - 1, i => F32(i + 1) / F32(steps))
-  Maturity { start: biology.first_spawning_age - 1, shares }
+  Biology { first_spawning_age: first, full_spawning_age: full, .. } = biology
+  shares = List.filled_by(full - 1, i => F32(max(i + 2 - first, 0)) / F32(full - first + 1))
+  Maturity { shares }
 }
 
 inline fn Maturity.spawners_in(self, tons_by_age: [Row]) -> Row {
   var total = lanes.zeros
   for i, share in @shares {
-    tons = tons_by_age[@start + i]
+    tons = tons_by_age[i]
     total = row(k => total[k] + tons[k] * share)
   }
 
-  for tons in tons_by_age[@start + @shares.size..] { total = row(k => total[k] + tons[k]) }
+  for tons in tons_by_age[@shares.size..] { total = row(k => total[k] + tons[k]) }
   total
 }
 

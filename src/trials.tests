@@ -74,3 +74,23 @@ test "jobs that overlap may finish in any order" (seed: Int) {
 
   expect agenda.tallies[0].outcome() == run(draft)[0]
 }
+
+test "a stock that grows past the largest float has the plain run's outcomes" {
+  (first_spawning_age, seed) = each((1, 495), (2, 8071))
+  var draft = samples.herring()
+  draft.terms = Terms { ..draft.terms, years: 200, futures: 1, seed }
+  draft.proposals = [draft.proposals[1], draft.proposals[5]]
+  draft.stock = treaty.Biology {
+    ..draft.stock,
+    steepness: Range { low: 0.2, high: 0.2 },
+    natural_death_percent: Range { low: 90, high: 90 },
+    growth_rate: Range { low: 10.0, high: 10.0 },
+    first_spawning_age,
+    full_spawning_age: 2,
+    spawning_noise: 2.0,
+    spawning_persistence: 0.9,
+  }
+
+  expect plain.follow(draft, draft.proposals[0], 0)[199].spawners.is_nan()
+  expect run(draft) == plain.run(draft)
+}
