@@ -22,8 +22,9 @@ fn Division.new(percents: [Percent]) -> Division {
   Division { shares, cuts, max_quick_tons }
 }
 
-// Gives each party its part of `total`, which is whole tons and in no lane above `bound`.
-inline fn Division.split(self, total: Row, bound: Tons, give: fn(Size, Row)) {
+// Gives each party but the last its part of `total`, and returns what's left. `total` is whole
+// tons, and in no lane above `bound`.
+inline fn Division.split(self, total: Row, bound: Tons, give: fn(Size, Row)) -> Row {
   var given = lanes.zeros
   if bound <= @max_quick_tons {
     for party, cut in @cuts {
@@ -39,7 +40,7 @@ inline fn Division.split(self, total: Row, bound: Tons, give: fn(Size, Row)) {
     }
   }
 
-  give(@cuts.size, row(k => total[k] - given[k]))
+  row(k => total[k] - given[k])
 }
 
 // How a proposal divides the limit among the countries, and each country its quota among its
@@ -77,7 +78,7 @@ pub simd fn Sharing.allot(
 ) {
   require national.size == @countries.shares.size
 
-  tested claim every k in 0..width { national.sum(quota => Int(quota[k])) == limit[k] }
+  claim every k in 0..width { national.sum(quota => Int(quota[k])) == limit[k] }
   tested claim every country in 0..national.size, k in 0..width {
     national[country][k] == plain.quota(limit[k], @countries.shares, country)
   }
@@ -87,19 +88,39 @@ pub simd fn Sharing.allot(
   by_fleet.has_whole_tons = bound > float_share.max_tons
   if by_fleet.has_whole_tons { return @allot_large(limit, edit national, edit by_fleet) }
 
-  @countries.split(row(k => F32(limit[k])), bound, (country, tons) => {
+  _ = @countries.split(row(k => F32(limit[k])), bound, (country, tons) => {
     national[country] = lanes.whole_tons(tons)
   })
+
+  give_rest_to_last(limit, edit national)
 
   var first = 0
   for country, division in @fleets {
     quota = national[country]
-    division.split(row(k => F32(quota[k])), bound, (fleet, tons) => {
+    rest = division.split(row(k => F32(quota[k])), bound, (fleet, tons) => {
       by_fleet.as_floats[first + fleet] = tons
     })
 
     first += division.shares.size
+    by_fleet.as_floats[first - 1] = rest
   }
+}
+
+// This is done in whole numbers, so that the sum doesn't depend on how the floats round.
+inline fn give_rest_to_last(limit: TonsRow, edit national: [TonsRow]) {
+  claim every k in 0..width { national.sum(quota => Int(quota[k])) == limit[k] }
+
+  last = national.size - 1
+  var rest = limit
+  for country, given in national[..last] {
+    invariant every k in 0..width {
+      national[..country].sum(quota => Int(quota[k])) + rest[k] == limit[k]
+    }
+
+    rest = row(k => rest[k] - given[k])
+  }
+
+  national[last] = rest
 }
 
 simd fn Sharing.allot_large(

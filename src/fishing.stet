@@ -45,7 +45,7 @@ pub fn Fishery.new(biology: Biology, listed: [Fleet]) -> Fishery {
 pub inline fn Fishery.fish(edit self, edit sea: [Row], quotas: [Row]) -> Landings {
   require quotas.size == @fleets.size
 
-  tested claim if none_overdrawn(old sea) { none_overdrawn(sea) }
+  claim if none_overdrawn(old sea) { none_overdrawn(sea) }
 
   @set_efforts(sea, quotas)
   if not @always_counts and @has_plenty() {
@@ -59,7 +59,7 @@ pub inline fn Fishery.fish(edit self, edit sea: [Row], quotas: [Row]) -> Landing
 
 // Returns what a fleet landed in the last season, if that was `:counted`.
 pub inline fn Fishery.landed(self, fleet: Size, quota: TonsRow) -> TonsRow {
-  tested claim every k in 0..width { result[k] <= quota[k] }
+  claim every k in 0..width { result[k] <= quota[k] }
 
   caught = lanes.whole_tons(@caught[fleet])
   row(k => min(caught[k], quota[k]))
@@ -110,6 +110,8 @@ inline fn demand_on(band: Band, efforts: [Row]) -> Row {
 
 // When there's plenty, this leaves the sea as `haul_and_count` would, for half of the work.
 simd fn Fishery.haul_freely(self, edit sea: [Row]) {
+  claim if none_overdrawn(old sea) { none_overdrawn(sea) }
+
   hint.no_inline()
   for band in @bands {
     // Two ages at a time share the loads and the loop's own work.
@@ -125,6 +127,8 @@ simd fn Fishery.haul_freely(self, edit sea: [Row]) {
 
 inline fn take_freely<n>(edit ages: [Row], nets: [Net], efforts: [Row]) {
   require ages.size == n
+
+  claim none_overdrawn(ages)
 
   var there = [lanes.zeros; n], left = [lanes.zeros; n]
   for i in 0..n { (there[i], left[i]) = (ages[i], ages[i]) }
@@ -142,6 +146,8 @@ inline fn take_freely<n>(edit ages: [Row], nets: [Net], efforts: [Row]) {
 // Where the fleets together want too much of one age, all are cut back in the same proportion,
 // so that it doesn't matter which is listed first.
 simd fn Fishery.haul_and_count(edit self, edit sea: [Row]) {
+  claim if none_overdrawn(old sea) { none_overdrawn(sea) }
+
   hint.no_inline()
   most = @catchable_share
   for edit caught in @caught { caught = lanes.zeros }
