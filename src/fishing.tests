@@ -124,3 +124,13 @@ test "a subnormal amount of fish isn't overdrawn" {
   fleets = List.filled(4, Fleet { name: "boats", ages: Range { low: 1, high: 5 } })
   expect expect_count_agrees(sea, fleets, [200, 200, 200, 200]) == :whole_quotas
 }
+
+test "the catches of a great many fleets are counted, even when there's plenty" {
+  (count, expected) = each(
+    (max_uncounted_fleets, Landings.whole_quotas),
+    (max_uncounted_fleets + 1, Landings.counted),
+  )
+  fleets = List.filled(count, Fleet { name: "boats", ages: Range { low: 1, high: 1 } })
+  sea = [F32(100_001), 0.0, 0.0, 0.0, 0.0]
+  expect expect_count_agrees(sea, fleets, List.filled(count, Tons(8))) == expected
+}

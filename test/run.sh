@@ -27,3 +27,16 @@ test "$(awk '$1 ~ /^[0-9]+$/ && $4 == $5 + $7 + $9' years | wc -l)" -eq 280
 sed -e 's/"futures": 3/"futures": 10000000/' "$(dirname "$0")/pond.json" > many.json
 "$PROGRAM" many.json > many
 sed 's/10,000,000 futures/3 futures/' many | diff "$(dirname "$0")/pond.out" -
+
+# A large negotiation's briefing is the one that the program gave before it was tuned.
+summit="$(dirname "$0")/../examples/summit.json"
+"$PROGRAM" "$summit" > summit
+diff "$(dirname "$0")/summit.out" summit
+
+# Jobs finish in any order on real threads, and the number of cores changes nothing.
+sed -e 's/"futures": 500000/"futures": 2001/' -e 's/"years": 50/"years": 15/' "$summit" > small.json
+"$PROGRAM" small.json --plain > plain
+for cores in 1 3 16; do
+  STET_CORES=$cores "$PROGRAM" small.json > lanes
+  diff plain lanes
+done
