@@ -9,17 +9,27 @@ import ./units { Percent, Tons }
 
 // One set of shares. Laid end to end, they meet at the `cuts`.
 type Division { shares: Shares, cuts: List<FloatShare>, max_quick_tons: Int }
+  where cuts == cuts_between(shares), max_quick_tons == quick_limit(cuts)
 
+// allow(slow-guard): it's checked once, before the years are followed.
 fn Division.new(percents: [Percent]) -> Division {
   shares = quotas.shares(percents)
+  cuts = cuts_between(shares)
+  Division { shares, cuts, max_quick_tons: quick_limit(cuts) }
+}
+
+fn cuts_between(shares: Shares) -> List<FloatShare> {
   var cuts = List<FloatShare>(), share_so_far: units.BasisPoints = 0
   for share in shares[..shares.size - 1] {
     share_so_far += share
     cuts.push(FloatShare(share_so_far))
   }
 
-  max_quick_tons = cuts.map(cut => cut.max_quick_tons).min() else float_share.max_tons
-  Division { shares, cuts, max_quick_tons }
+  cuts
+}
+
+fn quick_limit(cuts: [FloatShare]) -> Int {
+  cuts.map(cut => cut.max_quick_tons).min() else float_share.max_tons
 }
 
 // Gives each party but the last its part of `total`, and returns what's left. `total` is whole
