@@ -1,6 +1,5 @@
 // Hands a catch limit down to the countries, and on to their fleets. It gives what `quotas.split`
 // does, and calls that for a limit that's too large to be split in floats.
-import hint
 import ./float_share { FloatShare }
 import ./lanes { Row, TonsRow, row, width }
 import ./plain
@@ -93,7 +92,6 @@ pub simd fn Sharing.allot(
     national[country][k] == plain.quota(limit[k], @countries.shares, country)
   }
 
-  hint.no_inline()
   bound = lanes.largest(limit)
   by_fleet.has_whole_tons = bound > float_share.max_tons
   if by_fleet.has_whole_tons { return @allot_large(limit, edit national, edit by_fleet) }
@@ -139,7 +137,6 @@ simd fn Sharing.allot_large(
   edit national: [TonsRow],
   edit by_fleet: FleetQuotas,
 ) {
-  hint.no_inline()
   quotas.split(limit, @countries.shares, edit national)
   var first = 0
   for country, division in @fleets {

@@ -1,5 +1,4 @@
 // One season, in which each fleet tries to fill its quota from the ages that it prefers.
-import hint
 import ./gears { Band, Gear, Net }
 import ./lanes { Row, TonsRow, at_most, row, width }
 import ./treaty { Biology, Fleet }
@@ -67,7 +66,6 @@ pub inline fn Fishery.landed(self, fleet: Size, quota: TonsRow) -> TonsRow {
 
 // Works out the share of its preferred fish that each fleet has to catch to fill its quota.
 simd fn Fishery.set_efforts(edit self, sea: [Row], quotas: [Row]) {
-  hint.no_inline()  // Rows only stay in registers while each function is small.
   var total = lanes.zeros
   for fleet, gear in @fleets {
     available = gear.available(sea)
@@ -112,7 +110,6 @@ inline fn demand_on(band: Band, efforts: [Row]) -> Row {
 simd fn Fishery.haul_freely(self, edit sea: [Row]) {
   claim if none_overdrawn(old sea) { none_overdrawn(sea) }
 
-  hint.no_inline()
   for band in @bands {
     // Two ages at a time share the loads and the loop's own work.
     var age = band.start
@@ -148,7 +145,6 @@ inline fn take_freely<n>(edit ages: [Row], nets: [Net], efforts: [Row]) {
 simd fn Fishery.haul_and_count(edit self, edit sea: [Row]) {
   claim if none_overdrawn(old sea) { none_overdrawn(sea) }
 
-  hint.no_inline()
   most = @catchable_share
   for edit caught in @caught { caught = lanes.zeros }
   for band in @bands {

@@ -1,5 +1,4 @@
 // Turns each year's survey into a catch limit. This module mustn't import the stock or the futures.
-import hint
 import ./lanes { Row, TonsRow, row, width }
 import ./survey { Survey }
 import ./treaty { Rule }
@@ -31,7 +30,6 @@ pub simd fn Manager.set_limit(edit self, latest: Survey) -> TonsRow uses nothing
     }
   }
 
-  hint.no_inline()
   rate = match @rule {
     :fixed(fixed) => return [fixed.tons; width]
     :rate(rate) => rate

@@ -1,5 +1,4 @@
 // The yearly round of survey, limit, quotas, fishing and breeding, for a block of futures.
-import hint
 import ./allotment { FleetQuotas, Sharing }
 import ./fishing { Fishery }
 import ./futures { Futures }
@@ -78,7 +77,6 @@ simd fn total_by_country(
   fleet_counts: [Size],
   edit catches: [TonsRow],
 ) {
-  hint.no_inline()
   var first = 0
   for country, count in fleet_counts {
     var total = lanes.no_tons

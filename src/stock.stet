@@ -1,6 +1,5 @@
 // The true stock: how fish grow, die and breed. Each list has an item for each age from 1 up, and
 // the last is for all that are at least the oldest age.
-import hint
 import ./futures { Futures }
 import ./lanes { Row, row }
 import ./treaty { Biology }
@@ -60,7 +59,6 @@ pub simd fn Stock.new(biology: Biology, drawn: Futures) -> Stock {
 
 // Ages the fish by a year, and adds the young of the year's spawners.
 pub simd fn Stock.pass_year(edit self, luck: Row) {
-  hint.no_inline()
   var arriving =
     row(k => @unfished_young[k] * young_share(@spawner_share[k], @steepness[k]) * luck[k])
   oldest = @tons_by_age.size - 1
