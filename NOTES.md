@@ -8,6 +8,9 @@
 - **Which acceptable proposal should be recommended?** The spec only says which mustn't be. Here
   it's the one that's kindest to the country that gives up most. The others are still shown as
   acceptable, since the choice among them is political.
+- **Should a steepness of 0.2 be refused?** Nothing then limits the young, so with very noisy spawning
+  a stock can outgrow a 32-bit float. Here it's accepted, and from then on such a future has no catch
+  and can't collapse, which means nothing. `--follow` shows it as NaN.
 
 ## Rules that must always hold
 1. The national quotas add up to exactly the catch limit, in whole tons, and no country is a whole

@@ -29,8 +29,17 @@ The briefing begins like this, and goes on with a table for each country.
 
 It exits with 1 for an invalid treaty, 2 for a wrong option or an unreadable file, and 3 if output was lost.
 
-Each of 16 SIMD lanes follows one future, on every core. With AVX-512, the example takes 0.05 s on one
-core, against 1 s with `--plain`. Ten million of its futures take 12 s and 1.3 GB on four cores.
+## Speed
+Each SIMD lane follows one future, 64 at a time on every core. These times are for four cores with AVX-512.
+
+| Treaty | Time | Memory |
+|-|-|-|
+| examples/herring.json | 0.01 s, or 1 s with `--plain` | 3 MB |
+| The same with ten million futures | 4 s | 5 MB |
+| [examples/summit.json](examples/summit.json): 500,000 futures, 50 years, 12 fleets, 24 proposals | 2.5 s, or 3.7 s with AVX2 | 6 MB |
+
+No shortcut changes a figure. Catches are only added up in a year when some age runs short, and only the
+catches near each percentile are kept. If bad luck leaves a percentile out of those, its proposal is run again.
 
 ## The treaty file
 Start from [examples/herring.json](examples/herring.json), whose stock is made up. A *range* is
@@ -72,9 +81,11 @@ the estimated spawning stock. A rate can also have these.
 
 ## What's proved, and what's tested
 **Proved,** for every input:
-- In every lane, a limit is split into whole-ton quotas that add up to it exactly. Each is less than a ton
-  from the exact share, and is the quota that the plain run gives for that limit.
-- No fleet lands more than its quota, and fishing never leaves less than no fish of any age.
+- In every lane, a limit is split into whole-ton national quotas that add up to it exactly.
+- For a limit over 8,388,607 tons, each quota is less than a ton from the exact share, and is the one that
+  the plain run gives.
+- When a fleet's catch is added up, it lands no more than its quota. In other years it's credited with
+  exactly its quota. Fishing never leaves less than no fish of any age.
 - A fixed rule gives its tons. A rate never passes its cap, and gives nothing while its estimate is under
   its closing level.
 - Going by the tallied figures, the chosen proposal is never over the agreed risk, no other improves on it,
@@ -84,10 +95,14 @@ the estimated spawning stock. A rate can also have these.
 **Enforced by the compiler:** a catch rule's only inputs are its own terms and the surveys.
 
 **Only tested:**
+- Smaller limits, which are split in floats, also give the plain run's quotas.
+  [slow/every_share.stet](slow/every_share.stet) checks the rounding for every share of every such limit.
+- In a year when no age runs short, adding up each fleet's catch would have given its whole quota.
 - The lanes' stocks, surveys, limits and catches match the plain run's to the last bit, on the example and on
   generated treaties. Every proposal meets the same futures.
 - What the fleets land has left the sea, to within the rounding of 32-bit floats, and is never more than was in it.
-- The biology, the random draws, the size of a rate's limit, the tallies, the choice of the fairest
-  proposal, and the printing of the briefing.
+- The biology, the random draws, the size of a rate's limit, the tallies and percentiles, the choice of the
+  fairest proposal, and the printing of the briefing.
 
-**Checked on every run:** the treaty's ranges, and that its shares add up to 100.
+**Checked on every run:** the treaty's ranges, that its shares add up to 100, and that the other countries'
+quotas never leave the last one less than nothing.

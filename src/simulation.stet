@@ -2,7 +2,7 @@
 import ./allotment { FleetQuotas, Sharing }
 import ./fishing { Fishery }
 import ./futures { Futures }
-import ./lanes { Row, TonsRow, row }
+import ./lanes { Row, TonsRow }
 import ./rules { Manager }
 import ./stock { Stock }
 import ./survey { Survey }
@@ -55,6 +55,8 @@ pub simd fn Simulation.follow(edit self, policy: Policy, record: fn(Year<Row, To
     year.spawners = fish.spawners
     latest = Survey(fish.spawners, luck.survey_error)
     year.surveyed = latest.tons
+
+    // A fixed rule keeps its first year's limit and quotas.
     if index == 0 or policy.rule is not :fixed(_) {
       year.limit = manager.set_limit(latest)
       policy.sharing.allot(year.limit, edit year.quotas, edit @fleet_quotas)

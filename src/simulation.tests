@@ -35,7 +35,7 @@ test "a rule is fooled by a survey that counts every fish twice" {
   proposal = honest.proposals[each(2..7)]
   real = history(honest, proposal)[0]
   halved = history(fooled, proposal)[0]
-  expect halved.spawners == row(k => real.spawners[k] / 2.0)
+  expect halved.spawners == lanes.row(k => real.spawners[k] / 2.0)
   expect halved.limit == real.limit
 }
 

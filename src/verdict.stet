@@ -56,6 +56,7 @@ pub fn recommend(outcomes: [Outcome], max_risk: Percent) -> Int? {
   // Several may be equally fair, and then one of them may still improve on another.
   var chosen = try fairest(outcomes, max_risk)
   for index, other in outcomes {
+    // An improvement is never riskier, so the choice stays within the agreed risk.
     invariant 0 <= chosen < outcomes.size and not is_too_risky(outcomes[chosen], max_risk)
 
     // One pass is enough, since whatever improves on a new choice improved on the old one too.
