@@ -81,9 +81,9 @@ the estimated spawning stock. A rate can also have these.
 
 ## What's proved, and what's tested
 **Proved,** for every input:
-- In every lane, a limit is split into whole-ton national quotas that add up to it exactly.
-- For a limit over 8,388,607 tons, each quota is less than a ton from the exact share, and is the one that
-  the plain run gives.
+- In every lane, a limit of any size is split into whole-ton national quotas that add up to it exactly. Each is
+  less than a ton from the exact share, and is the one that the plain run gives for that limit. The same goes
+  for a country's quota and its fleets'.
 - When a fleet's catch is added up, it lands no more than its quota. In other years it's credited with
   exactly its quota. Fishing never leaves less than no fish of any age.
 - A fixed rule gives its tons. A rate never passes its cap, and gives nothing while its estimate is under
@@ -95,8 +95,6 @@ the estimated spawning stock. A rate can also have these.
 **Enforced by the compiler:** a catch rule's only inputs are its own terms and the surveys.
 
 **Only tested:**
-- Smaller limits, which are split in floats, also give the plain run's quotas.
-  [slow/every_share.stet](slow/every_share.stet) checks the rounding for every share of every such limit.
 - In a year when no age runs short, adding up each fleet's catch would have given its whole quota.
 - The lanes' stocks, surveys, limits and catches match the plain run's to the last bit, on the example and on
   generated treaties. Every proposal meets the same futures.

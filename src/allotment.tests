@@ -1,17 +1,22 @@
 import sim
+import ./cuts { Cut }
+import ./lanes { width }
+import ./plain
 import ./samples
+import ./units { Tons }
 
 test "countries and fleets get the plain run's quotas, for a limit of any size" (parties: u8) {
   countries = samples.any_shares(parties % 6 + 1)
   fleets = countries.map(_ => samples.any_shares(1 + Sim.below(3)))
   sharing = Sharing(countries, fleets)
   var national = List.filled(countries.size, lanes.no_tons)
-  var by_fleet = FleetQuotas(fleets.sum(shares => shares.size))
+  var by_fleet = List.filled(fleets.sum(shares => shares.size), lanes.no_tons)
 
   // Each way of splitting is tried at both of its ends, after a year that may have used another.
   for _ in 0..2 {
-    edges = [0, sharing.countries.max_quick_tons, float_share.max_tons, units.max_tons - 1]
-    largest = sim.one_of(edges) + Sim.below(2)
+    last_quick = Int(Cut(units.basis_points(countries[0])).max_quick_tons)
+    edges = [0, last_quick, 8_388_607, units.max_tons - 1]
+    largest = min(sim.one_of(edges) + Sim.below(2), units.max_tons)
     var limit = lanes.no_tons
     for edit tons in limit { tons = u32(Sim.below(largest + 1)) }
     limit[Sim.below(width)] = u32(largest)
@@ -20,8 +25,7 @@ test "countries and fleets get the plain run's quotas, for a limit of any size" 
       var expected = List<Tons>()
       for country, quota in national { expected.append(plain.split(quota[k], fleets[country])) }
       expect national.map(quota => quota[k]) == plain.split(limit[k], countries)
-      expect by_fleet.as_floats.map(quota => quota[k]) == expected.map(tons => F32(tons))
-      expect by_fleet.in_whole_tons(k % expected.size)[k] == expected[k % expected.size]
+      expect by_fleet.map(quota => quota[k]) == expected
     }
   }
 }

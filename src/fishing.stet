@@ -41,7 +41,7 @@ pub fn Fishery.new(biology: Biology, listed: [Fleet]) -> Fishery {
 }
 
 // `sea` has the tons at each age, and `quotas` has a row for each fleet.
-pub inline fn Fishery.fish(edit self, edit sea: [Row], quotas: [Row]) -> Landings {
+pub inline fn Fishery.fish(edit self, edit sea: [Row], quotas: [TonsRow]) -> Landings {
   require quotas.size == @fleets.size
 
   claim if none_overdrawn(old sea) { none_overdrawn(sea) }
@@ -65,12 +65,12 @@ pub inline fn Fishery.landed(self, fleet: Size, quota: TonsRow) -> TonsRow {
 }
 
 // Works out the share of its preferred fish that each fleet has to catch to fill its quota.
-simd fn Fishery.set_efforts(edit self, sea: [Row], quotas: [Row]) {
+simd fn Fishery.set_efforts(edit self, sea: [Row], quotas: [TonsRow]) {
   var total = lanes.zeros
   for fleet, gear in @fleets {
     available = gear.available(sea)
     quota = quotas[fleet]
-    effort = row(k => at_most(quota[k] * aim / available[k], 1.0))
+    effort = row(k => at_most(F32(i32(quota[k])) * aim / available[k], 1.0))
     @efforts[gears.main_net(fleet)] = effort
     if gear.has_side_net {
       @efforts[gears.side_net(fleet)] = row(k => effort[k] * gear.others)

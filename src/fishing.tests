@@ -12,7 +12,7 @@ data Season { landed: List<Int>, left: List<F32> }
 
 // Returns what each fleet lands in lane 0.
 fn Fishery.fish_for(edit self, quotas: [Tons], edit sea: [Row]) -> (Landings, List<Tons>) {
-  if @fish(edit sea, quotas.map(tons => [F32(tons); width])) is :whole_quotas {
+  if @fish(edit sea, quotas.map(tons => [tons; width])) is :whole_quotas {
     return (:whole_quotas, copy quotas)
   }
 

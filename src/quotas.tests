@@ -1,8 +1,6 @@
-import ./units { Tons }
-
 fn split_one(limit: Tons, percents: [Percent]) -> List<Int> {
   var quotas = List.filled(percents.size, lanes.no_tons)
-  split([limit; width], shares(percents), edit quotas)
+  Division(percents).split([limit; width], limit, edit quotas)
   quotas.map(quota => Int(quota[0]))
 }
 
@@ -21,7 +19,8 @@ test "each lane's quotas add up, and are the plain run's" (
   among: Shares =
     List.filled_by(ends.size, i => if i == 0 { ends[0] } else { ends[i] - ends[i - 1] })
   var quotas = List.filled(among.size, lanes.no_tons)
-  split(limit, among, edit quotas)
+  division = Division(among.map(share => Percent(units.Hundredths.units(share))))
+  division.split(limit, lanes.largest(limit), edit quotas)
   for k in 0..width {
     expect quotas.sum(quota => Int(quota[k])) == limit[k]
     for party, quota in quotas { expect quota[k] == plain.quota(limit[k], among, party) }

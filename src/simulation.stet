@@ -1,5 +1,5 @@
 // The yearly round of survey, limit, quotas, fishing and breeding, for a block of futures.
-import ./allotment { FleetQuotas, Sharing }
+import ./allotment { Sharing }
 import ./fishing { Fishery }
 import ./futures { Futures }
 import ./lanes { Row, TonsRow }
@@ -25,7 +25,7 @@ pub type Simulation {
   fleet_counts: List<Size>,  // for each country
 
   // The rest is scratch space, which each year overwrites.
-  fleet_quotas: FleetQuotas,
+  fleet_quotas: List<TonsRow>,
   year: Year<Row, TonsRow>,
 }
 
@@ -36,7 +36,7 @@ pub fn Simulation.new(draft: Treaty, take drawn: Futures) -> Simulation {
     drawn,
     fishery: Fishery(draft.stock, fleets),
     fleet_counts: draft.countries.map(country => country.fleets.size),
-    fleet_quotas: FleetQuotas(fleets.size),
+    fleet_quotas: List.filled(fleets.size, lanes.no_tons),
     year: Year {
       spawners: lanes.zeros,
       surveyed: lanes.zeros,
@@ -62,7 +62,7 @@ pub simd fn Simulation.follow(edit self, policy: Policy, record: fn(Year<Row, To
       policy.sharing.allot(year.limit, edit year.quotas, edit @fleet_quotas)
     }
 
-    match @fishery.fish(edit fish.tons_by_age, @fleet_quotas.as_floats) {
+    match @fishery.fish(edit fish.tons_by_age, @fleet_quotas) {
       :whole_quotas => for country, quota in year.quotas { year.catches[country] = quota }
       :counted => total_by_country(@fishery, @fleet_quotas, @fleet_counts, edit year.catches)
     }
@@ -75,7 +75,7 @@ pub simd fn Simulation.follow(edit self, policy: Policy, record: fn(Year<Row, To
 
 simd fn total_by_country(
   fishery: Fishery,
-  quotas: FleetQuotas,
+  quotas: [TonsRow],
   fleet_counts: [Size],
   edit catches: [TonsRow],
 ) {
@@ -83,7 +83,7 @@ simd fn total_by_country(
   for country, count in fleet_counts {
     var total = lanes.no_tons
     for fleet in first..first + count {
-      total = lanes.add_tons(total, fishery.landed(fleet, quotas.in_whole_tons(fleet)))
+      total = lanes.add_tons(total, fishery.landed(fleet, quotas[fleet]))
     }
 
     catches[country] = total

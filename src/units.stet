@@ -19,13 +19,7 @@ pub type BasisPoints = u32 where it <= whole
 
 pub fn basis_points(percent: Percent) -> BasisPoints { u32(percent.units) }
 
-// Returns that share of `tons`, to the nearest ton. It works in two parts to stay within 32 bits.
-pub inline fn share_of(tons: Tons, share: BasisPoints) -> Tons {
-  claim result == (tons * share + whole / 2) / whole
-
-  tons / whole * share + (tons % whole * share + whole / 2) / whole
-}
-
+// It works in two parts to stay within 32 bits.
 pub inline fn share_rounded_up(tons: Tons, share: BasisPoints) -> Tons {
   claim result == (tons * share + whole - 1) / whole
 
