@@ -1,6 +1,7 @@
 // One season, in which each fleet tries to fill its quota from the ages that it prefers.
 import ./gears { Band, Gear, Net }
 import ./lanes { Row, TonsRow, at_most, row, width }
+import ./stock { all_in_range }
 import ./treaty { Biology, Fleet }
 import ./units
 
@@ -20,7 +21,7 @@ pub type Fishery {
   fleets: List<Gear>,
   bands: List<Band>,
   catchable_share: F32,
-  always_counts: Bool,
+  takes_shortcuts: Bool = true,
 
   // The rest is scratch space, which each season overwrites.
   efforts: List<Row>,               // the share of an age that each net tries to catch
@@ -29,11 +30,10 @@ pub type Fishery {
 }
 
 pub fn Fishery.new(biology: Biology, listed: [Fleet]) -> Fishery {
-  fleets = listed.map(fleet => Gear(fleet, biology.can_overflow()))
+  fleets = listed.map(fleet => Gear(fleet))
   Fishery {
     bands: gears.bands(fleets, biology.oldest_age),
     catchable_share: units.fraction(biology.catchable_percent),
-    always_counts: fleets.size > max_uncounted_fleets or biology.can_overflow(),
     efforts: List.filled(2 * fleets.size, lanes.zeros),
     caught: List.filled(fleets.size, lanes.zeros),
     fleets,
@@ -41,13 +41,20 @@ pub fn Fishery.new(biology: Biology, listed: [Fleet]) -> Fishery {
 }
 
 // `sea` has the tons at each age, and `quotas` has a row for each fleet.
-pub inline fn Fishery.fish(edit self, edit sea: [Row], quotas: [TonsRow]) -> Landings {
+pub inline fn Fishery.fish(
+  edit self,
+  edit sea: [Row],
+  quotas: [TonsRow],
+  is_in_range: Bool,
+) -> Landings {
   require quotas.size == @fleets.size
+  proved require if is_in_range { all_in_range(sea) }
 
   claim if none_overdrawn(old sea) { none_overdrawn(sea) }
 
+  if @takes_shortcuts and not is_in_range { @drop_shortcuts(sea.size) }
   @set_efforts(sea, quotas)
-  if not @always_counts and @has_plenty() {
+  if @takes_shortcuts and @fleets.size <= max_uncounted_fleets and @has_plenty() {
     @haul_freely(edit sea)
     return :whole_quotas
   }
@@ -62,6 +69,13 @@ pub inline fn Fishery.landed(self, fleet: Size, quota: TonsRow) -> TonsRow {
 
   caught = lanes.whole_tons(@caught[fleet])
   row(k => min(caught[k], quota[k]))
+}
+
+// Even a liking of 0 matters if there may be an infinity to multiply by it.
+fn Fishery.drop_shortcuts(edit self, ages: Size) {
+  @takes_shortcuts = false
+  @fleets = @fleets.map(gear => Gear { ..gear, has_side_net: true })
+  @bands = gears.bands(@fleets, ages)
 }
 
 // Works out the share of its preferred fish that each fleet has to catch to fill its quota.

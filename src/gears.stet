@@ -7,11 +7,10 @@ import ./units
 pub data Gear { start: Size, end: Size, others: F32, has_side_net: Bool = true }
   where start < end, has_side_net or others == 0.0
 
-// Ages with a liking of 0 can be skipped, unless there may be an infinity to multiply by it.
-pub fn Gear.new(fleet: Fleet, can_overflow: Bool) -> Gear {
+// Ages with a liking of 0 are skipped.
+pub fn Gear.new(fleet: Fleet) -> Gear {
   others = units.fraction(fleet.other_ages_percent)
-  has_side_net = others > 0.0 or can_overflow
-  Gear { start: fleet.ages.low - 1, end: fleet.ages.high, others, has_side_net }
+  Gear { start: fleet.ages.low - 1, end: fleet.ages.high, others, has_side_net: others > 0.0 }
 }
 
 // Adds up each age's tons times the liking for it. A liking of 0 or 1 needs no multiplication.

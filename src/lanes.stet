@@ -40,10 +40,14 @@ pub inline fn row<T: Plain + Value>(value: pure fn(Int) -> T) -> [T; width] {
 
 // It tests a vector at a time, since a mask of all 64 lanes would first be packed into bytes.
 pub inline fn any(test: pure fn(Int) -> Bool) -> Bool {
+  claim result == any k in 0..width { test(k) }
+
   var found: u16 = 0
   for vector in 0..width / 16 { found |= masks.bitmask_x16(k => test(16 * vector + k)) }
   found != 0
 }
+
+pub inline fn all(test: pure fn(Int) -> Bool) -> Bool { not any(k => not test(k)) }
 
 // This is one instruction, where `min` of floats is three. It gives `most` if `value` is NaN.
 pub inline fn at_most(value: F32, most: F32) -> F32 {

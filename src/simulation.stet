@@ -28,6 +28,7 @@ pub type Simulation {
   fleet_quotas: List<TonsRow>,
   year: Year<Row, TonsRow>,
 }
+  claim if @starting_stock.is_in_range { stock.all_in_range(@starting_stock.tons_by_age) }
 
 pub fn Simulation.new(draft: Treaty, take drawn: Futures) -> Simulation {
   fleets = draft.countries.flat_map(country => country.fleets)
@@ -52,6 +53,8 @@ pub simd fn Simulation.follow(edit self, policy: Policy, record: fn(Year<Row, To
   var fish = copy @starting_stock, manager = Manager(policy.rule)
   edit year = @year
   for index, luck in @drawn.years {
+    invariant if fish.is_in_range { stock.all_in_range(fish.tons_by_age) }
+
     year.spawners = fish.spawners
     latest = Survey(fish.spawners, luck.survey_error)
     year.surveyed = latest.tons
@@ -62,7 +65,7 @@ pub simd fn Simulation.follow(edit self, policy: Policy, record: fn(Year<Row, To
       policy.sharing.allot(year.limit, edit year.quotas, edit @fleet_quotas)
     }
 
-    match @fishery.fish(edit fish.tons_by_age, @fleet_quotas) {
+    match @fishery.fish(edit fish.tons_by_age, @fleet_quotas, fish.is_in_range) {
       :whole_quotas => for country, quota in year.quotas { year.catches[country] = quota }
       :counted => total_by_country(@fishery, @fleet_quotas, @fleet_counts, edit year.catches)
     }

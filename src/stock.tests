@@ -61,3 +61,19 @@ test "a stock that can't breed dies out, and doesn't come back" {
   fish.wait(100)
   expect fish.tons_by_age.all(tons => tons == lanes.zeros)
 }
+
+test "a stock is out of range once any age in any lane is, even one that doesn't spawn" {
+  var fish = small_stock(1.0), luck: Row = [1.0; width]
+  expect fish.is_in_range
+  fish.pass_year(luck)
+  expect fish.is_in_range
+
+  luck[each(0, 37, width - 1)] = each(F32(1e23), F32.infinity(), F32.nan())
+  fish.pass_year(luck)
+  fish.wait(each(0, 1, 2))
+  expect not fish.is_in_range
+}
+
+test "a stock can start out of range" {
+  expect not small_stock(each(F32(-1), 1e23, F32.nan())).is_in_range
+}

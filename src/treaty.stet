@@ -8,7 +8,8 @@ pub type Years = Int where 1 <= it <= 1000
 pub type FutureCount = Int where 1 <= it <= 10_000_000
 pub type CatchablePercent = Percent where 1 <= it <= 99
 
-// These ranges keep the model's 32-bit floats finite, unless `Biology.can_overflow`.
+// These ranges are meant to keep the model's 32-bit floats finite, except at a steepness near 0.2.
+// Nothing relies on that, since `Stock.is_in_range` is worked out each year.
 pub type StockTons = Tons where it >= 1
 pub type DeathPercent = Percent where 1 <= it <= 99
 pub type GrowthRate = F32 where 0.01 <= it <= 10.0, "must be 0.01 to 10"
@@ -49,9 +50,6 @@ pub data Biology is Json {
     "needs first_spawning_age <= full_spawning_age <= oldest_age",
     share_reaching(full_spawning_age, natural_death_percent.high) >= 1e-6,
     "has fewer than one fish in a million living to full_spawning_age"
-
-// At a steepness of 0.2 nothing limits the young, so good years can take a stock past any float.
-pub fn Biology.can_overflow(self) -> Bool { @steepness.low < 0.21 }
 
 pub data SurveyError is Json { noise: Noise, bias: Range<Bias> = Range { low: 1.0, high: 1.0 } }
 
