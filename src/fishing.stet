@@ -1,8 +1,11 @@
 // One season, in which each fleet tries to fill its quota from the ages that it prefers.
-import ./gears { Band, Gear, Net }
+part proofs/hauls
+
+import ./gears { Band, Gear, Net, fleets_before }
 import ./lanes { Row, TonsRow, at_most, row, width }
+import ./season_model { Season, Seasons }
 import ./stock { all_in_range }
-import ./treaty { Biology, Fleet }
+import ./treaty { Age, Biology, Fleet }
 import ./units
 
 // Landings are rounded down to whole tons. Fleets aim this little over their quota, so that the
@@ -19,6 +22,7 @@ pub type Landings = whole_quotas | counted
 
 pub type Fishery {
   fleets: List<Gear>,
+  ages: Age,
   bands: List<Band>,
   catchable_share: F32,
   takes_shortcuts: Bool = true,
@@ -28,10 +32,15 @@ pub type Fishery {
   total_effort: Row = lanes.zeros,  // of the main nets
   caught: List<Row>,                // for each fleet
 }
+  claim gears.are_bands(@bands, @fleets, @ages)
+  claim 0.009 <= @catchable_share <= 0.991
+  claim @takes_shortcuts or every gear in @fleets { gear.has_side_net }
+  claim @efforts.size == 2 * @fleets.size and @caught.size == @fleets.size
 
 pub fn Fishery.new(biology: Biology, listed: [Fleet]) -> Fishery {
   fleets = listed.map(fleet => Gear(fleet))
   Fishery {
+    ages: biology.oldest_age,
     bands: gears.bands(fleets, biology.oldest_age),
     catchable_share: units.fraction(biology.catchable_percent),
     efforts: List.filled(2 * fleets.size, lanes.zeros),
@@ -47,19 +56,27 @@ pub inline fn Fishery.fish(
   quotas: [TonsRow],
   is_in_range: Bool,
 ) -> Landings {
-  require quotas.size == @fleets.size
+  require quotas.size == @fleets.size, sea.size == @ages
   proved require if is_in_range { all_in_range(sea) }
 
   claim if none_overdrawn(old sea) { none_overdrawn(sea) }
+  claim if result is :counted {
+    are_left(sea, @ages, @seasons(old sea, quotas))
+      and are_caught(@caught, @ages, @seasons(old sea, quotas))
+  }
 
-  if @takes_shortcuts and not is_in_range { @drop_shortcuts(sea.size) }
+  if @takes_shortcuts and not is_in_range { @drop_shortcuts() }
+  model: ProofOnly<Seasons> = proof_only(@seasons(sea, quotas))
+  proof if is_in_range { lanes_are_in_range(model) }
+  prove may_skip(model)
   @set_efforts(sea, quotas)
   if @takes_shortcuts and @fleets.size <= max_uncounted_fleets and @has_plenty() {
     @haul_freely(edit sea)
     return :whole_quotas
   }
 
-  @haul_and_count(edit sea)
+  @haul_and_count(edit sea, model)
+  proof nothing_left_is_negative(sea, model)
   :counted
 }
 
@@ -72,19 +89,31 @@ pub inline fn Fishery.landed(self, fleet: Size, quota: TonsRow) -> TonsRow {
 }
 
 // Even a liking of 0 matters if there may be an infinity to multiply by it.
-fn Fishery.drop_shortcuts(edit self, ages: Size) {
+fn Fishery.drop_shortcuts(edit self) {
   @takes_shortcuts = false
   @fleets = @fleets.map(gear => Gear { ..gear, has_side_net: true })
-  @bands = gears.bands(@fleets, ages)
+  @bands = gears.bands(@fleets, @ages)
 }
 
 // Works out the share of its preferred fish that each fleet has to catch to fill its quota.
 simd fn Fishery.set_efforts(edit self, sea: [Row], quotas: [TonsRow]) {
+  spec model = old @seasons(sea, quotas)
+  proved require quotas.size == @fleets.size, not @takes_shortcuts or all_in_range(sea)
+
+  claim are_efforts(@efforts, @fleets.size, model)
+
   var total = lanes.zeros
   for fleet, gear in @fleets {
+    invariant are_efforts(@efforts, fleet, model)
+
     available = gear.available(sea)
     quota = quotas[fleet]
     effort = row(k => at_most(F32(i32(quota[k])) * aim / available[k], 1.0))
+    prove every k in 0..width { identical(effort[k], model.lane(k).effort(fleet)) } by {
+      season_model.available_in_lane(model, k, fleet, sea.size)
+      unfold model.lane(k).effort(fleet)
+    }
+
     @efforts[gears.main_net(fleet)] = effort
     if gear.has_side_net {
       @efforts[gears.side_net(fleet)] = row(k => effort[k] * gear.others)
@@ -111,8 +140,14 @@ inline fn Fishery.has_plenty(self) -> Bool {
 
 // Returns the share of each of a band's ages that the fleets together try to catch.
 inline fn demand_on(band: Band, efforts: [Row]) -> Row {
+  claim every k in 0..width {
+    identical(result[k], summed(efforts, band.nets, band.nets.size, k))
+  }
+
   var demand = lanes.zeros
-  for net in band.nets {
+  for i, net in band.nets {
+    invariant every k in 0..width { identical(demand[k], summed(efforts, band.nets, i, k)) }
+
     effort = efforts[net]
     demand = row(k => demand[k] + effort[k])
   }
@@ -156,33 +191,80 @@ inline fn take_freely<n>(edit ages: [Row], nets: [Net], efforts: [Row]) {
 
 // Where the fleets together want too much of one age, all are cut back in the same proportion,
 // so that it doesn't matter which is listed first.
-simd fn Fishery.haul_and_count(edit self, edit sea: [Row]) {
-  claim if none_overdrawn(old sea) { none_overdrawn(sea) }
+simd fn Fishery.haul_and_count(edit self, edit sea: [Row], model: ProofOnly<Seasons>) {
+  proved require @is_set_for(model), identical(sea, model.sea), may_skip(model)
+
+  claim are_left(sea, @ages, model) and are_caught(@caught, @ages, model)
 
   most = @catchable_share
   for edit caught in @caught { caught = lanes.zeros }
-  for band in @bands {
+  for index, band in @bands {
+    spec done = gears.ages_before(@bands, index)
+
+    invariant are_left(sea, done, model) and are_caught(@caught, done, model)
+
     demand = demand_on(band, @efforts)
     is_scarce = lanes.any(k => demand[k] > most)
-    for edit tons in sea[band.start..band.end] {
-      var in_reach = tons, left = tons
+    for age in band.start..band.end {
+      invariant are_left(sea, age, model) and are_caught(@caught, age, model)
+
+      var in_reach = sea[age]
       if is_scarce {
-        in_reach = row(k => if demand[k] > most { left[k] * most / demand[k] } else { left[k] })
+        in_reach =
+          row(k => if demand[k] > most { in_reach[k] * most / demand[k] } else { in_reach[k] })
       }
 
-      for net in band.nets {
-        effort = @efforts[net]
-        edit caught = @caught[gears.owner(net)]
-        for k in 0..width {
-          taken = at_most(effort[k] * in_reach[k], left[k])
-          left[k] -= taken
-          caught[k] += taken
-        }
+      prove every k in 0..width { identical(in_reach[k], model.lane(k).in_reach(age)) } by {
+        nets_make_demand(model, @efforts, band.nets, age, k)
+        unfold model.lane(k).in_reach(age)
       }
 
-      tons = left
+      sea[age] = take_and_count(
+        sea[age],
+        in_reach,
+        band.nets,
+        @efforts,
+        edit @caught,
+        model,
+        proof_only(age),
+      )
     }
   }
+}
+
+// Adds each net's haul from one age to its fleet's catch, and returns what's left.
+inline fn take_and_count(
+  tons: Row,
+  in_reach: Row,
+  nets: [Net],
+  efforts: [Row],
+  edit catches: [Row],
+  model: ProofOnly<Seasons>,
+  age: ProofOnly<Int>,
+) -> Row {
+  proved require are_cast(model, efforts, nets, age), are_caught(catches, age, model)
+  proved require identical(tons, model.sea[age])
+  proved require every k in 0..width { identical(in_reach[k], model.lane(k).in_reach(age)) }
+
+  claim is_left(result, age, model.fleets.size, model) and are_caught(catches, age + 1, model)
+
+  var left = tons
+  for i, net in nets {
+    invariant is_left(left, age, fleets_before(nets, i), model)
+    invariant are_partly_caught(catches, age, fleets_before(nets, i), model)
+
+    proof next_net(model, efforts, nets, age, i)
+    prove is_left(left, age, net / 2, model) and are_partly_caught(catches, age, net / 2, model)
+    effort = efforts[net]
+    edit caught = catches[gears.owner(net)]
+    taken = row(k => at_most(effort[k] * in_reach[k], left[k]))
+    prove every k in 0..width { identical(taken[k], model.lane(k).taken(net / 2, age)) }
+    left = row(k => left[k] - taken[k])
+    caught = row(k => caught[k] + taken[k])
+  }
+
+  proof no_more_nets(model, efforts, nets, age)
+  left
 }
 
 spec fn none_overdrawn(sea: [Row]) -> Bool {

@@ -8,7 +8,7 @@ type SmallAge = Int where 1 <= it <= 3
 data Trip { quota: Tons, from: SmallAge = 1, to: SmallAge = 3, others: Percent = 0 }
   where from <= to
 
-data Season { landed: List<Int>, left: List<F32> }
+data Aftermath { landed: List<Int>, left: List<F32> }
 
 // Returns what each fleet lands in lane 0.
 fn Fishery.fish_for(edit self, quotas: [Tons], edit sea: [Row]) -> (Landings, List<Tons>) {
@@ -19,7 +19,7 @@ fn Fishery.fish_for(edit self, quotas: [Tons], edit sea: [Row]) -> (Landings, Li
   (:counted, List.filled_by(quotas.size, fleet => @landed(fleet, [quotas[fleet]; width])[0]))
 }
 
-fn season(tons_by_age: [Tons; 3], trips: [Trip], catchable: CatchablePercent = 75) -> Season {
+fn season(tons_by_age: [Tons; 3], trips: [Trip], catchable: CatchablePercent = 75) -> Aftermath {
   biology = Biology {
     ..samples.herring().stock,
     oldest_age: 3,
@@ -36,21 +36,23 @@ fn season(tons_by_age: [Tons; 3], trips: [Trip], catchable: CatchablePercent = 7
   var fishery = Fishery(biology, fleets)
   var sea: List<Row> = tons_by_age.map(tons => [F32(tons); width])
   (_, landings) = fishery.fish_for(trips.map(trip => trip.quota), edit sea)
-  Season { landed: landings.map(tons => Int(tons)), left: sea.map(tons => tons[0]) }
+  Aftermath { landed: landings.map(tons => Int(tons)), left: sea.map(tons => tons[0]) }
 }
 
-fn Season.rounded(self) -> Season { Season { ..self, left: @left.map(tons => tons.round()) } }
+fn Aftermath.rounded(self) -> Aftermath {
+  Aftermath { ..self, left: @left.map(tons => tons.round()) }
+}
 
 test "a fleet takes its quota from the ages that it prefers" {
   expect season([900, 300, 100], [Trip { quota: 100, from: 2 }]).rounded()
-    == Season { landed: [100], left: [900.0, 225.0, 75.0] }
+    == Aftermath { landed: [100], left: [900.0, 225.0, 75.0] }
   expect season([1000, 300, 100], [Trip { quota: 100, from: 2, others: 10 }]).rounded()
-    == Season { landed: [100], left: [980.0, 240.0, 80.0] }
+    == Aftermath { landed: [100], left: [980.0, 240.0, 80.0] }
 }
 
 test "a fleet whose ages are gone lands nothing, whatever its quota" {
   expect season([900, 0, 0], [Trip { quota: 500, from: 2 }])
-    == Season { landed: [0], left: [900.0, 0.0, 0.0] }
+    == Aftermath { landed: [0], left: [900.0, 0.0, 0.0] }
 }
 
 test "fleets that want the same scarce fish are cut back alike, in either order" {
@@ -78,7 +80,7 @@ test "hundreds of fleets can share three tons" {
 }
 
 fn expect_honest_season(sea: [Tons; 3], trips: [Trip], catchable: CatchablePercent) {
-  Season { landed, left } = season(sea, trips, catchable)
+  Aftermath { landed, left } = season(sea, trips, catchable)
   before = sea.sum(tons => Int(tons))
   expect landed.sum() <= before
   for fleet, trip in trips { expect landed[fleet] <= trip.quota }

@@ -12,13 +12,18 @@ const trace_tons = 1e-20
 // float. But at a steepness of 0.2 nothing limits the young, and good years can pass any number.
 pub const max_age_tons: F32 = 1e24
 
-// The fishing shortcuts are only right for such a sea. A NaN is out of range.
+// A NaN isn't an amount, and nor is -0.
+pub spec fn is_amount(tons: F32) -> Bool { tons > 0.0 or identical(tons, F32(0)) }
+
+pub spec fn is_in_range(tons: F32) -> Bool { is_amount(tons) and tons <= max_age_tons }
+
+// The fishing shortcuts are only right for such a sea.
 pub spec fn all_in_range(sea: [Row]) -> Bool {
-  every age in 0..sea.size, k in 0..width { 0.0 <= sea[age][k] <= max_age_tons }
+  every age in 0..sea.size, k in 0..width { is_in_range(sea[age][k]) }
 }
 
 spec fn none_negative(sea: [Row]) -> Bool {
-  every age in 0..sea.size, k in 0..width { not (sea[age][k] < 0.0) }
+  every age in 0..sea.size, k in 0..width { is_amount(sea[age][k]) or sea[age][k].is_nan() }
 }
 
 pub type Stock {
@@ -64,7 +69,7 @@ pub simd fn Stock.new(biology: Biology, drawn: Futures) -> Stock {
   spawners = maturity.spawners_in(tons_by_age)
   Stock {
     is_in_range: tons_by_age.all(
-      tons => lanes.all(k => (tons[k] >= 0.0) & (tons[k] <= max_age_tons))
+      tons => lanes.all(k => ((tons[k] > 0.0) | (tons[k].bits() == 0)) & (tons[k] <= max_age_tons))
     ),
     tons_by_age,
     yearly_factor,
@@ -148,11 +153,10 @@ inline fn add_up(start: Row, ages: [Row]) -> Row {
 
 // Wherever the total is in range, so are its parts.
 spec fn covers(total: Row, parts: [Row]) -> Bool {
-  every k in 0..width {
-    not (total[k] < 0.0)
-      and if total[k] <= max_age_tons {
-        every part in parts { part[k] <= max_age_tons }
-      }
+  none_negative([total]) and every k in 0..width {
+    if total[k] <= max_age_tons {
+      every part in parts { part[k] <= max_age_tons }
+    }
   }
 }
 

@@ -1,0 +1,123 @@
+// What a season's fishing does in one future, with no shortcuts. This is only for claims, and
+// `Fishery.fish` is proved to follow it to the last bit.
+part proofs/ranges
+
+import ./gears { Gear, Net }
+import ./lanes { Row, TonsRow, width }
+import ./stock { is_amount }
+import ./units { Tons }
+
+// `sea` has the tons at each age as the season opens, and each fleet has one of the `quotas`.
+pub spec data Season { sea: List<F32>, fleets: List<Gear>, quotas: List<Tons>, catchable: F32 }
+
+pub spec fn Season.tons(self, age: Int) -> F32 { @sea.get(age) else 0.0 }
+
+pub spec fn Season.quota(self, fleet: Int) -> Tons { @quotas.get(fleet) else 0 }
+
+pub spec fn Season.times_liking(self, amount: F32, fleet: Int, age: Int) -> F32 {
+  claim if 0.0 <= amount <= stock.max_age_tons { 0.0 <= result <= amount }
+
+  gear = @fleets.get(fleet) else return 0.0
+  gear.times_liking(amount, age)
+}
+
+// What a fleet could catch from the first `ages` ages, if it had the sea to itself.
+pub spec fn Season.available(self, fleet: Int, ages: Int) -> F32 {
+  if ages <= 0 { return 0.0 }
+  @available(fleet, ages - 1) + @times_liking(@tons(ages - 1), fleet, ages - 1)
+}
+
+pub spec fn Season.effort(self, fleet: Int) -> F32 {
+  opaque
+
+  lesser(F32(@quota(fleet)) * 1.00002 / @available(fleet, @sea.size), 1.0)
+}
+
+// The share of an age that the first `fleets` fleets try to catch.
+pub spec fn Season.demand(self, age: Int, fleets: Int) -> F32 {
+  if fleets <= 0 { return 0.0 }
+  @demand(age, fleets - 1) + @wanted_share(fleets - 1, age)
+}
+
+pub spec fn Season.wanted_share(self, fleet: Int, age: Int) -> F32 {
+  opaque
+
+  @times_liking(@effort(fleet), fleet, age)
+}
+
+pub spec fn Season.in_reach(self, age: Int) -> F32 {
+  opaque
+
+  demand = @demand(age, @fleets.size)
+  if demand > @catchable { @tons(age) * @catchable / demand } else { @tons(age) }
+}
+
+// What's left of an age after the first `fleets` fleets have fished it.
+pub spec fn Season.left(self, age: Int, fleets: Int) -> F32 {
+  if fleets <= 0 { return @tons(age) }
+  there = @left(age, fleets - 1)
+  there - lesser(@wanted_share(fleets - 1, age) * @in_reach(age), there)
+}
+
+pub spec fn Season.taken(self, fleet: Int, age: Int) -> F32 {
+  lesser(@wanted_share(fleet, age) * @in_reach(age), @left(age, fleet))
+}
+
+// What a fleet has taken from the first `ages` ages.
+pub spec fn Season.caught(self, fleet: Int, ages: Int) -> F32 {
+  if ages <= 0 { return 0.0 }
+  @caught(fleet, ages - 1) + @taken(fleet, ages - 1)
+}
+
+pub spec fn Season.landed(self, fleet: Int) -> Int {
+  min(@caught(fleet, @sea.size).to_int_clamped(0, units.max_tons), @quota(fleet))
+}
+
+spec fn lesser(a: F32, b: F32) -> F32 {
+  if a < b { a } else { b }
+}
+
+pub spec fn Season.is_in_range(self) -> Bool {
+  @sea.size <= 100
+    and 0.009 <= @catchable <= 0.991
+    and every tons in @sea { stock.is_in_range(tons) }
+}
+
+// No fleet catches fish that aren't there. What it takes of an age is no more than the fleets
+// before it have left, and it's gone when the next one comes.
+pub proof fn takes_only_what_is_there(s: Season, fleet: Int, age: Int) {
+  require s.is_in_range(), fleet >= 0
+
+  claim 0.0 <= s.taken(fleet, age) <= s.left(age, fleet) <= s.tons(age)
+  claim s.left(age, fleet + 1) == s.left(age, fleet) - s.taken(fleet, age)
+
+  left_is_in_range(s, age, fleet)
+  reach_is_in_range(s, age)
+  share_is_in_range(s, fleet, age)
+}
+
+// This much holds even after a stock has overflowed.
+pub proof fn never_leaves_less_than_none(s: Season, age: Int, fleets: Int) {
+  claim s.tons(age) < 0.0 or not (s.left(age, fleets) < 0.0)
+}
+
+// The seasons of a block of futures, one in each lane.
+pub spec data Seasons { sea: List<Row>, fleets: List<Gear>, quotas: List<TonsRow>, catchable: F32 }
+
+pub spec fn Seasons.lane(self, k: Int) -> Season {
+  opaque
+
+  require 0 <= k < width
+
+  claim identical(result.fleets, @fleets) and identical(result.catchable, @catchable)
+  claim result.sea.size == @sea.size
+  claim every age, tons in @sea { identical(result.tons(age), tons[k]) }
+  claim every fleet, quota in @quotas { result.quota(fleet) == quota[k] }
+
+  Season {
+    sea: @sea.map(tons => tons[k]),
+    fleets: @fleets,
+    quotas: @quotas.map(quota => quota[k]),
+    catchable: @catchable,
+  }
+}
