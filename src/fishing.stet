@@ -1,9 +1,9 @@
 // One season, in which each fleet tries to fill its quota from the ages that it prefers.
-part proofs/hauls
+part proofs/free_hauls, proofs/hauls
 
 import ./gears { Band, Gear, Net, fleets_before }
 import ./lanes { Row, TonsRow, at_most, row, width }
-import ./season_model { Season, Seasons }
+import ./season_model { Seasons }
 import ./stock { all_in_range }
 import ./treaty { Age, Biology, Fleet }
 import ./units
@@ -31,6 +31,7 @@ pub type Fishery {
   efforts: List<Row>,               // the share of an age that each net tries to catch
   total_effort: Row = lanes.zeros,  // of the main nets
   caught: List<Row>,                // for each fleet
+  landings: Landings = :counted,
 }
   claim gears.are_bands(@bands, @fleets, @ages)
   claim 0.009 <= @catchable_share <= 0.991
@@ -59,31 +60,59 @@ pub inline fn Fishery.fish(
   require quotas.size == @fleets.size, sea.size == @ages
   proved require if is_in_range { all_in_range(sea) }
 
-  claim if none_overdrawn(old sea) { none_overdrawn(sea) }
-  claim if result is :counted {
-    are_left(sea, @ages, @seasons(old sea, quotas))
-      and are_caught(@caught, @ages, @seasons(old sea, quotas))
+  // No fleet lands more than its quota.
+  claim every fleet, quota in quotas, k in 0..width { @landed(fleet, quota)[k] <= quota[k] }
+  claim if result is :whole_quotas {
+    every fleet, quota in quotas { @landed(fleet, quota) == quota }
   }
+
+  // Counted or not, what's landed and what's left are the model's, where no fleet takes fish that
+  // aren't there.
+  claim every fleet, quota in quotas, k in 0..width {
+    @landed(fleet, quota)[k] == @seasons(old sea, quotas).lane(k).landed(fleet)
+  }
+
+  claim are_left(sea, @ages, @seasons(old sea, quotas))
+  claim if none_overdrawn(old sea) { none_overdrawn(sea) }
 
   if @takes_shortcuts and not is_in_range { @drop_shortcuts() }
   model: ProofOnly<Seasons> = proof_only(@seasons(sea, quotas))
   proof if is_in_range { lanes_are_in_range(model) }
   prove may_skip(model)
   @set_efforts(sea, quotas)
-  if @takes_shortcuts and @fleets.size <= max_uncounted_fleets and @has_plenty() {
-    @haul_freely(edit sea)
-    return :whole_quotas
+  if @takes_shortcuts and @fleets.size <= max_uncounted_fleets and @has_plenty(model) {
+    @haul_freely(edit sea, model)
+    @landings = :whole_quotas
+    prove every fleet, quota in quotas, k in 0..width {
+      model.lane(k).landed(fleet) == quota[k]
+    } by {
+      season_model.plenty_fills_the_quota(model.lane(k), fleet)
+    }
+  } else {
+    @haul_and_count(edit sea, model)
+    @landings = :counted
+    prove every fleet, quota in quotas, k in 0..width {
+      model.lane(k).landed(fleet)
+        == min(@caught[fleet][k].to_int_clamped(0, units.max_tons), quota[k])
+    }
   }
 
-  @haul_and_count(edit sea, model)
   proof nothing_left_is_negative(sea, model)
-  :counted
+  @landings
 }
 
-// Returns what a fleet landed in the last season, if that was `:counted`.
+// Returns what a fleet landed in the last season, given the quota that it had.
 pub inline fn Fishery.landed(self, fleet: Size, quota: TonsRow) -> TonsRow {
   claim every k in 0..width { result[k] <= quota[k] }
+  claim if @landings is :whole_quotas {
+    result == quota
+  } else {
+    fleet < @caught.size and every k in 0..width {
+      result[k] == min(@caught[fleet][k].to_int_clamped(0, units.max_tons), quota[k])
+    }
+  }
 
+  if @landings is :whole_quotas { return quota }
   caught = lanes.whole_tons(@caught[fleet])
   row(k => min(caught[k], quota[k]))
 }
@@ -100,11 +129,13 @@ simd fn Fishery.set_efforts(edit self, sea: [Row], quotas: [TonsRow]) {
   spec model = old @seasons(sea, quotas)
   proved require quotas.size == @fleets.size, not @takes_shortcuts or all_in_range(sea)
 
-  claim are_efforts(@efforts, @fleets.size, model)
+  claim are_efforts(@efforts, @fleets.size, model) and is_total(@total_effort, @fleets.size, model)
+  claim every gear in @fleets { gear.end <= sea.size }
 
   var total = lanes.zeros
   for fleet, gear in @fleets {
-    invariant are_efforts(@efforts, fleet, model)
+    invariant are_efforts(@efforts, fleet, model) and is_total(total, fleet, model)
+    invariant every done in 0..fleet { @fleets[done].end <= sea.size }
 
     available = gear.available(sea)
     quota = quotas[fleet]
@@ -127,14 +158,33 @@ simd fn Fishery.set_efforts(edit self, sea: [Row], quotas: [TonsRow]) {
 
 // Returns true if the demand on every age, in every lane, is within the catchable share. No demand
 // is above the total effort, and that's usually enough to go by.
-inline fn Fishery.has_plenty(self) -> Bool {
-  if not lanes.any(k => @total_effort[k] > @catchable_share) { return true }
-  for band in @bands {
-    if not band.is_peak { continue }
-    demand = demand_on(band, @efforts)
-    if lanes.any(k => demand[k] > @catchable_share) { return false }
+inline fn Fishery.has_plenty(self, model: ProofOnly<Seasons>) -> Bool {
+  proved require @is_set_for(model), is_total(@total_effort, @fleets.size, model)
+  proved require may_have_plenty(model)
+
+  claim if result { all_have_plenty(model) }
+
+  if lanes.all(k => @total_effort[k] <= @catchable_share) {
+    proof small_total_is_plenty(model)
+    return true
   }
 
+  for index, band in @bands {
+    invariant every done in 0..index {
+      not @bands[done].is_peak or is_within_reach(model, @bands[done].start)
+    }
+
+    if not band.is_peak { continue }
+    demand = demand_on(band, @efforts)
+    if not lanes.all(k => demand[k] <= @catchable_share) { return false }
+    prove every k in 0..width {
+      identical(demand[k], model.lane(k).demand(band.start, @fleets.size))
+    } by {
+      nets_make_demand(model, @efforts, band.nets, band.start, k)
+    }
+  }
+
+  proof low_peaks_are_plenty(model, @bands)
   true
 }
 
@@ -156,37 +206,68 @@ inline fn demand_on(band: Band, efforts: [Row]) -> Row {
 }
 
 // When there's plenty, this leaves the sea as `haul_and_count` would, for half of the work.
-simd fn Fishery.haul_freely(self, edit sea: [Row]) {
-  claim if none_overdrawn(old sea) { none_overdrawn(sea) }
+simd fn Fishery.haul_freely(self, edit sea: [Row], model: ProofOnly<Seasons>) {
+  proved require @is_set_for(model),
+    identical(sea, model.sea),
+    may_skip(model),
+    all_have_plenty(model)
 
-  for band in @bands {
+  claim are_left(sea, @ages, model)
+
+  for index, band in @bands {
+    invariant are_left(sea, gears.ages_before(@bands, index), model)
+
     // Two ages at a time share the loads and the loop's own work.
     var age = band.start
     while age + 2 <= band.end {
-      take_freely<2>(edit sea[age..age + 2], band.nets, @efforts)
+      invariant band.start <= age <= band.end and are_left(sea, age, model)
+
+      take_freely<2>(edit sea, age, band.nets, @efforts, model)
       age += 2
     }
 
-    if age < band.end { take_freely<1>(edit sea[age..age + 1], band.nets, @efforts) }
+    if age < band.end { take_freely<1>(edit sea, age, band.nets, @efforts, model) }
   }
 }
 
-inline fn take_freely<n>(edit ages: [Row], nets: [Net], efforts: [Row]) {
-  require ages.size == n
+// Fishes the `n` ages from `first` on.
+inline fn take_freely<n>(
+  edit sea: [Row],
+  first: Size,
+  nets: [Net],
+  efforts: [Row],
+  model: ProofOnly<Seasons>,
+) {
+  proved require all_have_plenty(model), are_left(sea, first, model)
+  proved require every age in first..first + n { are_cast(model, efforts, nets, age) }
 
-  claim none_overdrawn(ages)
+  claim are_left(sea, first + n, model)
 
+  edit ages = sea[first..first + n]
   var there = [lanes.zeros; n], left = [lanes.zeros; n]
   for i in 0..n { (there[i], left[i]) = (ages[i], ages[i]) }
-  for net in nets {
+  for count, net in nets {
+    invariant every i in 0..n, k in 0..width {
+      identical(left[i][k], less_hauls(there[i][k], efforts, nets, count, k))
+    }
+
     effort = efforts[net]
     for i in 0..n { left[i] = row(k => left[i][k] - effort[k] * there[i][k]) }
   }
 
-  // A stock can start with subnormal amounts of old fish, and those round very coarsely.
-  for i in 0..n {
-    ages[i] = row(k => if left[i][k] > 0.0 { left[i][k] } else { 0.0 })
+  prove every i in 0..n, k in 0..width {
+    identical(at_least_none(left[i][k]), model.lane(k).left(first + i, model.fleets.size))
+  } by {
+    free_hauls_leave_the_same(model, efforts, nets, first + i, k)
   }
+
+  for i in 0..n { ages[i] = row(k => at_least_none(left[i][k])) }
+}
+
+// A stock can start with subnormal amounts of old fish, and those round very coarsely. No age of
+// more than 1e-20 tons needs this (see `age_never_runs_out`).
+inline fn at_least_none(tons: F32) -> F32 {
+  if tons > 0.0 { tons } else { 0.0 }
 }
 
 // Where the fleets together want too much of one age, all are cut back in the same proportion,

@@ -143,3 +143,8 @@ test "a sea that's too large to add up isn't taken for plenty" {
   var sea: List<Row> = List.filled(5, [F32.max_value(); width])
   expect fishery.fish(edit sea, [[7; width]], is_in_range: false) == :counted
 }
+
+test "an empty sea is never taken for plenty" {
+  expect season([0, 0, 0], [Trip { quota: each(0, 1, units.max_tons), others: each(0, 50) }])
+    == Aftermath { landed: [0], left: [0.0, 0.0, 0.0] }
+}

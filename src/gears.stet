@@ -1,4 +1,6 @@
 // Which fleets catch which ages. Here an age is an index into the sea, so it counts from 0.
+part proofs/peaks
+
 import ./lanes { Row, row, width }
 import ./stock
 import ./treaty { Fleet }
@@ -68,7 +70,9 @@ pub fn bands(fleets: [Gear], ages: Size) -> List<Band> {
 
   var found = List<Band>(), start: Size = 0
   for end in 1..ages + 1 {
-    invariant are_bands(found, fleets, start) and start < end and (end <= ages or start == ages)
+    invariant are_first_bands(found, fleets, start, ages)
+      and start < end
+      and (end <= ages or start == ages)
     invariant every gear in fleets {
       not (start < gear.start < end) and not (start < gear.end < end)
     }
@@ -152,11 +156,33 @@ pub spec fn ages_before(listed: [Band], count: Int) -> Int {
 
 // Every age is in just one band, which has the nets that it meets.
 pub spec fn are_bands(listed: [Band], fleets: [Gear], ages: Int) -> Bool {
+  are_first_bands(listed, fleets, ages, ages)
+}
+
+spec fn are_first_bands(listed: [Band], fleets: [Gear], ages: Int, last: Int) -> Bool {
   ages_before(listed, listed.size) == ages and every i, band in listed {
     band.start == ages_before(listed, i)
       and band.start < band.end <= ages
+      and is_cut_right(band, fleets, last)
       and every age in band.start..band.end { are_nets_at(band.nets, age, fleets) }
   }
+}
+
+spec fn has_start(fleets: [Gear], age: Int) -> Bool {
+  any gear in fleets { gear.start == age }
+}
+
+spec fn has_end(fleets: [Gear], age: Int) -> Bool {
+  any gear in fleets { gear.end == age }
+}
+
+spec fn is_cut_right(band: Band, fleets: [Gear], last: Int) -> Bool {
+  Band { start, end, is_peak, .. } = band
+  is_peak == (has_start(fleets, start) and has_end(fleets, end))
+    and (end == last or has_start(fleets, end) or has_end(fleets, end))
+    and every gear in fleets {
+      not (start < gear.start < end) and not (start < gear.end < end)
+    }
 }
 
 proof fn same_nets(nets: [Net], age: Int, other: Int, fleets: [Gear]) {

@@ -1,6 +1,6 @@
 // What a season's fishing does in one future, with no shortcuts. This is only for claims, and
 // `Fishery.fish` is proved to follow it to the last bit.
-part proofs/ranges
+part proofs/plenty, proofs/ranges
 
 import ./gears { Gear, Net }
 import ./lanes { Row, TonsRow, width }
@@ -73,7 +73,7 @@ pub spec fn Season.landed(self, fleet: Int) -> Int {
   min(@caught(fleet, @sea.size).to_int_clamped(0, units.max_tons), @quota(fleet))
 }
 
-spec fn lesser(a: F32, b: F32) -> F32 {
+pub spec fn lesser(a: F32, b: F32) -> F32 {
   if a < b { a } else { b }
 }
 
@@ -99,6 +99,34 @@ pub proof fn takes_only_what_is_there(s: Season, fleet: Int, age: Int) {
 // This much holds even after a stock has overflowed.
 pub proof fn never_leaves_less_than_none(s: Season, age: Int, fleets: Int) {
   claim s.tons(age) < 0.0 or not (s.left(age, fleets) < 0.0)
+}
+
+// No age is wanted beyond its catchable share.
+pub spec fn Season.has_plenty(self) -> Bool {
+  @is_in_range()
+    and @fleets.size <= 10_000
+    and every age in 0..@sea.size { @demand(age, @fleets.size) <= @catchable }
+}
+
+// Then each fleet really does take its whole quota out of the sea, so there's no need to count it.
+pub proof fn plenty_fills_the_quota(s: Season, fleet: Int) {
+  require s.has_plenty(), 0 <= fleet < s.fleets.size, s.fleets[fleet].end <= s.sea.size
+
+  claim s.landed(fleet) == s.quota(fleet)
+
+  if s.quota(fleet) == 0 { return }
+  (age, ages) = (s.fleets[fleet].start, s.sea.size)
+  prove s.effort(fleet) < 1.0 by {
+    demand_is_in_range(s, age, fleet)
+    share_is_in_range(s, fleet, age)
+    demand_only_rises(s, age, fleet + 1, s.fleets.size)
+    unfold s.wanted_share(fleet, age)
+  }
+
+  unfold s.effort(fleet)
+  catch_keeps_up(s, fleet, ages)
+  sums_are_in_range(s, fleet, ages)
+  aim_covers_rounding(s.quota(fleet), s.caught(fleet, ages), s.available(fleet, ages), ages)
 }
 
 // The seasons of a block of futures, one in each lane.

@@ -9,7 +9,7 @@ pub proof fn available_is_in_range(s: Season, fleet: Int, ages: Int) {
   if ages > 0 { available_is_in_range(s, fleet, ages - 1) }
 }
 
-proof fn share_is_in_range(s: Season, fleet: Int, age: Int) {
+pub proof fn share_is_in_range(s: Season, fleet: Int, age: Int) {
   require s.is_in_range()
 
   claim 0.0 <= s.wanted_share(fleet, age) <= s.effort(fleet) <= 1.0
