@@ -73,6 +73,10 @@ pub inline fn Fishery.fish(
   }
 
   claim are_left(sea, @ages, @seasons(old sea, quotas))
+  claim if is_in_range {
+    every k in 0..width { @seasons(old sea, quotas).lane(k).is_in_range() }
+  }
+
   claim if none_overdrawn(old sea) { none_overdrawn(sea) }
 
   if @takes_shortcuts and not is_in_range { @drop_shortcuts() }

@@ -1,6 +1,6 @@
 // What a season's fishing does in one future, with no shortcuts. This is only for claims, and
 // `Fishery.fish` is proved to follow it to the last bit.
-part proofs/plenty, proofs/ranges
+part proofs/balance, proofs/plenty, proofs/ranges
 
 import ./gears { Gear, Net }
 import ./lanes { Row, TonsRow, width }
@@ -94,6 +94,43 @@ pub proof fn takes_only_what_is_there(s: Season, fleet: Int, age: Int) {
   left_is_in_range(s, age, fleet)
   reach_is_in_range(s, age)
   share_is_in_range(s, fleet, age)
+}
+
+// What the fleets land together has left the sea, but for rounding. That's at most 0.001% of what's
+// landed, and for each fleet, a kilogram and a 16-millionth of the sea.
+pub proof fn landed_fish_have_left_the_sea(s: Season) {
+  require s.can_be_weighed()
+
+  spec fleets = s.fleets.size
+  spec before = s.grams_left(s.sea.size, 0)
+  claim range_list(0, fleets).sum(fleet => s.landed(fleet)) * 999_990
+    <= before - s.grams_left(s.sea.size, fleets) + fleets * (before / 16_000_000 + 1000)
+
+  first_fleets_balance(s, s.fleets.size)
+}
+
+// With more than ten billion tons of one age, the grams might not fit in an Int.
+pub spec fn Season.can_be_weighed(self) -> Bool {
+  @is_in_range() and every tons in @sea { tons <= 1e10 }
+}
+
+// What the first `fleets` fleets have left of the first `ages` ages.
+pub spec fn Season.grams_left(self, ages: Int, fleets: Int) -> Int {
+  claim result >= 0
+
+  if ages <= 0 {
+    0
+  } else {
+    @grams_left(ages - 1, fleets) + grams(@left(ages - 1, fleets))
+  }
+}
+
+spec fn grams(tons: F32) -> Int {
+  opaque
+
+  claim result >= 0
+
+  (F64(tons) * 1e6).to_int_clamped(0, 4_000_000_000_000_000_000)
 }
 
 // This much holds even after a stock has overflowed.
