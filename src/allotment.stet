@@ -1,5 +1,5 @@
 // Hands a catch limit down to the countries, and on to their fleets.
-import ./lanes { TonsRow }
+import ./lanes { TonsRow, width }
 import ./quotas { Division, is_fair_split }
 import ./units { Percent }
 
@@ -9,6 +9,11 @@ pub type Sharing { pub readonly countries: Division, pub readonly fleets: List<D
   where fleets.size == countries.shares.size
 
 pub fn Sharing.new(countries: [Percent], fleets: [List<Percent>]) -> Sharing {
+  claim result.countries.shares == countries.map(units.basis_points)
+  claim result.fleets.size == fleets.size and every country, percents in fleets {
+    result.fleets[country].shares == percents.map(units.basis_points)
+  }
+
   Sharing { countries: Division(countries), fleets: fleets.map(percents => Division(percents)) }
 }
 
@@ -37,6 +42,23 @@ spec fn Sharing.is_passed_on(self, country: Int, quota: TonsRow, by_fleet: [Tons
   (first, end) = (@first_fleet(country), @first_fleet(country + 1))
   0 <= first <= end <= by_fleet.size
     and is_fair_split(quota, @fleets[country].shares, by_fleet[first..end])
+}
+
+// A country's fleets' quotas add up to its own.
+pub proof fn fleet_quotas_add_up(
+  sharing: Sharing,
+  limit: TonsRow,
+  national: [TonsRow],
+  by_fleet: [TonsRow],
+  country: Int,
+) {
+  require sharing.is_allotted(limit, national, by_fleet), 0 <= country < national.size
+
+  spec first = sharing.first_fleet(country)
+  spec end = sharing.first_fleet(country + 1)
+  claim 0 <= first <= end <= by_fleet.size and every k in 0..width {
+    by_fleet[first..end].sum(quota => Int(quota[k])) == national[country][k]
+  }
 }
 
 pub simd fn Sharing.allot(

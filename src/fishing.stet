@@ -32,6 +32,7 @@ pub type Fishery {
   total_effort: Row = lanes.zeros,  // of the main nets
   caught: List<Row>,                // for each fleet
   landings: Landings = :counted,
+  pub readonly quotas: ProofOnly<List<TonsRow>> = proof_only([]),
 }
   claim gears.are_bands(@bands, @fleets, @ages)
   claim 0.009 <= @catchable_share <= 0.991
@@ -61,15 +62,16 @@ pub inline fn Fishery.fish(
   proved require if is_in_range { all_in_range(sea) }
 
   // No fleet lands more than its quota.
-  claim every fleet, quota in quotas, k in 0..width { @landed(fleet, quota)[k] <= quota[k] }
+  claim @quotas == quotas
+  claim every fleet, quota in quotas, k in 0..width { @landing(fleet, k) <= quota[k] }
   claim if result is :whole_quotas {
-    every fleet, quota in quotas { @landed(fleet, quota) == quota }
+    every fleet, quota in quotas, k in 0..width { @landing(fleet, k) == quota[k] }
   }
 
   // Counted or not, what's landed and what's left are the model's, where no fleet takes fish that
   // aren't there.
-  claim every fleet, quota in quotas, k in 0..width {
-    @landed(fleet, quota)[k] == @seasons(old sea, quotas).lane(k).landed(fleet)
+  claim every fleet in 0..quotas.size, k in 0..width {
+    @landing(fleet, k) == @seasons(old sea, quotas).lane(k).landed(fleet)
   }
 
   claim are_left(sea, @ages, @seasons(old sea, quotas))
@@ -83,6 +85,7 @@ pub inline fn Fishery.fish(
   model: ProofOnly<Seasons> = proof_only(@seasons(sea, quotas))
   proof if is_in_range { lanes_are_in_range(model) }
   prove may_skip(model)
+  @quotas = proof_only(quotas)
   @set_efforts(sea, quotas)
   if @takes_shortcuts and @fleets.size <= max_uncounted_fleets and @has_plenty(model) {
     @haul_freely(edit sea, model)
@@ -107,18 +110,29 @@ pub inline fn Fishery.fish(
 
 // Returns what a fleet landed in the last season, given the quota that it had.
 pub inline fn Fishery.landed(self, fleet: Size, quota: TonsRow) -> TonsRow {
+  proved require @quotas.get(fleet) == quota
+
   claim every k in 0..width { result[k] <= quota[k] }
-  claim if @landings is :whole_quotas {
-    result == quota
-  } else {
-    fleet < @caught.size and every k in 0..width {
-      result[k] == min(@caught[fleet][k].to_int_clamped(0, units.max_tons), quota[k])
-    }
-  }
+  claim every k in 0..width { result[k] == @landing(fleet, k) }
 
   if @landings is :whole_quotas { return quota }
   caught = lanes.whole_tons(@caught[fleet])
   row(k => min(caught[k], quota[k]))
+}
+
+// What a fleet landed in one lane in the last season.
+pub spec fn Fishery.landing(self, fleet: Int, k: Int) -> Int {
+  require 0 <= k < width
+
+  (quota, caught) = (@quotas.get(fleet) else lanes.no_tons, @caught.get(fleet) else lanes.zeros)
+  match @landings {
+    :whole_quotas => quota[k]
+    :counted => min(caught[k].to_int_clamped(0, units.max_tons), quota[k])
+  }
+}
+
+pub spec fn Fishery.seasons(self, sea: [Row], quotas: [TonsRow]) -> Seasons {
+  Seasons { sea, fleets: @fleets, quotas, catchable: @catchable_share }
 }
 
 // Even a liking of 0 matters if there may be an infinity to multiply by it.

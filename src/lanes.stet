@@ -66,6 +66,8 @@ pub inline fn largest(tons: TonsRow) -> Tons {
 }
 
 pub inline fn add_tons(a: TonsRow, b: TonsRow) -> TonsRow {
+  claim every k in 0..width { result[k] == a[k] + b[k] }
+
   sums: [u32; width] = row(k => a[k] + b[k])
   var most: u32 = 0
   for k in 0..width { most = max(most, sums[k]) }

@@ -1,10 +1,6 @@
 // Ties the rows, bands and nets to the model, which has one future, age and fleet at a time.
 part of fishing
 
-spec fn Fishery.seasons(self, sea: [Row], quotas: [TonsRow]) -> Seasons {
-  Seasons { sea, fleets: @fleets, quotas, catchable: @catchable_share }
-}
-
 spec fn Fishery.is_set_for(self, model: Seasons) -> Bool {
   identical(model.fleets, @fleets)
     and identical(model.catchable, @catchable_share)
