@@ -4,7 +4,7 @@ import masks
 import math
 import ./lanes { Row, TonsRow, row, width }
 import ./sieve { Margin, Sieve, Target }
-import ./treaty { Terms, Years }
+import ./treaty { FutureCount, Terms, Years }
 import ./units { Hundredths, Tons }
 
 // What one country can expect. Its catch in a future is the average over that future's years.
@@ -15,8 +15,8 @@ pub data Prospect {
   lean_years: Hundredths,
 }
 
-pub data Outcome { futures: Size, collapses: Size, prospects: List<Prospect> }
-  where futures > 0, collapses <= futures
+pub data Outcome { futures: FutureCount, collapses: Size, prospects: List<Prospect> }
+  where collapses <= futures
 
 // A country's totals in each of a block's futures. They're whole numbers that floats hold exactly,
 // being at most 1,000 years of a billion tons, and floats need no test for overflow.
@@ -33,12 +33,14 @@ type CountryTally { total_tons: i128 = 0, lean_years: Int = 0, poor: Sieve, good
 
 pub type Tally {
   years: Years,
-  futures: Size = 0,
-  collapses: Size = 0,
+  pub readonly futures: Size = 0,
+  pub readonly collapses: Size = 0,
   countries: List<CountryTally>,
 }
 
 pub fn Tally.new(terms: Terms, countries: Size, margin: Margin) -> Tally {
+  claim result.futures == 0 and result.collapses == 0
+
   total = terms.futures
   tenth = (total - 1) / 10
   country = CountryTally {
@@ -51,6 +53,8 @@ pub fn Tally.new(terms: Terms, countries: Size, margin: Margin) -> Tally {
 
 // Returns an empty tally, for another core to fill and this one to merge.
 pub fn Tally.branch(self) -> Tally {
+  claim result.futures == 0 and result.collapses == 0
+
   countries = @countries.map(country => {
     CountryTally { poor: country.poor.branch(), good: country.good.branch() }
   })
@@ -58,13 +62,16 @@ pub fn Tally.branch(self) -> Tally {
   Tally { years: @years, countries }
 }
 
-// Adds the futures in a block's first `count` lanes. `collapsed` has a bit for each lane.
-pub simd fn Tally.add_block(edit self, count: Size, collapsed: u64, fortunes: [Fortunes]) {
-  require count <= width
+// Adds the futures in a block's first `count` lanes, of which `collapses` collapsed.
+pub simd fn Tally.add_block(edit self, count: Size, collapses: Size, fortunes: [Fortunes]) {
+  require collapses <= count <= width
+
+  claim @futures == old @futures + count
+  claim @collapses == old @collapses + collapses
 
   used = masks.bitmask_x64(k => k < count)
   @futures += count
-  @collapses += (collapsed & used).count_ones()
+  @collapses += collapses
   (years, half) = (F64(@years), F64(@years / 2))
   for index, edit country in @countries {
     fortune = fortunes[index]
@@ -78,6 +85,9 @@ pub simd fn Tally.add_block(edit self, count: Size, collapsed: u64, fortunes: [F
 }
 
 pub fn Tally.merge(edit self, branch: Tally) {
+  claim @futures == old @futures + branch.futures
+  claim @collapses == old @collapses + branch.collapses
+
   @futures += branch.futures
   @collapses += branch.collapses
   for index, edit country in @countries {
@@ -91,6 +101,10 @@ pub fn Tally.merge(edit self, branch: Tally) {
 
 // Returns none if the margin was too small to find a percentile.
 pub fn Tally.outcome(edit self) -> Outcome? {
+  claim if result is some(found) {
+    found.futures == old @futures and found.collapses == old @collapses
+  }
+
   var prospects = List<Prospect>()
   for edit country in @countries {
     prospects.push(Prospect {

@@ -1,12 +1,11 @@
 // Tries every proposal on every future, on all cores.
-import masks
 import parallel
 import ./futures
 import ./lanes { at_most, row, width }
 import ./outcome { Fortunes, Outcome, Tally }
 import ./sieve { Margin }
-import ./simulation { Policy, Simulation }
-import ./treaty { Proposal, Treaty }
+import ./simulation { Entry, Policy, Simulation }
+import ./treaty { Proposal, Terms, Treaty }
 import ./units
 
 // At this margin, a sieve misses a few times in a million.
@@ -50,6 +49,12 @@ fn tally_all(draft: Treaty, cores: CoreCount, margin: Margin) -> List<Tally> {
 // Early jobs are small because their sieves still keep most catches, and late ones so that the
 // cores finish together.
 fn Agenda.take_job(edit self, total: Size, cores: CoreCount) -> Job? {
+  // No future is skipped, or given to two jobs.
+  claim match result {
+    some(job) => job.start == old @next and job.end == @next and @next <= total
+    none => @next == total and old @next == total
+  }
+
   start = @next
   if start == total { return none }
   blocks = 1 + min(start, total - start) / width / cores / 4
@@ -58,34 +63,78 @@ fn Agenda.take_job(edit self, total: Size, cores: CoreCount) -> Job? {
 }
 
 fn carry_out(take job: Job, draft: Treaty, policies: [Policy]) -> List<Tally> uses nothing {
+  claim result.size == job.tallies.size
+  claim if job.start <= job.end {
+    every index in 0..min(policies.size, result.size) {
+      result[index].futures == job.tallies[index].futures + job.end - job.start
+    }
+  }
+
   var fortunes = List.filled(draft.countries.size, Fortunes())
-  for first in job.start..job.end by width {
+  var first = job.start
+  spec given = job
+  while first < job.end {
+    invariant job.tallies.size == given.tallies.size and (first <= job.end or job.start > job.end)
+    invariant every index in 0..min(policies.size, job.tallies.size) {
+      job.tallies[index].futures == given.tallies[index].futures + first - job.start
+    }
+
+    count = min(width, job.end - first)
     var model = Simulation(draft, futures.draw(draft.terms, draft.stock, draft.survey, first))
     for index, policy in policies {
-      collapsed = try_proposal(draft, policy, edit model, edit fortunes)
-      job.tallies[index].add_block(min(width, job.end - first), collapsed, fortunes)
+      invariant job.tallies.size == given.tallies.size
+      invariant every other in 0..min(policies.size, job.tallies.size) {
+        job.tallies[other].futures
+          == given.tallies[other].futures
+            + first
+            - job.start
+            + if other < index { count } else { 0 }
+      }
+
+      try_proposal(draft, policy, count, edit model, edit fortunes, edit job.tallies[index])
     }
+
+    first += count
   }
 
   job.tallies
 }
 
-// Sets each country's fortunes, and returns a bit for each lane whose stock collapsed.
+// A future has collapsed if it ends any year below the agreed level.
+spec fn has_collapsed(history: [Entry], k: Int, terms: Terms) -> Bool {
+  0 <= k < width and any entry in history {
+    entry.year.ending_share[k] < F32(terms.collapse_below_percent.units) / 10_000.0
+  }
+}
+
+// Follows a block of futures, and adds the first `count` to the tally. `fortunes` is scratch space.
 simd fn try_proposal(
   draft: Treaty,
   policy: Policy,
+  count: Size,
   edit model: Simulation,
   edit fortunes: [Fortunes],
-) -> u64 {
+  edit tally: Tally,
+) {
+  claim tally.futures == old tally.futures + count
+  claim tally.collapses
+    == old tally.collapses
+      + range_list(0, count).count(k => has_collapsed(model.history, k, draft.terms))
+
   collapse_below = units.fraction(draft.terms.collapse_below_percent)
   var lowest_share = [F32.infinity(); width]
   for edit fortune in fortunes { fortune = Fortunes() }
   model.follow(policy, year => {
+    invariant every k in 0..width {
+      not lowest_share[k].is_nan()
+        and (lowest_share[k] < collapse_below) == has_collapsed(model.history, k, draft.terms)
+    }
+
     lowest_share = row(k => at_most(year.ending_share[k], lowest_share[k]))
     for country, edit fortune in fortunes {
       fortune.add_year(year.catches[country], draft.countries[country].lean_below_tons)
     }
   })
 
-  masks.bitmask_x64(k => lowest_share[k] < collapse_below)
+  tally.add_block(count, lowest_share[..count].count(share => share < collapse_below), fortunes)
 }

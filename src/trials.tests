@@ -2,7 +2,7 @@ import sim
 import ./outcome { Prospect }
 import ./plain
 import ./samples
-import ./treaty { FixedRule, Range, Terms }
+import ./treaty { FixedRule, Range }
 
 fn with_fixed_limit(tons: units.Tons) -> Treaty {
   var draft = samples.herring()
@@ -93,4 +93,27 @@ test "a stock that grows past the largest float has the plain run's outcomes" {
 
   expect plain.follow(draft, draft.proposals[0], 0)[199].spawners.is_nan()
   expect run(draft) == plain.run(draft)
+}
+
+test "each proposal gets the count of its own collapses, over many jobs and after a retry" {
+  var draft = samples.herring()
+  draft.terms = Terms { ..draft.terms, years: 3, futures: 391, collapse_below_percent: 35 }
+  draft.proposals.truncate(4)
+  expected = draft.proposals.map(proposal => {
+    histories = List.filled_by(391, future => plain.follow(draft, proposal, future))
+    histories.count(years => years.any(year => year.ending_share < 0.35))
+  })
+
+  expect Set.of(expected).size == 4  // Or else two could be swapped unnoticed.
+  outcomes = run(draft, cores: 3, margin: each(usual_margin, 0.0))
+  expect outcomes.map(tried => tried.collapses) == expected
+}
+
+test "a stock that's exactly at the agreed level hasn't collapsed" {
+  var draft = with_fixed_limit(0)
+  draft.stock.starting_percent = Range { low: 0, high: 0 }
+  draft.terms.collapse_below_percent = 0
+  expect run(draft)[0].collapses == 0
+  draft.terms.collapse_below_percent = 0.01
+  expect run(draft)[0].collapses == 21
 }
