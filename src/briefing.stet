@@ -7,10 +7,12 @@ import ./verdict
 
 // `outcomes` has one for each of the treaty's proposals.
 pub fn write(draft: Treaty, outcomes: [Outcome]) -> Text {
-  var sections: List<Text> = [heading(draft), advice(draft, outcomes), comparison(draft, outcomes)]
+  claim result.starts_with("{heading(draft)}\n{advice(draft, outcomes)}")
+
+  var sections: List<Text> = [comparison(draft, outcomes)]
   for country in 0..draft.countries.size { sections.push(prospects(draft, outcomes, country)) }
   sections.push(legend)
-  sections.join("\n")
+  "{heading(draft)}\n{advice(draft, outcomes)}\n{sections.join("\n")}"
 }
 
 const legend = """
@@ -35,6 +37,16 @@ fn heading(draft: Treaty) -> Text {
 
 // allow(slow-guard): the outcomes are checked once for the whole briefing.
 fn advice(draft: Treaty, outcomes: [Outcome]) -> Text {
+  // It either names a proposal that's within the agreed risk, or says that there's none.
+  claim if every tried in outcomes { verdict.is_too_risky(tried, draft.terms.max_risk_percent) } {
+    result == "No proposal is recommended: each is over the agreed risk.\n"
+  } else {
+    any proposal in draft.proposals {
+      result.starts_with("Recommended: {proposal.name}\n")
+        and may_recommend(proposal.name, draft, outcomes)
+    }
+  }
+
   max_risk = draft.terms.max_risk_percent
   chosen = verdict.recommend(outcomes, max_risk)
     else return "No proposal is recommended: each is over the agreed risk.\n"
@@ -46,14 +58,21 @@ fn advice(draft: Treaty, outcomes: [Outcome]) -> Text {
     """
 }
 
+// No proposal by this name is over the agreed risk, or is improved on.
+spec fn may_recommend(name: Str, draft: Treaty, outcomes: [Outcome]) -> Bool {
+  every index, proposal in draft.proposals {
+    if proposal.name == name {
+      index < outcomes.size
+        and not verdict.is_too_risky(outcomes[index], draft.terms.max_risk_percent)
+        and every other in outcomes { not verdict.is_improvement(other, outcomes[index]) }
+    }
+  }
+}
+
 fn comparison(draft: Treaty, outcomes: [Outcome]) -> Text {
   var rows: List<List<Text>> = [["Proposal", "Collapse risk", "Standing", "Improved on by"]]
   for index, tried in outcomes {
-    var better = List<Str>()
-    for rival, other in outcomes {
-      if verdict.improves_on(other, tried) { better.push(draft.proposals[rival].name) }
-    }
-
+    better = improvers(draft, outcomes, tried)
     is_acceptable = verdict.is_acceptable(tried, draft.terms.max_risk_percent)
     rows.push([
       draft.proposals[index].name,
@@ -64,6 +83,24 @@ fn comparison(draft: Treaty, outcomes: [Outcome]) -> Text {
   }
 
   unicode.format_table(rows, [Align.left, :right])
+}
+
+// Returns the names of the proposals that improve on `tried`.
+fn improvers(draft: Treaty, outcomes: [Outcome], tried: Outcome) -> List<Text> {
+  claim every name in result {
+    any rival, other in outcomes {
+      draft.proposals.get(rival)?.name == name and verdict.is_improvement(other, tried)
+    }
+  }
+
+  claim result.size == outcomes.count(other => verdict.is_improvement(other, tried))
+
+  var names = List<Text>()
+  for rival, other in outcomes {
+    if verdict.improves_on(other, tried) { names.push(draft.proposals[rival].name) }
+  }
+
+  names
 }
 
 // It's rounded up, so that a proposal that's just over the agreed risk never looks within it.

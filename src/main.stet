@@ -18,6 +18,22 @@ data Options {
 
 Options is cli.Cli { file as "TREATY", follow as "--follow N" }
 
+// What's printed is a logbook or a briefing, and a briefing goes by a run of the treaty that was
+// read.
+claim before io.write_stdout(output) {
+  (any logbooks returned pages { output == pages.bytes })
+    or any briefing.write returned text { output == text.bytes }
+}
+
+claim before briefing.write(draft, outcomes) {
+  (any treaty.parse returned parsed { identical(parsed, draft) })
+    and ((any trials.run(tried, _, _) returned found {
+      identical(tried, draft) and found == outcomes
+    }) or any plain.run(tried) returned found { identical(tried, draft) and found == outcomes })
+}
+
+claim never uses Stdout except [io.write_stdout, cli.read, cli.report]
+
 fn logbooks(draft: Treaty, number: FutureCount) -> Text {
   pages = draft.proposals.map(proposal => {
     years = plain.follow(draft, proposal, number - 1)

@@ -102,7 +102,7 @@ pub fn least_points_of_best(tried: Outcome, outcomes: [Outcome], max_risk: Perce
   least
 }
 
-spec fn is_too_risky(tried: Outcome, max_risk: Percent) -> Bool {
+pub spec fn is_too_risky(tried: Outcome, max_risk: Percent) -> Bool {
   tried.collapses > tried.futures * max_risk.units / 10_000
 }
 
@@ -115,6 +115,6 @@ spec fn nobody_loses(a: Outcome, b: Outcome) -> Bool {
     }
 }
 
-spec fn is_improvement(a: Outcome, b: Outcome) -> Bool {
+pub spec fn is_improvement(a: Outcome, b: Outcome) -> Bool {
   nobody_loses(a, b) and not nobody_loses(b, a)
 }

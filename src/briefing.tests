@@ -1,0 +1,53 @@
+import sim
+import ./outcome { Prospect }
+import ./samples
+
+// The example's agreed risk allows 1,500 of these futures to collapse. Few values make for ties.
+fn any_outcome() -> Outcome {
+  prospects = List.filled_by(3, _ => Prospect {
+    average_tons: sim.one_of([0, 100, 250, 300]),
+    low_tons: 0,
+    high_tons: 300,
+    lean_years: Hundredths.units(Sim.below(2)),
+  })
+
+  Outcome { futures: 30_000, collapses: sim.one_of([0, 1500, 1501, 30_000]), prospects }
+}
+
+// In percent, the least that any country gets of its best catch.
+fn fairness(tried: Outcome, safe: [Outcome]) -> Int {
+  var least = 100
+  for country, prospect in tried.prospects {
+    best = safe.map(other => other.prospects[country].average_tons).max() else 0
+    if best > 0 { least = min(least, prospect.average_tons * 100 / best) }
+  }
+
+  least
+}
+
+test "every table marks just the proposals that are over the agreed risk" (_run: u8) {
+  draft = samples.herring()
+  outcomes = draft.proposals.map(_ => any_outcome())
+  printed = write(draft, outcomes)
+  for index, proposal in draft.proposals {
+    rows = printed.lines().filter(line => line.starts_with(proposal.name))
+    is_too_risky = outcomes[index].collapses > 1500
+    expect rows.map(line => line.contains("TOO RISKY")) == List.filled(4, is_too_risky)
+    expect rows[0].contains("acceptable") == not is_too_risky
+    expect rows[0].contains(" 5.01%") == (outcomes[index].collapses == 1501)
+  }
+}
+
+test "one proposal is named, and it's as fair as any that's safe" (_run: u8) {
+  draft = samples.herring()
+  outcomes = draft.proposals.map(_ => any_outcome())
+  printed = write(draft, outcomes)
+  names = printed.lines().filter_map(line => line.strip_prefix("Recommended: "))
+  safe = outcomes.filter(tried => tried.collapses <= 1500)
+  expect names.size == min(safe.size, 1)
+
+  best = safe.map(tried => fairness(tried, safe)).max() else return
+  chosen = draft.proposals.find_where(proposal => proposal.name == names[0]) else panic("unknown")
+  expect outcomes[chosen].collapses <= 1500 and fairness(outcomes[chosen], safe) == best
+  expect printed.contains("at least {best}% of its best")
+}
