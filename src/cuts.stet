@@ -63,6 +63,7 @@ proof fn stays_within_gap(tons: Int, share: Int, factor: Int, gap: Int) {
   next = nearest_ton(tons, share) + 1
   gaps = 2 * next * (5000 / gap) - tons * (share / gap) - 5000 / gap
   prove gaps * gap == next * whole - tons * share - 5000
+
+  // The way to the next half ton is a whole number of gaps, and so at least one.
   prove gaps >= 1
-  prove gaps * gap >= gap
 }

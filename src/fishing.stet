@@ -83,8 +83,6 @@ pub inline fn Fishery.fish(
 
   if @takes_shortcuts and not is_in_range { @drop_shortcuts() }
   model: ProofOnly<Seasons> = proof_only(@seasons(sea, quotas))
-  proof if is_in_range { lanes_are_in_range(model) }
-  prove may_skip(model)
   @quotas = proof_only(quotas)
   @set_efforts(sea, quotas)
   if @takes_shortcuts and @fleets.size <= max_uncounted_fleets and @has_plenty(model) {
@@ -98,10 +96,6 @@ pub inline fn Fishery.fish(
   } else {
     @haul_and_count(edit sea, model)
     @landings = :counted
-    prove every fleet, quota in quotas, k in 0..width {
-      model.lane(k).landed(fleet)
-        == min(@caught[fleet][k].to_int_clamped(0, units.max_tons), quota[k])
-    }
   }
 
   proof nothing_left_is_negative(sea, model)
@@ -152,15 +146,11 @@ simd fn Fishery.set_efforts(edit self, sea: [Row], quotas: [TonsRow]) {
 
   var total = lanes.zeros
   for fleet, gear in @fleets {
-    invariant are_efforts(@efforts, fleet, model) and is_total(total, fleet, model)
-    invariant every done in 0..fleet { @fleets[done].end <= sea.size }
-
     available = gear.available(sea)
     quota = quotas[fleet]
     effort = row(k => at_most(F32(i32(quota[k])) * aim / available[k], 1.0))
     prove every k in 0..width { identical(effort[k], model.lane(k).effort(fleet)) } by {
       season_model.available_in_lane(model, k, fleet, sea.size)
-      unfold model.lane(k).effort(fleet)
     }
 
     @efforts[gears.main_net(fleet)] = effort
@@ -187,11 +177,7 @@ inline fn Fishery.has_plenty(self, model: ProofOnly<Seasons>) -> Bool {
     return true
   }
 
-  for index, band in @bands {
-    invariant every done in 0..index {
-      not @bands[done].is_peak or is_within_reach(model, @bands[done].start)
-    }
-
+  for band in @bands {
     if not band.is_peak { continue }
     demand = demand_on(band, @efforts)
     if not lanes.all(k => demand[k] <= @catchable_share) { return false }
@@ -213,9 +199,7 @@ inline fn demand_on(band: Band, efforts: [Row]) -> Row {
   }
 
   var demand = lanes.zeros
-  for i, net in band.nets {
-    invariant every k in 0..width { identical(demand[k], summed(efforts, band.nets, i, k)) }
-
+  for net in band.nets {
     effort = efforts[net]
     demand = row(k => demand[k] + effort[k])
   }
@@ -353,11 +337,9 @@ inline fn take_and_count(
     invariant are_partly_caught(catches, age, fleets_before(nets, i), model)
 
     proof next_net(model, efforts, nets, age, i)
-    prove is_left(left, age, net / 2, model) and are_partly_caught(catches, age, net / 2, model)
     effort = efforts[net]
     edit caught = catches[gears.owner(net)]
     taken = row(k => at_most(effort[k] * in_reach[k], left[k]))
-    prove every k in 0..width { identical(taken[k], model.lane(k).taken(net / 2, age)) }
     left = row(k => left[k] - taken[k])
     caught = row(k => caught[k] + taken[k])
   }

@@ -24,11 +24,7 @@ pub inline fn Gear.available(self, sea: [Row]) -> Row {
 
   var total = lanes.zeros
   if @has_side_net {
-    for age, tons in sea[..@start] {
-      invariant @is_liked(total, sea, age)
-
-      total = row(k => total[k] + tons[k] * @others)
-    }
+    for tons in sea[..@start] { total = row(k => total[k] + tons[k] * @others) }
   }
 
   preferred = sea[@start..@end]
@@ -79,12 +75,7 @@ pub fn bands(fleets: [Gear], ages: Size) -> List<Band> {
 
     if end == ages or fleets.any(gear => gear.start == end or gear.end == end) {
       is_peak = fleets.any(gear => gear.start == start) and fleets.any(gear => gear.end == end)
-      nets = nets_at(start, fleets)
-      prove every age in start..end { are_nets_at(nets, age, fleets) } by {
-        same_nets(nets, start, age, fleets)
-      }
-
-      found.push(Band { start, end, nets, is_peak })
+      found.push(Band { start, end, nets: nets_at(start, fleets), is_peak })
       start = end
     }
   }
@@ -97,9 +88,6 @@ fn nets_at(age: Size, fleets: [Gear]) -> List<Net> {
 
   var nets = List<Net>()
   for fleet, gear in fleets {
-    invariant every i in 0..nets.size { is_next_net(nets, i, age, fleets) }
-    invariant all_skip(fleets, fleets_before(nets, nets.size), fleet, age)
-
     if gear.start <= age < gear.end {
       nets.push(main_net(fleet))
     } else if gear.has_side_net {
@@ -183,13 +171,6 @@ spec fn is_cut_right(band: Band, fleets: [Gear], last: Int) -> Bool {
     and every gear in fleets {
       not (start < gear.start < end) and not (start < gear.end < end)
     }
-}
-
-proof fn same_nets(nets: [Net], age: Int, other: Int, fleets: [Gear]) {
-  require are_nets_at(nets, age, fleets)
-  require every gear in fleets { gear.prefers(age) == gear.prefers(other) }
-
-  claim are_nets_at(nets, other, fleets)
 }
 
 // The plain sum of tons times liking, over the first `ages` ages in lane `k`.

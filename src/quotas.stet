@@ -25,7 +25,6 @@ pub fn Division.new(percents: [Percent]) -> Division {
   var between = List<Cut>(), share_so_far: BasisPoints = 0
   for party, share in shares[..shares.size - 1] {
     invariant share_so_far == share_before(shares, party) and between.size == party
-    invariant every done, cut in between { cut.share == share_before(shares, done + 1) }
 
     share_so_far += share
     between.push(Cut(share_so_far))

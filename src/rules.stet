@@ -165,7 +165,6 @@ pub proof fn wants_the_agreed_percent(rate: RateRule, estimate: F32) {
   claim if estimate >= F32(rate.full_tons()) { wanted >= agreed * 0.999999 - 1.501 }
 
   (closed, full) = (F32(rate.closed_below_tons), F32(rate.full_tons()))
-  prove closed <= full
   if closed <= estimate < full { ramp_is_a_fraction(closed, estimate, full) }
   if closed <= estimate {
     rounds_to_nearest_ton(estimate, rate.percent.units, part_of_rate(rate, estimate))

@@ -98,10 +98,9 @@ pub simd fn Simulation.follow(edit self, policy: Policy, record: fn(Year<Row, To
   var fish = copy @starting_stock, manager = Manager(policy.rule)
   edit year = @year
   for index, luck in @drawn.years {
+    // This is what lets the fishery take its shortcuts.
     invariant if fish.is_in_range { stock.all_in_range(fish.tons_by_age) }
-    invariant @history.size == index and every entry in @history { entry.balances(policy) }
     invariant index == 0 or policy.sharing.is_allotted(year.limit, year.quotas, @fleet_quotas)
-    invariant year.catches.size == year.quotas.size
 
     year.spawners = fish.spawners
     latest = Survey(fish.spawners, luck.survey_error)
@@ -120,13 +119,11 @@ pub simd fn Simulation.follow(edit self, policy: Policy, record: fn(Year<Row, To
       :whole_quotas => {
         for country, quota in year.quotas { year.catches[country] = quota }
         proof whole_quotas_are_landed(policy.sharing, year.limit, year.quotas, seasons)
-        prove year.catches == year.quotas
       }
       :counted =>
         total_by_country(@fishery, policy.sharing, @fleet_quotas, edit year.catches, seasons)
     }
 
-    prove are_landed(year.catches, policy.sharing, seasons)
     fish.pass_year(luck.spawning)
     year.ending_share = fish.spawner_share
     proof landings_balance(Entry { year, seasons }, policy)

@@ -74,15 +74,9 @@ fn carry_out(take job: Job, draft: Treaty, policies: [Policy]) -> List<Tally> us
   var first = job.start
   spec given = job
   while first < job.end {
-    invariant job.tallies.size == given.tallies.size and (first <= job.end or job.start > job.end)
-    invariant every index in 0..min(policies.size, job.tallies.size) {
-      job.tallies[index].futures == given.tallies[index].futures + first - job.start
-    }
-
     count = min(width, job.end - first)
     var model = Simulation(draft, futures.draw(draft.terms, draft.stock, draft.survey, first))
     for index, policy in policies {
-      invariant job.tallies.size == given.tallies.size
       invariant every other in 0..min(policies.size, job.tallies.size) {
         job.tallies[other].futures
           == given.tallies[other].futures

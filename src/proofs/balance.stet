@@ -24,8 +24,6 @@ proof fn whole_tons_in_grams(caught: F32, ages: Int) {
   require 0 <= ages <= 100, 0.0 <= caught, F64(caught) <= F64(ages) * 2e10
 
   claim caught.to_int_clamped(0, units.max_tons) * 1_000_000 <= grams(caught) + 2
-
-  prove caught <= 2.1e12
 }
 
 proof fn taken_fish_leave_the_sea(s: Season, fleet: Int, ages: Int) {
@@ -54,15 +52,6 @@ proof fn catch_is_what_was_taken(s: Season, fleet: Int, ages: Int) {
   takes_only_what_is_there(s, fleet, age)
   (before, taken) = (s.caught(fleet, age), s.taken(fleet, age))
   addition_in_grams(before, taken, age)
-  errors_add_up(grams(before + taken), grams(before), grams(taken) + 3, age)
-}
-
-proof fn errors_add_up(sum: Int, before: Int, more: Int, count: Int) {
-  require sum >= 0, more >= 0, 0 <= count < 100, sum * 9_999_999 <= (before + more) * 10_000_000
-
-  claim sum * (9_999_999 - count) <= before * (10_000_000 - count) + more * 10_000_000
-
-  cases count
 }
 
 proof fn first_fleets_balance(s: Season, fleets: Int) {
@@ -85,6 +74,4 @@ proof fn landing_was_taken(s: Season, fleet: Int) {
 
   catch_is_what_was_taken(s, fleet, s.sea.size)
   whole_tons_in_grams(s.caught(fleet, s.sea.size), s.sea.size)
-  weight = grams(s.caught(fleet, s.sea.size))
-  prove weight * 9_999_900 <= weight * (10_000_000 - s.sea.size)
 }

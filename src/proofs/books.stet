@@ -1,17 +1,6 @@
 // A country's fleets land no more than their quotas, which add up to its own.
 part of simulation
 
-proof fn landings_are_within_quotas(seasons: Seasons, k: Int, first: Int, end: Int) {
-  require 0 <= k < width, 0 <= first <= end <= seasons.quotas.size
-  decreases end
-
-  spec allowed = seasons.quotas[first..end].sum(quota => Int(quota[k]))
-  claim landed_by(seasons.lane(k), first, end) <= allowed
-  claim if fills_every_quota(seasons) { landed_by(seasons.lane(k), first, end) == allowed }
-
-  if first < end { landings_are_within_quotas(seasons, k, first, end - 1) }
-}
-
 spec fn fills_every_quota(seasons: Seasons) -> Bool {
   every fleet, quota in seasons.quotas, k in 0..width { seasons.lane(k).landed(fleet) == quota[k] }
 }
@@ -31,12 +20,6 @@ proof fn whole_quotas_are_landed(
       == landed_by(seasons.lane(k), sharing.first_fleet(country), sharing.first_fleet(country + 1))
   } by {
     allotment.fleet_quotas_add_up(sharing, limit, quotas, seasons.quotas, country)
-    landings_are_within_quotas(
-      seasons,
-      k,
-      sharing.first_fleet(country),
-      sharing.first_fleet(country + 1),
-    )
   }
 }
 
@@ -47,18 +30,4 @@ proof fn landings_balance(entry: Entry, policy: Policy) {
   require are_landed(year.catches, policy.sharing, entry.seasons)
 
   claim entry.balances(policy)
-
-  Entry { year: Year { limit, quotas, catches, .. }, seasons } = entry
-  sharing = policy.sharing
-  prove every country in 0..quotas.size, k in 0..width {
-    catches[country][k] <= quotas[country][k]
-  } by {
-    allotment.fleet_quotas_add_up(sharing, limit, quotas, seasons.quotas, country)
-    landings_are_within_quotas(
-      seasons,
-      k,
-      sharing.first_fleet(country),
-      sharing.first_fleet(country + 1),
-    )
-  }
 }

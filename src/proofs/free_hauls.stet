@@ -93,14 +93,11 @@ proof fn first_hauls_leave_the_same(
   claim identical(at_least_none(left), model.lane(k).left(age, fleets_before(nets, count)))
 
   s = model.lane(k)
-  prove s.has_plenty() by { unfold all_have_plenty(model) }
-  prove stock.is_in_range(s.tons(age))
   if count == 0 { return }
   fleet = nets[count - 1] / 2
   first_hauls_leave_the_same(model, efforts, nets, age, k, count - 1)
   next_net(model, efforts, nets, age, count - 1)
   season_model.share_is_in_range(s, fleet, age)
-  prove identical(s.in_reach(age), s.tons(age)) by { unfold s.in_reach(age) }
   limit_can_wait(
     less_hauls(s.tons(age), efforts, nets, count - 1, k),
     s.wanted_share(fleet, age),

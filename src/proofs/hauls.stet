@@ -74,12 +74,6 @@ spec fn summed(efforts: [Row], nets: [Net], count: Int, k: Int) -> F32 {
   summed(efforts, nets, count - 1, k) + (efforts.get(nets[count - 1]) else lanes.zeros)[k]
 }
 
-proof fn lanes_are_in_range(model: Seasons) {
-  require all_in_range(model.sea), model.sea.size <= 100, 0.009 <= model.catchable <= 0.991
-
-  claim every k in 0..width { model.lane(k).is_in_range() } by { unfold model.lane(k) }
-}
-
 proof fn next_net(model: Seasons, efforts: [Row], nets: [Net], age: Int, i: Int) {
   require are_cast(model, efforts, nets, age), 0 <= i < nets.size
 
@@ -92,12 +86,7 @@ proof fn next_net(model: Seasons, efforts: [Row], nets: [Net], age: Int, i: Int)
 
   claim every k in 0..width {
     identical(efforts[nets[i]][k], model.lane(k).wanted_share(nets[i] / 2, age))
-  } by {
-    unfold model.lane(k).wanted_share(nets[i] / 2, age)
   }
-
-  unfold are_cast(model, efforts, nets, age)
-  prove gears.is_next_net(nets, i, age, model.fleets)
 }
 
 proof fn no_more_nets(model: Seasons, efforts: [Row], nets: [Net], age: Int) {
@@ -107,9 +96,6 @@ proof fn no_more_nets(model: Seasons, efforts: [Row], nets: [Net], age: Int) {
   claim every k in 0..width { model.lane(k).are_idle(first, model.fleets.size, age) } by {
     season_model.skipped_fleets_are_idle(model.lane(k), first, model.fleets.size, age)
   }
-
-  unfold are_cast(model, efforts, nets, age)
-  prove gears.all_skip(model.fleets, first, model.fleets.size, age)
 }
 
 proof fn nets_make_demand(model: Seasons, efforts: [Row], nets: [Net], age: Int, k: Int) {

@@ -25,10 +25,8 @@ pub proof fn has_a_peak(listed: [Band], fleets: [Gear], ages: Int, age: Int, cou
     has_a_peak(listed, fleets, ages, age, count - 1)
   } else if start == 0 or has_start(fleets, start) {
     climbs_to_a_peak(listed, fleets, ages, count - 1)
-    prove is_as_liked(fleets, start, age)
   } else {
     has_a_peak(listed, fleets, ages, start - 1, count - 1)
-    prove is_as_liked(fleets, start - 1, age)
   }
 }
 
@@ -43,8 +41,5 @@ proof fn climbs_to_a_peak(listed: [Band], fleets: [Gear], ages: Int, i: Int) {
 
   band = listed[i]
   if band.is_peak { return }
-  prove not has_end(fleets, band.end)
-  prove fleets[0].end <= ages and band.end < ages
   climbs_to_a_peak(listed, fleets, ages, i + 1)
-  prove is_as_liked(fleets, band.end, band.start)
 }

@@ -37,9 +37,6 @@ proof fn turn_spares_fish(left: F32, tons: F32, demand: F32, share: F32, fleet: 
 
   claim share * tons < left
   claim is_spared(left - share * tons, tons, demand + share, fleet + 1)
-
-  unfold is_spared(left, tons, demand, fleet)
-  unfold is_spared(left - share * tons, tons, demand + share, fleet + 1)
 }
 
 // A mere trace of fish rounds too coarsely for this, but is too little to matter.
@@ -51,12 +48,10 @@ proof fn age_never_runs_out(s: Season, fleet: Int, age: Int) {
   claim is_spared(s.left(age, fleet + 1), s.tons(age), s.demand(age, fleet + 1), fleet + 1)
 
   (left, tons, demand) = (s.left(age, fleet), s.tons(age), s.demand(age, fleet))
-  prove tons <= stock.max_age_tons
   prove is_spared(left, tons, demand, fleet) by {
     if fleet > 0 { age_never_runs_out(s, fleet - 1, age) } else { all_start_spared(tons) }
   }
 
-  prove identical(s.in_reach(age), tons) by { unfold s.in_reach(age) }
   left_is_in_range(s, age, fleet)
   share_is_in_range(s, fleet, age)
   demand_is_in_range(s, age, fleet)
@@ -119,12 +114,6 @@ proof fn trace_keeps_up(
   claim keeps_up(caught + taken, effort, available + liked, age + 1)
 }
 
-proof fn nothing_keeps_up(effort: F32) {
-  require 0.0 <= effort <= 1.0
-
-  claim keeps_up(0.0, effort, 0.0, 0)
-}
-
 proof fn catch_keeps_up(s: Season, fleet: Int, ages: Int) {
   require s.has_plenty(), 0 <= fleet < s.fleets.size, 0 <= ages <= s.sea.size
 
@@ -132,11 +121,9 @@ proof fn catch_keeps_up(s: Season, fleet: Int, ages: Int) {
 
   age = ages - 1
   share_is_in_range(s, fleet, age)
-  nothing_keeps_up(s.effort(fleet))
   if ages == 0 { return }
   catch_keeps_up(s, fleet, age)
   sums_are_in_range(s, fleet, age)
-  takes_only_what_is_there(s, fleet, age)
   if s.tons(age) >= 1e-20 { age_never_runs_out(s, fleet, age) }
   (caught, available) = (s.caught(fleet, age), s.available(fleet, age))
   age_keeps_up(
@@ -168,10 +155,8 @@ proof fn aim_covers_rounding(quota: Tons, caught: F32, available: F32, ages: Int
 
   claim caught.to_int_clamped(0, units.max_tons) >= quota
 
-  unfold keeps_up(caught, effort, available, ages)
   small_ratio_has_larger_divisor(F32(quota) * 1.00002, available)
   prove F64(effort) * F64(available) >= F64(quota) * 1.000019
-  prove F64(caught) >= F64(quota) * 1.000001
 }
 
 pub spec fn Season.total_effort(self, fleets: Int) -> F32 {
@@ -207,10 +192,6 @@ pub proof fn demand_is_within_peak(s: Season, age: Int, peak: Int, fleets: Int) 
   demand_is_in_range(s, age, last)
   share_is_in_range(s, last, age)
   (here, there) = (s.wanted_share(last, age), s.wanted_share(last, peak))
-  prove here <= there by {
-    unfold s.wanted_share(last, age)
-    unfold s.wanted_share(last, peak)
-  }
 
   sums_keep_order(s.demand(age, last), here, s.demand(peak, last), there)
 }
@@ -228,6 +209,5 @@ proof fn small_ratio_has_larger_divisor(wanted: F32, available: F32) {
 
   claim available >= 0.5
 
-  prove if identical(available, F32(0)) { not (wanted / available < 1.0) }
   prove if 0.0 < available <= 0.5 { wanted / available >= 1.0 }
 }

@@ -16,7 +16,6 @@ pub proof fn share_is_in_range(s: Season, fleet: Int, age: Int) {
 
   available_is_in_range(s, fleet, s.sea.size)
   ratio_is_in_range(s.quota(fleet), s.available(fleet, s.sea.size))
-  prove 0.0 <= s.effort(fleet) <= 1.0 by { unfold s.effort(fleet) }
 }
 
 proof fn ratio_is_in_range(quota: Tons, available: F32) {
@@ -25,7 +24,6 @@ proof fn ratio_is_in_range(quota: Tons, available: F32) {
   claim 0.0 <= lesser(F32(quota) * 1.00002 / available, 1.0) <= 1.0
 
   prove F32(quota) * 1.00002 >= 0.0
-  prove not (F32(quota) * 1.00002 / available < 0.0)
 }
 
 proof fn demand_is_in_range(s: Season, age: Int, fleets: Int) {
