@@ -1,5 +1,5 @@
 // Which fleets catch which ages. Here an age is an index into the sea, so it counts from 0.
-part proofs/peaks
+part proofs/peaks, proofs/skipped_ages
 
 import ./lanes { Row, row, width }
 import ./stock
@@ -183,32 +183,4 @@ pub spec fn Gear.liked(self, sea: [Row], k: Int, ages: Int) -> F32 {
 
 spec fn Gear.is_liked(self, total: Row, sea: [Row], ages: Int) -> Bool {
   ages <= sea.size and every k in 0..width { identical(total[k], @liked(sea, k, ages)) }
-}
-
-proof fn other_ages_add_nothing(gear: Gear, sea: [Row]) {
-  require gear.others == 0.0, stock.all_in_range(sea), gear.end <= sea.size
-
-  claim every k in 0..width {
-    identical(gear.liked(sea, k, gear.start), gear.liked(sea, k, 0))
-  } by {
-    adds_nothing(gear, sea, k, 0, gear.start)
-  }
-
-  claim every k in 0..width {
-    identical(gear.liked(sea, k, sea.size), gear.liked(sea, k, gear.end))
-  } by {
-    adds_nothing(gear, sea, k, gear.end, sea.size)
-  }
-}
-
-proof fn adds_nothing(gear: Gear, sea: [Row], k: Int, first: Int, end: Int) {
-  require gear.others == 0.0, stock.all_in_range(sea), 0 <= k < width, 0 <= end <= sea.size
-  decreases end
-
-  claim stock.is_amount(gear.liked(sea, k, end))
-  claim if 0 <= first <= end and (end <= gear.start or gear.end <= first) {
-    identical(gear.liked(sea, k, end), gear.liked(sea, k, first))
-  }
-
-  if end > 0 { adds_nothing(gear, sea, k, first, end - 1) }
 }

@@ -18,18 +18,20 @@ data Options {
 
 Options is cli.Cli { file as "TREATY", follow as "--follow N" }
 
-// What's printed is a logbook or a briefing, and a briefing goes by a run of the treaty that was
-// read.
+// Nothing is printed but a logbook or a briefing.
 claim before io.write_stdout(output) {
   (any logbooks returned pages { output == pages.bytes })
     or any briefing.write returned text { output == text.bytes }
 }
 
+// A briefing goes by a run of the treaty that was read.
 claim before briefing.write(draft, outcomes) {
-  (any treaty.parse returned parsed { identical(parsed, draft) })
-    and ((any trials.run(tried, _, _) returned found {
-      identical(tried, draft) and found == outcomes
-    }) or any plain.run(tried) returned found { identical(tried, draft) and found == outcomes })
+  in_lanes = any trials.run(tried, _, _) returned found {
+    identical(tried, draft) and found == outcomes
+  }
+
+  plainly = any plain.run(tried) returned found { identical(tried, draft) and found == outcomes }
+  (in_lanes or plainly) and any treaty.parse returned parsed { identical(parsed, draft) }
 }
 
 claim never uses Stdout except [io.write_stdout, cli.read, cli.report]
