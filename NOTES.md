@@ -11,6 +11,8 @@
 - **Should a steepness of 0.2 be refused?** Nothing then limits the young, so with very noisy spawning
   a stock can outgrow a 32-bit float. Here it's accepted, and from then on such a future has no catch
   and can't collapse, which means nothing. `--follow` shows it as NaN.
+- **Should names that only look alike be refused?** Here two proposals only need different text, so
+  "Island deal" can be recommended while "Island deal " (with a space) is too risky.
 
 ## Rules that must always hold
 1. The national quotas add up to exactly the catch limit, in whole tons, and no country is a whole

@@ -80,27 +80,45 @@ the estimated spawning stock. A rate can also have these.
 [NOTES.md](NOTES.md) has the model's finer points.
 
 ## What's proved, and what's tested
-**Proved,** for every input:
-- In every lane, a limit of any size is split into whole-ton national quotas that add up to it exactly. Each is
-  less than a ton from the exact share, and is the one that the plain run gives for that limit. The same goes
-  for a country's quota and its fleets'.
-- When a fleet's catch is added up, it lands no more than its quota. In other years it's credited with
-  exactly its quota. Fishing never leaves less than no fish of any age.
-- A fixed rule gives its tons. A rate never passes its cap, and gives nothing while its estimate is under
-  its closing level.
-- Going by the tallied figures, the chosen proposal is never over the agreed risk, no other improves on it,
-  and one is chosen unless all are too risky. "Improves on" means that no country's average catch or lean
-  years is worse, nor the risk, and one of them is better. Rounding a risk never moves it across the agreed one.
+**Proved,** for every input and in every lane:
+- **Quotas.** A limit of any size is split into whole-ton national quotas that add up to it exactly. Each is less
+  than a ton from the exact share, and is the one that the plain run gives for that limit. The same goes for
+  a country's quota and its fleets'.
+- **Catches.** No fleet lands more than its quota. In every recorded year, the quotas are that split of the
+  year's limit, and a country's catch is what its fleets landed, which is no more than its quota.
+- **Fishing.** With or without its shortcuts, a season lands and leaves exactly what
+  [a model with none](src/season_model.stet) does. It never leaves less than no fish of any age.
+  - While each age has 0 to 10²⁴ tons, no fleet takes more of one than the fleets before it have left.
+  - While each has 0 to ten billion tons, what the fleets land together has left the sea. Rounding may account
+    for 0.001% of the landings, and for each fleet, a kilogram and a 16-millionth of the sea.
+- **Limits.** A fixed rule gives its tons. A rate's estimate is the average of its latest surveys, and its limit
+  is the sliding percent of that, held within the largest change and then capped.
+  - It gives nothing while its estimate is under its closing level.
+  - Between two healthy years, a limit that wasn't 0 never moves a whole ton more than `max_change_percent`.
+  - Before it's held or capped, it's no more than its percent of an estimate of up to 10³⁰ tons, and is that
+    much (or a billion) if the estimate is healthy. Both are to within two tons and a millionth.
+- **Collapses.** Each block of futures adds to its tally just those that ended some recorded year below the
+  agreed level. Merging tallies adds their counts, and an outcome has its tally's count. Jobs are handed out
+  with no gap or overlap.
+- **The recommendation.** Going by the outcomes of the run, the name that the briefing gives under its heading is
+  never that of a proposal that's over the agreed risk, or that another improves on. One is named unless all
+  are too risky, and the briefing is printed as it was written. "Improves on" means that no country's average
+  catch or lean years is worse, nor the risk, and one of them is better. Rounding a risk never moves it across
+  the agreed one.
 
 **Enforced by the compiler:** a catch rule's only inputs are its own terms and the surveys.
 
 **Only tested:**
-- In a year when no age runs short, adding up each fleet's catch would have given its whole quota.
 - The lanes' stocks, surveys, limits and catches match the plain run's to the last bit, on the example and on
-  generated treaties. Every proposal meets the same futures.
-- What the fleets land has left the sea, to within the rounding of 32-bit floats, and is never more than was in it.
-- The biology, the random draws, the size of a rate's limit, the tallies and percentiles, the choice of the
-  fairest proposal, and the printing of the briefing.
+  generated treaties. Every proposal meets the same futures. Of the plain run, which `--plain` and `--follow`
+  use, only the split into quotas is proved.
+- What joins the proved steps: that each year's limit comes from that year's survey, that shares and preferred
+  ages go to the right countries and fleets, and that each job's tally reaches its own proposal just once,
+  across the threads and after a retry.
+- The biology, the random draws, the average catches, lean years and percentiles, the choice of the fairest
+  proposal, and the briefing's tables.
 
-**Checked on every run:** the treaty's ranges, that its shares add up to 100, and that the other countries'
-quotas never leave the last one less than nothing.
+**Checked on every run:**
+- The treaty's ranges, that its shares add up to 100, and that each tally ends with the right number of futures.
+- That no age has passed 10²⁴ tons, each year. It isn't proved that a stock stays finite. It's proved that the
+  fishing shortcuts are only taken while it's within that range.
