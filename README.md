@@ -120,5 +120,5 @@ the estimated spawning stock. A rate can also have these.
 
 **Checked on every run:**
 - The treaty's ranges, that its shares add up to 100, and that each tally ends with the right number of futures.
-- That no age has passed 10²⁴ tons, each year. It isn't proved that a stock stays finite. It's proved that the
+- Whether any age has passed 10²⁴ tons, each year. It isn't proved that a stock stays finite. It's proved that the
   fishing shortcuts are only taken while it's within that range.
