@@ -1,5 +1,8 @@
 // These tests run the real main on a simulated machine.
+import json
 import server/scenarios { CommandResult, run_command, write_file }
+import ./futures
+import ./treaty { Range }
 
 const pond: [u8] = embed "../test/pond.json"
 const pond_briefing: [u8] = embed "../test/pond.out"
@@ -52,5 +55,32 @@ test "each kind of mistake has its exit code" with scenarios {
       == CommandResult { exit_code: 2, stderr: "fishstock: \"x\": no such file or folder\n" }
     expect run_command("").exit_code == 2
     expect run_command("--help").stdout.contains("usage")
+  })
+}
+
+// This stock booms past the largest F32 in its 43rd year, and later dies out even with no fishing.
+test "a stock that grows too large to count isn't taken for a safe one" with scenarios {
+  var draft = treaty.parse(pond)
+  draft.terms = treaty.Terms { ..draft.terms, years: 1000, futures: 1, seed: 8071 }
+  draft.proposals = [draft.proposals[1]]
+  draft.stock = treaty.Biology {
+    ..draft.stock,
+    unfished_tons: Range { low: 1_000_000, high: 1_000_000 },
+    natural_death_percent: Range { low: 50, high: 50 },
+    steepness: Range { low: 0.2, high: 0.2 },
+    spawning_noise: 2.0,
+    spawning_persistence: 0.9,
+  }
+
+  var share: F64 = 1.0
+  for luck in futures.draw(draft.terms, draft.stock, draft.survey, 0).years {
+    share *= 0.5 + 0.5 * F64(luck.spawning[0])
+  }
+
+  expect share < 1e-6
+  with_tool(() => {
+    write_file("boom.json", json.encode(draft))
+    output = run_command(each("boom.json", "boom.json --plain", "boom.json --follow 1")).stdout
+    expect not output.contains("Recommended:") and not output.contains("NaN")
   })
 }
