@@ -57,6 +57,12 @@ pub spec fn Entry.balances(self, policy: Policy) -> Bool {
     and every country in 0..quotas.size, k in 0..width { catches[country][k] <= quotas[country][k] }
 }
 
+// Nothing has overflowed. The sea is one for which season_model proves that fleets only take what's
+// there, and the year ends on a share that can be compared with the level of a collapse.
+spec fn Entry.is_meaningful(self) -> Bool {
+  every k in 0..width { @seasons.lane(k).is_in_range() and @year.ending_share[k] >= 0.0 }
+}
+
 spec fn are_landed(catches: [TonsRow], sharing: Sharing, seasons: Seasons) -> Bool {
   catches.size == sharing.fleets.size and every country in 0..catches.size, k in 0..width {
     catches[country][k]
@@ -93,6 +99,7 @@ pub simd fn Simulation.follow(edit self, policy: Policy, record: fn(Year<Row, To
   // Every year is recorded, and its books balance.
   claim @history.size == @drawn.years.size
   claim every entry in @history { entry.balances(policy) }
+  claim every entry in @history { entry.is_meaningful() }
 
   @history = proof_only([])
   var fish = copy @starting_stock, manager = Manager(policy.rule)
