@@ -8,10 +8,14 @@ type Words = [u32; width]
 
 pub type Dice { a: Words, b: Words, c: Words, d: Words }
 
-pub fn Dice.new(seed: Int, first_future: Size) -> Dice {
+// Any lanes after the first `count` repeat the last future, so that one that wasn't asked for can't
+// stop the run.
+pub fn Dice.new(seed: Int, first_future: Size, count: Size = width) -> Dice {
+  require count > 0
+
   var dice = Dice { a: [0; width], b: [0; width], c: [0; width], d: [0; width] }
   for k in 0..width {
-    var source = random.stream(seed, first_future + k)
+    var source = random.stream(seed, first_future + min(k, count - 1))
     dice.a[k] = u32.wrap(source.next()) | 1  // A state of all zeros would stay that way.
     dice.b[k] = u32.wrap(source.next())
     dice.c[k] = u32.wrap(source.next())

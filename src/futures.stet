@@ -1,6 +1,6 @@
 // Draws all that's uncertain. It's never given a proposal, so they all meet the same futures.
 import ./dice { Dice }
-import ./lanes { Row, row }
+import ./lanes { Row, row, width }
 import ./treaty { Biology, SurveyError, Terms }
 import ./units { fraction }
 
@@ -17,8 +17,14 @@ pub data Futures {
   years: List<Luck>,
 }
 
-pub simd fn draw(terms: Terms, biology: Biology, survey: SurveyError, first: Size) -> Futures {
-  var rolls = Dice(terms.seed, first)
+pub simd fn draw(
+  terms: Terms,
+  biology: Biology,
+  survey: SurveyError,
+  first: Size,
+  count: Size = width,
+) -> Futures {
+  var rolls = Dice(terms.seed, first, count)
   Biology { unfished_tons: unfished, starting_percent: start, natural_death_percent: death, .. } =
     biology
   var futures = Futures {

@@ -65,9 +65,8 @@ fn main() -> u8 {
     return report_error(2, "--follow must be 1 to {draft.terms.futures} for this treaty")
   }
 
-  io.write_stdout(answer(draft, options)) catch e {
-    return report_error(3, "the output is incomplete: {e}")
-  }
+  output = answer(draft, options) catch e { return report_error(1, "invalid treaty: {e}") }
+  io.write_stdout(output) catch e { return report_error(3, "the output is incomplete: {e}") }
 
   0
 }

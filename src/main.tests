@@ -80,7 +80,10 @@ test "a stock that grows too large to count isn't taken for a safe one" with sce
   expect share < 1e-6
   with_tool(() => {
     write_file("boom.json", json.encode(draft))
-    output = run_command(each("boom.json", "boom.json --plain", "boom.json --follow 1")).stdout
-    expect not output.contains("Recommended:") and not output.contains("NaN")
+    expect run_command(each("boom.json", "boom.json --plain", "boom.json --follow 1"))
+      == CommandResult {
+        exit_code: 1,
+        stderr: "fishstock: invalid treaty: has a stock that grows past 10^24 tons, so raise its steepness\n",
+      }
   })
 }

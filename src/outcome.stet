@@ -18,6 +18,16 @@ pub data Prospect {
 pub data Outcome { futures: FutureCount, collapses: Size, prospects: List<Prospect> }
   where collapses <= futures
 
+// There's no outcome if the stock outgrows the model in any future, since neither that future's
+// catches nor whether it collapses can be known.
+pub data Runaway {}
+
+pub Runaway is Shown {
+  fn text(self) -> LogLine {
+    "has a stock that grows past 10^24 tons, so raise its steepness"
+  }
+}
+
 // A country's totals in each of a block's futures. They're whole numbers that floats hold exactly,
 // being at most 1,000 years of a billion tons, and floats need no test for overflow.
 pub type Fortunes { tons: [F64; width], lean_years: Row }

@@ -4,7 +4,7 @@
 import math { tau }
 import random
 import ./logbook { Year }
-import ./outcome { Outcome, Prospect }
+import ./outcome { Outcome, Prospect, Runaway }
 import ./treaty { Biology, Fleet, Proposal, RateRule, Rule, Terms, Treaty }
 import ./units { BasisPoints, Hundredths, Percent, Tons, fraction }
 
@@ -69,6 +69,7 @@ pub fn follow(draft: Treaty, proposal: Proposal, future: Size) -> List<Year<F32,
     quotas = split(limit, draft.shares_under(proposal))
     catches = fish(draft, quotas, edit stock.sea)
     stock.pass_year(spawners, lognormal(conditions, biology.spawning_noise))
+    if not is_in_range(biology, stock.sea) { fail Runaway {} }
     ending_share = spawning_tons(biology, stock.sea) / stock.unfished
     years.push(Year { spawners, surveyed, limit, quotas, catches, ending_share })
   }
@@ -148,6 +149,13 @@ fn spawning_tons(biology: Biology, sea: [F32]) -> F32 {
   }
 
   total
+}
+
+// Like the lanes, this counts the spawners among the younger ages twice.
+fn is_in_range(biology: Biology, sea: [F32]) -> Bool {
+  var total = spawning_tons(biology, sea)
+  for tons in sea[..biology.full_spawning_age - 1] { total += tons }
+  total <= 1e24
 }
 
 fn Stock.pass_year(edit self, spawners: F32, luck: F32) {

@@ -6,6 +6,7 @@ import ./fishing { Fishery }
 import ./futures { Futures }
 import ./lanes { Row, TonsRow, width }
 import ./logbook { Year }
+import ./outcome { Runaway }
 import ./rules { Manager }
 import ./season_model { Season, Seasons }
 import ./stock { Stock }
@@ -39,7 +40,7 @@ pub type Simulation {
   // The rest is scratch space, which each year overwrites.
   fleet_quotas: List<TonsRow>,
   year: Year<Row, TonsRow>,
-}
+} where starting_stock.is_in_range
   claim if @starting_stock.is_in_range { stock.all_in_range(@starting_stock.tons_by_age) }
   claim @year.catches.size == @year.quotas.size
 
@@ -60,7 +61,9 @@ pub spec fn Entry.balances(self, policy: Policy) -> Bool {
 // Nothing has overflowed. The sea is one for which season_model proves that fleets only take what's
 // there, and the year ends on a share that can be compared with the level of a collapse.
 spec fn Entry.is_meaningful(self) -> Bool {
-  every k in 0..width { @seasons.lane(k).is_in_range() and @year.ending_share[k] >= 0.0 }
+  every k in 0..width {
+    @seasons.lane(k).is_in_range() and @year.ending_share[k] >= 0.0
+  }
 }
 
 spec fn are_landed(catches: [TonsRow], sharing: Sharing, seasons: Seasons) -> Bool {
@@ -97,7 +100,7 @@ pub fn Simulation.new(draft: Treaty, take drawn: Futures) -> Simulation {
 
 pub simd fn Simulation.follow(edit self, policy: Policy, record: fn(Year<Row, TonsRow>)) {
   // Every year is recorded, and its books balance.
-  claim @history.size == @drawn.years.size
+  claim if succeeds { @history.size == @drawn.years.size }
   claim every entry in @history { entry.balances(policy) }
   claim every entry in @history { entry.is_meaningful() }
 
@@ -106,7 +109,7 @@ pub simd fn Simulation.follow(edit self, policy: Policy, record: fn(Year<Row, To
   edit year = @year
   for index, luck in @drawn.years {
     // This is what lets the fishery take its shortcuts.
-    invariant if fish.is_in_range { stock.all_in_range(fish.tons_by_age) }
+    invariant fish.is_in_range and stock.all_in_range(fish.tons_by_age)
     invariant index == 0 or policy.sharing.is_allotted(year.limit, year.quotas, @fleet_quotas)
 
     year.spawners = fish.spawners
@@ -132,6 +135,7 @@ pub simd fn Simulation.follow(edit self, policy: Policy, record: fn(Year<Row, To
     }
 
     fish.pass_year(luck.spawning)
+    if not fish.is_in_range { fail Runaway {} }
     year.ending_share = fish.spawner_share
     proof landings_balance(Entry { year, seasons }, policy)
     enter(year, record, seasons, edit @history)

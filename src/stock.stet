@@ -38,7 +38,7 @@ pub type Stock {
   pub readonly spawners: Row,
   pub readonly spawner_share: Row,  // of the unfished stock's
   pub readonly is_in_range: Bool,
-}
+} where unfished_tons.all(tons => tons >= 1.0)
 
 // The share that spawns at each age below the full spawning age. All older fish spawn.
 type Maturity { shares: List<F32> }
@@ -85,6 +85,9 @@ pub simd fn Stock.new(biology: Biology, drawn: Futures) -> Stock {
 // Ages the fish by a year, and adds the young of the year's spawners.
 pub simd fn Stock.pass_year(edit self, luck: Row) {
   claim if @is_in_range { all_in_range(@tons_by_age) }
+  claim if @is_in_range {
+    every k in 0..width { @spawner_share[k] >= 0.0 }
+  }
 
   var arriving =
     row(k => @unfished_young[k] * young_share(@spawner_share[k], @steepness[k]) * luck[k])

@@ -9,7 +9,7 @@ pub type FutureCount = Int where 1 <= it <= 10_000_000
 pub type CatchablePercent = Percent where 1 <= it <= 99
 
 // These ranges are meant to keep the model's 32-bit floats finite, except at a steepness near 0.2.
-// Nothing relies on that, since `Stock.is_in_range` is worked out each year.
+// Nothing relies on that, since a run fails in any year that ends with the stock out of range.
 pub type StockTons = Tons where it >= 1
 pub type DeathPercent = Percent where 1 <= it <= 99
 pub type GrowthRate = F32 where 0.01 <= it <= 10.0, "must be 0.01 to 10"

@@ -2,7 +2,7 @@
 import parallel
 import ./futures
 import ./lanes { at_most, row, width }
-import ./outcome { Fortunes, Outcome, Tally }
+import ./outcome { Fortunes, Outcome, Runaway, Tally }
 import ./sieve { Margin }
 import ./simulation { Entry, Policy, Simulation }
 import ./treaty { Proposal, Terms, Treaty }
@@ -29,21 +29,27 @@ fn retry(draft: Treaty, proposal: Proposal, cores: CoreCount, too_small: Margin)
 }
 
 // `next` is the first future that no job has taken. There's a tally for each proposal.
-type Agenda { next: Size = 0, tallies: List<Tally> }
+type Agenda { next: Size = 0, tallies: List<Tally>, has_runaway: Bool = false }
 type Job { start: Size, end: Size, tallies: List<Tally> }
 
 fn tally_all(draft: Treaty, cores: CoreCount, margin: Margin) -> List<Tally> {
   policies = draft.proposals.map(proposal => Policy(draft, proposal))
   empty = Tally(draft.terms, draft.countries.size, margin)
-  parallel.work_through(
+  done = parallel.work_through(
     Agenda { tallies: List.filled(policies.size, empty) },
     at_once: cores,
-    next: (edit agenda) => agenda.take_job(draft.terms.futures, cores),
-    run: (take job) => carry_out(job, draft, policies),
-    finish: (edit agenda, take branches) => {
-      for index, edit tally in agenda.tallies { tally.merge(branches[index]) }
+    next: (edit agenda) => {
+      if agenda.has_runaway { none } else { agenda.take_job(draft.terms.futures, cores) }
     },
-  ).tallies
+    run: (take job) => some(carry_out(job, draft, policies)) catch Runaway(_) { none },
+    finish: (edit agenda, take found) => match found {
+      some(branches) => for index, edit tally in agenda.tallies { tally.merge(branches[index]) }
+      none => agenda.has_runaway = true
+    },
+  )
+
+  if done.has_runaway { fail Runaway {} }
+  done.tallies
 }
 
 // Early jobs are small because their sieves still keep most catches, and late ones so that the
@@ -63,8 +69,8 @@ fn Agenda.take_job(edit self, total: Size, cores: CoreCount) -> Job? {
 }
 
 fn carry_out(take job: Job, draft: Treaty, policies: [Policy]) -> List<Tally> uses nothing {
-  claim result.size == job.tallies.size
-  claim if job.start <= job.end {
+  claim if succeeds { result.size == job.tallies.size }
+  claim if succeeds and job.start <= job.end {
     every index in 0..min(policies.size, result.size) {
       result[index].futures == job.tallies[index].futures + job.end - job.start
     }
@@ -75,7 +81,8 @@ fn carry_out(take job: Job, draft: Treaty, policies: [Policy]) -> List<Tally> us
   spec given = job
   while first < job.end {
     count = min(width, job.end - first)
-    var model = Simulation(draft, futures.draw(draft.terms, draft.stock, draft.survey, first))
+    drawn = futures.draw(draft.terms, draft.stock, draft.survey, first, count)
+    var model = Simulation(draft, drawn)
     for index, policy in policies {
       invariant every other in 0..min(policies.size, job.tallies.size) {
         job.tallies[other].futures
@@ -110,10 +117,12 @@ simd fn try_proposal(
   edit fortunes: [Fortunes],
   edit tally: Tally,
 ) {
-  claim tally.futures == old tally.futures + count
-  claim tally.collapses
-    == old tally.collapses
-      + range_list(0, count).count(k => has_collapsed(model.history, k, draft.terms))
+  claim if succeeds { tally.futures == old tally.futures + count }
+  claim if succeeds {
+    tally.collapses
+      == old tally.collapses
+        + range_list(0, count).count(k => has_collapsed(model.history, k, draft.terms))
+  }
 
   collapse_below = units.fraction(draft.terms.collapse_below_percent)
   var lowest_share = [F32.infinity(); width]

@@ -75,24 +75,46 @@ test "jobs that overlap may finish in any order" (seed: Int) {
   expect agenda.tallies[0].outcome() == run(draft)[0]
 }
 
-test "a stock that grows past the largest float has the plain run's outcomes" {
-  (first_spawning_age, seed) = each((1, 495), (2, 8071))
+// Nothing limits this stock's young, and it runs away in about one future in a hundred.
+fn booming(seed: Int) -> Treaty {
   var draft = samples.herring()
-  draft.terms = Terms { ..draft.terms, years: 200, futures: 1, seed }
+  draft.terms = Terms { ..draft.terms, futures: 1, seed }
   draft.proposals = [draft.proposals[1], draft.proposals[5]]
   draft.stock = treaty.Biology {
     ..draft.stock,
     steepness: Range { low: 0.2, high: 0.2 },
     natural_death_percent: Range { low: 90, high: 90 },
     growth_rate: Range { low: 10.0, high: 10.0 },
-    first_spawning_age,
+    first_spawning_age: 1,
     full_spawning_age: 2,
     spawning_noise: 2.0,
     spawning_persistence: 0.9,
   }
 
-  expect plain.follow(draft, draft.proposals[0], 0)[199].spawners.is_nan()
+  draft
+}
+
+test "a stock that runs away is refused from the same year on, in lanes or not" {
+  (first_spawning_age, seed, fatal_year) = each((1, 495, 43), (2, 8071, 25))
+  var draft = booming(seed)
+  draft.stock.first_spawning_age = first_spawning_age
+  draft.terms.years = fatal_year - 1
+  expect plain.follow(draft, draft.proposals[0], 0).any(year => year.spawners > 1e20)
   expect run(draft) == plain.run(draft)
+
+  draft.terms.years = each(fatal_year, 200)
+  expect run(draft) fails Runaway {}
+  expect plain.run(draft) fails Runaway {}
+}
+
+test "a runaway in a later job stops the run, but one past the last future doesn't" {
+  var draft = booming(seed: 3)
+  draft.terms.futures = 70
+  expect run(draft) == plain.run(draft)
+
+  draft.terms.futures = each(71, 200)
+  expect run(draft, cores: 3) fails Runaway {}
+  expect plain.run(draft) fails Runaway {}
 }
 
 test "each proposal gets the count of its own collapses, over many jobs and after a retry" {

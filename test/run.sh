@@ -41,17 +41,25 @@ for cores in 1 3 16; do
   diff plain lanes
 done
 
-# Some of these stocks outgrow a float, and their blocks drop the fishing shortcuts partway. The
-# futures beside them, and the proposals after them, still get the plain run's answers.
-sed -e 's/"years": 40/"years": 200/' -e 's/"futures": 10000/"futures": 200/' \
-  -e 's/"seed": 2027/"seed": 495/' -e 's/persistence": 0.3/persistence": 0.9/' \
+# The 71st of these futures runs away. The 70 before it get the plain run's briefing, and any more
+# get none, whichever thread meets it.
+sed -e 's/"futures": 10000/"futures": 70/' \
+  -e 's/"seed": 2027/"seed": 3/' -e 's/persistence": 0.3/persistence": 0.9/' \
   -e 's/spawning_noise": 0.5/spawning_noise": 2/' -e 's/spawning_age": [0-9]/spawning_age": 1/' \
   -e 's/"steepness":.*/"steepness": { "low": 0.2, "high": 0.2 },/' \
   -e 's/"natural_death_percent":.*/"natural_death_percent": { "low": 90, "high": 90 },/' \
   -e 's/"growth_rate":.*/"growth_rate": { "low": 10, "high": 10 },/' \
   -e 's/full_spawning_age": 1/full_spawning_age": 2/' "$example" > runaway.json
-"$PROGRAM" runaway.json --follow 1 > years
-grep -q NaN years
 "$PROGRAM" runaway.json > lanes
 "$PROGRAM" runaway.json --plain > plain
 diff plain lanes
+for futures in 71 10000000; do
+  sed -e "s/\"futures\": 70/\"futures\": $futures/" runaway.json > refused.json
+  for option in "" --plain; do
+    code=0
+    "$PROGRAM" refused.json $option > briefing 2> complaint || code=$?
+    test "$code" -eq 1
+    test ! -s briefing
+    grep -q 'grows past 10^24 tons' complaint
+  done
+done
