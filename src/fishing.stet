@@ -25,7 +25,6 @@ pub type Fishery {
   ages: Age,
   bands: List<Band>,
   catchable_share: F32,
-  takes_shortcuts: Bool = true,
 
   // The rest is scratch space, which each season overwrites.
   efforts: List<Row>,               // the share of an age that each net tries to catch
@@ -36,7 +35,6 @@ pub type Fishery {
 }
   claim gears.are_bands(@bands, @fleets, @ages)
   claim 0.009 <= @catchable_share <= 0.991
-  claim @takes_shortcuts or every gear in @fleets { gear.has_side_net }
   claim @efforts.size == 2 * @fleets.size and @caught.size == @fleets.size
 
 pub fn Fishery.new(biology: Biology, listed: [Fleet]) -> Fishery {
@@ -52,14 +50,9 @@ pub fn Fishery.new(biology: Biology, listed: [Fleet]) -> Fishery {
 }
 
 // `sea` has the tons at each age, and `quotas` has a row for each fleet.
-pub inline fn Fishery.fish(
-  edit self,
-  edit sea: [Row],
-  quotas: [TonsRow],
-  is_in_range: Bool,
-) -> Landings {
+pub inline fn Fishery.fish(edit self, edit sea: [Row], quotas: [TonsRow]) -> Landings {
   require quotas.size == @fleets.size, sea.size == @ages
-  proved require if is_in_range { all_in_range(sea) }
+  proved require all_in_range(sea)
 
   // No fleet lands more than its quota.
   claim @quotas == quotas
@@ -75,17 +68,13 @@ pub inline fn Fishery.fish(
   }
 
   claim are_left(sea, @ages, @seasons(old sea, quotas))
-  claim if is_in_range {
-    every k in 0..width { @seasons(old sea, quotas).lane(k).is_in_range() }
-  }
-
+  claim every k in 0..width { @seasons(old sea, quotas).lane(k).is_in_range() }
   claim if none_overdrawn(old sea) { none_overdrawn(sea) }
 
-  if @takes_shortcuts and not is_in_range { @drop_shortcuts() }
   model: ProofOnly<Seasons> = proof_only(@seasons(sea, quotas))
   @quotas = proof_only(quotas)
   @set_efforts(sea, quotas)
-  if @takes_shortcuts and @fleets.size <= max_uncounted_fleets and @has_plenty(model) {
+  if @fleets.size <= max_uncounted_fleets and @has_plenty(model) {
     @haul_freely(edit sea, model)
     @landings = :whole_quotas
     prove every fleet, quota in quotas, k in 0..width {
@@ -129,17 +118,10 @@ pub spec fn Fishery.seasons(self, sea: [Row], quotas: [TonsRow]) -> Seasons {
   Seasons { sea, fleets: @fleets, quotas, catchable: @catchable_share }
 }
 
-// Even a liking of 0 matters if there may be an infinity to multiply by it.
-fn Fishery.drop_shortcuts(edit self) {
-  @takes_shortcuts = false
-  @fleets = @fleets.map(gear => Gear { ..gear, has_side_net: true })
-  @bands = gears.bands(@fleets, @ages)
-}
-
 // Works out the share of its preferred fish that each fleet has to catch to fill its quota.
 simd fn Fishery.set_efforts(edit self, sea: [Row], quotas: [TonsRow]) {
   spec model = old @seasons(sea, quotas)
-  proved require quotas.size == @fleets.size, not @takes_shortcuts or all_in_range(sea)
+  proved require quotas.size == @fleets.size, all_in_range(sea)
 
   claim are_efforts(@efforts, @fleets.size, model) and is_total(@total_effort, @fleets.size, model)
   claim every gear in @fleets { gear.end <= sea.size }
@@ -211,7 +193,7 @@ inline fn demand_on(band: Band, efforts: [Row]) -> Row {
 simd fn Fishery.haul_freely(self, edit sea: [Row], model: ProofOnly<Seasons>) {
   proved require @is_set_for(model),
     identical(sea, model.sea),
-    may_skip(model),
+    are_in_range(model),
     all_have_plenty(model)
 
   claim are_left(sea, @ages, model)
@@ -275,7 +257,7 @@ inline fn at_least_none(tons: F32) -> F32 {
 // Where the fleets together want too much of one age, all are cut back in the same proportion,
 // so that it doesn't matter which is listed first.
 simd fn Fishery.haul_and_count(edit self, edit sea: [Row], model: ProofOnly<Seasons>) {
-  proved require @is_set_for(model), identical(sea, model.sea), may_skip(model)
+  proved require @is_set_for(model), identical(sea, model.sea), are_in_range(model)
 
   claim are_left(sea, @ages, model) and are_caught(@caught, @ages, model)
 

@@ -12,7 +12,7 @@ data Aftermath { landed: List<Int>, left: List<F32> }
 
 // Returns what each fleet lands in lane 0.
 fn Fishery.fish_for(edit self, quotas: [Tons], edit sea: [Row]) -> (Landings, List<Tons>) {
-  if @fish(edit sea, quotas.map(tons => [tons; width]), is_in_range: true) is :whole_quotas {
+  if @fish(edit sea, quotas.map(tons => [tons; width])) is :whole_quotas {
     return (:whole_quotas, copy quotas)
   }
 
@@ -135,13 +135,6 @@ test "the catches of a great many fleets are counted, even when there's plenty" 
   fleets = List.filled(count, Fleet { name: "boats", ages: Range { low: 1, high: 1 } })
   sea = [F32(100_001), 0.0, 0.0, 0.0, 0.0]
   expect expect_count_agrees(sea, fleets, List.filled(count, Tons(8))) == expected
-}
-
-test "a sea that's too large to add up isn't taken for plenty" {
-  fleet = Fleet { name: "boats", ages: Range { low: 1, high: 2 } }
-  var fishery = Fishery(Biology { ..samples.herring().stock, oldest_age: 5 }, [fleet])
-  var sea: List<Row> = List.filled(5, [F32.max_value(); width])
-  expect fishery.fish(edit sea, [[7; width]], is_in_range: false) == :counted
 }
 
 test "an empty sea is never taken for plenty" {

@@ -133,7 +133,7 @@ spec fn grams(tons: F32) -> Int {
   (F64(tons) * 1e6).to_int_clamped(0, 4_000_000_000_000_000_000)
 }
 
-// This much holds even after a stock has overflowed.
+// This much holds of any sea, in range or not.
 pub proof fn never_leaves_less_than_none(s: Season, age: Int, fleets: Int) {
   claim s.tons(age) < 0.0 or not (s.left(age, fleets) < 0.0)
 }

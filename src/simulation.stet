@@ -109,7 +109,7 @@ pub simd fn Simulation.follow(edit self, policy: Policy, record: fn(Year<Row, To
   edit year = @year
   for index, luck in @drawn.years {
     // This is what lets the fishery take its shortcuts.
-    invariant fish.is_in_range and stock.all_in_range(fish.tons_by_age)
+    invariant stock.all_in_range(fish.tons_by_age)
     invariant index == 0 or policy.sharing.is_allotted(year.limit, year.quotas, @fleet_quotas)
 
     year.spawners = fish.spawners
@@ -123,7 +123,7 @@ pub simd fn Simulation.follow(edit self, policy: Policy, record: fn(Year<Row, To
     }
 
     spec sea = fish.tons_by_age
-    landings = @fishery.fish(edit fish.tons_by_age, @fleet_quotas, fish.is_in_range)
+    landings = @fishery.fish(edit fish.tons_by_age, @fleet_quotas)
     seasons: ProofOnly<Seasons> = proof_only(@fishery.seasons(sea, @fleet_quotas))
     match landings {
       :whole_quotas => {

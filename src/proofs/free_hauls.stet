@@ -8,7 +8,7 @@ spec fn is_total(total: Row, fleets: Int, model: Seasons) -> Bool {
 spec fn may_have_plenty(model: Seasons) -> Bool {
   model.fleets.size <= max_uncounted_fleets
     and (every gear in model.fleets { gear.end <= model.sea.size })
-    and every k in 0..width { model.lane(k).is_in_range() }
+    and are_in_range(model)
 }
 
 spec fn all_have_plenty(model: Seasons) -> Bool {

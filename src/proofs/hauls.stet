@@ -8,8 +8,8 @@ spec fn Fishery.is_set_for(self, model: Seasons) -> Bool {
     and are_efforts(@efforts, @fleets.size, model)
 }
 
-spec fn may_skip(model: Seasons) -> Bool {
-  every k in 0..width { model.lane(k).may_skip() }
+spec fn are_in_range(model: Seasons) -> Bool {
+  every k in 0..width { model.lane(k).is_in_range() }
 }
 
 // The first `fleets` fleets have their efforts.
@@ -30,7 +30,7 @@ spec fn are_cast(model: Seasons, efforts: [Row], nets: [Net], age: Int) -> Bool 
   claim if result { 0 <= age < model.sea.size }
 
   0 <= age < model.sea.size
-    and may_skip(model)
+    and are_in_range(model)
     and are_efforts(efforts, model.fleets.size, model)
     and gears.are_nets_at(nets, age, model.fleets)
 }

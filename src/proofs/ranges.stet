@@ -92,11 +92,6 @@ proof fn caught_is_in_range(s: Season, fleet: Int, ages: Int) {
   }
 }
 
-// Either nothing is skipped, or there's no infinity for a liking of 0 to meet.
-pub spec fn Season.may_skip(self) -> Bool {
-  @is_in_range() or every gear in @fleets { gear.has_side_net }
-}
-
 // The fleets in `first..end` make no difference to this age, nor it to them.
 pub spec fn Season.are_idle(self, first: Int, end: Int, age: Int) -> Bool {
   identical(@demand(age, end), @demand(age, first))
@@ -105,14 +100,13 @@ pub spec fn Season.are_idle(self, first: Int, end: Int, age: Int) -> Bool {
 }
 
 pub proof fn skipped_fleets_are_idle(s: Season, first: Int, end: Int, age: Int) {
-  require s.may_skip(), 0 <= age < s.sea.size, gears.all_skip(s.fleets, first, end, age)
+  require s.is_in_range(), 0 <= age < s.sea.size, gears.all_skip(s.fleets, first, end, age)
   decreases end
 
   claim s.are_idle(first, end, age)
 
   if first == end { return }
   skipped_fleets_are_idle(s, first, end - 1, age)
-  prove s.is_in_range()
   share_is_in_range(s, end - 1, age)
   demand_is_in_range(s, age, end - 1)
   reach_is_in_range(s, age)
