@@ -8,9 +8,9 @@
 - **Which acceptable proposal should be recommended?** The spec only says which mustn't be. Here
   it's the one that's kindest to the country that gives up most. The others are still shown as
   acceptable, since the choice among them is political.
-- **Should a steepness of 0.2 be refused?** Nothing then limits the young, so with very noisy spawning
-  a stock can outgrow a 32-bit float. Here it's accepted, and from then on such a future has no catch
-  and can't collapse, which means nothing. `--follow` shows it as NaN.
+- **Should a steepness of 0.2 be refused outright?** Nothing then limits the young. Here it's
+  accepted unless the stock runs away in some future, so more futures or another seed can get the same
+  assumptions refused. `--follow` only goes by the future that it shows.
 - **Should names that only look alike be refused?** Here two proposals only need different text, so
   "Island deal" can be recommended while "Island deal " (with a space) is too risky.
 
@@ -23,6 +23,7 @@
 5. A proposal over the agreed risk of collapse is never recommended.
 6. A proposal is only said to improve on another if no country is worse off.
 7. Every proposal meets the same futures, and the same file always gives the same briefing.
+8. No figure comes from a stock that has overflowed.
 
 ## Other rules
 - A risk exactly at the agreed one is acceptable. It's the share of the futures that were tried, with

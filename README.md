@@ -27,7 +27,9 @@ The briefing begins like this, and goes on with a table for each country.
     Steady hand            0.04%  acceptable  -
     Island deal            0.07%  acceptable  -
 
-It exits with 1 for an invalid treaty, 2 for a wrong option or an unreadable file, and 3 if output was lost.
+It exits with 1 for an invalid treaty, 2 for a wrong option or an unreadable file, and 3 if its answer couldn't be
+written. A treaty is also invalid if its stock grows past 10²⁴ tons in any future, which takes a steepness at or
+very near 0.2 and very noisy spawning.
 
 ## Speed
 Each SIMD lane follows one future, 64 at a time on every core. These times are for four cores with AVX-512.
@@ -88,8 +90,8 @@ the estimated spawning stock. A rate can also have these.
   year's limit, and a country's catch is what its fleets landed, which is no more than its quota.
 - **Fishing.** With or without its shortcuts, a season lands and leaves exactly what
   [a model with none](src/season_model.stet) does. It never leaves less than no fish of any age.
-  - While each age has 0 to 10²⁴ tons, no fleet takes more of one than the fleets before it have left.
-  - While each has 0 to ten billion tons, what the fleets land together has left the sea. Rounding may account
+  - In every recorded year, no fleet takes more of an age than the fleets before it have left.
+  - While each age has 0 to ten billion tons, what the fleets land together has left the sea. Rounding may account
     for 0.001% of the landings, and for each fleet, a kilogram and a 16-millionth of the sea.
 - **Limits.** A fixed rule gives its tons. A rate's estimate is the average of its latest surveys, and its limit
   is the sliding percent of that, held within the largest change and then capped.
@@ -98,8 +100,8 @@ the estimated spawning stock. A rate can also have these.
   - Before it's held or capped, it's no more than its percent of an estimate of up to 10³⁰ tons, and is that
     much (or a billion) if the estimate is healthy. Both are to within two tons and a millionth.
 - **Collapses.** Each block of futures adds to its tally just those that ended some recorded year below the
-  agreed level. Merging tallies adds their counts, and an outcome has its tally's count. Jobs are handed out
-  with no gap or overlap.
+  agreed level, and no recorded year ends on a NaN, which would pass for safe. Merging tallies adds their counts,
+  and an outcome has its tally's count. Jobs are handed out with no gap or overlap.
 - **The recommendation.** Going by the outcomes of the run, the name that the briefing gives under its heading is
   never that of a proposal that's over the agreed risk, or that another improves on. One is named unless all
   are too risky, and the briefing is printed as it was written. "Improves on" means that no country's average
@@ -115,10 +117,11 @@ the estimated spawning stock. A rate can also have these.
 - What joins the proved steps: that each year's limit comes from that year's survey, that shares and preferred
   ages go to the right countries and fleets, and that each job's tally reaches its own proposal just once,
   across the threads and after a retry.
+- That a stock that runs away stops the whole run, and that no other does.
 - The biology, the random draws, the average catches, lean years and percentiles, the choice of the fairest
   proposal, and the briefing's tables.
 
 **Checked on every run:**
 - The treaty's ranges, that its shares add up to 100, and that each tally ends with the right number of futures.
-- Whether any age has passed 10²⁴ tons, each year. It isn't proved that a stock stays finite. It's proved that the
-  fishing shortcuts are only taken while it's within that range.
+- That the stock is within 10²⁴ tons, each year. It isn't proved that it stays so. A year that fails this check
+  isn't recorded, and what's proved of the recorded years rests on that.
