@@ -43,3 +43,8 @@ test "parts that contradict each other are refused" {
   expect complaint(`"high": 22`, `"high": 99`).contains("one fish in a million")
   expect complaint(`"oldest_age": 12`, `"oldest_age": 11`).contains("ages above oldest_age")
 }
+
+test "a space doesn't make a new name, and a filler isn't one" {
+  expect complaint("Status quo", "Island deal ") == "has two proposals with one name"
+  expect complaint("Island deal", "\u{3164}").contains("isn't blank")
+}
