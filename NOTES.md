@@ -11,8 +11,9 @@
 - **Should a steepness of 0.2 be refused outright?** Nothing then limits the young. Here it's
   accepted unless the stock runs away in some future, so more futures or another seed can get the same
   assumptions refused. `--follow` only goes by the future that it shows.
-- **Should names that only look alike be refused?** Here two proposals only need different text, so
-  "Island deal" can be recommended while "Island deal " (with a space) is too risky.
+- **Should names with look-alike letters be refused?** Here a Latin and a Cyrillic "a" make two
+  names, so one "Island deal" can be recommended while another is too risky. Numbering the proposals
+  in the briefing would settle that for every alphabet.
 
 ## Rules that must always hold
 1. The national quotas add up to exactly the catch limit, in whole tons, and no country is a whole
@@ -31,6 +32,8 @@
 - Proposals are compared on catches and lean years as they're printed, and on the exact count of
   collapses. One that's too risky can still be listed as improving on a riskier one.
 - Among equally fair proposals, one that improves on the others wins, and then the first listed.
+- Two proposals, or two countries, can't have names that differ only in the kind or number of spaces,
+  in invisible characters or in how an accent was typed. Case counts, and names are printed as typed.
 - "No proposal is recommended" is an answer, so the exit code is 0.
 - Quotas come from rounding the running total of the shares, so the order of the countries can decide
   who gets an odd ton. A country's quota is split among its fleets in the same way.

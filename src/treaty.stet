@@ -1,5 +1,6 @@
 // What the delegates enter. Every range is checked here, as the file is read.
 import json { Json }
+import unicode
 import ./units { Percent, Tons }
 
 pub type Name = Text where is_name(it), "must be one line of text that isn't blank"
@@ -119,12 +120,21 @@ pub fn Treaty.shares_under(self, proposal: Proposal) -> List<Percent> {
 }
 
 fn is_name(text: Str) -> Bool {
-  not text.is_blank() and not text.chars.any(c => c < ' ' or c.is_unsafe_to_print())
+  not as_read(text).is_empty() and not text.chars.any(c => c < ' ' or c.is_unsafe_to_print())
 }
 
 fn is_whole(shares: [Percent]) -> Bool { shares.sum(share => share.units) == 10_000 }
 
-fn are_distinct(names: [Name]) -> Bool { Set.of(names).size == names.size }
+fn are_distinct(names: [Name]) -> Bool {
+  Set.of(names.map(name => as_read(name))).size == names.size
+}
+
+// Leaves out what a reader can't see: invisible characters, the kind and number of spaces, and how
+// an accent was typed.
+fn as_read(name: Str) -> Text {
+  visible = unicode.split_where(name, unicode.is_default_ignorable).join("")
+  unicode.words(unicode.nfc(visible)).join(" ")
+}
 
 fn share_reaching(age: Age, yearly_death: Percent) -> F32 {
   (1.0 - units.fraction(yearly_death)).powi(age - 1)
