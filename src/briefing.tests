@@ -51,3 +51,23 @@ test "one proposal is named, and it's as fair as any that's safe" (_run: u8) {
   expect outcomes[chosen].collapses <= 1500 and fairness(outcomes[chosen], safe) == best
   expect printed.contains("at least {best}% of its best")
 }
+
+// Returns what's printed under "Improved on by", for a proposal that all of `names` improve on.
+fn improvers_shown(names: [Text]) -> Text {
+  var draft = samples.herring()
+  draft.proposals.truncate(1)
+  worst = Outcome { futures: 1, collapses: 1, prospects: [] }
+  var outcomes: List<Outcome> = [worst]
+  for name in names {
+    draft.proposals.push(treaty.Proposal { ..draft.proposals[0], name })
+    outcomes.push(Outcome { ..worst, collapses: 0 })
+  }
+
+  printed = comparison(draft, outcomes)
+  printed.lines()[1].cut_text("TOO RISKY").1?.trim() else panic("the first row is too risky")
+}
+
+test "one proposal with a comma in its name isn't taken for two, nor a dash for none" {
+  expect improvers_shown(["Steady, capped"]) != improvers_shown(["Steady", "capped"])
+  expect improvers_shown(["-"]) != improvers_shown([])
+}
