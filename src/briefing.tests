@@ -71,3 +71,17 @@ test "one proposal with a comma in its name isn't taken for two, nor a dash for 
   expect improvers_shown(["Steady, capped"]) != improvers_shown(["Steady", "capped"])
   expect improvers_shown(["-"]) != improvers_shown([])
 }
+
+test "different lists of better proposals never read alike, however they're punctuated" {
+  pieces: List<Text> = ["A", ", ", "-", "\""]
+  short = pieces + pieces.flat_map(start => pieces.map(piece => start + piece))
+  long = short[pieces.size..].flat_map(start => pieces.map(piece => start + piece))
+
+  var seen = Set.of([improvers_shown([])])
+  for name in short + long { expect seen.add(improvers_shown([name])) }
+  for first in short {
+    for second in short {
+      if first != second { expect seen.add(improvers_shown([first, second])) }
+    }
+  }
+}
