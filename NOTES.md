@@ -34,6 +34,7 @@
 - Among equally fair proposals, one that improves on the others wins, and then the first listed.
 - Two proposals, or two countries, can't have names that differ only in the kind or number of spaces,
   in invisible characters or in how an accent was typed. Case counts, and names are printed as typed.
+- Under "Improved on by", a name is quoted if it has a comma or a quote, or is just a dash.
 - "No proposal is recommended" is an answer, so the exit code is 0.
 - Quotas come from rounding the running total of the shares, so the order of the countries can decide
   who gets an odd ton. A country's quota is split among its fleets in the same way.

@@ -72,13 +72,12 @@ spec fn may_recommend(name: Str, draft: Treaty, outcomes: [Outcome]) -> Bool {
 fn comparison(draft: Treaty, outcomes: [Outcome]) -> Text {
   var rows: List<List<Text>> = [["Proposal", "Collapse risk", "Standing", "Improved on by"]]
   for index, tried in outcomes {
-    better = improvers(draft, outcomes, tried)
     is_acceptable = verdict.is_acceptable(tried, draft.terms.max_risk_percent)
     rows.push([
       draft.proposals[index].name,
       "{shown_risk(tried)}%",
       if is_acceptable { "acceptable" } else { "TOO RISKY" },
-      if better.is_empty() { "-" } else { better.join(", ") },
+      name_list(improvers(draft, outcomes, tried)),
     ])
   }
 
@@ -101,6 +100,17 @@ fn improvers(draft: Treaty, outcomes: [Outcome], tried: Outcome) -> List<Text> {
   }
 
   names
+}
+
+fn name_list(names: [Text]) -> Text {
+  if names.is_empty() { "-" } else { names.map(name => listed_name(name)).join(", ") }
+}
+
+// A name that could be taken for the list's own punctuation is quoted, as in CSV.
+fn listed_name(name: Str) -> Text {
+  if not (name.has(',') or name.has('"') or name.trim() == "-") { return name }
+  doubled = name.replace(`"`, `""`)
+  "\"{doubled}\""
 }
 
 // It's rounded up, so that a proposal that's just over the agreed risk never looks within it.

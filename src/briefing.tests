@@ -68,8 +68,9 @@ fn improvers_shown(names: [Text]) -> Text {
 }
 
 test "one proposal with a comma in its name isn't taken for two, nor a dash for none" {
-  expect improvers_shown(["Steady, capped"]) != improvers_shown(["Steady", "capped"])
-  expect improvers_shown(["-"]) != improvers_shown([])
+  expect improvers_shown(["Steady, capped", "Ten-ton"]) == `"Steady, capped", Ten-ton`
+  expect improvers_shown(["-"]) == `"-"`
+  expect improvers_shown([]) == "-"
 }
 
 test "different lists of better proposals never read alike, however they're punctuated" {
