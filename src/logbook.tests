@@ -1,0 +1,20 @@
+import ./samples
+
+test "each year's figures are under their own headings" {
+  first = Year<F32, Tons> {
+    spawners: 1000.0,
+    surveyed: 1200.0,
+    limit: 300,
+    quotas: [200, 100],
+    catches: [190, 80],
+    ending_share: 0.375,
+  }
+
+  second = Year { ..first, spawners: 750.0, surveyed: 610.0, catches: [70, 0], ending_share: 0.25 }
+  expect write(samples.herring().countries[..2], [first, second]) == """
+    Year  Spawners  Survey  Limit  Norland quota  caught  Vestmark quota  caught  Stock left
+       1      1000    1200    300            200     190             100      80       37.5%
+       2       750     610    300            200      70             100       0       25.0%
+
+    """
+}
