@@ -1,6 +1,10 @@
 # Notes
 
 ## Open questions
+- **Should the agreed risk allow for sampling error?** Here a risk is just the share of the tried
+  futures that collapsed. The example's "Deep cut" has a risk of 5.77% over two million futures, but
+  with 1,000 it passes the agreed 5% on 35 seeds of 200 (and with 10,000, on none). The alternative is
+  to judge by an upper confidence bound, which would also turn down some that are just within the risk.
 - **Does a collapse count if the stock recovers?** The spec doesn't say. Here it does, which is the
   cautious reading: a future has collapsed if it ends any year below the agreed level.
 - **What does "improves on for everyone" compare?** Here it's each country's average catch, each
@@ -27,11 +31,12 @@
 8. No figure comes from a stock that has overflowed.
 
 ## Other rules
-- A risk exactly at the agreed one is acceptable. It's the share of the futures that were tried, with
-  no margin for sampling error, and it's shown rounded up.
+- A risk exactly at the agreed one is acceptable. It's shown rounded up.
+- A stock that stays exactly at the level of a collapse may be rounded to either side of it.
 - Proposals are compared on catches and lean years as they're printed, and on the exact count of
   collapses. One that's too risky can still be listed as improving on a riskier one.
-- Among equally fair proposals, one that improves on the others wins, and then the first listed.
+- Among equally fair proposals, the first listed is chosen, and then any later one that improves on
+  the choice so far.
 - Two proposals, or two countries, can't have names that differ only in the kind or number of spaces,
   in invisible characters or in how an accent was typed. Case counts, and names are printed as typed.
 - Under "Improved on by", a name is quoted if it has a comma or a quote, or is just a dash.

@@ -106,7 +106,7 @@ the estimated spawning stock. A rate can also have these.
   never that of a proposal that's over the agreed risk, or that another improves on. One is named unless all
   are too risky, and the briefing is printed as it was written. "Improves on" means that no country's average
   catch or lean years is worse, nor the risk, and one of them is better. Rounding a risk never moves it across
-  the agreed one.
+  the agreed one. A risk here is the share of the tried futures that collapsed, which is only an estimate.
 
 **Enforced by the compiler:** a catch rule's only inputs are its own terms and the surveys.
 
@@ -114,9 +114,12 @@ the estimated spawning stock. A rate can also have these.
 - The lanes' stocks, surveys, limits and catches match the plain run's to the last bit, on the example and on
   generated treaties. Every proposal meets the same futures. Of the plain run, which `--plain` and `--follow`
   use, only the split into quotas is proved.
-- What joins the proved steps: that each year's limit comes from that year's survey, that shares and preferred
-  ages go to the right countries and fleets, and that each job's tally reaches its own proposal just once,
-  across the threads and after a retry.
+- What joins the proved steps: that each year's limit comes from the proposal's own rule and that year's survey,
+  that shares and preferred ages go to the right countries and fleets, that a year's recorded ending is that of the
+  stock that was fished, and that each job's tally reaches its own proposal just once, across the threads and
+  after a retry.
+- Two small helpers that the claims share with the code: a share's percent in basis points, and the estimate from
+  which a rate counts the stock as healthy.
 - That a stock that runs away stops the whole run, and that no other does.
 - The biology, the random draws, the average catches, lean years and percentiles, the choice of the fairest
   proposal, and the briefing's tables.

@@ -44,3 +44,11 @@ test "a tie goes to the proposal that improves on the other, and then to the fir
   expect recommend([offer([5, 5], lean_years: 1), offer([5, 5]), offer([5, 5])], 5) == 1
   expect recommend([offer([0, 0]), offer([0, 0])], 5) == 0
 }
+
+test "in a tie, one that improves on the first takes its place, ahead of those between" {
+  first = offer([5, 5], collapses: 9, lean_years: 1)
+  between = offer([5, 5], lean_years: 2)
+  better = offer([5, 5], collapses: 9)
+  expect recommend([between, better], 5) == 0
+  expect recommend([first, between, better], 5) == 2
+}
