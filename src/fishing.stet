@@ -281,7 +281,6 @@ simd fn Fishery.haul_and_count(edit self, edit sea: [Row], model: ProofOnly<Seas
 
       prove every k in 0..width { identical(in_reach[k], model.lane(k).in_reach(age)) } by {
         nets_make_demand(model, @efforts, band.nets, age, k)
-        unfold model.lane(k).in_reach(age)
       }
 
       sea[age] = take_and_count(

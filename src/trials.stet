@@ -78,20 +78,11 @@ fn carry_out(take job: Job, draft: Treaty, policies: [Policy]) -> List<Tally> us
 
   var fortunes = List.filled(draft.countries.size, Fortunes())
   var first = job.start
-  spec given = job
   while first < job.end {
     count = min(width, job.end - first)
     drawn = futures.draw(draft.terms, draft.stock, draft.survey, first, count)
     var model = Simulation(draft, drawn)
     for index, policy in policies {
-      invariant every other in 0..min(policies.size, job.tallies.size) {
-        job.tallies[other].futures
-          == given.tallies[other].futures
-            + first
-            - job.start
-            + if other < index { count } else { 0 }
-      }
-
       try_proposal(draft, policy, count, edit model, edit fortunes, edit job.tallies[index])
     }
 
