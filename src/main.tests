@@ -2,6 +2,7 @@
 import json
 import server/scenarios { CommandResult, run_command, write_file }
 import ./futures
+import ./samples
 import ./treaty { Range }
 
 const pond: [u8] = embed "../test/pond.json"
@@ -23,6 +24,20 @@ test "nothing is recommended if every proposal is too risky" with scenarios {
     write_file("strict.json", pond.replace(`below_percent": 20`, `below_percent": 99`))
     output = run_command("strict.json").stdout
     expect output.contains("No proposal is recommended")
+    expect not output.contains("Recommended:") and not output.contains("acceptable")
+  })
+}
+
+// Over ten million futures, this proposal's risk is 5.26%.
+test "a lucky seed doesn't get a risky proposal recommended" with scenarios {
+  var draft = samples.herring()
+  draft.terms.seed = 1
+  rule: treaty.Rule = :fixed(treaty.FixedRule { tons: 188_000 })
+  draft.proposals = [treaty.Proposal { name: "Close call", rule }]
+  with_tool(() => {
+    write_file("lucky.json", json.encode(draft))
+    output = run_command("lucky.json").stdout
+    expect output.contains("4.63%")
     expect not output.contains("Recommended:") and not output.contains("acceptable")
   })
 }
