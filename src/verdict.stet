@@ -48,6 +48,9 @@ pub fn recommend(outcomes: [Outcome], max_risk: Percent) -> Int? {
     every other in outcomes { not is_improvement(other, outcomes[chosen]) }
   }
 
+  // Nor could it be over the agreed risk, and only look safe by luck.
+  claim if result is some(chosen) { is_shown_safe(outcomes[chosen], max_risk) }
+
   // There's a recommendation unless every proposal is too risky.
   claim if result is none {
     every tried in outcomes { is_too_risky(tried, max_risk) }
@@ -104,6 +107,17 @@ pub fn least_points_of_best(tried: Outcome, outcomes: [Outcome], max_risk: Perce
 
 pub spec fn is_too_risky(tried: Outcome, max_risk: Percent) -> Bool {
   tried.collapses > tried.futures * max_risk.units / 10_000
+}
+
+// Some risk within the agreed one would be expected to give far more collapses than were seen.
+pub spec fn is_shown_safe(tried: Outcome, max_risk: Percent) -> Bool {
+  any points in 1..=max_risk.units { allows_for_luck(tried, points) }
+}
+
+// This is N·u − C ≥ 3·√(N·u·(1 − u)), for C collapses in N futures and a risk u in basis points.
+spec fn allows_for_luck(tried: Outcome, points: Int) -> Bool {
+  spare = tried.futures * points - tried.collapses * 10_000
+  spare >= 0 and spare * spare >= 9 * tried.futures * points * (10_000 - points)
 }
 
 spec fn nobody_loses(a: Outcome, b: Outcome) -> Bool {

@@ -1,3 +1,4 @@
+import sim
 import ./outcome { Prospect }
 
 fn offer(catches: [Int], collapses: Size = 0, lean_years: units.Hundredths = 0) -> Outcome {
@@ -51,4 +52,29 @@ test "in a tie, one that improves on the first takes its place, ahead of those b
   better = offer([5, 5], collapses: 9)
   expect recommend([between, better], 5) == 0
   expect recommend([first, between, better], 5) == 2
+}
+
+// The exact chance that the futures drawn get a proposal recommended, by the binomial distribution.
+fn chance_of_passing(true_risk: F64, futures: Int, agreed: Percent) -> F64 {
+  var chance = 0.0, log_chance = F64(futures) * (1.0 - true_risk).ln()
+  for collapses in 0..=futures {
+    tried = Outcome { futures, collapses, prospects: [] }
+    if recommend([tried], agreed) is not none { chance += log_chance.exp() }
+    log_chance += (
+      F64(futures - collapses) / F64(collapses + 1) * true_risk / (1.0 - true_risk)
+    ).ln()
+  }
+
+  chance
+}
+
+test "few draws pass a proposal that's truly over an agreed risk of up to a half" (_run: u8) {
+  futures = 1 + Sim.below(sim.one_of([20, 1000, 100_000]))
+  agreed = units.Hundredths.units(sim.one_of([1, 500, 5000, 1 + Sim.below(5000)]))
+  barely_over = F64(agreed.units) / 10_000.0 + 1e-9
+  expect chance_of_passing(barely_over, futures, agreed) < 1.0 / 400.0
+}
+
+test "nearly all draws pass a proposal that's well within the agreed risk" {
+  expect chance_of_passing(0.035, futures: 10_000, agreed: 5) > 0.999
 }
