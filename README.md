@@ -52,7 +52,7 @@ whole numbers up to a billion, and percents have up to two decimals. Defaults ar
 |-|-|-|
 | `terms` | `years` [40], `futures` [10000], `seed` [1] | Up to 1,000 years and ten million futures |
 | | `collapse_below_percent` | A future collapses if its spawning stock ends any year below this much of the unfished one |
-| | `max_risk_percent` | The most futures that may collapse |
+| | `max_risk_percent` | 0.01 to 100: the agreed risk of a collapse |
 | `stock` | `name` | |
 | | `unfished_tons`, `starting_percent` | Ranges: the spawning stock with no fishing, and how much of it there is today |
 | | `natural_death_percent` | Range, 1 to 99: the fish that die each year without fishing |

@@ -1,7 +1,7 @@
 // Writes what the delegates read.
 import unicode { Align }
 import ./outcome { Outcome }
-import ./treaty { Treaty }
+import ./treaty { AgreedRisk, Treaty }
 import ./units { Hundredths, Percent }
 import ./verdict
 
@@ -115,7 +115,7 @@ fn listed_name(name: Str) -> Text {
 
 // It's rounded up, so that a proposal that's just over the agreed risk never looks within it.
 fn shown_risk(tried: Outcome) -> Hundredths {
-  claim every agreed: Percent { (result <= agreed) == verdict.is_acceptable(tried, agreed) }
+  claim every agreed: AgreedRisk { (result <= agreed) == verdict.is_acceptable(tried, agreed) }
 
   Hundredths.units((tried.collapses * units.whole).ceil_div(tried.futures))
 }

@@ -29,7 +29,7 @@ pub fn any_treaty() -> Treaty {
     futures: sim.one_of([1, 15, 16, 17, width - 1, width, width + 1]),
     seed: Sim.below(1000),
     collapse_below_percent: any_percent(),
-    max_risk_percent: any_percent(),
+    max_risk_percent: max(any_percent(), 0.01),
   }
 
   bias = sim.one_of([F32(1), 0.1, 10.0])

@@ -1,13 +1,16 @@
 // What the delegates enter. Every range is checked here, as the file is read.
 import json { Json }
 import unicode
-import ./units { Percent, Tons }
+import ./units { Hundredths, Percent, Tons }
 
 pub type Name = Text where is_name(it), "must be one line of text that isn't blank"
 pub type Age = Int where 1 <= it <= 100
 pub type Years = Int where 1 <= it <= 1000
 pub type FutureCount = Int where 1 <= it <= 10_000_000
 pub type CatchablePercent = Percent where 1 <= it <= 99
+
+// No number of futures can show a risk of nothing.
+pub type AgreedRisk = Hundredths where 0.01 <= it <= 100
 
 // These ranges are meant to keep the model's 32-bit floats finite, except at a steepness near 0.2.
 // Nothing relies on that, since a run fails in any year that ends with the stock out of range.
@@ -28,7 +31,7 @@ pub data Terms is Json {
   futures: FutureCount = 10_000,
   seed: Int = 1,
   collapse_below_percent: Percent,  // of the unfished spawning stock
-  max_risk_percent: Percent,
+  max_risk_percent: AgreedRisk,
 }
 
 // Each future draws its own value from each range.

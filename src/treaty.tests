@@ -26,6 +26,13 @@ test "a value that's out of range is refused with its place" {
   expect complaint("Deep cut", each(" ", `a\nb`, `\u001b[2J`)).contains("one line of text")
 }
 
+test "the agreed risk can't be nothing" {
+  agreed = `"max_risk_percent": 5`
+  expect complaint(agreed, `"max_risk_percent": 0`)
+    == `"terms.max_risk_percent": must be 0.01 to 100`
+  expect complaint(agreed, `"max_risk_percent": 0.01`) == "accepted"
+}
+
 test "a misspelled field isn't mistaken for a missing one" {
   expect complaint(`"seed"`, `"sed"`).contains("Did you mean seed?")
 }

@@ -1,8 +1,9 @@
 // Compares the proposals' outcomes. A proposal is known here by its position in the treaty.
 import ./outcome { Outcome }
-import ./units { Percent, whole }
+import ./treaty { AgreedRisk }
+import ./units { whole }
 
-pub fn is_acceptable(tried: Outcome, max_risk: Percent) -> Bool {
+pub fn is_acceptable(tried: Outcome, max_risk: AgreedRisk) -> Bool {
   claim result == not is_too_risky(tried, max_risk)
 
   tried.collapses * whole <= max_risk.units * tried.futures
@@ -36,7 +37,7 @@ fn is_no_worse(a: Outcome, b: Outcome) -> Bool {
   a.collapses <= b.collapses
 }
 
-pub fn recommend(outcomes: [Outcome], max_risk: Percent) -> Int? {
+pub fn recommend(outcomes: [Outcome], max_risk: AgreedRisk) -> Int? {
   require every tried in outcomes { are_comparable(tried, outcomes[0]) }
 
   // It's never over the agreed risk, and no other proposal improves on it.
@@ -72,7 +73,7 @@ pub fn recommend(outcomes: [Outcome], max_risk: Percent) -> Int? {
 }
 
 // Finds the acceptable proposal that's kindest to the country that gives up most for it.
-fn fairest(outcomes: [Outcome], max_risk: Percent) -> Int? {
+fn fairest(outcomes: [Outcome], max_risk: AgreedRisk) -> Int? {
   claim match result {
     some(index) => 0 <= index < outcomes.size and not is_too_risky(outcomes[index], max_risk)
     none => every tried in outcomes { is_too_risky(tried, max_risk) }
@@ -90,7 +91,7 @@ fn fairest(outcomes: [Outcome], max_risk: Percent) -> Int? {
 
 // Compares each country's catch under `tried` with the most that any acceptable proposal gives it,
 // and returns the smallest of those shares, in basis points.
-pub fn least_points_of_best(tried: Outcome, outcomes: [Outcome], max_risk: Percent) -> Int {
+pub fn least_points_of_best(tried: Outcome, outcomes: [Outcome], max_risk: AgreedRisk) -> Int {
   var least = whole
   for other in outcomes {
     if not is_acceptable(other, max_risk) { continue }
@@ -105,12 +106,12 @@ pub fn least_points_of_best(tried: Outcome, outcomes: [Outcome], max_risk: Perce
   least
 }
 
-pub spec fn is_too_risky(tried: Outcome, max_risk: Percent) -> Bool {
+pub spec fn is_too_risky(tried: Outcome, max_risk: AgreedRisk) -> Bool {
   tried.collapses > tried.futures * max_risk.units / 10_000
 }
 
 // Some risk within the agreed one would be expected to give far more collapses than were seen.
-pub spec fn is_shown_safe(tried: Outcome, max_risk: Percent) -> Bool {
+pub spec fn is_shown_safe(tried: Outcome, max_risk: AgreedRisk) -> Bool {
   any points in 1..=max_risk.units { allows_for_luck(tried, points) }
 }
 

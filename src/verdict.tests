@@ -18,7 +18,7 @@ test "a risk at the limit is acceptable, and one more collapse isn't" {
 }
 
 test "nothing is recommended if nothing is safe enough" {
-  expect recommend([offer([9, 9], collapses: 1)], 0) is none
+  expect recommend([offer([9, 9], collapses: 1)], 0.01) is none
   expect recommend([], 100) is none
 }
 
@@ -55,7 +55,7 @@ test "in a tie, one that improves on the first takes its place, ahead of those b
 }
 
 // The exact chance that the futures drawn get a proposal recommended, by the binomial distribution.
-fn chance_of_passing(true_risk: F64, futures: Int, agreed: Percent) -> F64 {
+fn chance_of_passing(true_risk: F64, futures: Int, agreed: AgreedRisk) -> F64 {
   var chance = 0.0, log_chance = F64(futures) * (1.0 - true_risk).ln()
   for collapses in 0..=futures {
     tried = Outcome { futures, collapses, prospects: [] }
