@@ -3,7 +3,7 @@ import unicode { Align }
 import ./outcome { Outcome }
 import ./treaty { AgreedRisk, Treaty }
 import ./units { Hundredths, Percent }
-import ./verdict
+import ./verdict { Standing }
 
 // `outcomes` has one for each of the treaty's proposals.
 pub fn write(draft: Treaty, outcomes: [Outcome]) -> Text {
@@ -37,9 +37,12 @@ fn heading(draft: Treaty) -> Text {
 
 // allow(slow-guard): the outcomes are checked once for the whole briefing.
 fn advice(draft: Treaty, outcomes: [Outcome]) -> Text {
-  // It either names a proposal that's within the agreed risk, or says that there's none.
-  claim if every tried in outcomes { verdict.is_too_risky(tried, draft.terms.max_risk_percent) } {
+  // It either names a proposal that's shown to be within the agreed risk, or says why there's none.
+  spec agreed = draft.terms.max_risk_percent
+  claim if every tried in outcomes { verdict.is_too_risky(tried, agreed) } {
     result == "No proposal is recommended: each is over the agreed risk.\n"
+  } else if every tried in outcomes { not verdict.is_shown_safe(tried, agreed) } {
+    result == "No proposal is recommended: none is shown to be within the agreed risk.\n"
   } else {
     any proposal in draft.proposals {
       result.starts_with("Recommended: {proposal.name}\n")
@@ -48,8 +51,12 @@ fn advice(draft: Treaty, outcomes: [Outcome]) -> Text {
   }
 
   max_risk = draft.terms.max_risk_percent
+  if outcomes.all(tried => verdict.standing(tried, max_risk) is :too_risky) {
+    return "No proposal is recommended: each is over the agreed risk.\n"
+  }
+
   chosen = verdict.recommend(outcomes, max_risk)
-    else return "No proposal is recommended: each is over the agreed risk.\n"
+    else return "No proposal is recommended: none is shown to be within the agreed risk.\n"
   percent = verdict.least_points_of_best(outcomes[chosen], outcomes, max_risk) / 100
   """
     Recommended: {draft.proposals[chosen].name}
@@ -58,12 +65,13 @@ fn advice(draft: Treaty, outcomes: [Outcome]) -> Text {
     """
 }
 
-// No proposal by this name is over the agreed risk, or is improved on.
+// No proposal by this name is or could be over the agreed risk, or is improved on.
 spec fn may_recommend(name: Str, draft: Treaty, outcomes: [Outcome]) -> Bool {
   every index, proposal in draft.proposals {
     if proposal.name == name {
       index < outcomes.size
         and not verdict.is_too_risky(outcomes[index], draft.terms.max_risk_percent)
+        and verdict.is_shown_safe(outcomes[index], draft.terms.max_risk_percent)
         and every other in outcomes { not verdict.is_improvement(other, outcomes[index]) }
     }
   }
@@ -72,16 +80,21 @@ spec fn may_recommend(name: Str, draft: Treaty, outcomes: [Outcome]) -> Bool {
 fn comparison(draft: Treaty, outcomes: [Outcome]) -> Text {
   var rows: List<List<Text>> = [["Proposal", "Collapse risk", "Standing", "Improved on by"]]
   for index, tried in outcomes {
-    is_acceptable = verdict.is_acceptable(tried, draft.terms.max_risk_percent)
     rows.push([
       draft.proposals[index].name,
       "{shown_risk(tried)}%",
-      if is_acceptable { "acceptable" } else { "TOO RISKY" },
+      label(verdict.standing(tried, draft.terms.max_risk_percent)),
       name_list(improvers(draft, outcomes, tried)),
     ])
   }
 
   unicode.format_table(rows, [Align.left, :right])
+}
+
+table label(standing: Standing) -> Str {
+  :acceptable => "acceptable"
+  :uncertain  => "UNCERTAIN"
+  :too_risky  => "TOO RISKY"
 }
 
 // Returns the names of the proposals that improve on `tried`.
@@ -115,7 +128,7 @@ fn listed_name(name: Str) -> Text {
 
 // It's rounded up, so that a proposal that's just over the agreed risk never looks within it.
 fn shown_risk(tried: Outcome) -> Hundredths {
-  claim every agreed: AgreedRisk { (result <= agreed) == verdict.is_acceptable(tried, agreed) }
+  claim every agreed: AgreedRisk { (result > agreed) == verdict.is_too_risky(tried, agreed) }
 
   Hundredths.units((tried.collapses * units.whole).ceil_div(tried.futures))
 }
@@ -134,10 +147,8 @@ fn prospects(draft: Treaty, outcomes: [Outcome], country: Size) -> Text {
       prospect.high_tons.with_commas(),
       "{prospect.lean_years}",
     ]
-    if not verdict.is_acceptable(outcomes[index], draft.terms.max_risk_percent) {
-      cells.push("TOO RISKY")
-    }
-
+    standing = verdict.standing(outcomes[index], draft.terms.max_risk_percent)
+    if standing is not :acceptable { cells.push(label(standing)) }
     rows.push(cells)
   }
 

@@ -2,7 +2,8 @@ import sim
 import ./outcome { Prospect }
 import ./samples
 
-// The example's agreed risk allows 1,500 of these futures to collapse. Few values make for ties.
+// At the example's agreed risk, up to 1,386 collapses in these futures are acceptable, and over
+// 1,500 are too risky. Few values make for ties.
 fn any_outcome() -> Outcome {
   prospects = List.filled_by(3, _ => Prospect {
     average_tons: sim.one_of([0, 100, 250, 300]),
@@ -11,7 +12,7 @@ fn any_outcome() -> Outcome {
     lean_years: Hundredths.units(Sim.below(2)),
   })
 
-  Outcome { futures: 30_000, collapses: sim.one_of([0, 1500, 1501, 30_000]), prospects }
+  Outcome { futures: 30_000, collapses: sim.one_of([0, 1386, 1387, 1500, 1501, 30_000]), prospects }
 }
 
 // In percent, the least that any country gets of its best catch.
@@ -25,15 +26,17 @@ fn fairness(tried: Outcome, safe: [Outcome]) -> Int {
   least
 }
 
-test "every table marks just the proposals that are over the agreed risk" (_run: u8) {
+test "every table marks just the proposals that are, or could be, over the agreed risk" (_run: u8) {
   draft = samples.herring()
   outcomes = draft.proposals.map(_ => any_outcome())
   printed = write(draft, outcomes)
   for index, proposal in draft.proposals {
     rows = printed.lines().filter(line => line.starts_with(proposal.name))
     is_too_risky = outcomes[index].collapses > 1500
+    is_uncertain = 1386 < outcomes[index].collapses <= 1500
+    expect rows.map(line => line.contains("UNCERTAIN")) == List.filled(4, is_uncertain)
     expect rows.map(line => line.contains("TOO RISKY")) == List.filled(4, is_too_risky)
-    expect rows[0].contains("acceptable") == not is_too_risky
+    expect rows[0].contains("acceptable") == not (is_too_risky or is_uncertain)
     expect rows[0].contains(" 5.01%") == (outcomes[index].collapses == 1501)
   }
 }
@@ -43,12 +46,12 @@ test "one proposal is named, and it's as fair as any that's safe" (_run: u8) {
   outcomes = draft.proposals.map(_ => any_outcome())
   printed = write(draft, outcomes)
   names = printed.lines().filter_map(line => line.strip_prefix("Recommended: "))
-  safe = outcomes.filter(tried => tried.collapses <= 1500)
+  safe = outcomes.filter(tried => tried.collapses <= 1386)
   expect names.size == min(safe.size, 1)
 
   best = safe.map(tried => fairness(tried, safe)).max() else return
   chosen = draft.proposals.find_where(proposal => proposal.name == names[0]) else panic("unknown")
-  expect outcomes[chosen].collapses <= 1500 and fairness(outcomes[chosen], safe) == best
+  expect outcomes[chosen].collapses <= 1386 and fairness(outcomes[chosen], safe) == best
   expect printed.contains("at least {best}% of its best")
 }
 

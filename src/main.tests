@@ -23,8 +23,18 @@ test "nothing is recommended if every proposal is too risky" with scenarios {
   with_tool(() => {
     write_file("strict.json", pond.replace(`below_percent": 20`, `below_percent": 99`))
     output = run_command("strict.json").stdout
-    expect output.contains("No proposal is recommended")
+    expect output.contains("No proposal is recommended: each is over the agreed risk.\n")
     expect not output.contains("Recommended:") and not output.contains("acceptable")
+  })
+}
+
+test "nothing is recommended on too few futures, even if none collapsed" with scenarios {
+  with_tool(() => {
+    write_file("few.json", pond.replace("171", "170"))
+    ended = run_command(each("few.json", "few.json --plain"))
+    expect ended.exit_code == 0
+    expect ended.stdout.lines()[4]
+      == "No proposal is recommended: none is shown to be within the agreed risk."
   })
 }
 
@@ -52,9 +62,9 @@ test "one future can be followed year by year" with scenarios {
       Timid, in future 3
       """
     expect run_command("pond.json --follow 3").stdout.starts_with(greedy)
-    expect run_command("pond.json --follow 4") == CommandResult {
+    expect run_command("pond.json --follow 172") == CommandResult {
       exit_code: 2,
-      stderr: "fishstock: --follow must be 1 to 3 for this treaty\n",
+      stderr: "fishstock: --follow must be 1 to 171 for this treaty\n",
     }
 
     expect run_command("pond.json --follow 0").exit_code == 2

@@ -1,12 +1,32 @@
 // Compares the proposals' outcomes. A proposal is known here by its position in the treaty.
+part proofs/luck
+
 import ./outcome { Outcome }
 import ./treaty { AgreedRisk }
 import ./units { whole }
 
-pub fn is_acceptable(tried: Outcome, max_risk: AgreedRisk) -> Bool {
-  claim result == not is_too_risky(tried, max_risk)
+pub type Standing = acceptable | uncertain | too_risky
 
-  tried.collapses * whole <= max_risk.units * tried.futures
+pub fn standing(tried: Outcome, max_risk: AgreedRisk) -> Standing {
+  claim (result is :acceptable) == is_shown_safe(tried, max_risk)
+  claim (result is :too_risky) == is_too_risky(tried, max_risk)
+
+  proof safe_just_if_bounded(tried, max_risk)
+  if tried.collapses * whole > max_risk.units * tried.futures { return :too_risky }
+  if is_upper_bound(tried, max_risk.units) { :acceptable } else { :uncertain }
+}
+
+// A risk in basis points.
+type RiskPoints = Int where 1 <= it <= whole
+
+// Returns true if this risk would be expected to give at least three standard deviations more
+// collapses than were seen. Both sides are squared, to be exact.
+fn is_upper_bound(tried: Outcome, points: RiskPoints) -> Bool {
+  claim result == allows_for_luck(tried, points)
+
+  expected = i128(tried.futures * points)
+  spare = expected - tried.collapses * whole
+  spare >= 0 and spare * spare >= 9 * expected * (whole - points)
 }
 
 // Counts of collapses can only be compared if they're out of the same number of futures.
@@ -52,21 +72,25 @@ pub fn recommend(outcomes: [Outcome], max_risk: AgreedRisk) -> Int? {
   // Nor could it be over the agreed risk, and only look safe by luck.
   claim if result is some(chosen) { is_shown_safe(outcomes[chosen], max_risk) }
 
-  // There's a recommendation unless every proposal is too risky.
+  // There's a recommendation if any proposal is shown to be safe.
   claim if result is none {
-    every tried in outcomes { is_too_risky(tried, max_risk) }
+    every tried in outcomes { not is_shown_safe(tried, max_risk) }
   }
 
   // Several may be equally fair, and then one of them may still improve on another.
   var chosen = try fairest(outcomes, max_risk)
   for index, other in outcomes {
-    // An improvement is never riskier, so the choice stays within the agreed risk.
-    invariant 0 <= chosen < outcomes.size and not is_too_risky(outcomes[chosen], max_risk)
+    // An improvement is never riskier, so the choice stays acceptable.
+    invariant 0 <= chosen < outcomes.size and is_shown_safe(outcomes[chosen], max_risk)
 
     // One pass is enough, since whatever improves on a new choice improved on the old one too.
     invariant every done in 0..index { not is_improvement(outcomes[done], outcomes[chosen]) }
 
-    if improves_on(other, outcomes[chosen]) { chosen = index }
+    if improves_on(other, outcomes[chosen]) {
+      proof safe_just_if_bounded(outcomes[chosen], max_risk)
+      proof fewer_collapses_are_as_safe(other, outcomes[chosen], max_risk.units)
+      chosen = index
+    }
   }
 
   chosen
@@ -75,13 +99,13 @@ pub fn recommend(outcomes: [Outcome], max_risk: AgreedRisk) -> Int? {
 // Finds the acceptable proposal that's kindest to the country that gives up most for it.
 fn fairest(outcomes: [Outcome], max_risk: AgreedRisk) -> Int? {
   claim match result {
-    some(index) => 0 <= index < outcomes.size and not is_too_risky(outcomes[index], max_risk)
-    none => every tried in outcomes { is_too_risky(tried, max_risk) }
+    some(index) => 0 <= index < outcomes.size and is_shown_safe(outcomes[index], max_risk)
+    none => every tried in outcomes { not is_shown_safe(tried, max_risk) }
   }
 
   var best: Int? = none, best_points = 0
   for index, tried in outcomes {
-    if not is_acceptable(tried, max_risk) { continue }
+    if standing(tried, max_risk) is not :acceptable { continue }
     points = least_points_of_best(tried, outcomes, max_risk)
     if best is none or points > best_points { (best, best_points) = (index, points) }
   }
@@ -94,7 +118,7 @@ fn fairest(outcomes: [Outcome], max_risk: AgreedRisk) -> Int? {
 pub fn least_points_of_best(tried: Outcome, outcomes: [Outcome], max_risk: AgreedRisk) -> Int {
   var least = whole
   for other in outcomes {
-    if not is_acceptable(other, max_risk) { continue }
+    if standing(other, max_risk) is not :acceptable { continue }
     for country, prospect in tried.prospects {
       elsewhere = other.prospects[country].average_tons
       if elsewhere > 0 {

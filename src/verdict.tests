@@ -12,9 +12,15 @@ fn offer(catches: [Int], collapses: Size = 0, lean_years: units.Hundredths = 0) 
   Outcome { futures: 1000, collapses, prospects }
 }
 
-test "a risk at the limit is acceptable, and one more collapse isn't" {
-  expect recommend([offer([1, 1]), offer([9, 9], collapses: 50)], 5) == 1
-  expect recommend([offer([1, 1]), offer([9, 9], collapses: 51)], 5) == 0
+test "a risk at the limit is uncertain, and one more collapse is too risky" {
+  expect standing(offer([], collapses: 50), 5) == :uncertain
+  expect standing(offer([], collapses: 51), 5) == :too_risky
+}
+
+// A 5% risk gives 50 collapses in 1,000, and three standard deviations are 20.7.
+test "a proposal is only recommended if luck can't explain its margin" {
+  expect recommend([offer([1, 1]), offer([9, 9], collapses: 29)], 5) == 1
+  expect recommend([offer([1, 1]), offer([9, 9], collapses: each(30, 50, 51))], 5) == 0
 }
 
 test "nothing is recommended if nothing is safe enough" {
@@ -37,8 +43,9 @@ test "a small country's loss counts as much as a large one's" {
   expect recommend([offer([1000, 2]), offer([800, 8]), offer([500, 10])], 5) == 1
 }
 
-test "a proposal that's too risky doesn't raise anyone's expectations" {
-  expect recommend([offer([10, 9]), offer([8, 10]), offer([1, 900], collapses: 999)], 5) == 0
+test "a proposal that's uncertain or too risky doesn't raise anyone's expectations" {
+  doubtful = offer([1, 900], collapses: each(30, 999))
+  expect recommend([offer([10, 9]), offer([8, 10]), doubtful], 5) == 0
 }
 
 test "a tie goes to the proposal that improves on the other, and then to the first" {

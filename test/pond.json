@@ -1,5 +1,5 @@
 {
-  "terms": { "years": 1, "futures": 3, "collapse_below_percent": 20, "max_risk_percent": 5 },
+  "terms": { "years": 1, "futures": 171, "collapse_below_percent": 20, "max_risk_percent": 5 },
   "stock": {
     "name": "Pond carp",
     "unfished_tons": { "low": 1001, "high": 1001 },

@@ -1,4 +1,4 @@
-Pond carp: 3 futures of 1 year (seed 1)
+Pond carp: 171 futures of 1 year (seed 1)
 A collapse is a fall below 20% of the unfished spawning stock.
 The agreed risk of one is at most 5%.
 

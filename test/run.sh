@@ -24,9 +24,9 @@ grep -q '^No proposal is recommended' lanes
 test "$(awk '$1 ~ /^[0-9]+$/ && $4 == $5 + $7 + $9' years | wc -l)" -eq 280
 
 # The most futures allowed, for one year each.
-sed -e 's/"futures": 3/"futures": 10000000/' "$(dirname "$0")/pond.json" > many.json
+sed -e 's/"futures": 171/"futures": 10000000/' "$(dirname "$0")/pond.json" > many.json
 "$PROGRAM" many.json > many
-sed 's/10,000,000 futures/3 futures/' many | diff "$(dirname "$0")/pond.out" -
+sed 's/10,000,000 futures/171 futures/' many | diff "$(dirname "$0")/pond.out" -
 
 # A large negotiation's briefing is the one that the program gave before it was tuned.
 summit="$(dirname "$0")/../examples/summit.json"
