@@ -20,6 +20,8 @@ const legend = """
   and one in ten more than "Good". A proposal improves on another if it's no
   worse for any country's average catch or lean years, or for the risk of
   collapse, and is better for at least one of them.
+  "Could be" allows for luck in the futures drawn. A proposal is UNCERTAIN if
+  only that figure is over the agreed risk, and more futures may settle it.
 
   """
 
@@ -78,17 +80,20 @@ spec fn may_recommend(name: Str, draft: Treaty, outcomes: [Outcome]) -> Bool {
 }
 
 fn comparison(draft: Treaty, outcomes: [Outcome]) -> Text {
-  var rows: List<List<Text>> = [["Proposal", "Collapse risk", "Standing", "Improved on by"]]
+  var rows: List<List<Text>> = [
+    ["Proposal", "Collapse risk", "Could be", "Standing", "Improved on by"],
+  ]
   for index, tried in outcomes {
     rows.push([
       draft.proposals[index].name,
       "{shown_risk(tried)}%",
+      "{verdict.could_be(tried)}%",
       label(verdict.standing(tried, draft.terms.max_risk_percent)),
       name_list(improvers(draft, outcomes, tried)),
     ])
   }
 
-  unicode.format_table(rows, [Align.left, :right])
+  unicode.format_table(rows, [Align.left, :right, :right])
 }
 
 table label(standing: Standing) -> Str {
@@ -129,6 +134,7 @@ fn listed_name(name: Str) -> Text {
 // It's rounded up, so that a proposal that's just over the agreed risk never looks within it.
 fn shown_risk(tried: Outcome) -> Hundredths {
   claim every agreed: AgreedRisk { (result > agreed) == verdict.is_too_risky(tried, agreed) }
+  claim result <= verdict.could_be(tried)
 
   Hundredths.units((tried.collapses * units.whole).ceil_div(tried.futures))
 }

@@ -37,7 +37,9 @@ test "every table marks just the proposals that are, or could be, over the agree
     expect rows.map(line => line.contains("UNCERTAIN")) == List.filled(4, is_uncertain)
     expect rows.map(line => line.contains("TOO RISKY")) == List.filled(4, is_too_risky)
     expect rows[0].contains("acceptable") == not (is_too_risky or is_uncertain)
-    expect rows[0].contains(" 5.01%") == (outcomes[index].collapses == 1501)
+    figures = rows[0].words().filter(word => word.ends_with("%"))
+    expect (figures[0] == "5.01%") == (outcomes[index].collapses == 1501)
+    expect (figures[1] == "5.01%") == (outcomes[index].collapses == 1387)
   }
 }
 

@@ -33,8 +33,67 @@ test "nothing is recommended on too few futures, even if none collapsed" with sc
     write_file("few.json", pond.replace("171", "170"))
     ended = run_command(each("few.json", "few.json --plain"))
     expect ended.exit_code == 0
-    expect ended.stdout.lines()[4]
-      == "No proposal is recommended: none is shown to be within the agreed risk."
+    expect ended.stdout.contains("""
+      No proposal is recommended: none is shown to be within the agreed risk.
+
+      Proposal  Collapse risk  Could be  Standing   Improved on by
+      Greedy          100.00%   100.00%  TOO RISKY  -
+      Timid             0.00%     5.03%  UNCERTAIN  A fifth
+      A fifth           0.00%     5.03%  UNCERTAIN  -
+      Westward          0.00%     5.03%  UNCERTAIN  -
+
+      """)
+  })
+}
+
+fn fixed(name: Text, tons: u32) -> treaty.Proposal {
+  treaty.Proposal { name, rule: :fixed(treaty.FixedRule { tons }) }
+}
+
+fn briefing_on(draft: Treaty) -> Text {
+  write_file("treaty.json", json.encode(draft))
+  ended = run_command("treaty.json")
+  expect ended.exit_code == 0
+  ended.stdout
+}
+
+test "an uncertain proposal is marked, and a safer one is recommended" with scenarios {
+  var draft = samples.herring()
+  draft.terms.seed = 1
+  draft.proposals = [fixed("Modest", 170_000), fixed("Close call", 188_000), fixed("Bold", 200_000)]
+  with_tool(() => {
+    expect briefing_on(draft).contains("""
+      Recommended: Modest
+      Each country gets at least 100% of its best average catch within the agreed risk.
+
+      Proposal    Collapse risk  Could be  Standing    Improved on by
+      Modest              1.88%     2.34%  acceptable  -
+      Close call          4.63%     5.31%  UNCERTAIN   -
+      Bold                8.18%     9.05%  TOO RISKY   -
+
+      Norland (a lean year is under 80,000 tons)
+      Proposal     Share  Average catch    Poor    Good  Lean years
+      Modest      45.00%         76,375  76,500  76,500       40.00
+      Close call  45.00%         84,066  84,600  84,600        0.30  UNCERTAIN
+      Bold        45.00%         88,888  90,000  90,000        0.57  TOO RISKY
+
+      """)
+  })
+}
+
+test "a proposal that's too risky also shows what its risk could be" with scenarios {
+  var draft = samples.herring()
+  draft.terms.futures = 1000
+  draft.proposals = [draft.proposals[0], draft.proposals[2]]
+  with_tool(() => {
+    expect briefing_on(draft).contains("""
+      No proposal is recommended: each is over the agreed risk.
+
+      Proposal     Collapse risk  Could be  Standing   Improved on by
+      Status quo          96.30%    97.72%  TOO RISKY  One quarter
+      One quarter         29.50%    34.00%  TOO RISKY  -
+
+      """)
   })
 }
 
@@ -42,11 +101,9 @@ test "nothing is recommended on too few futures, even if none collapsed" with sc
 test "a lucky seed doesn't get a risky proposal recommended" with scenarios {
   var draft = samples.herring()
   draft.terms.seed = 1
-  rule: treaty.Rule = :fixed(treaty.FixedRule { tons: 188_000 })
-  draft.proposals = [treaty.Proposal { name: "Close call", rule }]
+  draft.proposals = [fixed("Close call", 188_000)]
   with_tool(() => {
-    write_file("lucky.json", json.encode(draft))
-    output = run_command("lucky.json").stdout
+    output = briefing_on(draft)
     expect output.contains("4.63%")
     expect not output.contains("Recommended:") and not output.contains("acceptable")
   })

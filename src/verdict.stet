@@ -3,7 +3,7 @@ part proofs/luck
 
 import ./outcome { Outcome }
 import ./treaty { AgreedRisk }
-import ./units { whole }
+import ./units { Hundredths, whole }
 
 pub type Standing = acceptable | uncertain | too_risky
 
@@ -14,6 +14,45 @@ pub fn standing(tried: Outcome, max_risk: AgreedRisk) -> Standing {
   proof safe_just_if_bounded(tried, max_risk)
   if tried.collapses * whole > max_risk.units * tried.futures { return :too_risky }
   if is_upper_bound(tried, max_risk.units) { :acceptable } else { :uncertain }
+}
+
+// How high the risk could be, in percent, if the futures drawn were lucky.
+pub fn could_be(tried: Outcome) -> Hundredths {
+  claim 1 <= result.units <= whole and allows_for_luck(tried, result.units)
+  claim every lower in 1..result.units { not allows_for_luck(tried, lower) }
+
+  var too_low = 0, enough = whole
+  while enough - too_low > 1 {
+    invariant 0 <= too_low < enough <= whole and allows_for_luck(tried, enough)
+    invariant every lower in 1..=too_low { not allows_for_luck(tried, lower) }
+
+    middle = (too_low + enough) / 2
+    proof safe_just_if_bounded(tried, Hundredths.units(middle))
+    if is_upper_bound(tried, middle) { enough = middle } else { too_low = middle }
+  }
+
+  Hundredths.units(enough)
+}
+
+pub proof fn acceptable_just_if_could_be_is_within(tried: Outcome, max_risk: AgreedRisk) {
+  claim (standing(tried, max_risk) is :acceptable) == (could_be(tried) <= max_risk)
+}
+
+pub proof fn more_collapses_never_look_safer(fewer: Outcome, more: Outcome) {
+  require fewer.futures == more.futures, fewer.collapses <= more.collapses
+
+  claim could_be(fewer) <= could_be(more)
+
+  fewer_collapses_are_as_safe(fewer, more, could_be(more).units)
+}
+
+// However few collapse, an agreed risk of r percent takes at least 900 / r − 9 futures.
+pub proof fn needs_enough_futures(tried: Outcome, max_risk: AgreedRisk) {
+  spec are_enough = (tried.futures + 9) * max_risk.units >= 90_000
+  claim if standing(tried, max_risk) is :acceptable { are_enough }
+  claim if are_enough and tried.collapses == 0 { standing(tried, max_risk) is :acceptable }
+
+  safe_just_if_bounded(tried, max_risk)
 }
 
 // A risk in basis points.

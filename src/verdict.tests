@@ -1,7 +1,7 @@
 import sim
 import ./outcome { Prospect }
 
-fn offer(catches: [Int], collapses: Size = 0, lean_years: units.Hundredths = 0) -> Outcome {
+fn offer(catches: [Int], collapses: Size = 0, lean_years: Hundredths = 0) -> Outcome {
   prospects = catches.map(tons => Prospect {
     average_tons: tons,
     low_tons: tons,
@@ -77,11 +77,25 @@ fn chance_of_passing(true_risk: F64, futures: Int, agreed: AgreedRisk) -> F64 {
 
 test "few draws pass a proposal that's truly over an agreed risk of up to a half" (_run: u8) {
   futures = 1 + Sim.below(sim.one_of([20, 1000, 100_000]))
-  agreed = units.Hundredths.units(sim.one_of([1, 500, 5000, 1 + Sim.below(5000)]))
+  agreed = Hundredths.units(sim.one_of([1, 500, 5000, 1 + Sim.below(5000)]))
   barely_over = F64(agreed.units) / 10_000.0 + 1e-9
   expect chance_of_passing(barely_over, futures, agreed) < 1.0 / 400.0
 }
 
 test "nearly all draws pass a proposal that's well within the agreed risk" {
   expect chance_of_passing(0.035, futures: 10_000, agreed: 5) > 0.999
+}
+
+fn could_be_after(collapses: Size, futures: Int) -> Hundredths {
+  could_be(Outcome { futures, collapses, prospects: [] })
+}
+
+test "how high a risk could be is exact, from one future to the most" {
+  expect could_be_after(0, futures: 171) == 5.00
+  expect could_be_after(0, futures: 170) == 5.03
+  expect could_be_after(0, futures: 1) == 90
+  expect could_be_after(1, futures: 1) == 100
+  expect could_be_after(0, futures: 10_000_000) == 0.01
+  expect could_be_after(5_000_000, futures: 10_000_000) == 50.05
+  expect could_be_after(10_000_000, futures: 10_000_000) == 100
 }

@@ -5,11 +5,11 @@ The agreed risk of one is at most 5%.
 Recommended: A fifth
 Each country gets at least 88% of its best average catch within the agreed risk.
 
-Proposal  Collapse risk  Standing    Improved on by
-Greedy          100.00%  TOO RISKY   -
-Timid             0.00%  acceptable  A fifth
-A fifth           0.00%  acceptable  -
-Westward          0.00%  acceptable  -
+Proposal  Collapse risk  Could be  Standing    Improved on by
+Greedy          100.00%   100.00%  TOO RISKY   -
+Timid             0.00%     5.00%  acceptable  A fifth
+A fifth           0.00%     5.00%  acceptable  -
+Westward          0.00%     5.00%  acceptable  -
 
 East (a lean year is under 100 tons)
 Proposal   Share  Average catch  Poor  Good  Lean years
@@ -29,3 +29,5 @@ Catches are in tons a year. One future in ten averages less than "Poor",
 and one in ten more than "Good". A proposal improves on another if it's no
 worse for any country's average catch or lean years, or for the risk of
 collapse, and is better for at least one of them.
+"Could be" allows for luck in the futures drawn. A proposal is UNCERTAIN if
+only that figure is over the agreed risk, and more futures may settle it.

@@ -23,12 +23,14 @@ grep -q '^No proposal is recommended' lanes
 "$PROGRAM" "$example" --follow 10000 > years
 test "$(awk '$1 ~ /^[0-9]+$/ && $4 == $5 + $7 + $9' years | wc -l)" -eq 280
 
-# The most futures allowed, for one year each.
-sed -e 's/"futures": 171/"futures": 10000000/' "$(dirname "$0")/pond.json" > many.json
+# The most futures allowed, for one year each, show the smallest risk that can be agreed.
+sed -e 's/"futures": 171/"futures": 10000000/' -e 's/risk_percent": 5/risk_percent": 0.01/' \
+  "$(dirname "$0")/pond.json" > many.json
 "$PROGRAM" many.json > many
-sed 's/10,000,000 futures/171 futures/' many | diff "$(dirname "$0")/pond.out" -
+sed -e 's/171 futures/10,000,000 futures/' -e 's/at most 5%/at most 0.01%/' -e 's/ 5.00%/ 0.01%/' \
+  "$(dirname "$0")/pond.out" | diff - many
 
-# A large negotiation's briefing is the one that the program gave before it was tuned.
+# A large negotiation's briefing has the figures that the program gave before it was tuned.
 summit="$(dirname "$0")/../examples/summit.json"
 "$PROGRAM" "$summit" > summit
 diff "$(dirname "$0")/summit.out" summit

@@ -5,31 +5,31 @@ The agreed risk of one is at most 5%.
 Recommended: Rate 24
 Each country gets at least 89% of its best average catch within the agreed risk.
 
-Proposal    Collapse risk  Standing    Improved on by
-Fixed 140k          0.23%  acceptable  Rate 8, Rate 9, Rate 10, Rate 11, Rate 12, Rate 12.5, Rate 13, Rate 14, Rate 16, Rate 17, Rate 17.5, Rate 20
-Fixed 190k          7.22%  TOO RISKY   -
-Fixed 250k         43.27%  TOO RISKY   -
-Fixed 380k         97.54%  TOO RISKY   Fixed 250k, Rate 8, Rate 9, Rate 10, Rate 11, Rate 12, Rate 12.5, Rate 13, Rate 14, Rate 15, Rate 16, Rate 17, Rate 17.5, Rate 18, Rate 19, Rate 20, Rate 21, Rate 22, Rate 23, Rate 24, Rate 25
-Rate 8              0.00%  acceptable  Rate 9, Rate 10, Rate 11
-Rate 9              0.00%  acceptable  Rate 11
-Rate 10             0.00%  acceptable  -
-Rate 11             0.00%  acceptable  -
-Rate 12             0.03%  acceptable  Rate 12.5, Rate 13
-Rate 12.5           0.01%  acceptable  -
-Rate 13             0.01%  acceptable  -
-Rate 14             0.01%  acceptable  -
-Rate 15             0.47%  acceptable  Rate 16
-Rate 16             0.09%  acceptable  -
-Rate 17             0.02%  acceptable  -
-Rate 17.5           0.07%  acceptable  Rate 17
-Rate 18             3.44%  acceptable  -
-Rate 19             0.55%  acceptable  -
-Rate 20             0.07%  acceptable  -
-Rate 21             0.69%  acceptable  Rate 19
-Rate 22            17.71%  TOO RISKY   -
-Rate 23             3.29%  acceptable  -
-Rate 24             0.89%  acceptable  -
-Rate 25             2.35%  acceptable  Rate 19
+Proposal    Collapse risk  Could be  Standing    Improved on by
+Fixed 140k          0.23%     0.25%  acceptable  Rate 8, Rate 9, Rate 10, Rate 11, Rate 12, Rate 12.5, Rate 13, Rate 14, Rate 16, Rate 17, Rate 17.5, Rate 20
+Fixed 190k          7.22%     7.33%  TOO RISKY   -
+Fixed 250k         43.27%    43.48%  TOO RISKY   -
+Fixed 380k         97.54%    97.61%  TOO RISKY   Fixed 250k, Rate 8, Rate 9, Rate 10, Rate 11, Rate 12, Rate 12.5, Rate 13, Rate 14, Rate 15, Rate 16, Rate 17, Rate 17.5, Rate 18, Rate 19, Rate 20, Rate 21, Rate 22, Rate 23, Rate 24, Rate 25
+Rate 8              0.00%     0.01%  acceptable  Rate 9, Rate 10, Rate 11
+Rate 9              0.00%     0.01%  acceptable  Rate 11
+Rate 10             0.00%     0.01%  acceptable  -
+Rate 11             0.00%     0.01%  acceptable  -
+Rate 12             0.03%     0.04%  acceptable  Rate 12.5, Rate 13
+Rate 12.5           0.01%     0.01%  acceptable  -
+Rate 13             0.01%     0.01%  acceptable  -
+Rate 14             0.01%     0.01%  acceptable  -
+Rate 15             0.47%     0.50%  acceptable  Rate 16
+Rate 16             0.09%     0.11%  acceptable  -
+Rate 17             0.02%     0.02%  acceptable  -
+Rate 17.5           0.07%     0.08%  acceptable  Rate 17
+Rate 18             3.44%     3.52%  acceptable  -
+Rate 19             0.55%     0.59%  acceptable  -
+Rate 20             0.07%     0.08%  acceptable  -
+Rate 21             0.69%     0.73%  acceptable  Rate 19
+Rate 22            17.71%    17.87%  TOO RISKY   -
+Rate 23             3.29%     3.37%  acceptable  -
+Rate 24             0.89%     0.93%  acceptable  -
+Rate 25             2.35%     2.41%  acceptable  Rate 19
 
 Norland (a lean year is under 55,000 tons)
 Proposal     Share  Average catch    Poor     Good  Lean years
@@ -197,3 +197,5 @@ Catches are in tons a year. One future in ten averages less than "Poor",
 and one in ten more than "Good". A proposal improves on another if it's no
 worse for any country's average catch or lean years, or for the risk of
 collapse, and is better for at least one of them.
+"Could be" allows for luck in the futures drawn. A proposal is UNCERTAIN if
+only that figure is over the agreed risk, and more futures may settle it.
