@@ -26,6 +26,16 @@ test "a value that's out of range is refused with its place" {
   expect complaint("Deep cut", each(" ", `a\nb`, `\u001b[2J`)).contains("one line of text")
 }
 
+test "a refusal gives the field's range, and not a wider one" {
+  expect complaint("380000", "-1") == `"proposals[0].rule.tons": must be 0 to 1000000000`
+  expect complaint("3600000", each("-1", "0", "1000000001"))
+    == `"stock.unfished_tons.low": must be 1 to 1000000000`
+  expect complaint(`"high": 22`, `"high": 101`)
+    == `"stock.natural_death_percent.high": must be 1 to 99`
+  expect complaint(`"oldest_age"`, `"catchable_percent": 101, "oldest_age"`)
+    == `"stock.catchable_percent": must be 1 to 99`
+}
+
 test "the agreed risk can't be nothing" {
   agreed = `"max_risk_percent": 5`
   expect complaint(agreed, `"max_risk_percent": 0`)
