@@ -36,6 +36,33 @@ test "a refusal gives the field's range, and not a wider one" {
     == `"stock.catchable_percent": must be 1 to 99`
 }
 
+// Puts `number` after one of a treaty's colons, and returns the range that a refusal of it states.
+fn range_stated(pieces: [Text], at: Size, number: Str) -> Text? {
+  var changed = copy pieces
+  changed[at] = "{number}{pieces[at][pieces[at].skip(0, number_chars)..]}"
+  _ = parse(changed.join(":")) catch e {
+    message = "{e}"
+    return message.cut_text("must be ").1.map(range => copy range)
+  }
+
+  none
+}
+
+const number_chars = ascii_set("0123456789.")
+
+test "every number's refusals state one range, whose ends aren't refused again" {
+  // Encoding writes out the fields that the example leaves to their defaults.
+  pieces: List<Text> = json.encode(samples.herring()).split(':').map(piece => copy piece)
+  numbers = ["-9000000000", "-1", "0", "1", "3", "100", "101", "1001", "1000000001", "9000000000"]
+  for at, piece in pieces {
+    if not piece[0].is_digit() or pieces[at - 1].ends_with(`"seed"`) { continue }
+    ranges = Set.of(numbers.filter_map(number => range_stated(pieces, at, number))).keys()
+    expect ranges.size == 1
+    (low, some(high)) = ranges[0].cut_text(" to ") else panic("a range has two ends")
+    expect range_stated(pieces, at, low) is none and range_stated(pieces, at, high) is none
+  }
+}
+
 test "the agreed risk can't be nothing" {
   agreed = `"max_risk_percent": 5`
   expect complaint(agreed, `"max_risk_percent": 0`)
