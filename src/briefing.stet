@@ -159,7 +159,7 @@ fn prospects(draft: Treaty, outcomes: [Outcome], country: Size) -> Text {
   }
 
   party = draft.countries[country]
-  "{party.name} (a lean year is under {Int(party.lean_below_tons).with_commas()} tons)\n"
+  "{party.name} (a lean year is under {party.lean_below_tons.with_commas()} tons)\n"
     + unicode.format_table(rows, [Align.left, :right, :right, :right, :right, :right])
 }
 

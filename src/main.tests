@@ -46,7 +46,7 @@ test "nothing is recommended on too few futures, even if none collapsed" with sc
   })
 }
 
-fn fixed(name: Text, tons: u32) -> treaty.Proposal {
+fn fixed(name: Text, tons: Int) -> treaty.Proposal {
   treaty.Proposal { name, rule: :fixed(treaty.FixedRule { tons }) }
 }
 

@@ -169,7 +169,7 @@ fn Stock.pass_year(edit self, spawners: F32, luck: F32) {
 
 pub fn next_limit(rule: Rule, surveys: [F32], last: Tons) -> Tons {
   rate = match rule {
-    :fixed(fixed) => return fixed.tons
+    :fixed(fixed) => return u32(fixed.tons)
     :rate(rate) => rate
   }
 

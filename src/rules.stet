@@ -67,7 +67,7 @@ pub simd fn Manager.set_limit(edit self, latest: Survey) -> TonsRow uses nothing
   }
 
   rate = match @rule {
-    :fixed(fixed) => return [fixed.tons; width]
+    :fixed(fixed) => return [u32(fixed.tons); width]
     :rate(rate) => rate
   }
 
@@ -90,7 +90,7 @@ pub simd fn Manager.set_limit(edit self, latest: Survey) -> TonsRow uses nothing
   }
 
   @estimate = estimate
-  @limit = row(k => min(limit[k], rate.max_tons))
+  @limit = row(k => min(limit[k], u32(rate.max_tons)))
   @limit
 }
 

@@ -1,21 +1,25 @@
 // What the delegates enter. Every range is checked here, as the file is read.
+//
+// Each range is put straight on an Int, a decimal or a float. On a narrower type, such as a u32 or
+// a Percent, a refusal could state that type's range in place of the field's.
 import json { Json }
 import unicode
-import ./units { Hundredths, Percent, Tons }
+import ./units { Hundredths, Percent }
 
 pub type Name = Text where is_name(it), "must be one line of text that isn't blank"
 pub type Age = Int where 1 <= it <= 100
 pub type Years = Int where 1 <= it <= 1000
 pub type FutureCount = Int where 1 <= it <= 10_000_000
-pub type CatchablePercent = Percent where 1 <= it <= 99
+pub type EnteredTons = Int where 0 <= it <= units.max_tons
+pub type CatchablePercent = Hundredths where 1 <= it <= 99
 
 // No number of futures can show a risk of nothing.
 pub type AgreedRisk = Hundredths where 0.01 <= it <= 100
 
 // These ranges are meant to keep the model's 32-bit floats finite, except at a steepness near 0.2.
 // Nothing relies on that, since a run fails in any year that ends with the stock out of range.
-pub type StockTons = Tons where it >= 1
-pub type DeathPercent = Percent where 1 <= it <= 99
+pub type StockTons = Int where 1 <= it <= units.max_tons
+pub type DeathPercent = Hundredths where 1 <= it <= 99
 pub type GrowthRate = F32 where 0.01 <= it <= 10.0, "must be 0.01 to 10"
 pub type Steepness = F32 where 0.2 <= it <= 0.99, "must be 0.2 to 0.99"
 pub type Noise = F32 where 0.0 <= it <= 2.0, "must be 0 to 2"
@@ -67,7 +71,7 @@ pub data Fleet is Json {
 pub data Country is Json {
   name: Name,
   share_percent: Percent,
-  lean_below_tons: Tons,
+  lean_below_tons: EnteredTons,
   fleets: List<Fleet>,
 }
   where is_whole(fleets.map(fleet => fleet.share_percent)),
@@ -76,21 +80,21 @@ pub data Country is Json {
 pub type Rule = fixed(FixedRule) | rate(RateRule)
 pub Rule is Json { tag = :member("kind") }
 
-pub data FixedRule { tons: Tons }
+pub data FixedRule { tons: EnteredTons }
 
 pub data RateRule {
   percent: Percent,
-  closed_below_tons: Tons = 0,
-  full_above_tons: Tons? = none,
+  closed_below_tons: EnteredTons = 0,
+  full_above_tons: EnteredTons? = none,
   surveys_averaged: Years = 1,
   max_change_percent: Percent? = none,
-  max_tons: Tons = units.max_tons,
+  max_tons: EnteredTons = units.max_tons,
 }
   where closed_below_tons <= (full_above_tons else closed_below_tons),
     "has closed_below_tons above full_above_tons"
 
 // The estimate from which the whole rate applies.
-pub fn RateRule.full_tons(self) -> Tons { @full_above_tons else @closed_below_tons }
+pub fn RateRule.full_tons(self) -> EnteredTons { @full_above_tons else @closed_below_tons }
 
 pub type NamedShares = Map<Text, Percent> where is_whole(it.values()), "must add up to 100"
 

@@ -126,7 +126,7 @@ simd fn try_proposal(
 
     lowest_share = row(k => at_most(year.ending_share[k], lowest_share[k]))
     for country, edit fortune in fortunes {
-      fortune.add_year(year.catches[country], draft.countries[country].lean_below_tons)
+      fortune.add_year(year.catches[country], u32(draft.countries[country].lean_below_tons))
     }
   })
 

@@ -3,7 +3,7 @@
 // This is ten times the world's yearly catch, and twice it still fits in a 32-bit lane.
 pub const max_tons = 1_000_000_000
 
-pub type Tons = u32 where it <= max_tons, "must be 0 to 1000000000"
+pub type Tons = u32 where it <= max_tons
 
 pub type Hundredths = Decimal(2)
 pub type Percent = Hundredths where 0 <= it <= 100
