@@ -34,7 +34,10 @@ claim before briefing.write(draft, outcomes) {
   (in_lanes or plainly) and any treaty.parse returned parsed { identical(parsed, draft) }
 }
 
+// Only `io.write_stdout` says if its output was lost, so nothing else prints, not even cli.
 claim never uses Stdout except [io.write_stdout, cli.read, cli.report]
+claim before cli.read(prints_help: is_printing) { not is_printing }
+claim before cli.report(stop) { stop.reason is not :help }
 
 fn logbooks(draft: Treaty, number: FutureCount) -> Text {
   pages = draft.proposals.map(proposal => {
@@ -58,6 +61,8 @@ fn report_error(exit_code: u8, message: Str) -> u8 {
 }
 
 fn main() -> u8 {
+  claim if io.write_stdout failed _ { result == 3 }
+
   options = cli.read<Options>("fishstock") catch e { return cli.report(e) }
   source = io.read(options.file.path()) catch e { return report_error(2, "{e}") }
   draft = treaty.parse(source) catch e { return report_error(1, "invalid treaty: {e}") }
