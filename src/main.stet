@@ -18,10 +18,11 @@ data Options {
 
 Options is cli.Cli { file as "TREATY", follow as "--follow N" }
 
-// Nothing is printed but a logbook or a briefing.
+// Nothing is printed but a logbook, a briefing or the help.
 claim before io.write_stdout(output) {
   (any logbooks returned pages { output == pages.bytes })
-    or any briefing.write returned text { output == text.bytes }
+    or (any briefing.write returned text { output == text.bytes })
+    or any help_text returned help { output == help.bytes }
 }
 
 // A briefing goes by a run of the treaty that was read.
@@ -56,14 +57,27 @@ fn answer(draft: Treaty, options: Options) -> Text {
   )
 }
 
+fn help_text(request: cli.Error) -> Text {
+  request.help.map(line => "{line.unquoted()}\n").join("")
+}
+
 fn report_error(exit_code: u8, message: Str) -> u8 {
   io.report(exit_code, "fishstock: {system.unquoted_line(message)}")
+}
+
+fn print_answer(output: Str) -> u8 {
+  io.write_stdout(output) catch e { return report_error(3, "the output is incomplete: {e}") }
+
+  0
 }
 
 fn main() -> u8 {
   claim if io.write_stdout failed _ { result == 3 }
 
-  options = cli.read<Options>("fishstock") catch e { return cli.report(e) }
+  options = cli.read<Options>("fishstock", prints_help: false) catch e {
+    return if e.reason is :help { print_answer(help_text(e)) } else { cli.report(e) }
+  }
+
   source = io.read(options.file.path()) catch e { return report_error(2, "{e}") }
   draft = treaty.parse(source) catch e { return report_error(1, "invalid treaty: {e}") }
   if options.follow is some(number) and number > draft.terms.futures {
@@ -71,7 +85,5 @@ fn main() -> u8 {
   }
 
   output = answer(draft, options) catch e { return report_error(1, "invalid treaty: {e}") }
-  io.write_stdout(output) catch e { return report_error(3, "the output is incomplete: {e}") }
-
-  0
+  print_answer(output)
 }

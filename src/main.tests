@@ -136,7 +136,21 @@ test "each kind of mistake has its exit code" with scenarios {
     expect run_command("x")
       == CommandResult { exit_code: 2, stderr: "fishstock: \"x\": no such file or folder\n" }
     expect run_command("").exit_code == 2
-    expect run_command("--help").stdout.contains("usage")
+  })
+}
+
+test "the help lists the options" with scenarios {
+  help = """
+    usage: fishstock [options] TREATY
+    Tests proposed catch rules on thousands of possible fish stocks.
+      TREATY      a JSON file with the stock, the countries and the proposals
+      --plain     follow one future at a time: much slower, with the same answers
+      --follow N  print future N year by year, in place of the briefing (1 to 10000000)
+      -h, --help
+
+    """
+  with_tool(() => {
+    expect run_command(each("--help", "-h")) == CommandResult { stdout: help }
   })
 }
 
