@@ -59,7 +59,8 @@ fn advice(draft: Treaty, outcomes: [Outcome]) -> Text {
 
   chosen = verdict.recommend(outcomes, max_risk)
     else return "No proposal is recommended: none is shown to be within the agreed risk.\n"
-  percent = verdict.least_points_of_best(outcomes[chosen], outcomes, max_risk) / 100
+  rivals = verdict.only_acceptable(outcomes, max_risk)
+  percent = verdict.least_points_of_best(outcomes[chosen], rivals) / 100
   """
     Recommended: {draft.proposals[chosen].name}
     Each country gets at least {percent}% of its best average catch within the agreed risk.

@@ -142,22 +142,26 @@ fn fairest(outcomes: [Outcome], max_risk: AgreedRisk) -> Int? {
     none => every tried in outcomes { not is_shown_safe(tried, max_risk) }
   }
 
+  rivals = only_acceptable(outcomes, max_risk)
   var best: Int? = none, best_points = 0
   for index, tried in outcomes {
     if standing(tried, max_risk) is not :acceptable { continue }
-    points = least_points_of_best(tried, outcomes, max_risk)
+    points = least_points_of_best(tried, rivals)
     if best is none or points > best_points { (best, best_points) = (index, points) }
   }
 
   best
 }
 
-// Compares each country's catch under `tried` with the most that any acceptable proposal gives it,
-// and returns the smallest of those shares, in basis points.
-pub fn least_points_of_best(tried: Outcome, outcomes: [Outcome], max_risk: AgreedRisk) -> Int {
+pub fn only_acceptable(outcomes: [Outcome], max_risk: AgreedRisk) -> List<Outcome> {
+  outcomes.filter(tried => standing(tried, max_risk) is :acceptable)
+}
+
+// Compares each country's catch under `tried` with the most that any of `rivals` gives it, and
+// returns the smallest of those shares, in basis points.
+pub fn least_points_of_best(tried: Outcome, rivals: [Outcome]) -> Int {
   var least = whole
-  for other in outcomes {
-    if standing(other, max_risk) is not :acceptable { continue }
+  for other in rivals {
     for country, prospect in tried.prospects {
       elsewhere = other.prospects[country].average_tons
       if elsewhere > 0 {
