@@ -18,18 +18,40 @@ The briefing begins like this, and goes on with a table for each country.
     Recommended: Island deal
     Each country gets at least 97% of its best average catch within the agreed risk.
 
-    Proposal       Collapse risk  Standing    Improved on by
-    Status quo            96.42%  TOO RISKY   One quarter, One tenth, Sliding scale, Steady hand, Island deal
-    Deep cut               5.89%  TOO RISKY   -
-    One quarter           31.04%  TOO RISKY   -
-    One tenth              0.00%  acceptable  -
-    Sliding scale          0.08%  acceptable  -
-    Steady hand            0.04%  acceptable  -
-    Island deal            0.07%  acceptable  -
+    Proposal       Collapse risk  Could be  Standing    Improved on by
+    Status quo            96.42%    96.94%  TOO RISKY   One quarter, One tenth, Sliding scale, Steady hand, Island deal
+    Deep cut               5.89%     6.64%  TOO RISKY   -
+    One quarter           31.04%    32.45%  TOO RISKY   -
+    One tenth              0.00%     0.09%  acceptable  -
+    Sliding scale          0.08%     0.23%  acceptable  -
+    Steady hand            0.04%     0.16%  acceptable  -
+    Island deal            0.07%     0.21%  acceptable  -
 
 It exits with 1 for an invalid treaty, 2 for a wrong option or an unreadable file, and 3 if its answer couldn't be
 written. A treaty is also invalid if its stock grows past 10²⁴ tons in any future, which takes a steepness at or
 very near 0.2 and very noisy spawning.
+
+## Luck in the draw
+"Collapse risk" is the share of the tried futures that collapsed, which another seed would change. "Could be" allows
+for that. If C of N futures collapsed, it's the least risk u, in steps of 0.01% from 0.01% up, for which
+N·u − C ≥ 3·√(N·u·(1 − u)).
+
+| Standing | Meaning |
+|-|-|
+| `acceptable` | "Could be" is at most the agreed risk. Only these are recommended, or count towards a country's best catch |
+| `UNCERTAIN` | Only "Could be" is over the agreed risk. More futures may settle it |
+| `TOO RISKY` | The collapse risk itself is over the agreed one |
+
+This makes a lucky pass rare, but not impossible. A proposal that's truly just over an agreed risk of up to 50% passes
+on fewer than one seed in 400, and on more with a higher agreed risk and few futures. Each further seed or proposal is
+another chance, so agree on the seed first. "Could be" doesn't allow for wrong assumptions about the stock, the survey or
+the fleets, and more futures don't mend those.
+
+Even if none collapses, an agreed risk of r% needs at least 900 / r − 9 futures. A proposal near that risk needs far more.
+
+| Agreed risk | 10% | 5% | 1% | 0.1% | 0.01% |
+|-|-|-|-|-|-|
+| Fewest futures | 81 | 171 | 891 | 8,991 | 89,991 |
 
 ## Speed
 Each SIMD lane follows one future, 64 at a time on every core. These times are for four cores with AVX-512.
@@ -54,7 +76,7 @@ whole numbers up to a billion, and percents have up to two decimals. Defaults ar
 | | `collapse_below_percent` | A future collapses if its spawning stock ends any year below this much of the unfished one |
 | | `max_risk_percent` | 0.01 to 100: the agreed risk of a collapse |
 | `stock` | `name` | |
-| | `unfished_tons`, `starting_percent` | Ranges: the spawning stock with no fishing, and how much of it there is today |
+| | `unfished_tons`, `starting_percent` | Ranges: the spawning stock with no fishing (at least 1), and how much of it there is today |
 | | `natural_death_percent` | Range, 1 to 99: the fish that die each year without fishing |
 | | `growth_rate` | Range, 0.01 to 10: von Bertalanffy's *K* |
 | | `steepness` | Range, 0.2 to 0.99: the share of the young that a fifth of the spawners still have (Beverton-Holt) |
@@ -79,6 +101,9 @@ the estimated spawning stock. A rate can also have these.
 | `max_change_percent` | The most that the limit moves in a year while the stock looks healthy |
 | `max_tons` [a billion] | A cap on the limit |
 
+No two proposals, or two countries, can have the same name. But look-alike letters of different alphabets, such as
+a Latin and a Cyrillic "a", make different names, so two that read the same can both be in a briefing.
+
 [NOTES.md](NOTES.md) has the model's finer points.
 
 ## What's proved, and what's tested
@@ -102,11 +127,15 @@ the estimated spawning stock. A rate can also have these.
 - **Collapses.** Each block of futures adds to its tally just those that ended some recorded year below the
   agreed level, and no recorded year ends on a NaN, which would pass for safe. Merging tallies adds their counts,
   and an outcome has its tally's count. Jobs are handed out with no gap or overlap.
+- **Luck.** "Could be" is exactly the figure defined above. It's never below the collapse risk shown, and never falls
+  when more of the same number of futures collapse. A proposal is judged acceptable just when that figure is at most the
+  agreed risk, and too risky just when its collapse risk is over it. The fewest futures are as given above.
 - **The recommendation.** Going by the outcomes of the run, the name that the briefing gives under its heading is
-  never that of a proposal that's over the agreed risk, or that another improves on. One is named unless all
-  are too risky, and the briefing is printed as it was written. "Improves on" means that no country's average
-  catch or lean years is worse, nor the risk, and one of them is better. Rounding a risk never moves it across
-  the agreed one. A risk here is the share of the tried futures that collapsed, which is only an estimate.
+  never that of a proposal whose risk or "Could be" is over the agreed risk, or that another improves on. One is named
+  if any is acceptable, and otherwise the briefing gives the right reason. It's printed as it was written. "Improves on"
+  means that no country's average catch or lean years is worse, nor the risk, and one of them is better. Rounding a
+  risk never moves it across the agreed one.
+- **Lost output.** If writing a briefing, a logbook or the help fails, the exit code is 3.
 
 **Enforced by the compiler:** a catch rule's only inputs are its own terms and the surveys.
 
@@ -122,7 +151,9 @@ the estimated spawning stock. A rate can also have these.
   which a rate counts the stock as healthy.
 - That a stock that runs away stops the whole run, and that no other does.
 - The biology, the random draws, the average catches, lean years and percentiles, the choice of the fairest
-  proposal, and the briefing's tables.
+  proposal, and the briefing's tables, including that each row shows its own "Could be" and standing.
+- That a lucky pass is as rare as is said above, taking the futures to be independent.
+- That a refusal states its field's own range.
 
 **Checked on every run:**
 - The treaty's ranges, that its shares add up to 100, and that each tally ends with the right number of futures.
