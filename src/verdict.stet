@@ -24,6 +24,8 @@ pub fn could_be(tried: Outcome) -> Hundredths {
   var too_low = 0, enough = whole
   while enough - too_low > 1 {
     invariant 0 <= too_low < enough <= whole and allows_for_luck(tried, enough)
+
+    // Halving works because no risk is a bound if a higher one isn't.
     invariant every lower in 1..=too_low { not allows_for_luck(tried, lower) }
 
     middle = (too_low + enough) / 2
@@ -51,8 +53,6 @@ pub proof fn needs_enough_futures(tried: Outcome, max_risk: AgreedRisk) {
   spec are_enough = (tried.futures + 9) * max_risk.units >= 90_000
   claim if standing(tried, max_risk) is :acceptable { are_enough }
   claim if are_enough and tried.collapses == 0 { standing(tried, max_risk) is :acceptable }
-
-  safe_just_if_bounded(tried, max_risk)
 }
 
 // A risk in basis points.
@@ -126,7 +126,6 @@ pub fn recommend(outcomes: [Outcome], max_risk: AgreedRisk) -> Int? {
     invariant every done in 0..index { not is_improvement(outcomes[done], outcomes[chosen]) }
 
     if improves_on(other, outcomes[chosen]) {
-      proof safe_just_if_bounded(outcomes[chosen], max_risk)
       proof fewer_collapses_are_as_safe(other, outcomes[chosen], max_risk.units)
       chosen = index
     }

@@ -24,7 +24,6 @@ proof fn higher_is_a_bound_too(tried: Outcome, low: Int, high: Int) {
   prove high_spare * low >= low_spare * high >= 0
   prove (high_spare * low) * (high_spare * low) >= (low_spare * high) * (low_spare * high)
   prove low_spare * low_spare * high * high >= 9 * n * low * (10_000 - low) * high * high
-  prove (10_000 - low) * high >= (10_000 - high) * low
   prove 9 * n * low * (10_000 - low) * high * high >= 9 * n * high * (10_000 - high) * low * low
 }
 
