@@ -1,35 +1,42 @@
 # Notes
 
 ## Open questions
-- **Should `--follow 0` be refused with the treaty's own number of futures?** The options are read
-  before the treaty, so it says "1 to 10000000", and a number past the treaty's futures is then
-  refused again, with the narrower range. It's left so because `--follow` was to stay as it is.
+None.
 
 ## Rules that must always hold
 1. The national quotas add up to exactly the catch limit, in whole tons, and no country is a whole
    ton away from its share.
 2. Following the futures side by side gives exactly what following them one at a time gives, so
-   `--plain` prints the same briefing to the last character.
+   `--plain` prints the same briefing to the last character, with a plan or without.
 3. A catch rule sees the surveys, and never the true stock.
 4. No fleet catches fish that aren't there, or lands more than its quota.
 5. A proposal over the agreed risk of collapse is never recommended. One whose "Could be" is over
-   it is never called acceptable or recommended.
+   it, or whose "At least" is under a plan's agreed chance, is never called acceptable or recommended.
 6. A proposal is only said to improve on another if no country is worse off.
 7. Every proposal meets the same futures, and the same file always gives the same briefing.
 8. No figure comes from a stock that has overflowed.
 9. "Could be" is never below the collapse risk shown, and never falls when more of the same number of
    futures collapse.
+10. A plan only judges. It changes no survey, limit, quota or catch, so `--follow` prints the same with
+    or without it.
 
 ## Other rules
-- A collapse counts even if the stock recovers.
+- A collapse counts even if the stock recovers. With a plan, the level is its floor before the deadline
+  year, and the usual one from that year on.
+- A future is rebuilt if it ends the deadline year on target, even if it collapsed in another year.
+- "Rebuilt" exactly at the agreed chance isn't too slow. It's shown rounded down.
+- "First year" goes by "At least" alone, and may come after the deadline. It doesn't say that the stock
+  stays on target, or that the proposal would be within the agreed risk with that deadline.
 - A risk exactly at the agreed one isn't too risky. It's shown rounded up.
 - The acceptable proposal that's recommended is the one that's kindest to the country that gives up
   most, as a share of its best average catch under any acceptable proposal. The others are still shown
   as acceptable, since the choice among them is political.
-- "Improves on" compares each country's average catch and lean years, and the risk of collapse.
-- A stock that stays exactly at the level of a collapse may be rounded to either side of it.
-- Proposals are compared on catches and lean years as they're printed, and on the exact count of
-  collapses. One that's uncertain or too risky can still be listed as improving on another.
+- "Improves on" compares each country's average catch and lean years, and the risk of collapse. With a
+  plan, it also compares each country's "Early" and the number of futures rebuilt.
+- A stock that stays exactly at the level of a collapse, or at a plan's floor or target, may be
+  rounded to either side of it.
+- Proposals are compared on catches and lean years as they're printed, and on the exact counts of
+  collapses and of futures rebuilt. One that isn't acceptable can still be listed as improving on another.
 - Among equally fair proposals, the first listed is chosen, and then any later one that improves on
   the choice so far.
 - Two proposals, or two countries, can't have names that differ only in the kind or number of spaces,
@@ -37,8 +44,10 @@
   Look-alike letters of different alphabets make different names.
 - Under "Improved on by", a name is quoted if it has a comma or a quote, or is just a dash.
 - "No proposal is recommended" is an answer, so the exit code is 0. It says that each is over the
-  agreed risk if all are too risky, and otherwise that none is shown to be within it.
+  agreed risk if all are too risky, and otherwise that none is shown to be within it (and the plan).
 - When a refusal of a treaty states a range, it's that field's own.
+- The refusal of `--follow 0` says "1 to 10000000", since the options are read before the treaty. A number
+  past the treaty's futures is refused with the narrower range.
 - Quotas come from rounding the running total of the shares, so the order of the countries can decide
   who gets an odd ton. A country's quota is split among its fleets in the same way.
 - A year goes: survey and spawning, limit, fishing, and then growth and natural death. The young join
