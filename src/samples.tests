@@ -12,6 +12,11 @@ pub fn herring_text() -> Text { herring_bytes.utf8_lossy() }
 
 pub fn herring() -> Treaty { treaty.parse(herring_bytes) }
 
+const depleted_bytes: [u8] = embed "../examples/depleted.json"
+
+// The same herring, starting at 10% to 16%, with a plan to rebuild it.
+pub fn depleted() -> Treaty { treaty.parse(depleted_bytes) }
+
 // Makes a short, valid treaty, whose numbers are often at the very ends of their ranges.
 pub fn any_treaty() -> Treaty {
   stock = any_biology()

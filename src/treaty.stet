@@ -16,6 +16,9 @@ pub type CatchablePercent = Hundredths where 1 <= it <= 99
 // No number of futures can show a risk of nothing.
 pub type AgreedRisk = Hundredths where 0.01 <= it <= 100
 
+// Nor can any show a certainty, and a chance of nothing would ask for nothing.
+pub type AgreedChance = Hundredths where 0.01 <= it <= 99.99
+
 // These ranges are meant to keep the model's 32-bit floats finite, except at a steepness near 0.2.
 // Nothing relies on that, since a run fails in any year that ends with the stock out of range.
 pub type StockTons = Int where 1 <= it <= units.max_tons
@@ -36,6 +39,20 @@ pub data Terms is Json {
   seed: Int = 1,
   collapse_below_percent: Percent,  // of the unfished spawning stock
   max_risk_percent: AgreedRisk,
+  rebuilding: Plan? = none,
+}
+  where (rebuilding?.by_year else years) <= years, "has a rebuilding.by_year after the last year",
+    (rebuilding?.target_percent else collapse_below_percent) >= collapse_below_percent,
+    "has a rebuilding.target_percent below collapse_below_percent",
+    (rebuilding?.floor_percent else collapse_below_percent) <= collapse_below_percent,
+    "has a rebuilding.floor_percent above collapse_below_percent"
+
+// A target and a deadline for a depleted stock. It only judges the futures, and never changes one.
+pub data Plan is Json {
+  target_percent: Percent,  // of the unfished spawning stock
+  by_year: Years,
+  min_chance_percent: AgreedChance,
+  floor_percent: Percent? = none,  // the level of a collapse before the deadline
 }
 
 // Each future draws its own value from each range.

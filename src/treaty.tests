@@ -52,7 +52,8 @@ const number_chars = ascii_set("0123456789.")
 
 test "every number's refusals state one range, whose ends aren't refused again" {
   // Encoding writes out the fields that the example leaves to their defaults.
-  pieces: List<Text> = json.encode(samples.herring()).split(':').map(piece => copy piece)
+  draft = each(samples.herring(), samples.depleted())
+  pieces: List<Text> = json.encode(draft).split(':').map(piece => copy piece)
   numbers = ["-9000000000", "-1", "0", "1", "3", "100", "101", "1001", "1000000001", "9000000000"]
   for at, piece in pieces {
     if not piece[0].is_digit() or pieces[at - 1].ends_with(`"seed"`) { continue }
@@ -68,6 +69,38 @@ test "the agreed risk can't be nothing" {
   expect complaint(agreed, `"max_risk_percent": 0`)
     == `"terms.max_risk_percent": must be 0.01 to 100`
   expect complaint(agreed, `"max_risk_percent": 0.01`) == "accepted"
+}
+
+// The example has 40 years, and collapses below 15%.
+fn plan_complaint(original: Str, replacement: Str) -> Text {
+  plan = `"target_percent": 30, "by_year": 10, "min_chance_percent": 70, "floor_percent": 7`
+  complaint(`"seed"`, "\"rebuilding\": \{ {plan.replace(original, replacement)} }, \"seed\"")
+}
+
+test "a plan has to fit the rest of the terms, and the refusal names the field" {
+  expect plan_complaint(": 10", each(": 1", ": 40")) == "accepted"
+  expect plan_complaint(": 10", ": 41") == `"terms": has a rebuilding.by_year after the last year`
+  expect plan_complaint(": 30", each(": 15", ": 100")) == "accepted"
+  expect plan_complaint(": 30", ": 14.99")
+    == `"terms": has a rebuilding.target_percent below collapse_below_percent`
+
+  floor = `"floor_percent": 7`
+  expect plan_complaint(floor, each(`"floor_percent": 0`, `"floor_percent": 15`)) == "accepted"
+  expect plan_complaint(floor, `"floor_percent": 15.01`)
+    == `"terms": has a rebuilding.floor_percent above collapse_below_percent`
+}
+
+test "the agreed chance can't be nothing or a certainty" {
+  expect plan_complaint(": 70", each(": 0.01", ": 99.99")) == "accepted"
+  expect plan_complaint(": 70", each(": 0", ": 100"))
+    == `"terms.rebuilding.min_chance_percent": must be 0.01 to 99.99`
+}
+
+test "only a plan's floor can be left out" {
+  expect plan_complaint(`, "floor_percent": 7`, "") == "accepted"
+  (field, value) = each(("target_percent", 30), ("by_year", 10), ("min_chance_percent", 70))
+  expect plan_complaint("\"{field}\": {value},", "") == "\"terms.rebuilding.{field}\": is needed"
+  expect plan_complaint("floor_percent", "flor_percent").contains("Did you mean floor_percent?")
 }
 
 test "a misspelled field isn't mistaken for a missing one" {
