@@ -29,10 +29,17 @@ fn heading(draft: Treaty) -> Text {
   terms = draft.terms
   futures = if terms.futures == 1 { "future" } else { "futures" }
   years = terms.years.with_noun("year", "years")
-  """
+  usual = """
     {draft.stock.name}: {terms.futures.with_commas()} {futures} of {years} (seed {terms.seed})
     A collapse is a fall below {percent_text(terms.collapse_below_percent)} of the unfished spawning stock.
     The agreed risk of one is at most {percent_text(terms.max_risk_percent)}.
+
+    """
+  plan = terms.rebuilding else return usual
+  (target, chance) = (percent_text(plan.target_percent), percent_text(plan.min_chance_percent))
+  usual + """
+    The plan is to rebuild to {target} by year {plan.by_year}, with a chance of at least {chance}.
+    Before that year, a collapse is a fall below {percent_text(terms.floor_percent())}.
 
     """
 }

@@ -91,3 +91,25 @@ test "different lists of better proposals never read alike, however they're punc
     }
   }
 }
+
+test "the heading gives the plan, whose floor is the usual level unless it has its own" {
+  var draft = samples.depleted()
+  expect heading(draft).ends_with("""
+    The agreed risk of one is at most 5%.
+    The plan is to rebuild to 30% by year 10, with a chance of at least 70%.
+    Before that year, a collapse is a fall below 7%.
+
+    """)
+
+  draft.terms.rebuilding = treaty.Plan {
+    target_percent: 32.5,
+    by_year: 1,
+    min_chance_percent: 0.01,
+  }
+
+  expect heading(draft).ends_with("""
+    The plan is to rebuild to 32.5% by year 1, with a chance of at least 0.01%.
+    Before that year, a collapse is a fall below 15%.
+
+    """)
+}

@@ -49,6 +49,17 @@ pub inline fn any(test: pure fn(Int) -> Bool) -> Bool {
 
 pub inline fn all(test: pure fn(Int) -> Bool) -> Bool { not any(k => not test(k)) }
 
+// Counts those of the first `used` lanes that pass the test.
+pub inline fn count(used: Size, test: pure fn(Int) -> Bool) -> Size {
+  require used <= width
+
+  claim result == range_list(0, used).count(k => test(k))
+
+  var total = 0
+  for k in 0..used { total += Int(test(k)) }
+  total
+}
+
 // This is one instruction, where `min` of floats is three. It gives `most` if `value` is NaN.
 pub inline fn at_most(value: F32, most: F32) -> F32 {
   if value < most { value } else { most }

@@ -20,7 +20,7 @@ fn try_proposal(draft: Treaty, proposal: Proposal) -> Outcome {
   var collapses = 0, ledgers = List.filled(draft.countries.size, Ledger {})
   for future in 0..terms.futures {
     years = follow(draft, proposal, future)
-    collapses += Int(years.any(year => year.ending_share < fraction(terms.collapse_below_percent)))
+    collapses += Int(has_collapsed(years, terms))
     for country, edit ledger in ledgers {
       catches = years.map(year => Int(year.catches[country]))
       ledger.tons += catches.sum()
@@ -34,6 +34,19 @@ fn try_proposal(draft: Treaty, proposal: Proposal) -> Outcome {
     collapses,
     prospects: ledgers.map(ledger => ledger.prospect(terms)),
   }
+}
+
+fn has_collapsed(years: [Year<F32, Tons>], terms: Terms) -> Bool {
+  for index, year in years {
+    var level = terms.collapse_below_percent
+    if terms.rebuilding is some(plan) and index + 1 < plan.by_year {
+      level = plan.floor_percent else level
+    }
+
+    if year.ending_share < fraction(level) { return true }
+  }
+
+  false
 }
 
 fn Ledger.prospect(self, terms: Terms) -> Prospect {

@@ -2,7 +2,7 @@
 import sim
 import ./lanes { width }
 import ./treaty {
-  Biology, Country, FixedRule, Fleet, Proposal, Range, RateRule, Rule, Terms, Treaty,
+  Biology, Country, FixedRule, Fleet, Plan, Proposal, Range, RateRule, Rule, Terms, Treaty,
 }
 import ./units { Hundredths, Percent, Tons }
 
@@ -16,6 +16,11 @@ const depleted_bytes: [u8] = embed "../examples/depleted.json"
 
 // The same herring, starting at 10% to 16%, with a plan to rebuild it.
 pub fn depleted() -> Treaty { treaty.parse(depleted_bytes) }
+
+const pond_bytes: [u8] = embed "../test/depleted_pond.json"
+
+// A stock with no luck in it, which starts at 12%, and collapses below 20%.
+pub fn depleted_pond() -> Treaty { treaty.parse(pond_bytes) }
 
 // Makes a short, valid treaty, whose numbers are often at the very ends of their ranges.
 pub fn any_treaty() -> Treaty {
@@ -40,6 +45,16 @@ pub fn any_treaty() -> Treaty {
   bias = sim.one_of([F32(1), 0.1, 10.0])
   survey = treaty.SurveyError { noise: any_noise(), bias: Range { low: bias, high: bias } }
   Treaty { terms, stock, survey, countries, proposals }
+}
+
+pub fn any_plan(terms: Terms) -> Plan {
+  usual = terms.collapse_below_percent
+  Plan {
+    target_percent: max(any_percent(), usual),
+    by_year: 1 + Sim.below(terms.years),
+    min_chance_percent: Hundredths.units(sim.one_of([7000, 1, 9999])),
+    floor_percent: if Sim.below(3) == 0 { none } else { min(any_percent(), usual) },
+  }
 }
 
 fn any_biology() -> Biology {

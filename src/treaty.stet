@@ -55,6 +55,11 @@ pub data Plan is Json {
   floor_percent: Percent? = none,  // the level of a collapse before the deadline
 }
 
+// The level of a collapse before a plan's deadline.
+pub fn Terms.floor_percent(self) -> Percent {
+  @rebuilding?.floor_percent else @collapse_below_percent
+}
+
 // Each future draws its own value from each range.
 pub data Biology is Json {
   name: Name,

@@ -6,7 +6,7 @@ import ./outcome { Fortunes, Outcome, Runaway, Tally }
 import ./sieve { Margin }
 import ./simulation { Entry, Policy, Simulation }
 import ./treaty { Proposal, Terms, Treaty }
-import ./units
+import ./units { Percent }
 
 // At this margin, a sieve misses a few times in a million.
 const usual_margin = 5.0
@@ -92,10 +92,18 @@ fn carry_out(take job: Job, draft: Treaty, policies: [Policy]) -> List<Tally> us
   job.tallies
 }
 
-// A future has collapsed if it ends any year below the agreed level.
+// A future has collapsed if it ends any year below that year's level.
 spec fn has_collapsed(history: [Entry], k: Int, terms: Terms) -> Bool {
-  0 <= k < width and any entry in history {
-    entry.year.ending_share[k] < F32(terms.collapse_below_percent.units) / 10_000.0
+  0 <= k < width and any index, entry in history {
+    entry.year.ending_share[k] < F32(collapse_level(index + 1, terms).units) / 10_000.0
+  }
+}
+
+spec fn collapse_level(year: Int, terms: Terms) -> Percent {
+  if terms.rebuilding is some(plan) and year < plan.by_year and plan.floor_percent is some(floor) {
+    floor
+  } else {
+    terms.collapse_below_percent
   }
 }
 
@@ -116,19 +124,34 @@ simd fn try_proposal(
   }
 
   collapse_below = units.fraction(draft.terms.collapse_below_percent)
-  var lowest_share = [F32.infinity(); width]
+  floor = units.fraction(draft.terms.floor_percent())
+  deadline = draft.terms.rebuilding?.by_year else 1  // With no plan, no year is before it.
+
+  // These are the lowest shares before the deadline year, and from then on.
+  var lowest_early = [F32.infinity(); width], lowest_late = [F32.infinity(); width]
+  var years_done = 0
   for edit fortune in fortunes { fortune = Fortunes() }
   model.follow(policy, year => {
+    invariant years_done == model.history.size
     invariant every k in 0..width {
-      not lowest_share[k].is_nan()
-        and (lowest_share[k] < collapse_below) == has_collapsed(model.history, k, draft.terms)
+      not lowest_early[k].is_nan()
+        and not lowest_late[k].is_nan()
+        and (lowest_early[k] < floor or lowest_late[k] < collapse_below)
+          == has_collapsed(model.history, k, draft.terms)
     }
 
-    lowest_share = row(k => at_most(year.ending_share[k], lowest_share[k]))
+    years_done += 1
+    if years_done < deadline {
+      lowest_early = row(k => at_most(year.ending_share[k], lowest_early[k]))
+    } else {
+      lowest_late = row(k => at_most(year.ending_share[k], lowest_late[k]))
+    }
+
     for country, edit fortune in fortunes {
       fortune.add_year(year.catches[country], u32(draft.countries[country].lean_below_tons))
     }
   })
 
-  tally.add_block(count, lowest_share[..count].count(share => share < collapse_below), fortunes)
+  collapses = lanes.count(count, k => (lowest_early[k] < floor) | (lowest_late[k] < collapse_below))
+  tally.add_block(count, collapses, fortunes)
 }

@@ -2,7 +2,7 @@ import sim
 import ./outcome { Prospect }
 import ./plain
 import ./samples
-import ./treaty { FixedRule, Range }
+import ./treaty { FixedRule, Plan, Range }
 
 fn with_fixed_limit(tons: units.Tons) -> Treaty {
   var draft = samples.herring()
@@ -41,6 +41,13 @@ test "a collapse counts even if the stock recovers" {
 test "any treaty's outcomes match a plain run's" (seed: Int) {
   var draft = samples.any_treaty()
   draft.terms.seed = seed
+  expect run(draft) == plain.run(draft)
+}
+
+test "so do those of any treaty with a plan" (seed: Int) {
+  var draft = samples.any_treaty()
+  draft.terms.seed = seed
+  draft.terms.rebuilding = samples.any_plan(draft.terms)
   expect run(draft) == plain.run(draft)
 }
 
@@ -138,4 +145,26 @@ test "a stock that's exactly at the agreed level hasn't collapsed" {
   expect run(draft)[0].collapses == 0
   draft.terms.collapse_below_percent = 0.01
   expect run(draft)[0].collapses == 21
+}
+
+// Every future of this stock is the same. Unfished, it ends its years at 16.4%, 21.2%, 26.3%,
+// 31.3%, 36.3% and 41.1%.
+fn recovering(plan: Plan) -> Treaty {
+  var draft = samples.depleted_pond()
+  draft.terms = Terms { ..draft.terms, years: 6, futures: 3, rebuilding: plan }
+  draft.proposals = [Proposal { name: "closed", rule: :fixed(FixedRule { tons: 0 }) }]
+  draft
+}
+
+fn collapses_with(by_year: treaty.Years, floor_percent: Percent?) -> Size {
+  draft = recovering(Plan { target_percent: 30, by_year, min_chance_percent: 70, floor_percent })
+  expect run(draft) == plain.run(draft)
+  run(draft)[0].collapses
+}
+
+test "the floor holds before the deadline year, and the usual level from that year on" {
+  expect collapses_with(by_year: each(2, 6), floor_percent: 16) == 0
+  expect collapses_with(by_year: 2, floor_percent: 17) == 3
+  expect collapses_with(by_year: 2, floor_percent: none) == 3
+  expect collapses_with(by_year: 1, floor_percent: 0) == 3
 }
