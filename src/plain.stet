@@ -13,17 +13,26 @@ pub fn run(draft: Treaty) -> List<Outcome> {
 }
 
 // One country's catches, with each future's yearly average.
-type Ledger { tons: i128 = 0, lean_years: Int = 0, averages: List<u32> = [] }
+type Ledger { tons: i128 = 0, early_tons: i128 = 0, lean_years: Int = 0, averages: List<u32> = [] }
 
 fn try_proposal(draft: Treaty, proposal: Proposal) -> Outcome {
   terms = draft.terms
   var collapses = 0, ledgers = List.filled(draft.countries.size, Ledger {})
+  var rebuilt = 0, on_target = List<Size>()
+  if terms.rebuilding is not none { on_target.grow_to(terms.years, 0) }
   for future in 0..terms.futures {
     years = follow(draft, proposal, future)
     collapses += Int(has_collapsed(years, terms))
+    if terms.rebuilding is some(plan) {
+      target = fraction(plan.target_percent)
+      rebuilt += Int(years[plan.by_year - 1].ending_share >= target)
+      for index, year in years { on_target[index] += Int(year.ending_share >= target) }
+    }
+
     for country, edit ledger in ledgers {
       catches = years.map(year => Int(year.catches[country]))
       ledger.tons += catches.sum()
+      if terms.rebuilding is some(plan) { ledger.early_tons += catches[..plan.by_year].sum() }
       ledger.lean_years += catches.count(tons => tons < draft.countries[country].lean_below_tons)
       ledger.averages.push(u32(nearest(catches.sum(), terms.years)))
     }
@@ -32,6 +41,8 @@ fn try_proposal(draft: Treaty, proposal: Proposal) -> Outcome {
   Outcome {
     futures: terms.futures,
     collapses,
+    rebuilt,
+    on_target,
     prospects: ledgers.map(ledger => ledger.prospect(terms)),
   }
 }
@@ -54,6 +65,8 @@ fn Ledger.prospect(self, terms: Terms) -> Prospect {
   tenth = (ranked.size - 1) / 10
   Prospect {
     average_tons: nearest(@tons, terms.futures * terms.years),
+    early_tons: terms.rebuilding.map(plan => nearest(@early_tons, terms.futures * plan.by_year))
+      else 0,
     low_tons: ranked[tenth],
     high_tons: ranked[ranked.size - 1 - tenth],
     lean_years: Hundredths.units(nearest(@lean_years * 100, terms.futures)),

@@ -5,7 +5,7 @@ import ./lanes { at_most, row, width }
 import ./outcome { Fortunes, Outcome, Runaway, Tally }
 import ./sieve { Margin }
 import ./simulation { Entry, Policy, Simulation }
-import ./treaty { Proposal, Terms, Treaty }
+import ./treaty { Plan, Proposal, Terms, Treaty }
 import ./units { Percent }
 
 // At this margin, a sieve misses a few times in a million.
@@ -107,6 +107,12 @@ spec fn collapse_level(year: Int, terms: Terms) -> Percent {
   }
 }
 
+// How many of the first `count` futures ended a year with at least the plan's target.
+spec fn count_on_target(entry: Entry, count: Int, plan: Plan) -> Int {
+  target = F32(plan.target_percent.units) / 10_000.0
+  range_list(0, count).count(k => 0 <= k < width and entry.year.ending_share[k] >= target)
+}
+
 // Follows a block of futures, and adds the first `count` to the tally. `fortunes` is scratch space.
 simd fn try_proposal(
   draft: Treaty,
@@ -121,6 +127,12 @@ simd fn try_proposal(
     tally.collapses
       == old tally.collapses
         + range_list(0, count).count(k => has_collapsed(model.history, k, draft.terms))
+  }
+
+  claim if succeeds and draft.terms.rebuilding is some(plan) {
+    every index, entry in model.history {
+      tally.on_target[index] == (old tally.on_target)[index] + count_on_target(entry, count, plan)
+    }
   }
 
   collapse_below = units.fraction(draft.terms.collapse_below_percent)
@@ -149,6 +161,12 @@ simd fn try_proposal(
 
     for country, edit fortune in fortunes {
       fortune.add_year(year.catches[country], u32(draft.countries[country].lean_below_tons))
+    }
+
+    if draft.terms.rebuilding is some(plan) {
+      target = units.fraction(plan.target_percent)
+      on_target = lanes.count(count, k => year.ending_share[k] >= target)
+      tally.add_plan_year(years_done, count, on_target, fortunes)
     }
   })
 

@@ -3,6 +3,7 @@ import ./outcome { Prospect }
 import ./plain
 import ./samples
 import ./treaty { FixedRule, Plan, Range }
+import ./units { Hundredths }
 
 fn with_fixed_limit(tons: units.Tons) -> Treaty {
   var draft = samples.herring()
@@ -167,4 +168,59 @@ test "the floor holds before the deadline year, and the usual level from that ye
   expect collapses_with(by_year: 2, floor_percent: 17) == 3
   expect collapses_with(by_year: 2, floor_percent: none) == 3
   expect collapses_with(by_year: 1, floor_percent: 0) == 3
+}
+
+test "a future is rebuilt just if it ends the deadline year on target" {
+  (by_year, rebuilt) = each((3, 0), (4, 3))
+  draft = recovering(Plan { target_percent: 30, by_year, min_chance_percent: 70 })
+  tried = each(run(draft), plain.run(draft))[0]
+  expect tried.on_target == [0, 0, 0, 3, 3, 3] and tried.rebuilt == rebuilt
+}
+
+// The fishery only opens in year 5, when it takes 40% of 3,132 tons, of which East has 60%.
+test "reaching the target and falling back doesn't count, and the deadline year's catch is early" {
+  var draft = recovering(Plan { target_percent: 30, by_year: 5, min_chance_percent: 70 })
+  draft.proposals[0].rule = :rate(treaty.RateRule { percent: 40, closed_below_tons: 3000 })
+  tried = each(run(draft), plain.run(draft))[0]
+  expect tried.on_target == [0, 0, 0, 3, 0, 3] and tried.rebuilt == 0
+  expect tried.prospects.map(prospect => prospect.early_tons) == [150, 100]
+}
+
+test "a stock that's exactly at the target is rebuilt" {
+  (target_percent, rebuilt) = each((Hundredths.units(0), 3), (Hundredths.units(1), 0))
+  var draft = recovering(Plan { target_percent: 30, by_year: 5, min_chance_percent: 70 })
+  draft.stock.starting_percent = Range { low: 0, high: 0 }
+  draft.terms = Terms {
+    ..draft.terms,
+    collapse_below_percent: 0,
+    rebuilding: Plan { target_percent, by_year: 5, min_chance_percent: 70 },
+  }
+
+  expect each(run(draft), plain.run(draft))[0].rebuilt == rebuilt
+}
+
+test "each proposal gets its own figures for a plan, over many jobs and after a retry" {
+  var draft = samples.depleted()
+  plan = Plan { target_percent: 18, by_year: 3, min_chance_percent: 70, floor_percent: 10 }
+  draft.terms = Terms { ..draft.terms, years: 4, futures: 391, rebuilding: plan }
+  draft.proposals.truncate(3)
+  expected = plain.run(draft)
+  expect Set.of(expected.map(tried => tried.rebuilt)).size == 3
+  expect run(draft, cores: 3, margin: each(usual_margin, 0.0)) == expected
+}
+
+test "a plan changes no year of any future, and no country's catches" (seed: Int) {
+  var draft = samples.any_treaty()
+  draft.terms.seed = seed
+  planned = Treaty {
+    ..draft,
+    terms: Terms { ..draft.terms, rebuilding: samples.any_plan(draft.terms) },
+  }
+
+  (with_plan, without) = (run(planned), run(draft))
+  for index, proposal in draft.proposals {
+    expect plain.follow(planned, proposal, 0) == plain.follow(draft, proposal, 0)
+    expect with_plan[index].prospects.map(prospect => Prospect { ..prospect, early_tons: 0 })
+      == without[index].prospects
+  }
 }
