@@ -2,7 +2,7 @@
 part proofs/luck
 
 import ./outcome { Outcome }
-import ./treaty { AgreedRisk }
+import ./treaty { AgreedRisk, FutureCount }
 import ./units { Hundredths, whole }
 
 pub type Standing = acceptable | uncertain | too_risky
@@ -11,29 +11,20 @@ pub fn standing(tried: Outcome, max_risk: AgreedRisk) -> Standing {
   claim (result is :acceptable) == is_shown_safe(tried, max_risk)
   claim (result is :too_risky) == is_too_risky(tried, max_risk)
 
-  proof safe_just_if_bounded(tried, max_risk)
+  proof within_just_if_bounded(tried.futures, tried.collapses, max_risk.units)
   if tried.collapses * whole > max_risk.units * tried.futures { return :too_risky }
-  if is_upper_bound(tried, max_risk.units) { :acceptable } else { :uncertain }
+  if is_upper_bound(tried.futures, tried.collapses, max_risk.units) {
+    :acceptable
+  } else {
+    :uncertain
+  }
 }
 
 // How high the risk could be, in percent, if the futures drawn were lucky.
 pub fn could_be(tried: Outcome) -> Hundredths {
-  claim 1 <= result.units <= whole and allows_for_luck(tried, result.units)
-  claim every lower in 1..result.units { not allows_for_luck(tried, lower) }
+  claim is_least_bound(tried.futures, tried.collapses, result.units)
 
-  var too_low = 0, enough = whole
-  while enough - too_low > 1 {
-    invariant 0 <= too_low < enough <= whole and allows_for_luck(tried, enough)
-
-    // Halving works because no risk is a bound if a higher one isn't.
-    invariant every lower in 1..=too_low { not allows_for_luck(tried, lower) }
-
-    middle = (too_low + enough) / 2
-    proof safe_just_if_bounded(tried, Hundredths.units(middle))
-    if is_upper_bound(tried, middle) { enough = middle } else { too_low = middle }
-  }
-
-  Hundredths.units(enough)
+  Hundredths.units(least_bound(tried.futures, tried.collapses))
 }
 
 pub proof fn acceptable_just_if_could_be_is_within(tried: Outcome, max_risk: AgreedRisk) {
@@ -45,7 +36,7 @@ pub proof fn more_collapses_never_look_safer(fewer: Outcome, more: Outcome) {
 
   claim could_be(fewer) <= could_be(more)
 
-  fewer_collapses_are_as_safe(fewer, more, could_be(more).units)
+  fewer_failures_are_as_safe(more.futures, fewer.collapses, more.collapses, could_be(more).units)
 }
 
 // However few collapse, an agreed risk of r percent takes at least 900 / r − 9 futures.
@@ -58,13 +49,36 @@ pub proof fn needs_enough_futures(tried: Outcome, max_risk: AgreedRisk) {
 // A risk in basis points.
 type RiskPoints = Int where 1 <= it <= whole
 
-// Returns true if this risk would be expected to give at least three standard deviations more
-// collapses than were seen. Both sides are squared, to be exact.
-fn is_upper_bound(tried: Outcome, points: RiskPoints) -> Bool {
-  claim result == allows_for_luck(tried, points)
+// How high the risk of some failure could be, given how many of the futures had it.
+fn least_bound(futures: FutureCount, failures: Size) -> RiskPoints {
+  require failures <= futures
 
-  expected = i128(tried.futures * points)
-  spare = expected - tried.collapses * whole
+  claim is_least_bound(futures, failures, result)
+
+  var too_low = 0, enough = whole
+  while enough - too_low > 1 {
+    invariant 0 <= too_low < enough <= whole and allows_for_luck(futures, failures, enough)
+
+    // Halving works because no risk is a bound if a higher one isn't.
+    invariant every lower in 1..=too_low { not allows_for_luck(futures, failures, lower) }
+
+    middle = (too_low + enough) / 2
+    proof within_just_if_bounded(futures, failures, middle)
+    if is_upper_bound(futures, failures, middle) { enough = middle } else { too_low = middle }
+  }
+
+  enough
+}
+
+// Returns true if this risk would be expected to give at least three standard deviations more
+// failures than were seen. Both sides are squared, to be exact.
+fn is_upper_bound(futures: FutureCount, failures: Size, points: RiskPoints) -> Bool {
+  require failures <= futures
+
+  claim result == allows_for_luck(futures, failures, points)
+
+  expected = i128(futures * points)
+  spare = expected - failures * whole
   spare >= 0 and spare * spare >= 9 * expected * (whole - points)
 }
 
@@ -126,7 +140,7 @@ pub fn recommend(outcomes: [Outcome], max_risk: AgreedRisk) -> Int? {
     invariant every done in 0..index { not is_improvement(outcomes[done], outcomes[chosen]) }
 
     if improves_on(other, outcomes[chosen]) {
-      proof fewer_collapses_are_as_safe(other, outcomes[chosen], max_risk.units)
+      proof improvements_stay_acceptable(other, outcomes[chosen], max_risk)
       chosen = index
     }
   }
@@ -176,15 +190,25 @@ pub spec fn is_too_risky(tried: Outcome, max_risk: AgreedRisk) -> Bool {
   tried.collapses > tried.futures * max_risk.units / 10_000
 }
 
-// Some risk within the agreed one would be expected to give far more collapses than were seen.
 pub spec fn is_shown_safe(tried: Outcome, max_risk: AgreedRisk) -> Bool {
-  any points in 1..=max_risk.units { allows_for_luck(tried, points) }
+  is_shown_within(tried.futures, tried.collapses, max_risk.units)
 }
 
-// This is N·u − C ≥ 3·√(N·u·(1 − u)), for C collapses in N futures and a risk u in basis points.
-spec fn allows_for_luck(tried: Outcome, points: Int) -> Bool {
-  spare = tried.futures * points - tried.collapses * 10_000
-  spare >= 0 and spare * spare >= 9 * tried.futures * points * (10_000 - points)
+// Some risk up to `most` would be expected to give far more failures than were seen.
+spec fn is_shown_within(futures: Int, failures: Int, most: Int) -> Bool {
+  any points in 1..=most { allows_for_luck(futures, failures, points) }
+}
+
+spec fn is_least_bound(futures: Int, failures: Int, points: Int) -> Bool {
+  1 <= points <= 10_000
+    and allows_for_luck(futures, failures, points)
+    and every lower in 1..points { not allows_for_luck(futures, failures, lower) }
+}
+
+// This is N·u − C ≥ 3·√(N·u·(1 − u)), for C failures in N futures and a risk u in basis points.
+spec fn allows_for_luck(futures: Int, failures: Int, points: Int) -> Bool {
+  spare = futures * points - failures * 10_000
+  spare >= 0 and spare * spare >= 9 * futures * points * (10_000 - points)
 }
 
 spec fn nobody_loses(a: Outcome, b: Outcome) -> Bool {

@@ -1,34 +1,41 @@
-// Why one comparison, at the agreed risk, settles whether a proposal is shown to be safe.
+// Why one comparison, at the agreed risk, settles whether a proposal is shown to be within it.
 part of verdict
 
-proof fn safe_just_if_bounded(tried: Outcome, max_risk: AgreedRisk) {
-  claim is_shown_safe(tried, max_risk) == allows_for_luck(tried, max_risk.units)
+proof fn within_just_if_bounded(futures: FutureCount, failures: Size, most: RiskPoints) {
+  claim is_shown_within(futures, failures, most) == allows_for_luck(futures, failures, most)
 
-  prove every low in 1..=max_risk.units {
-    if allows_for_luck(tried, low) { allows_for_luck(tried, max_risk.units) }
+  prove every low in 1..=most {
+    if allows_for_luck(futures, failures, low) { allows_for_luck(futures, failures, most) }
   } by {
-    higher_is_a_bound_too(tried, low, max_risk.units)
+    higher_is_a_bound_too(futures, failures, low, most)
   }
 }
 
-// The spare collapses grow at least as fast as the risk, and the standard deviation no faster.
-proof fn higher_is_a_bound_too(tried: Outcome, low: Int, high: Int) {
+// The spare failures grow at least as fast as the risk, and the standard deviation no faster.
+proof fn higher_is_a_bound_too(n: FutureCount, failures: Size, low: Int, high: Int) {
   require 1 <= low <= high <= 10_000
 
-  claim if allows_for_luck(tried, low) { allows_for_luck(tried, high) }
+  claim if allows_for_luck(n, failures, low) { allows_for_luck(n, failures, high) }
 
-  if not allows_for_luck(tried, low) { return }
-  n = tried.futures
-  (low_spare, high_spare) =
-    (n * low - tried.collapses * 10_000, n * high - tried.collapses * 10_000)
+  if not allows_for_luck(n, failures, low) { return }
+  (low_spare, high_spare) = (n * low - failures * 10_000, n * high - failures * 10_000)
   prove high_spare * low >= low_spare * high >= 0
   prove (high_spare * low) * (high_spare * low) >= (low_spare * high) * (low_spare * high)
   prove low_spare * low_spare * high * high >= 9 * n * low * (10_000 - low) * high * high
   prove 9 * n * low * (10_000 - low) * high * high >= 9 * n * high * (10_000 - high) * low * low
 }
 
-proof fn fewer_collapses_are_as_safe(fewer: Outcome, more: Outcome, points: Int) {
-  require fewer.futures == more.futures, fewer.collapses <= more.collapses
+proof fn fewer_failures_are_as_safe(futures: Int, fewer: Int, more: Int, points: Int) {
+  require fewer <= more
 
-  claim if allows_for_luck(more, points) { allows_for_luck(fewer, points) }
+  claim if allows_for_luck(futures, more, points) { allows_for_luck(futures, fewer, points) }
+}
+
+proof fn improvements_stay_acceptable(better: Outcome, worse: Outcome, max_risk: AgreedRisk) {
+  require better.futures == worse.futures, is_improvement(better, worse)
+
+  claim if is_shown_safe(worse, max_risk) { is_shown_safe(better, max_risk) }
+
+  within_just_if_bounded(worse.futures, worse.collapses, max_risk.units)
+  fewer_failures_are_as_safe(worse.futures, better.collapses, worse.collapses, max_risk.units)
 }
