@@ -46,12 +46,17 @@ fn heading(draft: Treaty) -> Text {
 
 // allow(slow-guard): the outcomes are checked once for the whole briefing.
 fn advice(draft: Treaty, outcomes: [Outcome]) -> Text {
-  // It either names a proposal that's shown to be within the agreed risk, or says why there's none.
+  // It either names a proposal that's shown to be within the terms, or says why there's none.
   spec agreed = draft.terms.max_risk_percent
   claim if every tried in outcomes { verdict.is_too_risky(tried, agreed) } {
     result == "No proposal is recommended: each is over the agreed risk.\n"
-  } else if every tried in outcomes { not verdict.is_shown_safe(tried, agreed) } {
-    result == "No proposal is recommended: none is shown to be within the agreed risk.\n"
+  } else if every tried in outcomes { not verdict.is_acceptable(tried, draft.terms) } {
+    result
+      == if draft.terms.rebuilding is none {
+        "No proposal is recommended: none is shown to be within the agreed risk.\n"
+      } else {
+        "No proposal is recommended: none is shown to be within the agreed risk and the plan.\n"
+      }
   } else {
     any proposal in draft.proposals {
       result.starts_with("Recommended: {proposal.name}\n")
@@ -59,29 +64,32 @@ fn advice(draft: Treaty, outcomes: [Outcome]) -> Text {
     }
   }
 
-  max_risk = draft.terms.max_risk_percent
-  if outcomes.all(tried => verdict.standing(tried, max_risk) is :too_risky) {
+  terms = draft.terms
+  if outcomes.all(tried => verdict.standing(tried, terms) is :too_risky) {
     return "No proposal is recommended: each is over the agreed risk.\n"
   }
 
-  chosen = verdict.recommend(outcomes, max_risk)
-    else return "No proposal is recommended: none is shown to be within the agreed risk.\n"
-  rivals = verdict.only_acceptable(outcomes, max_risk)
+  bounds = if terms.rebuilding is none { "the agreed risk" } else { "the agreed risk and the plan" }
+  chosen = verdict.recommend(outcomes, terms)
+    else return "No proposal is recommended: none is shown to be within {bounds}.\n"
+  rivals = verdict.only_acceptable(outcomes, terms)
   percent = verdict.least_points_of_best(outcomes[chosen], rivals) / 100
   """
     Recommended: {draft.proposals[chosen].name}
-    Each country gets at least {percent}% of its best average catch within the agreed risk.
+    Each country gets at least {percent}% of its best average catch within {bounds}.
 
     """
 }
 
-// No proposal by this name is or could be over the agreed risk, or is improved on.
+// No proposal by this name is or could be over the agreed risk or short of the plan, or is improved
+// on.
 spec fn may_recommend(name: Str, draft: Treaty, outcomes: [Outcome]) -> Bool {
   every index, proposal in draft.proposals {
     if proposal.name == name {
       index < outcomes.size
         and not verdict.is_too_risky(outcomes[index], draft.terms.max_risk_percent)
-        and verdict.is_shown_safe(outcomes[index], draft.terms.max_risk_percent)
+        and not verdict.is_too_slow(outcomes[index], draft.terms)
+        and verdict.is_acceptable(outcomes[index], draft.terms)
         and every other in outcomes { not verdict.is_improvement(other, outcomes[index]) }
     }
   }
@@ -96,7 +104,7 @@ fn comparison(draft: Treaty, outcomes: [Outcome]) -> Text {
       draft.proposals[index].name,
       "{shown_risk(tried)}%",
       "{verdict.could_be(tried)}%",
-      label(verdict.standing(tried, draft.terms.max_risk_percent)),
+      label(verdict.standing(tried, draft.terms)),
       name_list(improvers(draft, outcomes, tried)),
     ])
   }
@@ -107,6 +115,7 @@ fn comparison(draft: Treaty, outcomes: [Outcome]) -> Text {
 table label(standing: Standing) -> Str {
   :acceptable => "acceptable"
   :uncertain  => "UNCERTAIN"
+  :too_slow   => "TOO SLOW"
   :too_risky  => "TOO RISKY"
 }
 
@@ -161,7 +170,7 @@ fn prospects(draft: Treaty, outcomes: [Outcome], country: Size) -> Text {
       prospect.high_tons.with_commas(),
       "{prospect.lean_years}",
     ]
-    standing = verdict.standing(outcomes[index], draft.terms.max_risk_percent)
+    standing = verdict.standing(outcomes[index], draft.terms)
     if standing is not :acceptable { cells.push(label(standing)) }
     rows.push(cells)
   }

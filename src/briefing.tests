@@ -113,3 +113,18 @@ test "the heading gives the plan, whose floor is the usual level unless it has i
 
     """)
 }
+
+test "the advice names the plan, unless every proposal is too risky" {
+  var draft = samples.depleted()
+  draft.proposals.truncate(1)
+  tried = Outcome { futures: 1000, collapses: 0, rebuilt: 1000, prospects: [] }
+  expect advice(draft, [tried]) == """
+    Recommended: Closure
+    Each country gets at least 100% of its best average catch within the agreed risk and the plan.
+
+    """
+  expect advice(draft, [Outcome { ..tried, rebuilt: each(0, 700) }])
+    == "No proposal is recommended: none is shown to be within the agreed risk and the plan.\n"
+  expect advice(draft, [Outcome { ..tried, collapses: 51, rebuilt: each(0, 1000) }])
+    == "No proposal is recommended: each is over the agreed risk.\n"
+}

@@ -2,17 +2,25 @@
 part proofs/luck
 
 import ./outcome { Outcome }
-import ./treaty { AgreedRisk, FutureCount }
+import ./treaty { AgreedChance, AgreedRisk, FutureCount, Terms }
 import ./units { Hundredths, whole }
 
-pub type Standing = acceptable | uncertain | too_risky
+pub type Standing = acceptable | uncertain | too_slow | too_risky
 
-pub fn standing(tried: Outcome, max_risk: AgreedRisk) -> Standing {
-  claim (result is :acceptable) == is_shown_safe(tried, max_risk)
-  claim (result is :too_risky) == is_too_risky(tried, max_risk)
+pub fn standing(tried: Outcome, terms: Terms) -> Standing {
+  claim (result is :acceptable) == is_acceptable(tried, terms)
+  claim (result is :too_risky) == is_too_risky(tried, terms.max_risk_percent)
+  claim (result is :too_slow)
+    == (is_too_slow(tried, terms) and not is_too_risky(tried, terms.max_risk_percent))
 
+  max_risk = terms.max_risk_percent
   proof within_just_if_bounded(tried.futures, tried.collapses, max_risk.units)
   if tried.collapses * whole > max_risk.units * tried.futures { return :too_risky }
+  if terms.rebuilding is some(plan) {
+    if tried.rebuilt * whole < plan.min_chance_percent.units * tried.futures { return :too_slow }
+    if at_least(tried.futures, tried.rebuilt) < plan.min_chance_percent { return :uncertain }
+  }
+
   if is_upper_bound(tried.futures, tried.collapses, max_risk.units) {
     :acceptable
   } else {
@@ -27,8 +35,31 @@ pub fn could_be(tried: Outcome) -> Hundredths {
   Hundredths.units(least_bound(tried.futures, tried.collapses))
 }
 
-pub proof fn acceptable_just_if_could_be_is_within(tried: Outcome, max_risk: AgreedRisk) {
-  claim (standing(tried, max_risk) is :acceptable) == (could_be(tried) <= max_risk)
+// How low the chance of rebuilding could be, in percent, if the futures drawn were lucky.
+pub fn at_least(futures: FutureCount, rebuilt: Size) -> Hundredths {
+  require rebuilt <= futures
+
+  claim is_least_bound(futures, futures - rebuilt, 10_000 - result.units)
+
+  Hundredths.units(whole - least_bound(futures, futures - rebuilt))
+}
+
+pub proof fn acceptable_just_if_both_figures_are_within(tried: Outcome, terms: Terms) {
+  spec meets_plan = if terms.rebuilding is some(plan) {
+    at_least(tried.futures, tried.rebuilt) >= plan.min_chance_percent
+  }
+
+  claim (standing(tried, terms) is :acceptable)
+    == (could_be(tried) <= terms.max_risk_percent and meets_plan)
+}
+
+pub proof fn more_rebuilt_never_looks_worse(futures: FutureCount, fewer: Size, more: Size) {
+  require fewer <= more <= futures
+
+  claim at_least(futures, fewer) <= at_least(futures, more)
+
+  points = whole - at_least(futures, fewer).units
+  fewer_failures_are_as_safe(futures, futures - more, futures - fewer, points)
 }
 
 pub proof fn more_collapses_never_look_safer(fewer: Outcome, more: Outcome) {
@@ -39,11 +70,19 @@ pub proof fn more_collapses_never_look_safer(fewer: Outcome, more: Outcome) {
   fewer_failures_are_as_safe(more.futures, fewer.collapses, more.collapses, could_be(more).units)
 }
 
-// However few collapse, an agreed risk of r percent takes at least 900 / r − 9 futures.
-pub proof fn needs_enough_futures(tried: Outcome, max_risk: AgreedRisk) {
-  spec are_enough = (tried.futures + 9) * max_risk.units >= 90_000
-  claim if standing(tried, max_risk) is :acceptable { are_enough }
-  claim if are_enough and tried.collapses == 0 { standing(tried, max_risk) is :acceptable }
+// However few collapse, an agreed risk of r percent takes at least 900 / r − 9 futures. However
+// many are rebuilt, so does an agreed chance of 100 − r percent.
+pub proof fn needs_enough_futures(tried: Outcome, terms: Terms) {
+  spec are_enough = (tried.futures + 9) * terms.max_risk_percent.units >= 90_000
+    and if terms.rebuilding is some(plan) {
+      (tried.futures + 9) * (10_000 - plan.min_chance_percent.units) >= 90_000
+    }
+
+  spec are_all_rebuilt = terms.rebuilding is none or tried.rebuilt == tried.futures
+  claim if standing(tried, terms) is :acceptable { are_enough }
+  claim if are_enough and tried.collapses == 0 and are_all_rebuilt {
+    standing(tried, terms) is :acceptable
+  }
 }
 
 // A risk in basis points.
@@ -82,7 +121,7 @@ fn is_upper_bound(futures: FutureCount, failures: Size, points: RiskPoints) -> B
   spare >= 0 and spare * spare >= 9 * expected * (whole - points)
 }
 
-// Counts of collapses can only be compared if they're out of the same number of futures.
+// Counts of futures can only be compared if they're out of the same number of futures.
 pub fn are_comparable(a: Outcome, b: Outcome) -> Bool {
   a.futures == b.futures and a.prospects.size == b.prospects.size
 }
@@ -104,43 +143,46 @@ fn is_no_worse(a: Outcome, b: Outcome) -> Bool {
   for country, offered in a.prospects {
     other = b.prospects[country]
     if offered.average_tons < other.average_tons { return false }
+    if offered.early_tons < other.early_tons { return false }
     if offered.lean_years > other.lean_years { return false }
   }
 
-  a.collapses <= b.collapses
+  a.collapses <= b.collapses and a.rebuilt >= b.rebuilt
 }
 
-pub fn recommend(outcomes: [Outcome], max_risk: AgreedRisk) -> Int? {
+pub fn recommend(outcomes: [Outcome], terms: Terms) -> Int? {
   require every tried in outcomes { are_comparable(tried, outcomes[0]) }
 
-  // It's never over the agreed risk, and no other proposal improves on it.
+  // It's never over the agreed risk or too slow, and no other proposal improves on it.
   claim if result is some(chosen) {
-    0 <= chosen < outcomes.size and not is_too_risky(outcomes[chosen], max_risk)
+    0 <= chosen < outcomes.size
+      and not is_too_risky(outcomes[chosen], terms.max_risk_percent)
+      and not is_too_slow(outcomes[chosen], terms)
   }
 
   claim if result is some(chosen) {
     every other in outcomes { not is_improvement(other, outcomes[chosen]) }
   }
 
-  // Nor could it be over the agreed risk, and only look safe by luck.
-  claim if result is some(chosen) { is_shown_safe(outcomes[chosen], max_risk) }
+  // Nor could it be over the agreed risk or short of the plan, and only pass by luck.
+  claim if result is some(chosen) { is_acceptable(outcomes[chosen], terms) }
 
-  // There's a recommendation if any proposal is shown to be safe.
+  // There's a recommendation if any proposal is shown to be within both.
   claim if result is none {
-    every tried in outcomes { not is_shown_safe(tried, max_risk) }
+    every tried in outcomes { not is_acceptable(tried, terms) }
   }
 
   // Several may be equally fair, and then one of them may still improve on another.
-  var chosen = try fairest(outcomes, max_risk)
+  var chosen = try fairest(outcomes, terms)
   for index, other in outcomes {
-    // An improvement is never riskier, so the choice stays acceptable.
-    invariant 0 <= chosen < outcomes.size and is_shown_safe(outcomes[chosen], max_risk)
+    // An improvement is never riskier or slower, so the choice stays acceptable.
+    invariant 0 <= chosen < outcomes.size and is_acceptable(outcomes[chosen], terms)
 
     // One pass is enough, since whatever improves on a new choice improved on the old one too.
     invariant every done in 0..index { not is_improvement(outcomes[done], outcomes[chosen]) }
 
     if improves_on(other, outcomes[chosen]) {
-      proof improvements_stay_acceptable(other, outcomes[chosen], max_risk)
+      proof improvements_stay_acceptable(other, outcomes[chosen], terms)
       chosen = index
     }
   }
@@ -149,16 +191,16 @@ pub fn recommend(outcomes: [Outcome], max_risk: AgreedRisk) -> Int? {
 }
 
 // Finds the acceptable proposal that's kindest to the country that gives up most for it.
-fn fairest(outcomes: [Outcome], max_risk: AgreedRisk) -> Int? {
+fn fairest(outcomes: [Outcome], terms: Terms) -> Int? {
   claim match result {
-    some(index) => 0 <= index < outcomes.size and is_shown_safe(outcomes[index], max_risk)
-    none => every tried in outcomes { not is_shown_safe(tried, max_risk) }
+    some(index) => 0 <= index < outcomes.size and is_acceptable(outcomes[index], terms)
+    none => every tried in outcomes { not is_acceptable(tried, terms) }
   }
 
-  rivals = only_acceptable(outcomes, max_risk)
+  rivals = only_acceptable(outcomes, terms)
   var best: Int? = none, best_points = 0
   for index, tried in outcomes {
-    if standing(tried, max_risk) is not :acceptable { continue }
+    if standing(tried, terms) is not :acceptable { continue }
     points = least_points_of_best(tried, rivals)
     if best is none or points > best_points { (best, best_points) = (index, points) }
   }
@@ -166,8 +208,8 @@ fn fairest(outcomes: [Outcome], max_risk: AgreedRisk) -> Int? {
   best
 }
 
-pub fn only_acceptable(outcomes: [Outcome], max_risk: AgreedRisk) -> List<Outcome> {
-  outcomes.filter(tried => standing(tried, max_risk) is :acceptable)
+pub fn only_acceptable(outcomes: [Outcome], terms: Terms) -> List<Outcome> {
+  outcomes.filter(tried => standing(tried, terms) is :acceptable)
 }
 
 // Compares each country's catch under `tried` with the most that any of `rivals` gives it, and
@@ -190,8 +232,20 @@ pub spec fn is_too_risky(tried: Outcome, max_risk: AgreedRisk) -> Bool {
   tried.collapses > tried.futures * max_risk.units / 10_000
 }
 
-pub spec fn is_shown_safe(tried: Outcome, max_risk: AgreedRisk) -> Bool {
-  is_shown_within(tried.futures, tried.collapses, max_risk.units)
+pub spec fn is_too_slow(tried: Outcome, terms: Terms) -> Bool {
+  terms.rebuilding is some(plan)
+    and tried.rebuilt * 10_000 / tried.futures < plan.min_chance_percent.units
+}
+
+pub spec fn is_acceptable(tried: Outcome, terms: Terms) -> Bool {
+  is_shown_within(tried.futures, tried.collapses, terms.max_risk_percent.units)
+    and if terms.rebuilding is some(plan) {
+      is_shown_likely(tried.futures, tried.rebuilt, plan.min_chance_percent)
+    }
+}
+
+spec fn is_shown_likely(futures: Int, rebuilt: Int, min_chance: AgreedChance) -> Bool {
+  is_shown_within(futures, futures - rebuilt, 10_000 - min_chance.units)
 }
 
 // Some risk up to `most` would be expected to give far more failures than were seen.
@@ -214,8 +268,10 @@ spec fn allows_for_luck(futures: Int, failures: Int, points: Int) -> Bool {
 spec fn nobody_loses(a: Outcome, b: Outcome) -> Bool {
   a.prospects.size == b.prospects.size
     and a.collapses <= b.collapses
+    and a.rebuilt >= b.rebuilt
     and every i in 0..a.prospects.size {
       a.prospects[i].average_tons >= b.prospects[i].average_tons
+        and a.prospects[i].early_tons >= b.prospects[i].early_tons
         and a.prospects[i].lean_years <= b.prospects[i].lean_years
     }
 }

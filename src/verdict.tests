@@ -12,20 +12,24 @@ fn offer(catches: [Int], collapses: Size = 0, lean_years: Hundredths = 0) -> Out
   Outcome { futures: 1000, collapses, prospects }
 }
 
+fn risk_of(max_risk_percent: AgreedRisk) -> Terms {
+  Terms { collapse_below_percent: 15, max_risk_percent }
+}
+
 test "a risk at the limit is uncertain, and one more collapse is too risky" {
-  expect standing(offer([], collapses: 50), 5) == :uncertain
-  expect standing(offer([], collapses: 51), 5) == :too_risky
+  expect standing(offer([], collapses: 50), risk_of(5)) == :uncertain
+  expect standing(offer([], collapses: 51), risk_of(5)) == :too_risky
 }
 
 // A 5% risk gives 50 collapses in 1,000, and three standard deviations are 20.7.
 test "a proposal is only recommended if luck can't explain its margin" {
-  expect recommend([offer([1, 1]), offer([9, 9], collapses: 29)], 5) == 1
-  expect recommend([offer([1, 1]), offer([9, 9], collapses: each(30, 50, 51))], 5) == 0
+  expect recommend([offer([1, 1]), offer([9, 9], collapses: 29)], risk_of(5)) == 1
+  expect recommend([offer([1, 1]), offer([9, 9], collapses: each(30, 50, 51))], risk_of(5)) == 0
 }
 
 test "nothing is recommended if nothing is safe enough" {
-  expect recommend([offer([9, 9], collapses: 1)], 0.01) is none
-  expect recommend([], 100) is none
+  expect recommend([offer([9, 9], collapses: 1)], risk_of(0.01)) is none
+  expect recommend([], risk_of(100)) is none
 }
 
 test "an improvement helps someone and hurts nobody" {
@@ -40,25 +44,25 @@ test "an improvement helps someone and hurts nobody" {
 }
 
 test "a small country's loss counts as much as a large one's" {
-  expect recommend([offer([1000, 2]), offer([800, 8]), offer([500, 10])], 5) == 1
+  expect recommend([offer([1000, 2]), offer([800, 8]), offer([500, 10])], risk_of(5)) == 1
 }
 
 test "a proposal that's uncertain or too risky doesn't raise anyone's expectations" {
   doubtful = offer([1, 900], collapses: each(30, 999))
-  expect recommend([offer([10, 9]), offer([8, 10]), doubtful], 5) == 0
+  expect recommend([offer([10, 9]), offer([8, 10]), doubtful], risk_of(5)) == 0
 }
 
 test "a tie goes to the proposal that improves on the other, and then to the first" {
-  expect recommend([offer([5, 5], lean_years: 1), offer([5, 5]), offer([5, 5])], 5) == 1
-  expect recommend([offer([0, 0]), offer([0, 0])], 5) == 0
+  expect recommend([offer([5, 5], lean_years: 1), offer([5, 5]), offer([5, 5])], risk_of(5)) == 1
+  expect recommend([offer([0, 0]), offer([0, 0])], risk_of(5)) == 0
 }
 
 test "in a tie, one that improves on the first takes its place, ahead of those between" {
   first = offer([5, 5], collapses: 9, lean_years: 1)
   between = offer([5, 5], lean_years: 2)
   better = offer([5, 5], collapses: 9)
-  expect recommend([between, better], 5) == 0
-  expect recommend([first, between, better], 5) == 2
+  expect recommend([between, better], risk_of(5)) == 0
+  expect recommend([first, between, better], risk_of(5)) == 2
 }
 
 // The exact chance that the futures drawn get a proposal recommended, by the binomial distribution.
@@ -66,7 +70,7 @@ fn chance_of_passing(true_risk: F64, futures: Int, agreed: AgreedRisk) -> F64 {
   var chance = 0.0, log_chance = F64(futures) * (1.0 - true_risk).ln()
   for collapses in 0..=futures {
     tried = Outcome { futures, collapses, prospects: [] }
-    if recommend([tried], agreed) is not none { chance += log_chance.exp() }
+    if recommend([tried], risk_of(agreed)) is not none { chance += log_chance.exp() }
     log_chance += (
       F64(futures - collapses) / F64(collapses + 1) * true_risk / (1.0 - true_risk)
     ).ln()
@@ -98,4 +102,54 @@ test "how high a risk could be is exact, from one future to the most" {
   expect could_be_after(0, futures: 10_000_000) == 0.01
   expect could_be_after(5_000_000, futures: 10_000_000) == 50.05
   expect could_be_after(10_000_000, futures: 10_000_000) == 100
+}
+
+fn chance_of(min_chance_percent: AgreedChance) -> Terms {
+  plan = treaty.Plan { target_percent: 30, by_year: 10, min_chance_percent }
+  Terms { ..risk_of(5), rebuilding: plan }
+}
+
+fn rebuilding(rebuilt: Size, catches: [Int] = [5], collapses: Size = 0) -> Outcome {
+  Outcome { ..offer(catches, collapses), rebuilt }
+}
+
+// A 70% chance gives 700 rebuilt in 1,000, and three standard deviations are 43.5.
+test "with a plan, a standing is the first of too risky, too slow and uncertain that applies" {
+  terms = chance_of(70)
+  expect standing(rebuilding(each(0, 700, 1000), collapses: 51), terms) == :too_risky
+  expect standing(rebuilding(each(0, 699), collapses: each(0, 50)), terms) == :too_slow
+  expect standing(rebuilding(each(700, 743)), terms) == :uncertain
+  expect standing(rebuilding(1000, collapses: 30), terms) == :uncertain
+  expect standing(rebuilding(744, collapses: 29), terms) == :acceptable
+}
+
+test "how low a chance could be is exact, from one future to the most" {
+  expect at_least(171, rebuilt: 171) == 95
+  expect at_least(170, rebuilt: 170) == 94.97
+  expect at_least(600, rebuilt: 441) == 67.77
+  expect at_least(1, rebuilt: 1) == 10
+  expect at_least(each(1, 10_000_000), rebuilt: 0) == 0
+  expect at_least(10_000_000, rebuilt: 10_000_000) == 99.99
+}
+
+test "a proposal that may be too slow isn't recommended, and doesn't raise expectations" {
+  doubtful = rebuilding(each(0, 743), [1, 900])
+  expect recommend([doubtful], chance_of(70)) is none
+  expect recommend([rebuilding(744, [10, 9]), rebuilding(999, [8, 10]), doubtful], chance_of(70))
+    == 0
+}
+
+test "an improvement rebuilds no fewer futures, and leaves nobody less before the deadline" {
+  base = rebuilding(800, [5, 5])
+  var sooner = copy base
+  sooner.prospects[1].early_tons += 1
+  expect improves_on(each(sooner, rebuilding(801, [5, 5])), base)
+  expect not improves_on(rebuilding(799, [9, 9]), base)
+  expect not improves_on(rebuilding(999, [9, 9]), sooner)
+}
+
+test "the fairest goes by average catch, however much another gives early" {
+  var sooner = rebuilding(999, [4])
+  sooner.prospects[0].early_tons = 900
+  expect recommend([sooner, rebuilding(744, [5])], chance_of(70)) == 1
 }

@@ -31,11 +31,17 @@ proof fn fewer_failures_are_as_safe(futures: Int, fewer: Int, more: Int, points:
   claim if allows_for_luck(futures, more, points) { allows_for_luck(futures, fewer, points) }
 }
 
-proof fn improvements_stay_acceptable(better: Outcome, worse: Outcome, max_risk: AgreedRisk) {
+proof fn improvements_stay_acceptable(better: Outcome, worse: Outcome, terms: Terms) {
   require better.futures == worse.futures, is_improvement(better, worse)
 
-  claim if is_shown_safe(worse, max_risk) { is_shown_safe(better, max_risk) }
+  claim if is_acceptable(worse, terms) { is_acceptable(better, terms) }
 
-  within_just_if_bounded(worse.futures, worse.collapses, max_risk.units)
-  fewer_failures_are_as_safe(worse.futures, better.collapses, worse.collapses, max_risk.units)
+  (n, most) = (worse.futures, terms.max_risk_percent.units)
+  within_just_if_bounded(n, worse.collapses, most)
+  fewer_failures_are_as_safe(n, better.collapses, worse.collapses, most)
+  if terms.rebuilding is some(plan) {
+    most_missed = whole - plan.min_chance_percent.units
+    within_just_if_bounded(n, n - worse.rebuilt, most_missed)
+    fewer_failures_are_as_safe(n, n - better.rebuilt, n - worse.rebuilt, most_missed)
+  }
 }
