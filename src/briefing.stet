@@ -1,7 +1,7 @@
 // Writes what the delegates read.
 import unicode { Align }
 import ./outcome { Outcome }
-import ./treaty { AgreedRisk, Treaty }
+import ./treaty { AgreedChance, AgreedRisk, Plan, Treaty }
 import ./units { Hundredths, Percent }
 import ./verdict { Standing }
 
@@ -11,7 +11,7 @@ pub fn write(draft: Treaty, outcomes: [Outcome]) -> Text {
 
   var sections: List<Text> = [comparison(draft, outcomes)]
   for country in 0..draft.countries.size { sections.push(prospects(draft, outcomes, country)) }
-  sections.push(legend)
+  sections.push(if draft.terms.rebuilding is none { legend } else { legend + plan_legend })
   "{heading(draft)}\n{advice(draft, outcomes)}\n{sections.join("\n")}"
 }
 
@@ -22,6 +22,14 @@ const legend = """
   collapse, and is better for at least one of them.
   "Could be" allows for luck in the futures drawn. A proposal is UNCERTAIN if
   only that figure is over the agreed risk, and more futures may settle it.
+
+  """
+
+const plan_legend = """
+  "Rebuilt" is the share of futures on target at the deadline, and "Early" is
+  the average catch until then. Both count towards improving. "At least" allows
+  for luck, and can make a proposal UNCERTAIN too. "First year" is the earliest
+  deadline at which it would reach the agreed chance.
 
   """
 
@@ -96,20 +104,39 @@ spec fn may_recommend(name: Str, draft: Treaty, outcomes: [Outcome]) -> Bool {
 }
 
 fn comparison(draft: Treaty, outcomes: [Outcome]) -> Text {
-  var rows: List<List<Text>> = [
-    ["Proposal", "Collapse risk", "Could be", "Standing", "Improved on by"],
-  ]
+  var figures: List<Text> = ["Collapse risk", "Could be"]
+  if draft.terms.rebuilding is not none { figures.append(["Rebuilt", "At least", "First year"]) }
+  var rows: List<List<Text>> = [["Proposal"] + figures + ["Standing", "Improved on by"]]
   for index, tried in outcomes {
-    rows.push([
+    var cells: List<Text> = [
       draft.proposals[index].name,
       "{shown_risk(tried)}%",
       "{verdict.could_be(tried)}%",
-      label(verdict.standing(tried, draft.terms)),
-      name_list(improvers(draft, outcomes, tried)),
-    ])
+    ]
+    if draft.terms.rebuilding is some(plan) { cells.append(plan_cells(tried, plan)) }
+    cells.push(label(verdict.standing(tried, draft.terms)))
+    cells.push(name_list(improvers(draft, outcomes, tried)))
+    rows.push(cells)
   }
 
-  unicode.format_table(rows, [Align.left, :right, :right])
+  format_figures(rows, figures.size)
+}
+
+fn plan_cells(tried: Outcome, plan: Plan) -> List<Text> {
+  [
+    "{shown_chance(tried)}%",
+    "{verdict.at_least(tried.futures, tried.rebuilt)}%",
+    if verdict.first_year(tried, plan.min_chance_percent) is some(year) {
+      "{year}"
+    } else {
+      "never"
+    },
+  ]
+}
+
+// Each row has a name, then this many figures, and then any words.
+fn format_figures(rows: [List<Text>], figures: Size) -> Text {
+  unicode.format_table(rows, [Align.left] + List.filled(figures, Align.right))
 }
 
 table label(standing: Standing) -> Str {
@@ -156,20 +183,37 @@ fn shown_risk(tried: Outcome) -> Hundredths {
   Hundredths.units((tried.collapses * units.whole).ceil_div(tried.futures))
 }
 
+// It's rounded down, so that a proposal that's just under the agreed chance never looks to reach
+// it.
+fn shown_chance(tried: Outcome) -> Hundredths {
+  claim every agreed: AgreedChance {
+    (result < agreed) == (tried.rebuilt * 10_000 < agreed.units * tried.futures)
+  }
+
+  claim result >= verdict.at_least(tried.futures, tried.rebuilt)
+
+  Hundredths.units(tried.rebuilt * units.whole / tried.futures)
+}
+
 fn prospects(draft: Treaty, outcomes: [Outcome], country: Size) -> Text {
-  var rows: List<List<Text>> = [
-    ["Proposal", "Share", "Average catch", "Poor", "Good", "Lean years"],
-  ]
+  has_plan = draft.terms.rebuilding is not none
+  var figures: List<Text> = ["Share", "Average catch"]
+  if has_plan { figures.push("Early") }
+  figures.append(["Poor", "Good", "Lean years"])
+  var rows: List<List<Text>> = [["Proposal"] + figures]
   for index, proposal in draft.proposals {
     prospect = outcomes[index].prospects[country]
     var cells: List<Text> = [
       proposal.name,
       "{draft.shares_under(proposal)[country]}%",
       prospect.average_tons.with_commas(),
+    ]
+    if has_plan { cells.push(prospect.early_tons.with_commas()) }
+    cells.append([
       prospect.low_tons.with_commas(),
       prospect.high_tons.with_commas(),
       "{prospect.lean_years}",
-    ]
+    ])
     standing = verdict.standing(outcomes[index], draft.terms)
     if standing is not :acceptable { cells.push(label(standing)) }
     rows.push(cells)
@@ -177,7 +221,7 @@ fn prospects(draft: Treaty, outcomes: [Outcome], country: Size) -> Text {
 
   party = draft.countries[country]
   "{party.name} (a lean year is under {party.lean_below_tons.with_commas()} tons)\n"
-    + unicode.format_table(rows, [Align.left, :right, :right, :right, :right, :right])
+    + format_figures(rows, figures.size)
 }
 
 fn percent_text(percent: Percent) -> Text { "{percent.text().without_trailing_zeros()}%" }

@@ -128,3 +128,37 @@ test "the advice names the plan, unless every proposal is too risky" {
   expect advice(draft, [Outcome { ..tried, collapses: 51, rebuilt: each(0, 1000) }])
     == "No proposal is recommended: each is over the agreed risk.\n"
 }
+
+// At the example's agreed chance, under 21,000 rebuilt in these futures is too slow, and it takes
+// 21,239 to be acceptable.
+test "with a plan, every table has the same standing, and it agrees with the figures" (_run: u8) {
+  draft = samples.depleted()
+  outcomes = draft.proposals.map(_ => {
+    Outcome { ..any_outcome(), rebuilt: sim.one_of([30_000, 0, 20_999, 21_000, 21_238, 21_239]) }
+  })
+
+  printed = write(draft, outcomes)
+  for index, proposal in draft.proposals {
+    Outcome { collapses, rebuilt, .. } = outcomes[index]
+    expected = if collapses > 1500 {
+      "TOO RISKY"
+    } else if rebuilt < 21_000 {
+      "TOO SLOW"
+    } else if collapses > 1386 or rebuilt < 21_239 {
+      "UNCERTAIN"
+    } else {
+      "acceptable"
+    }
+
+    rows = printed.lines().filter(line => line.starts_with(proposal.name))
+    expect rows[0].contains(expected) and rows.size == 4
+    for mark in ["TOO RISKY", "TOO SLOW", "UNCERTAIN"] {
+      expect rows.all(line => line.contains(mark) == (mark == expected))
+    }
+
+    expect expected == "acceptable" or not printed.contains("Recommended: {proposal.name}\n")
+    figures = rows[0].words().filter(word => word.ends_with("%"))
+    expect (figures[2] == "69.99%") == (rebuilt == 20_999)
+    expect (figures[3] == "69.99%") == (rebuilt == 21_238)
+  }
+}

@@ -7,6 +7,8 @@ import ./treaty { Range }
 
 const pond: [u8] = embed "../test/pond.json"
 const pond_briefing: [u8] = embed "../test/pond.out"
+const depleted_pond: [u8] = embed "../test/depleted_pond.json"
+const depleted_pond_briefing: [u8] = embed "../test/depleted_pond.out"
 
 fn with_tool(scene: fn()) {
   scenarios.run(main, autostart: false, files: [("pond.json", pond.utf8_lossy())], scene)
@@ -181,5 +183,13 @@ test "a stock that grows too large to count isn't taken for a safe one" with sce
         exit_code: 1,
         stderr: "fishstock: invalid treaty: has a stock that grows past 10^24 tons, so raise its steepness\n",
       }
+  })
+}
+
+test "a plan that can be worked out by hand gives its briefing, in lanes or not" with scenarios {
+  with_tool(() => {
+    write_file("plan.json", depleted_pond)
+    expect run_command(each("plan.json", "plan.json --plain"))
+      == CommandResult { stdout: depleted_pond_briefing.utf8_lossy() }
   })
 }

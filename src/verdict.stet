@@ -44,6 +44,26 @@ pub fn at_least(futures: FutureCount, rebuilt: Size) -> Hundredths {
   Hundredths.units(whole - least_bound(futures, futures - rebuilt))
 }
 
+// The earliest year that, as the deadline, would be shown to have the agreed chance.
+pub fn first_year(tried: Outcome, min_chance: AgreedChance) -> Int? {
+  claim if result is some(year) {
+    1 <= year <= tried.on_target.size
+      and is_shown_likely(tried.futures, tried.on_target[year - 1], min_chance)
+  }
+
+  claim every index, count in tried.on_target {
+    if is_shown_likely(tried.futures, count, min_chance) {
+      result is some(year) and year <= index + 1
+    }
+  }
+
+  for index, count in tried.on_target {
+    if at_least(tried.futures, count) >= min_chance { return index + 1 }
+  }
+
+  none
+}
+
 pub proof fn acceptable_just_if_both_figures_are_within(tried: Outcome, terms: Terms) {
   spec meets_plan = if terms.rebuilding is some(plan) {
     at_least(tried.futures, tried.rebuilt) >= plan.min_chance_percent

@@ -153,3 +153,9 @@ test "the fairest goes by average catch, however much another gives early" {
   sooner.prospects[0].early_tons = 900
   expect recommend([sooner, rebuilding(744, [5])], chance_of(70)) == 1
 }
+
+test "the first year is the earliest that's shown to have the agreed chance, even if it doesn't last" {
+  expect first_year(Outcome { ..offer([]), on_target: [0, 743, 744, 0, 1000] }, 70) == 3
+  expect first_year(Outcome { ..offer([]), on_target: [1000] }, 70) == 1
+  expect first_year(Outcome { ..offer([]), on_target: [700, 743] }, 70) is none
+}
