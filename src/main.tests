@@ -3,12 +3,13 @@ import json
 import server/scenarios { CommandResult, run_command, write_file }
 import ./futures
 import ./samples
-import ./treaty { Range }
+import ./treaty { Plan, Proposal, Range, RateRule, Terms }
 
 const pond: [u8] = embed "../test/pond.json"
 const pond_briefing: [u8] = embed "../test/pond.out"
 const depleted_pond: [u8] = embed "../test/depleted_pond.json"
 const depleted_pond_briefing: [u8] = embed "../test/depleted_pond.out"
+const depleted_briefing: [u8] = embed "../test/depleted.out"
 
 fn with_tool(scene: fn()) {
   scenarios.run(main, autostart: false, files: [("pond.json", pond.utf8_lossy())], scene)
@@ -52,9 +53,9 @@ fn fixed(name: Text, tons: Int) -> treaty.Proposal {
   treaty.Proposal { name, rule: :fixed(treaty.FixedRule { tons }) }
 }
 
-fn briefing_on(draft: Treaty) -> Text {
+fn briefing_on(draft: Treaty, options: Str = "") -> Text {
   write_file("treaty.json", json.encode(draft))
-  ended = run_command("treaty.json")
+  ended = run_command("treaty.json {options}")
   expect ended.exit_code == 0
   ended.stdout
 }
@@ -191,5 +192,158 @@ test "a plan that can be worked out by hand gives its briefing, in lanes or not"
     write_file("plan.json", depleted_pond)
     expect run_command(each("plan.json", "plan.json --plain"))
       == CommandResult { stdout: depleted_pond_briefing.utf8_lossy() }
+  })
+}
+
+test "a depleted herring's proposals get each of the four standings" with scenarios {
+  var draft = samples.depleted()
+  draft.terms = Terms { ..draft.terms, years: 20, futures: 600, seed: 4 }
+  with_tool(() => { expect briefing_on(draft) == depleted_briefing.utf8_lossy() })
+}
+
+test "with the last year as the deadline, the early catch is the average one" with scenarios {
+  var draft = samples.depleted()
+  plan = Plan { target_percent: 32.5, by_year: 12, min_chance_percent: 62.25, floor_percent: 0 }
+  draft.terms = Terms { ..draft.terms, years: 12, futures: 301, seed: 1, rebuilding: plan }
+  late_start = draft.proposals[4]
+  draft.proposals = [
+    fixed("Token", 40_000),
+    draft.proposals[1],
+    Proposal { name: "One tenth", rule: :rate(RateRule { percent: 10 }) },
+    late_start,
+    Proposal { ..samples.herring().proposals[6], rule: late_start.rule },
+  ]
+  with_tool(() => {
+    expect briefing_on(draft, each("", "--plain")).starts_with("""
+      Northern Shelf herring: 301 futures of 12 years (seed 1)
+      A collapse is a fall below 15% of the unfished spawning stock.
+      The agreed risk of one is at most 5%.
+      The plan is to rebuild to 32.5% by year 12, with a chance of at least 62.25%.
+      Before that year, a collapse is a fall below 0%.
+
+      Recommended: Island deal
+      Each country gets at least 96% of its best average catch within the agreed risk and the plan.
+
+      Proposal     Collapse risk  Could be  Rebuilt  At least  First year  Standing    Improved on by
+      Token                0.34%     3.52%   88.37%    81.68%          10  acceptable  -
+      One quarter         17.61%    25.11%   13.62%     8.73%       never  TOO RISKY   -
+      One tenth            0.34%     3.52%   73.42%    65.18%          12  acceptable  Late start
+      Late start           0.00%     2.91%   83.72%    76.37%          10  acceptable  -
+      Island deal          0.00%     2.91%   83.72%    76.37%          10  acceptable  -
+
+      Norland (a lean year is under 80,000 tons)
+      Proposal      Share  Average catch   Early    Poor    Good  Lean years
+      Token        45.00%         18,000  18,000  18,000  18,000       12.00
+      One quarter  45.00%         65,550  65,550  43,458  93,165        8.94  TOO RISKY
+      One tenth    45.00%         39,704  39,704  27,774  54,252       11.18
+      Late start   45.00%         40,597  40,597  14,639  70,799        9.51
+      Island deal  43.50%         39,339  39,339  14,168  68,592        9.61
+
+      Vestmark (a lean year is under 60,000 tons)
+      Proposal      Share  Average catch   Early    Poor    Good  Lean years
+      Token        37.50%         15,000  15,000  15,000  15,000       12.00
+      One quarter  37.50%         54,625  54,625  36,214  77,638        8.17  TOO RISKY
+      One tenth    37.50%         33,087  33,087  23,145  45,210       10.84
+      Late start   37.50%         33,831  33,831  12,199  58,999        9.33
+      Island deal  36.50%         33,009  33,009  11,888  57,554        9.37
+
+      Skerry Isles (a lean year is under 34,000 tons)
+      Proposal      Share  Average catch   Early    Poor    Good  Lean years
+      Token        17.50%          7,000   7,000   7,000   7,000       12.00
+      One quarter  17.50%         25,488  25,488  16,900  36,231        9.55  TOO RISKY
+      One tenth    17.50%         15,441  15,441  10,801  21,098       11.46
+      Late start   17.50%         15,788  15,788   5,693  27,533        9.74
+      Island deal  20.00%         18,087  18,087   6,514  31,537        9.42
+
+      """)
+  })
+}
+
+test "too few futures can't show the agreed chance, even if all are rebuilt" with scenarios {
+  var draft = samples.depleted_pond()
+  plan = Plan { target_percent: 30, by_year: 5, min_chance_percent: 95, floor_percent: 14 }
+  draft.terms = Terms { ..draft.terms, futures: 170, max_risk_percent: 10, rebuilding: plan }
+  draft.proposals = [fixed("Token", 100), fixed("Small", 200), fixed("Modest", 300)]
+  with_tool(() => {
+    expect briefing_on(draft).starts_with("""
+      Pond carp: 170 futures of 12 years (seed 1)
+      A collapse is a fall below 20% of the unfished spawning stock.
+      The agreed risk of one is at most 10%.
+      The plan is to rebuild to 30% by year 5, with a chance of at least 95%.
+      Before that year, a collapse is a fall below 14%.
+
+      No proposal is recommended: none is shown to be within the agreed risk and the plan.
+
+      Proposal  Collapse risk  Could be  Rebuilt  At least  First year  Standing   Improved on by
+      Token             0.00%     5.03%  100.00%    94.97%       never  UNCERTAIN  -
+      Small             0.00%     5.03%    0.00%     0.00%       never  TOO SLOW   -
+      Modest          100.00%   100.00%    0.00%     0.00%       never  TOO RISKY  -
+
+      East (a lean year is under 0 tons)
+      Proposal   Share  Average catch  Early  Poor  Good  Lean years
+      Token     60.00%             60     60    60    60        0.00  UNCERTAIN
+      Small     60.00%            120    120   120   120        0.00  TOO SLOW
+      Modest    60.00%            180    180   180   180        0.00  TOO RISKY
+
+      West (a lean year is under 0 tons)
+      Proposal   Share  Average catch  Early  Poor  Good  Lean years
+      Token     40.00%             40     40    40    40        0.00  UNCERTAIN
+      Small     40.00%             80     80    80    80        0.00  TOO SLOW
+      Modest    40.00%            120    120   120   120        0.00  TOO RISKY
+
+      """)
+  })
+}
+
+test "without a floor, a depleted stock collapses even if it's then rebuilt" with scenarios {
+  var draft = samples.depleted_pond()
+  draft.terms.rebuilding = Plan { target_percent: 30, by_year: 5, min_chance_percent: 95 }
+  draft.proposals = [fixed("Closure", 0), fixed("Token", 100)]
+  with_tool(() => {
+    expect briefing_on(draft).starts_with("""
+      Pond carp: 171 futures of 12 years (seed 1)
+      A collapse is a fall below 20% of the unfished spawning stock.
+      The agreed risk of one is at most 5%.
+      The plan is to rebuild to 30% by year 5, with a chance of at least 95%.
+      Before that year, a collapse is a fall below 20%.
+
+      No proposal is recommended: each is over the agreed risk.
+
+      Proposal  Collapse risk  Could be  Rebuilt  At least  First year  Standing   Improved on by
+      Closure         100.00%   100.00%  100.00%    95.00%           4  TOO RISKY  Token
+      Token           100.00%   100.00%  100.00%    95.00%           5  TOO RISKY  -
+
+      East (a lean year is under 0 tons)
+      Proposal   Share  Average catch  Early  Poor  Good  Lean years
+      Closure   60.00%              0      0     0     0        0.00  TOO RISKY
+      Token     60.00%             60     60    60    60        0.00  TOO RISKY
+
+      West (a lean year is under 0 tons)
+      Proposal   Share  Average catch  Early  Poor  Good  Lean years
+      Closure   40.00%              0      0     0     0        0.00  TOO RISKY
+      Token     40.00%             40     40    40    40        0.00  TOO RISKY
+
+      """)
+  })
+}
+
+test "a plan that doesn't fit the terms is refused by its field's name" with scenarios {
+  (field, fitting, unfit) = each(
+    ("by_year", "5", "13"),
+    ("floor_percent", "10", "20.01"),
+    ("target_percent", "30", "19.99"),
+  )
+  with_tool(() => {
+    write_file("plan.json", depleted_pond.replace("{field}\": {fitting}", "{field}\": {unfit}"))
+    ended = run_command("plan.json")
+    expect ended.exit_code == 1 and ended.stdout == "" and ended.stderr.contains(field)
+  })
+}
+
+test "a future is followed in the same way with a plan or without" with scenarios {
+  draft = samples.depleted()
+  unplanned = Treaty { ..draft, terms: Terms { ..draft.terms, rebuilding: none } }
+  with_tool(() => {
+    expect briefing_on(draft, "--follow 17") == briefing_on(unplanned, "--follow 17")
   })
 }

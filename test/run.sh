@@ -43,6 +43,31 @@ for cores in 1 3 16; do
   diff plain lanes
 done
 
+# A plan's figures are the plain run's too, on any number of cores.
+depleted="$(dirname "$0")/../examples/depleted.json"
+sed -e 's/"futures": 10000/"futures": 2001/' "$depleted" > plan.json
+"$PROGRAM" plan.json --plain > plain
+grep -qx 'Recommended: Late start' plain
+for cores in 1 3 16; do
+  STET_CORES=$cores "$PROGRAM" plan.json > lanes
+  diff plain lanes
+done
+
+# So they are for the wild stock, with the latest deadline allowed.
+plan='"target_percent": 15, "by_year": 1000, "min_chance_percent": 0.01, "floor_percent": 0.01'
+sed -e "s/\"seed\"/\"rebuilding\": { $plan }, \"seed\"/" wild.json > plan.json
+"$PROGRAM" plan.json > lanes
+"$PROGRAM" plan.json --plain > plain
+diff plain lanes
+grep -q 'by year 1000' lanes
+
+# The most futures allowed show the highest chance that can be agreed.
+plan='"target_percent": 85, "by_year": 1, "min_chance_percent": 99.99'
+sed -e "s/\"years\"/\"rebuilding\": { $plan }, \"years\"/" many.json > plan.json
+"$PROGRAM" plan.json > many
+grep -q '^Timid  *0.00%  *0.01%  *100.00%  *99.99%  *1  acceptable' many
+grep -q '^A fifth  *0.00%  *0.01%  *0.00%  *0.00%  *never  TOO SLOW' many
+
 # The 71st of these futures runs away. The 70 before it get the plain run's briefing, and any more
 # get none, whichever thread meets it.
 sed -e 's/"futures": 10000/"futures": 70/' \
