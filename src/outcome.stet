@@ -156,6 +156,7 @@ pub fn Tally.merge(edit self, branch: Tally) {
 }
 
 // Returns none if the margin was too small to find a percentile.
+// allow(slow-guard): the years' counts are checked once for each proposal.
 pub fn Tally.outcome(edit self) -> Outcome? {
   claim if result is some(found) {
     found.futures == old @futures and found.collapses == old @collapses

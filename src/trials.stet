@@ -152,6 +152,19 @@ simd fn try_proposal(
           == has_collapsed(model.history, k, draft.terms)
     }
 
+    invariant tally.on_target.size == old tally.on_target.size
+    invariant if draft.terms.rebuilding is some(plan) {
+      years_done <= tally.on_target.size and every index, total in tally.on_target {
+        total
+          == (old tally.on_target)[index]
+            + if index < years_done {
+              count_on_target(model.history[index], count, plan)
+            } else {
+              0
+            }
+      }
+    }
+
     years_done += 1
     if years_done < deadline {
       lowest_early = row(k => at_most(year.ending_share[k], lowest_early[k]))

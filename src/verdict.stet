@@ -103,6 +103,12 @@ pub proof fn needs_enough_futures(tried: Outcome, terms: Terms) {
   claim if are_enough and tried.collapses == 0 and are_all_rebuilt {
     standing(tried, terms) is :acceptable
   }
+
+  bounds_need_enough_futures(tried.futures, tried.collapses, terms.max_risk_percent.units)
+  if terms.rebuilding is some(plan) {
+    most_missed = whole - plan.min_chance_percent.units
+    bounds_need_enough_futures(tried.futures, tried.futures - tried.rebuilt, most_missed)
+  }
 }
 
 // A risk in basis points.

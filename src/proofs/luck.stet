@@ -31,6 +31,15 @@ proof fn fewer_failures_are_as_safe(futures: Int, fewer: Int, more: Int, points:
   claim if allows_for_luck(futures, more, points) { allows_for_luck(futures, fewer, points) }
 }
 
+proof fn bounds_need_enough_futures(futures: FutureCount, failures: Size, most: RiskPoints) {
+  spec are_enough = (futures + 9) * most >= 90_000
+  claim if is_shown_within(futures, failures, most) { are_enough }
+  claim if are_enough and failures == 0 { is_shown_within(futures, failures, most) }
+
+  within_just_if_bounded(futures, failures, most)
+  fewer_failures_are_as_safe(futures, 0, failures, most)
+}
+
 proof fn improvements_stay_acceptable(better: Outcome, worse: Outcome, terms: Terms) {
   require better.futures == worse.futures, is_improvement(better, worse)
 
