@@ -80,10 +80,12 @@ fn advice(draft: Treaty, outcomes: [Outcome]) -> Text {
   bounds = if terms.rebuilding is none { "the agreed risk" } else { "the agreed risk and the plan" }
   chosen = verdict.recommend(outcomes, terms)
     else return "No proposal is recommended: none is shown to be within {bounds}.\n"
+  name = draft.proposals[chosen].name
+  prove may_recommend(name, draft, outcomes)
   rivals = verdict.only_acceptable(outcomes, terms)
   percent = verdict.least_points_of_best(outcomes[chosen], rivals) / 100
   """
-    Recommended: {draft.proposals[chosen].name}
+    Recommended: {name}
     Each country gets at least {percent}% of its best average catch within {bounds}.
 
     """
