@@ -8,6 +8,7 @@ likely catch and lean years, the risk of collapse, and which proposals another i
     tmp/fishstock examples/herring.json              # the briefing
     tmp/fishstock examples/herring.json --plain      # the same, worked out one future at a time
     tmp/fishstock examples/herring.json --follow 17  # one future's surveys, quotas and catches
+    tmp/fishstock examples/depleted.json             # a briefing with a rebuilding plan
 
 The briefing begins like this, and goes on with a table for each country.
 
@@ -36,7 +37,7 @@ very near 0.2 and very noisy spawning.
 for that. If C of N futures collapsed, it's the least risk u, in steps of 0.01% from 0.01% up, for which
 N·u − C ≥ 3·√(N·u·(1 − u)).
 
-| Standing | Meaning |
+| Standing, without a plan | Meaning |
 |-|-|
 | `acceptable` | "Could be" is at most the agreed risk. Only these are recommended, or count towards a country's best catch |
 | `UNCERTAIN` | Only "Could be" is over the agreed risk. More futures may settle it |
@@ -53,6 +54,57 @@ Even if none collapses, an agreed risk of r% needs at least 900 / r − 9 future
 |-|-|-|-|-|-|
 | Fewest futures | 81 | 171 | 891 | 8,991 | 89,991 |
 
+## Rebuilding a depleted stock
+[examples/depleted.json](examples/depleted.json) starts the herring at 10% to 16% of its unfished spawning stock. By the
+usual terms, even a closed fishery would have an 83% risk, and nothing could be recommended. So its `terms` have a plan.
+
+    "rebuilding": { "target_percent": 30, "by_year": 10, "min_chance_percent": 70, "floor_percent": 7 }
+
+A future is *rebuilt* if it ends year 10 with at least 30% of its own unfished spawning stock. Reaching that earlier and
+falling back doesn't count. It collapses if it ends one of years 1 to 9 below the floor of 7%, or year 10 or a later one
+below the usual 15%. A plan only judges: it changes no survey, limit, quota or catch, and `--follow` prints the same.
+
+    Recommended: Late start
+    Each country gets at least 100% of its best average catch within the agreed risk and the plan.
+
+    Proposal       Collapse risk  Could be  Rebuilt  At least  First year  Standing    Improved on by
+    Closure                0.00%     0.09%   96.28%    95.66%           8  acceptable  -
+    One quarter           59.75%    61.22%   11.50%    10.57%       never  TOO RISKY   -
+    Sliding scale          0.10%     0.25%   61.35%    59.87%          13  TOO SLOW    -
+    Steady hand            0.05%     0.18%   71.77%    70.40%          10  acceptable  -
+    Late start             0.00%     0.09%   85.61%    84.52%           9  acceptable  -
+
+    Norland (a lean year is under 80,000 tons)
+    Proposal        Share  Average catch   Early    Poor     Good  Lean years
+    Closure        45.00%              0       0       0        0       40.00
+    One quarter    45.00%        103,164  58,366  70,441  136,004       15.37  TOO RISKY
+    Sliding scale  45.00%         99,515  38,361  72,099  128,274       16.81  TOO SLOW
+    Steady hand    45.00%         87,237  31,454  68,193  104,749       13.02
+    Late start     45.00%         94,225  28,038  66,372  123,626       19.88
+
+| Column | Meaning |
+|-|-|
+| Rebuilt | The share of futures rebuilt, rounded down |
+| At least | That share, allowing for luck: 100% less the "Could be" figure for the futures that aren't rebuilt |
+| First year | The earliest deadline at which "At least" would reach the agreed chance, or `never` if none of the treaty's years would do |
+| Early | A country's average catch from year 1 to the deadline, which shows who pays meanwhile |
+
+A proposal's standing is the first of these that applies.
+
+| Standing | Meaning |
+|-|-|
+| `TOO RISKY` | The collapse risk is over the agreed one |
+| `TOO SLOW` | "Rebuilt" is under the agreed chance |
+| `UNCERTAIN` | "Could be" is over the agreed risk, or "At least" is under the agreed chance |
+| `acceptable` | None of those. The fairest of these is still chosen by average catch, and not by "Early" |
+
+To improve on another, a proposal also has to rebuild no fewer futures and lower no country's "Early", and raising either
+counts as better. An agreed chance of c% needs as many futures as an agreed risk of (100 − c)%.
+
+"First year" doesn't say that the stock stays on target. Moving the deadline also moves the end of the floor, and so can
+change the risk: run the treaty again before agreeing on a new one. With a floor of 0, no fall before the deadline counts
+as a collapse, however deep.
+
 ## Speed
 Each SIMD lane follows one future, 64 at a time on every core. These times are for four cores with AVX-512.
 
@@ -62,8 +114,9 @@ Each SIMD lane follows one future, 64 at a time on every core. These times are f
 | The same with ten million futures | 4 s | 5 MB |
 | [examples/summit.json](examples/summit.json): 500,000 futures, 50 years, 12 fleets, 24 proposals | 2.5 s, or 3.7 s with AVX2 | 6 MB |
 
-No shortcut changes a figure. Catches are only added up in a year when some age runs short, and only the
-catches near each percentile are kept. If bad luck leaves a percentile out of those, its proposal is run again.
+A plan adds a few percent at most. No shortcut changes a figure. Catches are only added up in a year when some age
+runs short, and only the catches near each percentile are kept. If bad luck leaves a percentile out of those, its
+proposal is run again.
 
 ## The treaty file
 Start from [examples/herring.json](examples/herring.json), whose stock is made up. A *range* is
@@ -75,6 +128,11 @@ whole numbers up to a billion, and percents have up to two decimals. Defaults ar
 | `terms` | `years` [40], `futures` [10000], `seed` [1] | Up to 1,000 years and ten million futures |
 | | `collapse_below_percent` | A future collapses if its spawning stock ends any year below this much of the unfished one |
 | | `max_risk_percent` | 0.01 to 100: the agreed risk of a collapse |
+| | `rebuilding` [none] | A plan, with the fields below |
+| `rebuilding` | `target_percent` | Of the unfished spawning stock, and not below `collapse_below_percent` |
+| | `by_year` | The deadline, from 1 to `years` |
+| | `min_chance_percent` | 0.01 to 99.99: the agreed chance of being on target then |
+| | `floor_percent` [`collapse_below_percent`] | The level of a collapse before the deadline, and not above the usual one |
 | `stock` | `name` | |
 | | `unfished_tons`, `starting_percent` | Ranges: the spawning stock with no fishing (at least 1), and how much of it there is today |
 | | `natural_death_percent` | Range, 1 to 99: the fish that die each year without fishing |
@@ -124,17 +182,24 @@ a Latin and a Cyrillic "a", make different names, so two that read the same can 
   - Between two healthy years, a limit that wasn't 0 never moves a whole ton more than `max_change_percent`.
   - Before it's held or capped, it's no more than its percent of an estimate of up to 10³⁰ tons, and is that
     much (or a billion) if the estimate is healthy. Both are to within two tons and a millionth.
-- **Collapses.** Each block of futures adds to its tally just those that ended some recorded year below the
-  agreed level, and no recorded year ends on a NaN, which would pass for safe. Merging tallies adds their counts,
-  and an outcome has its tally's count. Jobs are handed out with no gap or overlap.
+- **Collapses.** Each block of futures adds to its tally just those that ended some recorded year below that
+  year's level, which is a plan's floor before its deadline. No recorded year ends on a NaN, which would pass for safe.
+  Merging tallies adds their counts, and an outcome has its tally's count. Jobs are handed out with no gap or overlap.
+- **Rebuilding.** For each recorded year, a block adds to its tally just the futures that ended it at or above the target.
+  Merging adds those counts too, and an outcome's number rebuilt is the count for the deadline year. "At least" and
+  "First year" are exactly as defined above. "At least" is never above "Rebuilt", and never falls when more of the same
+  number of futures are rebuilt.
 - **Luck.** "Could be" is exactly the figure defined above. It's never below the collapse risk shown, and never falls
-  when more of the same number of futures collapse. A proposal is judged acceptable just when that figure is at most the
-  agreed risk, and too risky just when its collapse risk is over it. The fewest futures are as given above.
+  when more of the same number of futures collapse. The fewest futures are as given above.
+- **Standings.** A proposal is judged acceptable just when "Could be" is at most the agreed risk and, with a plan, "At least"
+  reaches the agreed chance. It's too risky just when its collapse risk is over the agreed one, and otherwise too slow
+  just when its share rebuilt is under the agreed chance.
 - **The recommendation.** Going by the outcomes of the run, the name that the briefing gives under its heading is
-  never that of a proposal whose risk or "Could be" is over the agreed risk, or that another improves on. One is named
-  if any is acceptable, and otherwise the briefing gives the right reason. It's printed as it was written. "Improves on"
-  means that no country's average catch or lean years is worse, nor the risk, and one of them is better. Rounding a
-  risk never moves it across the agreed one.
+  never that of a proposal whose risk or "Could be" is over the agreed risk, whose "Rebuilt" or "At least" is under the
+  agreed chance, or that another improves on. One is named if any is acceptable, and otherwise the briefing gives the
+  right reason. It's printed as it was written. "Improves on" means that no country's average catch, early catch or lean
+  years is worse, nor the risk or the number rebuilt, and one of them is better. Rounding a risk or a share rebuilt never
+  moves it across the agreed one.
 - **Lost output.** If writing a briefing, a logbook or the help fails, the exit code is 3.
 
 **Enforced by the compiler:** a catch rule's only inputs are its own terms and the surveys.
@@ -143,6 +208,7 @@ a Latin and a Cyrillic "a", make different names, so two that read the same can 
 - The lanes' stocks, surveys, limits and catches match the plain run's to the last bit, on the example and on
   generated treaties. Every proposal meets the same futures. Of the plain run, which `--plain` and `--follow`
   use, only the split into quotas is proved.
+- That `--plain` gives the same briefing with a plan, and that a plan changes no survey, limit, quota or catch.
 - What joins the proved steps: that each year's limit comes from the proposal's own rule and that year's survey,
   that shares and preferred ages go to the right countries and fleets, that a year's recorded ending is that of the
   stock that was fished, and that each job's tally reaches its own proposal just once, across the threads and
@@ -150,12 +216,13 @@ a Latin and a Cyrillic "a", make different names, so two that read the same can 
 - Two small helpers that the claims share with the code: a share's percent in basis points, and the estimate from
   which a rate counts the stock as healthy.
 - That a stock that runs away stops the whole run, and that no other does.
-- The biology, the random draws, the average catches, lean years and percentiles, the choice of the fairest
-  proposal, and the briefing's tables, including that each row shows its own "Could be" and standing.
+- The biology, the random draws, the average and early catches, lean years and percentiles, the choice of the fairest
+  proposal, and the briefing's tables, including that each row shows its own figures and standing.
 - That a lucky pass is as rare as is said above, taking the futures to be independent.
 - That a refusal states its field's own range.
 
 **Checked on every run:**
-- The treaty's ranges, that its shares add up to 100, and that each tally ends with the right number of futures.
+- The treaty's ranges, that its shares add up to 100, that a plan fits its terms, and that each tally ends with the right
+  number of futures.
 - That the stock is within 10²⁴ tons, each year. It isn't proved that it stays so. A year that fails this check
   isn't recorded, and what's proved of the recorded years rests on that.
