@@ -22,6 +22,8 @@ proof fn higher_is_a_bound_too(n: FutureCount, failures: Size, low: Int, high: I
   prove high_spare * low >= low_spare * high >= 0
   prove (high_spare * low) * (high_spare * low) >= (low_spare * high) * (low_spare * high)
   prove low_spare * low_spare * high * high >= 9 * n * low * (10_000 - low) * high * high
+
+  // Dividing the chain by low² leaves the claim.
   prove 9 * n * low * (10_000 - low) * high * high >= 9 * n * high * (10_000 - high) * low * low
 }
 
@@ -35,9 +37,6 @@ proof fn bounds_need_enough_futures(futures: FutureCount, failures: Size, most: 
   spec are_enough = (futures + 9) * most >= 90_000
   claim if is_shown_within(futures, failures, most) { are_enough }
   claim if are_enough and failures == 0 { is_shown_within(futures, failures, most) }
-
-  within_just_if_bounded(futures, failures, most)
-  fewer_failures_are_as_safe(futures, 0, failures, most)
 }
 
 proof fn improvements_stay_acceptable(better: Outcome, worse: Outcome, terms: Terms) {
@@ -50,7 +49,6 @@ proof fn improvements_stay_acceptable(better: Outcome, worse: Outcome, terms: Te
   fewer_failures_are_as_safe(n, better.collapses, worse.collapses, most)
   if terms.rebuilding is some(plan) {
     most_missed = whole - plan.min_chance_percent.units
-    within_just_if_bounded(n, n - worse.rebuilt, most_missed)
     fewer_failures_are_as_safe(n, n - better.rebuilt, n - worse.rebuilt, most_missed)
   }
 }
