@@ -114,7 +114,7 @@ Each SIMD lane follows one future, 64 at a time on every core. These times are f
 | The same with ten million futures | 4 s | 5 MB |
 | [examples/summit.json](examples/summit.json): 500,000 futures, 50 years, 12 fleets, 24 proposals | 2.5 s, or 3.7 s with AVX2 | 6 MB |
 
-A plan adds a few percent at most. No shortcut changes a figure. Catches are only added up in a year when some age
+The depleted herring's plan adds about 2%. No shortcut changes a figure. Catches are only added up in a year when some age
 runs short, and only the catches near each percentile are kept. If bad luck leaves a percentile out of those, its
 proposal is run again.
 
