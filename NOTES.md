@@ -1,13 +1,16 @@
 # Notes
 
 ## Open questions
-None.
+- **What should happen when a year's limit is less than the bases together?** The ticket on base tons
+  doesn't say. Paying them in full would break rule 1, or reopen a fishery that its rule has closed. So
+  the limit stands, and is divided in proportion to the bases. A country with no base then gets nothing.
+  Delegates might prefer an order of priority, or to go by the shares in such a year.
 
 ## Rules that must always hold
-1. The national quotas add up to exactly the catch limit, in whole tons, and no country is a whole
-   ton away from its share.
+1. The national quotas add up to exactly the catch limit, in whole tons, whatever the bases. If the
+   limit covers the bases, each country gets its own, and isn't a whole ton away from its share of the rest.
 2. Following the futures side by side gives exactly what following them one at a time gives, so
-   `--plain` prints the same briefing to the last character, with a plan or without.
+   `--plain` prints the same briefing to the last character, with or without a plan or base tons.
 3. A catch rule sees the surveys, and never the true stock.
 4. No fleet catches fish that aren't there, or lands more than its quota.
 5. A proposal over the agreed risk of collapse is never recommended. One whose "Could be" is over
@@ -49,7 +52,11 @@ None.
 - The refusal of `--follow 0` says "1 to 10000000", since the options are read before the treaty. A number
   past the treaty's futures is refused with the narrower range.
 - Quotas come from rounding the running total of the shares, so the order of the countries can decide
-  who gets an odd ton. A country's quota is split among its fleets in the same way.
+  who gets an odd ton. A country's quota is split among its fleets in the same way, and so is a limit
+  that's short of the bases, by their running total.
+- Bases may add up to more than a rule's fixed tons or its cap, or than a billion. What a country goes
+  without in a short year isn't made up later.
+- A name in `base_tons` has to be typed exactly as the country's is, as in `share_percents`.
 - A year goes: survey and spawning, limit, fishing, and then growth and natural death. The young join
   the next year, at age 1.
 - The stock starts with the mix of ages of an unfished one. Fish stop growing at the oldest age.
