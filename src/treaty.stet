@@ -4,7 +4,7 @@
 // a Percent, a refusal could state that type's range in place of the field's.
 import json { Json }
 import unicode
-import ./units { Hundredths, Percent }
+import ./units { Hundredths, Percent, Tons }
 
 pub type Name = Text where is_name(it), "must be one line of text that isn't blank"
 pub type Age = Int where 1 <= it <= 100
@@ -121,7 +121,12 @@ pub fn RateRule.full_tons(self) -> EnteredTons { @full_above_tons else @closed_b
 pub type NamedShares = Map<Text, Percent> where is_whole(it.values()), "must add up to 100"
 
 // A proposal without shares of its own keeps those that the countries have.
-pub data Proposal is Json { name: Name, rule: Rule, share_percents: NamedShares? = none }
+pub data Proposal is Json {
+  name: Name,
+  rule: Rule,
+  share_percents: NamedShares? = none,
+  base_tons: Map<Text, EnteredTons> = Map(),  // what a country gets before the rest is shared
+}
 
 pub data Treaty is Json {
   terms: Terms,
@@ -138,7 +143,9 @@ pub data Treaty is Json {
     not proposals.is_empty(), "needs a proposal",
     are_distinct(proposals.map(proposal => proposal.name)), "has two proposals with one name",
     proposals.all(proposal => proposal.shares_among(countries)),
-    "has a proposal whose share_percents doesn't name exactly the treaty's countries"
+    "has a proposal whose share_percents doesn't name exactly the treaty's countries",
+    proposals.all(proposal => proposal.has_bases_among(countries)),
+    "has a proposal whose base_tons has a name that isn't one of the treaty's countries"
 
 pub fn parse(source: [u8]) -> Treaty { json.decode_strict<Treaty>(source) }
 
@@ -146,6 +153,11 @@ pub fn parse(source: [u8]) -> Treaty { json.decode_strict<Treaty>(source) }
 pub fn Treaty.shares_under(self, proposal: Proposal) -> List<Percent> {
   shares = proposal.share_percents else return @countries.map(country => country.share_percent)
   @countries.map(country => shares.get(country.name) else panic("a proposal names every country"))
+}
+
+// Returns each country's base under a proposal, in the order of `countries`.
+pub fn Treaty.bases_under(self, proposal: Proposal) -> List<Tons> {
+  @countries.map(country => Tons(proposal.base_tons.get(country.name) else 0))
 }
 
 fn is_name(text: Str) -> Bool {
@@ -172,4 +184,8 @@ fn share_reaching(age: Age, yearly_death: Percent) -> F32 {
 fn Proposal.shares_among(self, countries: [Country]) -> Bool {
   shares = @share_percents else return true
   shares.size == countries.size and countries.all(country => shares.has(country.name))
+}
+
+fn Proposal.has_bases_among(self, countries: [Country]) -> Bool {
+  @base_tons.all((name, _) => countries.any(country => country.name == name))
 }

@@ -103,6 +103,36 @@ test "only a plan's floor can be left out" {
   expect plan_complaint("floor_percent", "flor_percent").contains("Did you mean floor_percent?")
 }
 
+// Gives the example's second proposal these bases.
+fn base_complaint(bases: Str) -> Text {
+  complaint(`"Deep cut"`, "\"Deep cut\", \"base_tons\": \{ {bases} }")
+}
+
+test "bases go to the countries that they name, and the others have none" {
+  var draft = samples.herring()
+  draft.proposals[1].base_tons = Map.of_pairs([("Skerry Isles", 20_000), ("Norland", 7)])
+  expect draft.bases_under(draft.proposals[1]) == [7, 0, 20_000]
+  expect draft.bases_under(draft.proposals[0]) == [0, 0, 0]
+}
+
+test "a base is a whole number from 0 to a billion, whatever the limit and the other bases" {
+  expect base_complaint(each("", `"Norland": 0`, `"Norland": 1000000000, "Vestmark": 1000000000`))
+    == "accepted"
+  expect base_complaint(each(`"Norland": -1`, `"Norland": 1000000001`))
+    == `"proposals[1].base_tons.*, line 52": must be 0 to 1000000000`
+}
+
+test "any other mistake in the bases is refused by the field's name" {
+  mistake = each("0.5", "1e30", "99999999999999999999", "null", `"many"`, `1, "Norland": 2`)
+  expect base_complaint("\"Norland\": {mistake}").contains("base_tons")
+}
+
+test "only the treaty's countries can have a base, even one of 0" {
+  name = each("Skerry Isle", "norland", "Norland ", "trawlers", "")
+  expect base_complaint("\"Vestmark\": 5, \"{name}\": {each(0, 20_000)}")
+    == "has a proposal whose base_tons has a name that isn't one of the treaty's countries"
+}
+
 test "a misspelled field isn't mistaken for a missing one" {
   expect complaint(`"seed"`, `"sed"`).contains("Did you mean seed?")
 }
