@@ -222,6 +222,17 @@ fn estimate(rate: RateRule, surveys: [F32]) -> F32 {
   recent.sum() / F32(recent.size)
 }
 
+// A limit that's short of the bases is divided as if they were shares.
+pub fn pay_bases(limit: Tons, bases: [Tons]) -> List<Tons> {
+  total = bases.sum(base => Int(base))
+  if limit >= total { return bases }
+  List.filled_by(bases.size, country => {
+    start = bases[..country].sum(base => Int(base))
+    end = start + bases[country]
+    u32(nearest(i128(limit) * end, total) - nearest(i128(limit) * start, total))
+  })
+}
+
 pub fn split(limit: Tons, percents: [Percent]) -> List<Tons> {
   shares = percents.map(units.basis_points)
   List.filled_by(shares.size, party => u32(quota(limit, shares, party)))

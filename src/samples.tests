@@ -114,6 +114,8 @@ pub fn any_shares(count: Int) -> List<Percent> {
   shares
 }
 
+pub fn any_base() -> Tons { sim.one_of([0, any_tons(), u32(Sim.below(any_tons() + 1))]) }
+
 fn any_tons() -> Tons {
   u32(sim.one_of([1_000_003, 0, 7, 30_001, 200_000, units.max_tons]))
 }
