@@ -1,20 +1,29 @@
 // Hands a catch limit down to the countries, and on to their fleets.
+import ./bases { Bases }
 import ./lanes { TonsRow, width }
-import ./quotas { Division, is_fair_split }
-import ./units { Percent }
+import ./quotas { Division, due_to, is_fair_split }
+import ./units { Percent, Tons }
 
 // How a proposal divides the limit among the countries, and each country its quota among its
 // fleets.
-pub type Sharing { pub readonly countries: Division, pub readonly fleets: List<Division> }
-  where fleets.size == countries.shares.size
+pub type Sharing {
+  pub readonly bases: Bases,
+  pub readonly countries: Division,
+  pub readonly fleets: List<Division>,
+} where fleets.size == countries.shares.size and bases.tons.size == fleets.size
 
-pub fn Sharing.new(countries: [Percent], fleets: [List<Percent>]) -> Sharing {
+pub fn Sharing.new(base_tons: [Tons], countries: [Percent], fleets: [List<Percent>]) -> Sharing {
+  claim result.bases.tons == base_tons
   claim result.countries.shares == countries.map(units.basis_points)
   claim result.fleets.size == fleets.size and every country, percents in fleets {
     result.fleets[country].shares == percents.map(units.basis_points)
   }
 
-  Sharing { countries: Division(countries), fleets: fleets.map(percents => Division(percents)) }
+  Sharing {
+    bases: Bases(base_tons),
+    countries: Division(countries),
+    fleets: fleets.map(percents => Division(percents)),
+  }
 }
 
 // The fleets are numbered through the countries in turn.
@@ -31,9 +40,22 @@ pub spec fn Sharing.is_allotted(
   national: [TonsRow],
   by_fleet: [TonsRow],
 ) -> Bool {
-  is_fair_split(limit, @countries.shares, national)
+  @is_divided(limit, national)
     and national.size == @fleets.size
     and every country, quota in national { @is_passed_on(country, quota, by_fleet) }
+}
+
+// The quotas add up to the limit, and each is its country's base plus its share of the rest.
+spec fn Sharing.is_divided(self, limit: TonsRow, national: [TonsRow]) -> Bool {
+  opaque
+
+  national.size == @fleets.size
+    and (every k in 0..width { national.sum(quota => Int(quota[k])) == limit[k] })
+    and every country in 0..national.size, k in 0..width {
+      rest = max(limit[k] - @bases.total, 0)
+      national[country][k]
+        == @bases.paid_to(country, limit[k]) + due_to(country, rest, @countries.shares)
+    }
 }
 
 spec fn Sharing.is_passed_on(self, country: Int, quota: TonsRow, by_fleet: [TonsRow]) -> Bool {
@@ -70,7 +92,8 @@ pub simd fn Sharing.allot(
   claim @is_allotted(limit, national, by_fleet)
 
   bound = lanes.largest(limit)
-  @countries.split(limit, bound, edit national)
+  @countries.split(@bases.rest_of(limit), bound, edit national)
+  if @bases.total > 0 { @bases.pay(limit, edit national) }
   var first = 0
   for country, division in @fleets {
     invariant first == @first_fleet(country)

@@ -8,7 +8,9 @@ import ./units { Tons }
 test "countries and fleets get the plain run's quotas, for a limit of any size" (parties: u8) {
   countries = samples.any_shares(parties % 6 + 1)
   fleets = countries.map(_ => samples.any_shares(1 + Sim.below(3)))
-  sharing = Sharing(countries, fleets)
+  has_bases = each(false, true)
+  base_tons = countries.map(_ => if has_bases { samples.any_base() } else { Tons(0) })
+  sharing = Sharing(base_tons, countries, fleets)
   var national = List.filled(countries.size, lanes.no_tons)
   var by_fleet = List.filled(fleets.sum(shares => shares.size), lanes.no_tons)
 
@@ -24,7 +26,9 @@ test "countries and fleets get the plain run's quotas, for a limit of any size" 
     for k in 0..width {
       var expected = List<Tons>()
       for country, quota in national { expected.append(plain.split(quota[k], fleets[country])) }
-      expect national.map(quota => quota[k]) == plain.split(limit[k], countries)
+      in_lane = national.map(quota => quota[k])
+      expect in_lane == plain.national_quotas(limit[k], base_tons, countries)
+      expect has_bases or in_lane == plain.split(limit[k], countries)
       expect by_fleet.map(quota => quota[k]) == expected
     }
   }

@@ -80,6 +80,7 @@ pub fn follow(draft: Treaty, proposal: Proposal, future: Size) -> List<Year<F32,
   var die = Die(draft.terms.seed, future)
   var stock = draw_stock(biology, edit die)
   bias = die.between(draft.survey.bias.low, draft.survey.bias.high)
+  (bases, shares) = (draft.bases_under(proposal), draft.shares_under(proposal))
 
   var years = List<Year<F32, Tons>>(), surveys = List<F32>()
   var limit: Tons = 0, conditions: F32 = 0.0
@@ -92,7 +93,7 @@ pub fn follow(draft: Treaty, proposal: Proposal, future: Size) -> List<Year<F32,
     surveyed = spawners * (bias * lognormal(miscount, draft.survey.noise))
     surveys.push(surveyed)
     limit = next_limit(proposal.rule, surveys, limit)
-    quotas = split(limit, draft.shares_under(proposal))
+    quotas = national_quotas(limit, bases, shares)
     catches = fish(draft, quotas, edit stock.sea)
     stock.pass_year(spawners, lognormal(conditions, biology.spawning_noise))
     if not is_in_range(biology, stock.sea) { fail Runaway {} }
@@ -220,6 +221,14 @@ pub fn next_limit(rule: Rule, surveys: [F32], last: Tons) -> Tons {
 fn estimate(rate: RateRule, surveys: [F32]) -> F32 {
   recent = surveys.last_items(rate.surveys_averaged)
   recent.sum() / F32(recent.size)
+}
+
+pub fn national_quotas(limit: Tons, bases: [Tons], percents: [Percent]) -> List<Tons> {
+  if bases.all(base => base == 0) { return split(limit, percents) }
+  var quotas = pay_bases(limit, bases)
+  rest = u32(limit - quotas.sum())
+  for country, tons in split(rest, percents) { quotas[country] += tons }
+  quotas
 }
 
 // A limit that's short of the bases is divided as if they were shares.

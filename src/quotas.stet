@@ -45,7 +45,7 @@ pub spec fn is_fair_split(limit: TonsRow, shares: [BasisPoints], quotas: [TonsRo
     }
 }
 
-spec fn due_to(party: Int, limit: Int, shares: [BasisPoints]) -> Int {
+pub spec fn due_to(party: Int, limit: Int, shares: [BasisPoints]) -> Int {
   require 0 <= party < shares.size, limit >= 0
 
   claim -whole < result * whole - limit * shares[party] < whole

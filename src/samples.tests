@@ -47,6 +47,15 @@ pub fn any_treaty() -> Treaty {
   Treaty { terms, stock, survey, countries, proposals }
 }
 
+pub fn any_treaty_with_bases() -> Treaty {
+  var draft = any_treaty()
+  for edit proposal in draft.proposals {
+    proposal.base_tons = Map.of(draft.countries, country => (country.name, any_base()))
+  }
+
+  draft
+}
+
 pub fn any_plan(terms: Terms) -> Plan {
   usual = terms.collapse_below_percent
   Plan {

@@ -19,6 +19,7 @@ pub type Policy { rule: Rule, sharing: Sharing }
 
 pub fn Policy.new(draft: Treaty, proposal: Proposal) -> Policy {
   claim result.rule == proposal.rule
+  claim result.sharing.bases.tons == draft.bases_under(proposal)
   claim result.sharing.countries.shares == draft.shares_under(proposal).map(units.basis_points)
   claim result.sharing.fleets.size == draft.countries.size
     and every index, country in draft.countries {
@@ -27,7 +28,8 @@ pub fn Policy.new(draft: Treaty, proposal: Proposal) -> Policy {
     }
 
   fleet_shares = draft.countries.map(country => country.fleets.map(fleet => fleet.share_percent))
-  Policy { rule: proposal.rule, sharing: Sharing(draft.shares_under(proposal), fleet_shares) }
+  sharing = Sharing(draft.bases_under(proposal), draft.shares_under(proposal), fleet_shares)
+  Policy { rule: proposal.rule, sharing }
 }
 
 // All that's the same under every proposal, which is worked out once for a block of futures.

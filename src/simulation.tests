@@ -26,6 +26,32 @@ test "a proposal's own shares go to the countries that it names" {
   expect years[0].quotas.map(tons => Int(tons[0])) == [19_000, 0, 171_000]
 }
 
+test "a country gets its base, and its share of the rest" {
+  draft = samples.herring()
+  proposal = Proposal {
+    name: "Island base",
+    rule: :fixed(treaty.FixedRule { tons: 120_000 }),
+    base_tons: Map.of_pairs([("Skerry Isles", 20_000)]),
+  }
+
+  year = history(draft, proposal)[each(0, 1)]
+  expect year.quotas.map(tons => Int(tons[7])) == [45_000, 37_500, 37_500]
+  expect year.catches == year.quotas
+}
+
+test "a base doesn't open a fishery that its rule has closed" {
+  draft = samples.herring()
+  proposal = Proposal {
+    name: "Closed",
+    rule: :rate(treaty.RateRule { percent: 20, closed_below_tons: units.max_tons }),
+    base_tons: Map.of_pairs([("Skerry Isles", 20_000), ("Norland", 1)]),
+  }
+
+  for year in history(draft, proposal) {
+    expect year.quotas == [lanes.no_tons; 3] and year.catches == year.quotas
+  }
+}
+
 test "a rule is fooled by a survey that counts every fish twice" {
   honest = Treaty { ..samples.herring(), survey: SurveyError { noise: 0.2 } }
   var fooled = copy honest
@@ -63,12 +89,12 @@ test "each lane of the example matches a plain run, to the last bit" {
 }
 
 test "each lane of any treaty matches a plain run" (first: u16) {
-  draft = samples.any_treaty()
+  draft = each(samples.any_treaty(), samples.any_treaty_with_bases())
   expect_plain_answers(draft, draft.proposals[0], first)
 }
 
 test "every limit can be worked out again from the surveys alone" (first: u16) {
-  draft = samples.any_treaty()
+  draft = each(samples.any_treaty(), samples.any_treaty_with_bases())
   var surveys = List<F32>(), limit: units.Tons = 0
   for year in history(draft, draft.proposals[0], first) {
     surveys.push(year.surveyed[3])
@@ -78,7 +104,7 @@ test "every limit can be worked out again from the surveys alone" (first: u16) {
 }
 
 test "every year's books balance" (first: u16) {
-  draft = samples.any_treaty()
+  draft = each(samples.any_treaty(), samples.any_treaty_with_bases())
   for rows in history(draft, draft.proposals[0], first) {
     for k in 0..lanes.width {
       year = lane(rows, k)

@@ -52,6 +52,16 @@ test "so do those of any treaty with a plan" (seed: Int) {
   expect run(draft) == plain.run(draft)
 }
 
+test "so do those of any treaty with base tons, with a plan or without" (
+  seed: Int,
+  has_plan: Bool,
+) {
+  var draft = samples.any_treaty_with_bases()
+  draft.terms.seed = seed
+  if has_plan { draft.terms.rebuilding = samples.any_plan(draft.terms) }
+  expect run(draft) == plain.run(draft)
+}
+
 test "a proposal's outcome doesn't depend on what else is proposed" {
   var draft = samples.herring()
   draft.terms.futures = 21
