@@ -199,17 +199,19 @@ fn shown_chance(tried: Outcome) -> Hundredths {
 
 fn prospects(draft: Treaty, outcomes: [Outcome], country: Size) -> Text {
   has_plan = draft.terms.rebuilding is not none
-  var figures: List<Text> = ["Share", "Average catch"]
+  bases = draft.proposals.map(proposal => Int(draft.bases_under(proposal)[country]))
+  has_base = bases.any(base => base > 0)
+  var figures: List<Text> = ["Share"]
+  if has_base { figures.push("Base") }
+  figures.push("Average catch")
   if has_plan { figures.push("Early") }
   figures.append(["Poor", "Good", "Lean years"])
   var rows: List<List<Text>> = [["Proposal"] + figures]
   for index, proposal in draft.proposals {
     prospect = outcomes[index].prospects[country]
-    var cells: List<Text> = [
-      proposal.name,
-      "{draft.shares_under(proposal)[country]}%",
-      prospect.average_tons.with_commas(),
-    ]
+    var cells: List<Text> = [proposal.name, "{draft.shares_under(proposal)[country]}%"]
+    if has_base { cells.push(bases[index].with_commas()) }
+    cells.push(prospect.average_tons.with_commas())
     if has_plan { cells.push(prospect.early_tons.with_commas()) }
     cells.append([
       prospect.low_tons.with_commas(),

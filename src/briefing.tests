@@ -162,3 +162,20 @@ test "with a plan, every table has the same standing, and it agrees with the fig
     expect (figures[3] == "69.99%") == (rebuilt == 21_238)
   }
 }
+
+test "only a country with a base above 0 gets the column, which has each base as entered" {
+  var draft = samples.herring()
+  draft.proposals.truncate(2)
+  draft.proposals[1].base_tons = Map.of_pairs([("Vestmark", 1_000_000_000), ("Norland", 0)])
+  prospect = Prospect { average_tons: 2000, low_tons: 1000, high_tons: 3000, lean_years: 4 }
+  safe = Outcome { futures: 1000, collapses: 0, prospects: [prospect; 3] }
+  outcomes = [safe, Outcome { ..safe, collapses: 1000 }]
+  expect prospects(draft, outcomes, 1) == """
+    Vestmark (a lean year is under 60,000 tons)
+    Proposal     Share           Base  Average catch   Poor   Good  Lean years
+    Status quo  37.50%              0          2,000  1,000  3,000        4.00
+    Deep cut    37.50%  1,000,000,000          2,000  1,000  3,000        4.00  TOO RISKY
+
+    """
+  expect not prospects(draft, outcomes, each(0, 2)).contains("Base")
+}
