@@ -4,12 +4,18 @@ import server/scenarios { CommandResult, run_command, write_file }
 import ./futures
 import ./samples
 import ./treaty { Plan, Proposal, Range, RateRule, Terms }
+import ./units
 
 const pond: [u8] = embed "../test/pond.json"
 const pond_briefing: [u8] = embed "../test/pond.out"
 const depleted_pond: [u8] = embed "../test/depleted_pond.json"
 const depleted_pond_briefing: [u8] = embed "../test/depleted_pond.out"
 const depleted_briefing: [u8] = embed "../test/depleted.out"
+const bases_fixed: [u8] = embed "../test/bases_fixed.out"
+const bases_followed: [u8] = embed "../test/bases_followed.out"
+const bases_rates: [u8] = embed "../test/bases_rates.out"
+const bases_plan: [u8] = embed "../test/bases_plan.out"
+const bases_zero: [u8] = embed "../test/bases_zero.out"
 
 fn with_tool(scene: fn()) {
   scenarios.run(main, autostart: false, files: [("pond.json", pond.utf8_lossy())], scene)
@@ -345,5 +351,107 @@ test "a future is followed in the same way with a plan or without" with scenario
   unplanned = Treaty { ..draft, terms: Terms { ..draft.terms, rebuilding: none } }
   with_tool(() => {
     expect briefing_on(draft, "--follow 17") == briefing_on(unplanned, "--follow 17")
+  })
+}
+
+fn with_bases(proposal: Proposal, bases: [(Text, treaty.EnteredTons)]) -> Proposal {
+  Proposal { ..proposal, base_tons: Map.of_pairs(bases) }
+}
+
+fn rate(name: Text, rule: RateRule) -> Proposal { Proposal { name, rule: :rate(rule) } }
+
+// The Skerry Isles give up most of their share for a base.
+fn traded(proposal: Proposal) -> Proposal {
+  shares: Map<Text, units.Percent> =
+    Map.of_pairs([("Norland", 51), ("Vestmark", 42.5), ("Skerry Isles", 6.5)])
+  Proposal { ..proposal, share_percents: shares }
+}
+
+// It's a thousandth of the herring's size, so that odd tons show.
+fn fjord() -> Treaty {
+  var draft = samples.herring()
+  draft.terms = Terms { ..draft.terms, years: 10, futures: 200, seed: 1 }
+  draft.stock.name = "Fjord herring"
+  draft.stock.unfished_tons = Range { low: 3600, high: 4400 }
+  for edit country in draft.countries { country.lean_below_tons /= 1000 }
+  draft
+}
+
+test "base tons come out of a fixed limit before the shares do" with scenarios {
+  var draft = samples.herring()
+  draft.terms = Terms { ..draft.terms, years: 8, futures: 200, seed: 1 }
+  draft.proposals = [
+    fixed("By shares", 120_000),
+    with_bases(fixed("Island base", 120_000), [("Skerry Isles", 20_000)]),
+    with_bases(traded(fixed("Base for share", 120_000)), [
+      ("Skerry Isles", 30_000),
+      ("Norland", 0),
+    ]),
+  ]
+  with_tool(() => {
+    expect briefing_on(draft, each("", "--plain")) == bases_fixed.utf8_lossy()
+  })
+}
+
+test "a future that's followed shows whole quotas, with their bases" with scenarios {
+  var draft = fjord()
+  draft.terms = Terms { ..draft.terms, years: 6, futures: 3, seed: 6 }
+  steady = rate("Two bases", RateRule { percent: 15, max_change_percent: 20 })
+  draft.proposals = [
+    with_bases(steady, [("Skerry Isles", 25), ("Vestmark", 8)]),
+    with_bases(fixed("Odd tons", 101), [("Norland", 1), ("Skerry Isles", 97)]),
+  ]
+  with_tool(() => {
+    expect briefing_on(draft, "--follow 2") == bases_followed.utf8_lossy()
+  })
+}
+
+test "a rate can have base tons, for several countries" with scenarios {
+  var draft = fjord()
+  averaged = rate("Two bases", RateRule { percent: 12, surveys_averaged: 2 })
+  draft.proposals = [
+    rate("By shares", RateRule { percent: 15 }),
+    with_bases(traded(rate("Base for share", RateRule { percent: 15 })), [("Skerry Isles", 30)]),
+    with_bases(averaged, [("Skerry Isles", 15), ("Vestmark", 10)]),
+  ]
+  with_tool(() => {
+    expect briefing_on(draft, each("", "--plain")) == bases_rates.utf8_lossy()
+  })
+}
+
+test "base tons and a plan each add their own column" with scenarios {
+  var draft = fjord()
+  draft.terms.rebuilding = Plan { target_percent: 45, by_year: 6, min_chance_percent: 60 }
+  draft.proposals = [
+    rate("By shares", RateRule { percent: 10 }),
+    with_bases(rate("Island base", RateRule { percent: 10 }), [("Skerry Isles", 20)]),
+    with_bases(rate("More for all", RateRule { percent: 22 }), [("Skerry Isles", 20)]),
+  ]
+  with_tool(() => {
+    expect briefing_on(draft, each("", "--plain")) == bases_plan.utf8_lossy()
+  })
+}
+
+test "bases of nothing leave the briefing as it was" with scenarios {
+  var draft = samples.herring()
+  draft.terms = Terms { ..draft.terms, years: 5, futures: 200 }
+  draft.proposals = [
+    with_bases(fixed("Empty", 120_000), []),
+    with_bases(fixed("Zero", 100_001), [("Skerry Isles", 0)]),
+  ]
+  with_tool(() => { expect briefing_on(draft) == bases_zero.utf8_lossy() })
+}
+
+test "a base that's out of range, or for no country, makes the treaty invalid" with scenarios {
+  (base, reason) = each(
+    (`"Skerry Isle": 20000`, "the treaty's countries"),
+    (`"Skerry Isles": -1`, "0 to 1000000000"),
+  )
+  source = samples.herring_text().replace(`"Deep cut"`, "\"Typo\", \"base_tons\": \{ {base} }")
+  with_tool(() => {
+    write_file("bases.json", source)
+    ended = run_command("bases.json")
+    expect ended.exit_code == 1 and ended.stdout == ""
+    expect ended.stderr.contains("base_tons") and ended.stderr.contains(reason)
   })
 }

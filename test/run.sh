@@ -68,6 +68,26 @@ sed -e "s/\"years\"/\"rebuilding\": { $plan }, \"years\"/" many.json > plan.json
 grep -q '^Timid  *0.00%  *0.01%  *100.00%  *99.99%  *1  acceptable' many
 grep -q '^A fifth  *0.00%  *0.01%  *0.00%  *0.00%  *never  TOO SLOW' many
 
+# The depleted herring's limits are sometimes nothing, sometimes short of these bases and sometimes
+# over them. The wild stock's never cover its bases.
+bases='"base_tons": { "Skerry Isles": 30000, "Norland": 10001 }'
+sed -e 's/"futures": 10000/"futures": 2001/' -e "s/\"rule\"/$bases, \"rule\"/" "$depleted" > bases.json
+bases='"base_tons": { "Skerry Isles": 1000000000, "Norland": 999999999, "Vestmark": 1000000000 }'
+sed -e "s/\"rule\"/$bases, \"rule\"/" wild.json > wild_bases.json
+for treaty in bases.json wild_bases.json; do
+  "$PROGRAM" $treaty --plain > plain
+  grep -q ' Base ' plain
+  for cores in 1 3 16; do
+    STET_CORES=$cores "$PROGRAM" $treaty > lanes
+    diff plain lanes
+  done
+done
+
+# The printed quotas still add up to the limit, and a limit that's short goes to those with a base.
+"$PROGRAM" bases.json --follow 17 > years
+test "$(awk '$1 ~ /^[0-9]+$/ && $4 == $5 + $7 + $9' years | wc -l)" -eq 200
+test "$(awk '$1 ~ /^[0-9]+$/ && $4 > 0 && $4 < 40001 { print $7 }' years | sort -u)" = 0
+
 # The 71st of these futures runs away. The 70 before it get the plain run's briefing, and any more
 # get none, whichever thread meets it.
 sed -e 's/"futures": 10000/"futures": 70/' \
