@@ -1,6 +1,7 @@
 // Hands a catch limit down to the countries, and on to their fleets.
-import ./bases { Bases }
+import ./bases { Bases, paid_to }
 import ./lanes { TonsRow, width }
+import ./plain
 import ./quotas { Division, due_to, is_fair_split }
 import ./units { Percent, Tons }
 
@@ -54,8 +55,54 @@ spec fn Sharing.is_divided(self, limit: TonsRow, national: [TonsRow]) -> Bool {
     and every country in 0..national.size, k in 0..width {
       rest = max(limit[k] - @bases.total, 0)
       national[country][k]
-        == @bases.paid_to(country, limit[k]) + due_to(country, rest, @countries.shares)
+        == paid_to(country, limit[k], @bases.tons) + due_to(country, rest, @countries.shares)
     }
+}
+
+// A limit that covers the bases leaves no country under its base, or a whole ton from its share of
+// the rest. One that doesn't gives no country more than its base, and cuts all the bases alike.
+pub proof fn no_country_is_shortchanged(
+  sharing: Sharing,
+  limit: TonsRow,
+  national: [TonsRow],
+  country: Int,
+  k: Int,
+) {
+  require sharing.is_divided(limit, national), national.size == sharing.fleets.size
+  require 0 <= country < national.size, 0 <= k < width
+
+  spec quota = national[country][k]
+  spec base = sharing.bases.tons[country]
+  spec total = sharing.bases.tons.sum(tons => Int(tons))
+  claim if limit[k] >= total {
+    exact = (limit[k] - total) * sharing.countries.shares[country]
+    quota >= base and -10_000 < (quota - base) * 10_000 - exact < 10_000
+  } else {
+    quota <= base and -total < quota * total - limit[k] * base < total
+  }
+}
+
+// With no base above 0, the whole limit is split by the shares.
+pub proof fn no_bases_change_nothing(sharing: Sharing, limit: TonsRow, national: [TonsRow]) {
+  require sharing.is_divided(limit, national), every base in sharing.bases.tons { base == 0 }
+
+  claim is_fair_split(limit, sharing.countries.shares, national)
+}
+
+// In every lane, a country's quota is the one that the plain run gives.
+pub proof fn matches_plain_run(
+  sharing: Sharing,
+  limit: TonsRow,
+  percents: [Percent],
+  national: [TonsRow],
+  country: Int,
+  k: Int,
+) {
+  require sharing.is_divided(limit, national), 0 <= country < national.size, 0 <= k < width
+  require sharing.countries.shares == percents.map(units.basis_points)
+
+  claim national[country][k]
+    == plain.national_quotas(limit[k], sharing.bases.tons, percents)[country]
 }
 
 spec fn Sharing.is_passed_on(self, country: Int, quota: TonsRow, by_fleet: [TonsRow]) -> Bool {
@@ -92,8 +139,7 @@ pub simd fn Sharing.allot(
   claim @is_allotted(limit, national, by_fleet)
 
   bound = lanes.largest(limit)
-  @countries.split(@bases.rest_of(limit), bound, edit national)
-  if @bases.total > 0 { @bases.pay(limit, edit national) }
+  @divide(limit, bound, edit national)
   var first = 0
   for country, division in @fleets {
     invariant first == @first_fleet(country)
@@ -105,4 +151,14 @@ pub simd fn Sharing.allot(
     division.split(national[country], bound, edit by_fleet[first..end])
     first = end
   }
+}
+
+inline fn Sharing.divide(self, limit: TonsRow, bound: Tons, edit national: [TonsRow]) {
+  proved require every k in 0..width { limit[k] <= bound }
+
+  claim @is_divided(limit, national)
+  claim every country in 0..national.size, k in 0..width { national[country][k] <= limit[k] }
+
+  @countries.split(@bases.rest_of(limit), bound, edit national)
+  if @bases.total > 0 { @bases.pay(limit, edit national) }
 }

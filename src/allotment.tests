@@ -1,7 +1,6 @@
 import sim
 import ./cuts { Cut }
 import ./lanes { width }
-import ./plain
 import ./samples
 import ./units { Tons }
 

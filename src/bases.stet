@@ -18,26 +18,28 @@ spec fn base_before(bases: [Tons], country: Int) -> Int {
   bases[..country].sum(base => Int(base))
 }
 
-// What the countries before this one get of their bases.
-spec fn Bases.paid_before(self, country: Int, limit: Int) -> Int {
-  require 0 <= country <= @tons.size, limit >= 0
+// What a limit pays of the first `owed` tons of the bases.
+spec fn part_paid(owed: Int, total: Int, limit: Int) -> Int {
+  require limit >= 0
 
-  owed = base_before(@tons, country)
-  if limit >= @total { owed } else { (2 * limit * owed + @total) / (2 * @total) }
+  if limit >= total { owed } else { (limit * owed + total / 2) / total }
 }
 
 // What a country gets of its base.
-pub spec fn Bases.paid_to(self, country: Int, limit: Int) -> Int {
-  require 0 <= country < @tons.size, limit >= 0
+pub spec fn paid_to(country: Int, limit: Int, bases: [Tons]) -> Int {
+  require 0 <= country < bases.size, limit >= 0
 
-  claim 0 <= result <= @tons[country]
-  claim if limit >= @total {
-    result == @tons[country]
+  spec all_bases = bases.sum(base => Int(base))
+  claim 0 <= result <= bases[country]
+  claim if limit >= all_bases {
+    result == bases[country]
   } else {
-    -@total < result * @total - limit * @tons[country] < @total
+    -all_bases < result * all_bases - limit * bases[country] < all_bases
   }
 
-  @paid_before(country + 1, limit) - @paid_before(country, limit)
+  total = base_before(bases, bases.size)
+  (start, end) = (base_before(bases, country), base_before(bases, country + 1))
+  part_paid(end, total, limit) - part_paid(start, total, limit)
 }
 
 pub inline fn Bases.rest_of(self, limit: TonsRow) -> TonsRow {
@@ -53,11 +55,28 @@ pub simd fn Bases.pay(self, limit: TonsRow, edit quotas: [TonsRow]) {
   require quotas.size == @tons.size
 
   claim every country in 0..quotas.size, k in 0..width {
-    quotas[country][k] == (old quotas)[country][k] + @paid_to(country, limit[k])
+    quotas[country][k] == (old quotas)[country][k] + paid_to(country, limit[k], @tons)
+  }
+
+  claim every k in 0..width {
+    quotas.sum(quota => Int(quota[k]))
+      == (old quotas).sum(quota => Int(quota[k])) + min(limit[k], @total)
   }
 
   var owed = 0, given = lanes.no_tons
   for country, base in @tons {
+    invariant owed == base_before(@tons, country)
+    invariant every k in 0..width { given[k] == part_paid(owed, @total, limit[k]) }
+    invariant every other in 0..quotas.size, k in 0..width {
+      quotas[other][k]
+        == (old quotas)[other][k]
+          + if other < country { paid_to(other, limit[k], @tons) } else { 0 }
+    }
+
+    invariant every k in 0..width {
+      quotas.sum(quota => Int(quota[k])) == (old quotas).sum(quota => Int(quota[k])) + given[k]
+    }
+
     if base == 0 { continue }
     owed += base
     due = @paid_of(owed, limit)
@@ -66,8 +85,11 @@ pub simd fn Bases.pay(self, limit: TonsRow, edit quotas: [TonsRow]) {
   }
 }
 
-// Returns how much of the first `owed` tons of the bases each limit pays.
 inline fn Bases.paid_of(self, owed: Int, limit: TonsRow) -> TonsRow {
+  proved require 0 <= owed <= @total
+
+  claim every k in 0..width { result[k] == part_paid(owed, @total, limit[k]) }
+
   most_paid = u32(min(owed, units.max_tons))
   var paid: TonsRow = row(k => min(limit[k], most_paid))
 
@@ -83,5 +105,5 @@ inline fn Bases.paid_of(self, owed: Int, limit: TonsRow) -> TonsRow {
 
 // Rounds to the nearest ton. With ten of the largest bases, the product wouldn't fit in an Int.
 inline fn in_proportion(tons: Tons, part: Int, total: Int) -> Tons {
-  u32((2 * i128(tons) * part + total) / (2 * i128(total)))
+  u32((i128(tons) * part + total / 2) / total)
 }

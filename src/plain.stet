@@ -3,8 +3,10 @@
 // bit.
 import math { tau }
 import random
+import ./bases { paid_to }
 import ./logbook { Year }
 import ./outcome { Outcome, Prospect, Runaway }
+import ./quotas { due_to }
 import ./treaty { Biology, Fleet, Proposal, RateRule, Rule, Terms, Treaty }
 import ./units { BasisPoints, Hundredths, Percent, Tons, fraction }
 
@@ -224,15 +226,27 @@ fn estimate(rate: RateRule, surveys: [F32]) -> F32 {
 }
 
 pub fn national_quotas(limit: Tons, bases: [Tons], percents: [Percent]) -> List<Tons> {
-  if bases.all(base => base == 0) { return split(limit, percents) }
-  var quotas = pay_bases(limit, bases)
-  rest = u32(limit - quotas.sum())
-  for country, tons in split(rest, percents) { quotas[country] += tons }
-  quotas
+  require bases.size == percents.size
+
+  spec left = max(limit - bases.sum(base => Int(base)), 0)
+  claim result.size == bases.size
+  claim every country in 0..bases.size {
+    result[country]
+      == paid_to(country, limit, bases) + due_to(country, left, percents.map(units.basis_points))
+  }
+
+  total = bases.sum(base => Int(base))
+  if total == 0 { return split(limit, percents) }
+  rest = u32(max(limit - total, 0))
+  (paid, of_rest) = (pay_bases(limit, bases), split(rest, percents))
+  List.filled_by(bases.size, country => paid[country] + of_rest[country])
 }
 
 // A limit that's short of the bases is divided as if they were shares.
 pub fn pay_bases(limit: Tons, bases: [Tons]) -> List<Tons> {
+  claim result.size == bases.size
+  claim every country in 0..bases.size { result[country] == paid_to(country, limit, bases) }
+
   total = bases.sum(base => Int(base))
   if limit >= total { return bases }
   List.filled_by(bases.size, country => {
