@@ -199,7 +199,7 @@ fn shown_chance(tried: Outcome) -> Hundredths {
 
 fn prospects(draft: Treaty, outcomes: [Outcome], country: Size) -> Text {
   has_plan = draft.terms.rebuilding is not none
-  bases = draft.proposals.map(proposal => Int(draft.bases_under(proposal)[country]))
+  bases = draft.proposals.map(proposal => proposal.base_of(draft.countries[country]))
   has_base = bases.any(base => base > 0)
   var figures: List<Text> = ["Share"]
   if has_base { figures.push("Base") }

@@ -128,6 +128,10 @@ pub data Proposal is Json {
   base_tons: Map<Text, EnteredTons> = Map(),  // what a country gets before the rest is shared
 }
 
+pub fn Proposal.base_of(self, country: Country) -> EnteredTons {
+  @base_tons.get(country.name) else 0
+}
+
 pub data Treaty is Json {
   terms: Terms,
   stock: Biology,
@@ -157,7 +161,7 @@ pub fn Treaty.shares_under(self, proposal: Proposal) -> List<Percent> {
 
 // Returns each country's base under a proposal, in the order of `countries`.
 pub fn Treaty.bases_under(self, proposal: Proposal) -> List<Tons> {
-  @countries.map(country => Tons(proposal.base_tons.get(country.name) else 0))
+  @countries.map(country => Tons(proposal.base_of(country)))
 }
 
 fn is_name(text: Str) -> Bool {
@@ -187,5 +191,5 @@ fn Proposal.shares_among(self, countries: [Country]) -> Bool {
 }
 
 fn Proposal.has_bases_among(self, countries: [Country]) -> Bool {
-  @base_tons.all((name, _) => countries.any(country => country.name == name))
+  countries.count(country => @base_tons.has(country.name)) == @base_tons.size
 }
