@@ -105,6 +105,28 @@ counts as better. An agreed chance of c% needs as many futures as an agreed risk
 change the risk: run the treaty again before agreeing on a new one. With a floor of 0, no fall before the deadline counts
 as a collapse, however deep.
 
+## Base tons
+A small country may need a steady catch more than a larger share. So any proposal can offer fixed tons, by country name.
+
+    "base_tons": { "Skerry Isles": 20000 }
+
+Each year, a country's quota is its base plus its share of the rest of the limit. With this base, a limit of 120,000 and
+shares of 45%, 37.5% and 17.5%, the quotas are 45,000, 37,500 and 37,500. The whole quota is split among the country's
+fleets, and is what `--follow` shows.
+
+A country that any proposal gives a base above 0 has a "Base" column. Here "Island base" is the herring's "Sliding scale"
+with the base above.
+
+    Skerry Isles (a lean year is under 34,000 tons)
+    Proposal        Share    Base  Average catch    Poor    Good  Lean years
+    Sliding scale  17.50%       0         46,578  35,534  58,064       12.96
+    Island deal    20.00%       0         53,561  40,885  66,769       10.55
+    Island base    17.50%  20,000         63,801  52,811  75,257        4.02
+
+A base never raises the limit, so it isn't a guaranteed catch. **A limit that's less than the bases together is divided in
+proportion to them,** and a country with no base gets nothing that year. With bases of 30,000 and 10,000, a limit of 20,000
+gives 15,000 and 5,000, and a closed fishery stays closed. "Base" still shows the tons as entered.
+
 ## Speed
 Each SIMD lane follows one future, 64 at a time on every core. These times are for four cores with AVX-512.
 
@@ -114,9 +136,11 @@ Each SIMD lane follows one future, 64 at a time on every core. These times are f
 | The same with ten million futures | 4 s | 5 MB |
 | [examples/summit.json](examples/summit.json): 500,000 futures, 50 years, 12 fleets, 24 proposals | 2.5 s, or 3.7 s with AVX2 | 6 MB |
 
-The depleted herring's plan adds about 2%. No shortcut changes a figure. Catches are only added up in a year when some age
-runs short, and only the catches near each percentile are kept. If bad luck leaves a percentile out of those, its
-proposal is run again.
+The depleted herring's plan adds about 2%. One base in every proposal adds about 10% to the herring's time, and three
+that no limit covers nearly double it.
+
+No shortcut changes a figure. Catches are only added up in a year when some age runs short, and only the catches near each
+percentile are kept. If bad luck leaves a percentile out of those, its proposal is run again.
 
 ## The treaty file
 Start from [examples/herring.json](examples/herring.json), whose stock is made up. A *range* is
@@ -148,6 +172,7 @@ whole numbers up to a billion, and percents have up to two decimals. Defaults ar
 | | `ages`, `other_ages_percent` [0] | The range of ages that it prefers, and how readily it catches the rest |
 | `proposals` | `name`, `rule` | |
 | | `share_percents` [the countries' own] | New shares, by country name |
+| | `base_tons` [0 for each] | Tons that come before the shares, for any of the countries, by name |
 
 A rule is `{ "kind": "fixed", "tons": … }`, or `{ "kind": "rate", "percent": … }`, which takes that much of
 the estimated spawning stock. A rate can also have these.
@@ -166,9 +191,12 @@ a Latin and a Cyrillic "a", make different names, so two that read the same can 
 
 ## What's proved, and what's tested
 **Proved,** for every input and in every lane:
-- **Quotas.** A limit of any size is split into whole-ton national quotas that add up to it exactly. Each is less
-  than a ton from the exact share, and is the one that the plain run gives for that limit. The same goes for
-  a country's quota and its fleets'.
+- **Quotas.** A limit of any size is split into whole-ton national quotas that add up to it exactly, whatever the
+  bases. Each is the one that the plain run gives for that limit, and with no bases is less than a ton from the exact
+  share. The same goes for a country's quota and its fleets'.
+  - If the limit covers the bases, each quota is at least its base, and less than a ton from that plus the exact share
+    of the rest.
+  - If it doesn't, each is at most its base, and less than a ton from its part of the limit in proportion to the bases.
 - **Catches.** No fleet lands more than its quota. In every recorded year, the quotas are that split of the
   year's limit, and a country's catch is what its fleets landed, which is no more than its quota.
 - **Fishing.** With or without its shortcuts, a season lands and leaves exactly what
@@ -208,9 +236,9 @@ a Latin and a Cyrillic "a", make different names, so two that read the same can 
 - The lanes' stocks, surveys, limits and catches match the plain run's to the last bit, on the example and on
   generated treaties. Every proposal meets the same futures. Of the plain run, which `--plain` and `--follow`
   use, only the split into quotas is proved.
-- That `--plain` gives the same briefing with a plan, and that a plan changes no survey, limit, quota or catch.
+- That `--plain` gives the same briefing with a plan or base tons, and that a plan changes no survey, limit, quota or catch.
 - What joins the proved steps: that each year's limit comes from the proposal's own rule and that year's survey,
-  that shares and preferred ages go to the right countries and fleets, that a year's recorded ending is that of the
+  that bases, shares and preferred ages go to the right countries and fleets, that a year's recorded ending is that of the
   stock that was fished, and that each job's tally reaches its own proposal just once, across the threads and
   after a retry.
 - Two small helpers that the claims share with the code: a share's percent in basis points, and the estimate from
@@ -222,7 +250,7 @@ a Latin and a Cyrillic "a", make different names, so two that read the same can 
 - That a refusal states its field's own range.
 
 **Checked on every run:**
-- The treaty's ranges, that its shares add up to 100, that a plan fits its terms, and that each tally ends with the right
-  number of futures.
+- The treaty's ranges, that its shares add up to 100, that a plan fits its terms, that only its countries have bases, and
+  that each tally ends with the right number of futures.
 - That the stock is within 10²⁴ tons, each year. It isn't proved that it stays so. A year that fails this check
   isn't recorded, and what's proved of the recorded years rests on that.
