@@ -190,67 +190,68 @@ a Latin and a Cyrillic "a", make different names, so two that read the same can 
 [NOTES.md](NOTES.md) has the model's finer points.
 
 ## What's proved, and what's tested
-**Proved,** for every input and in every lane:
-- **Quotas.** A limit of any size is split into whole-ton national quotas that add up to it exactly, whatever the
-  bases. Each is the one that the plain run gives for that limit, and with no bases is less than a ton from the exact
-  share. The same goes for a country's quota and its fleets'.
+The proofs cover the steps below, for every input. Much of what joins those steps is only tested, and so is a briefing as a
+whole. `--plain` and `--follow` use a second simulation, the *plain run*, of which only the split into quotas is proved.
+
+**Proved:**
+- **Quotas.** Each year's limit is split into whole-ton national quotas that add up to it exactly, whatever the bases.
+  They're the ones that the plain run gives for that limit.
+  - With no bases, each is less than a ton from its exact share. A country's quota is split among its fleets in that way too.
   - If the limit covers the bases, each quota is at least its base, and less than a ton from that plus the exact share
     of the rest.
   - If it doesn't, each is at most its base, and less than a ton from its part of the limit in proportion to the bases.
-- **Catches.** No fleet lands more than its quota. In every recorded year, the quotas are that split of the
-  year's limit, and a country's catch is what its fleets landed, which is no more than its quota.
-- **Fishing.** With or without its shortcuts, a season lands and leaves exactly what
-  [a model with none](src/season_model.stet) does. It never leaves less than no fish of any age.
-  - In every recorded year, no fleet takes more of an age than the fleets before it have left.
-  - While each age has 0 to ten billion tons, what the fleets land together has left the sea. Rounding may account
+- **Catches.** No fleet or country lands more than its quota. A country's catch is what its fleets landed.
+- **Fishing.** No fleet takes more fish of an age than the fleets before it have left.
+  - The shortcuts for speed change nothing: a season lands and leaves exactly what [a model with none](src/season_model.stet) does.
+  - What the fleets land together has left the sea, as long as no age has over ten billion tons. Rounding may account
     for 0.001% of the landings, and for each fleet, a kilogram and a 16-millionth of the sea.
-- **Limits.** A fixed rule gives its tons. A rate's estimate is the average of its latest surveys, and its limit
-  is the sliding percent of that, held within the largest change and then capped.
-  - It gives nothing while its estimate is under its closing level.
+- **Limits.** A fixed rule gives its tons. A rate's estimate is the average of its latest surveys. Its limit is the sliding
+  percent of that, held within `max_change_percent` and then capped. An estimate is *healthy* if it reaches `full_above_tons`.
+  - The limit is 0 while the estimate is under `closed_below_tons`.
   - Between two healthy years, a limit that wasn't 0 never moves a whole ton more than `max_change_percent`.
   - Before it's held or capped, it's no more than its percent of an estimate of up to 10³⁰ tons, and is that
     much (or a billion) if the estimate is healthy. Both are to within two tons and a millionth.
-- **Collapses.** Each block of futures adds to its tally just those that ended some recorded year below that
-  year's level, which is a plan's floor before its deadline. No recorded year ends on a NaN, which would pass for safe.
-  Merging tallies adds their counts, and an outcome has its tally's count. Jobs are handed out with no gap or overlap.
-- **Rebuilding.** For each recorded year, a block adds to its tally just the futures that ended it at or above the target.
-  Merging adds those counts too, and an outcome's number rebuilt is the count for the deadline year. "At least" and
-  "First year" are exactly as defined above. "At least" is never above "Rebuilt", and never falls when more of the same
-  number of futures are rebuilt.
+- **Collapses.** Each batch of up to 64 futures counts just those that ended some year below that year's level, which is a
+  plan's floor before its deadline. Adding two counts together loses none.
+- **Rebuilding.** For each year, a batch counts just the futures that ended it at or above the target, and adding loses none
+  of those either. The number rebuilt is the count for the deadline year. "At least" and "First year" are exactly as defined
+  above. "At least" is never above "Rebuilt", and never falls when more of the same number of futures are rebuilt.
 - **Luck.** "Could be" is exactly the figure defined above. It's never below the collapse risk shown, and never falls
   when more of the same number of futures collapse. The fewest futures are as given above.
 - **Standings.** A proposal is judged acceptable just when "Could be" is at most the agreed risk and, with a plan, "At least"
   reaches the agreed chance. It's too risky just when its collapse risk is over the agreed one, and otherwise too slow
-  just when its share rebuilt is under the agreed chance.
-- **The recommendation.** Going by the outcomes of the run, the name that the briefing gives under its heading is
-  never that of a proposal whose risk or "Could be" is over the agreed risk, whose "Rebuilt" or "At least" is under the
-  agreed chance, or that another improves on. One is named if any is acceptable, and otherwise the briefing gives the
-  right reason. It's printed as it was written. "Improves on" means that no country's average catch, early catch or lean
-  years is worse, nor the risk or the number rebuilt, and one of them is better. Rounding a risk or a share rebuilt never
-  moves it across the agreed one.
-- **Lost output.** If writing a briefing, a logbook or the help fails, the exit code is 3.
+  just when its share rebuilt is under the agreed chance. Rounding either figure never moves it across the agreed one.
+- **Improvements.** One proposal improves on another just when none of these is worse and one is better: each country's
+  average catch, early catch and lean years, the number of collapses and the number rebuilt.
+- **The recommendation.** Going by the run's figures, the proposal that a printed briefing recommends is acceptable, so it's
+  never too risky or too slow, and no other improves on it. One is named if any is acceptable, and otherwise the briefing
+  gives the right reason.
+- **Lost output.** If writing a briefing, the years for `--follow` or the help fails, the exit code is 3.
 
-**Enforced by the compiler:** a catch rule's only inputs are its own terms and the surveys.
+**Enforced by the compiler,** except in the plain run: a catch rule's only inputs are its own terms and the surveys. That a
+survey has the agreed noise and bias, and so doesn't give away the true stock, is only tested.
 
 **Only tested:**
-- The lanes' stocks, surveys, limits and catches match the plain run's to the last bit, on the example and on
-  generated treaties. Every proposal meets the same futures. Of the plain run, which `--plain` and `--follow`
-  use, only the split into quotas is proved.
-- That `--plain` gives the same briefing with a plan or base tons, and that a plan changes no survey, limit, quota or catch.
-- What joins the proved steps: that each year's limit comes from the proposal's own rule and that year's survey,
-  that bases, shares and preferred ages go to the right countries and fleets, that a year's recorded ending is that of the
-  stock that was fished, and that each job's tally reaches its own proposal just once, across the threads and
-  after a retry.
-- Two small helpers that the claims share with the code: a share's percent in basis points, and the estimate from
-  which a rate counts the stock as healthy.
-- That a stock that runs away stops the whole run, and that no other does.
-- The biology, the random draws, the average and early catches, lean years and percentiles, the choice of the fairest
-  proposal, and the briefing's tables, including that each row shows its own figures and standing.
+- That a valid treaty is read as it's written and gets an answer, with no crash. That a refusal states its field's own range.
+- What joins the proved steps:
+  - Every proposal meets the same futures. Each is followed for all the treaty's years, and counted just once for each
+    proposal, on any number of cores and when a proposal is run again.
+  - Each year's limit comes from the proposal's own rule and that year's survey.
+  - The bases, shares, preferred ages, `catchable_percent` and `full_above_tons` that are used are those in the file, and go to
+    the right countries and fleets.
+  - Collapses and rebuilding go by the stock that was fished, as a share of its unfished spawning stock.
+- That the recommended proposal is the fairest, and the percent in "Each country gets at least…". In a near tie, the one
+  that's listed first can win though it's slightly less fair ([REVIEWS.md](REVIEWS.md)).
+- That stocks, surveys, limits and catches match the plain run's to the last bit, and that `--plain` gives the same briefing,
+  with or without a plan or base tons.
+- That a plan changes no survey, limit, quota or catch.
+- That a stock that grows past 10²⁴ tons stops the whole run, and that no other does.
+- The biology, the random draws, the average and early catches, lean years and percentiles, and the briefing's tables,
+  including that each row shows its own figures and standing.
 - That a lucky pass is as rare as is said above, taking the futures to be independent.
-- That a refusal states its field's own range.
 
 **Checked on every run:**
 - The treaty's ranges, that its shares add up to 100, that a plan fits its terms, that only its countries have bases, and
-  that each tally ends with the right number of futures.
-- That the stock is within 10²⁴ tons, each year. It isn't proved that it stays so. A year that fails this check
-  isn't recorded, and what's proved of the recorded years rests on that.
+  that each proposal's figures come from the right number of futures.
+- That the stock ends each year within 10²⁴ tons, so that one that has overflowed can't pass for safe. It isn't proved that
+  it stays so. The proofs above are about the years that pass this check.
