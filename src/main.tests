@@ -3,7 +3,7 @@ import json
 import server/scenarios { CommandResult, run_command, write_file }
 import ./futures
 import ./samples
-import ./treaty { Plan, Proposal, Range, RateRule, Terms }
+import ./treaty { Fleet, Plan, Proposal, Range, RateRule, Terms }
 import ./units
 
 const pond: [u8] = embed "../test/pond.json"
@@ -16,6 +16,7 @@ const bases_followed: [u8] = embed "../test/bases_followed.out"
 const bases_rates: [u8] = embed "../test/bases_rates.out"
 const bases_plan: [u8] = embed "../test/bases_plan.out"
 const bases_zero: [u8] = embed "../test/bases_zero.out"
+const halves_briefing: [u8] = embed "../test/halves.out"
 
 fn with_tool(scene: fn()) {
   scenarios.run(main, autostart: false, files: [("pond.json", pond.utf8_lossy())], scene)
@@ -453,5 +454,82 @@ test "a base that's out of range, or for no country, makes the treaty invalid" w
     ended = run_command("bases.json")
     expect ended.exit_code == 1 and ended.stdout == ""
     expect ended.stderr.contains("base_tons") and ended.stderr.contains(reason)
+  })
+}
+
+// Gives each country just one fleet, which prefers one age.
+fn all_prefer(
+  take draft: Treaty,
+  age: treaty.Age,
+  other_ages_percent: units.Percent = 0,
+) -> Treaty {
+  for edit country in draft.countries {
+    country.fleets = [
+      Fleet { name: "boats", ages: Range { low: age, high: age }, other_ages_percent },
+    ]
+  }
+
+  draft
+}
+
+fn in_halves(take draft: Treaty, country: Size) -> Treaty {
+  half = Fleet { ..draft.countries[country].fleets[0], share_percent: 50 }
+  draft.countries[country].fleets = [half, half]
+  draft
+}
+
+test "a fleet that's entered as two halves doesn't change a risk" with scenarios {
+  var draft = all_prefer(samples.herring(), 12, other_ages_percent: 5)
+  draft.proposals = [draft.proposals[2]]
+  with_tool(() => {
+    expect briefing_on(each(draft, in_halves(draft, 0))).contains("One quarter         13.15%")
+  })
+}
+
+test "scarce fish are landed in proportion to the quotas" with scenarios {
+  with_tool(() => {
+    first_year = briefing_on(all_prefer(samples.herring(), 11), "--follow 1").lines()[2]
+    expect first_year.words().list()[4..10].join(" ") == "171000 48480 142500 40400 66500 18853"
+  })
+}
+
+// It's a thousandth of the herring's size, so that odd tons show.
+fn small_herring(years: treaty.Years, futures: treaty.FutureCount, seed: Int) -> Treaty {
+  var draft = fjord()
+  draft.terms = Terms { ..draft.terms, years, futures, seed }
+  draft.stock.name = "Northern Shelf herring"
+  draft
+}
+
+fn sliding(name: Text, closed_below_tons: Int, full_above_tons: Int) -> Proposal {
+  rate(name, RateRule { percent: 20, closed_below_tons, full_above_tons })
+}
+
+test "two halves land what the whole fleet does, but for rounding each down" with scenarios {
+  var whole = all_prefer(small_herring(years: 4, futures: 1, seed: 1), 11)
+  whole.proposals = [fixed("Status quo", 380)]
+  (draft, tons) = each((whole, 34), (in_halves(whole, 1), 33))
+  with_tool(() => {
+    expect briefing_on(draft, "--follow 1") == """
+      Status quo, in future 1
+      Year  Spawners  Survey  Limit  Norland quota  caught  Vestmark quota  caught  Skerry Isles quota  caught  Stock left
+         1      1811    2743    380            171      40             143      {tons}                  66      15       46.7%
+         2      1737    1946    380            171      40             143      {tons}                  66      15       45.1%
+         3      1678    1594    380            171      40             143      {tons}                  66      15       46.5%
+         4      1730    1646    380            171      40             143      {tons}                  66      15       49.8%
+
+      """
+  })
+}
+
+test "fleets that all run short of their fish get a briefing, in lanes or not" with scenarios {
+  var draft = in_halves(all_prefer(small_herring(years: 25, futures: 200, seed: 13), 12, 5), 0)
+  draft.proposals = [
+    fixed("Status quo", 380),
+    draft.proposals[2],
+    Proposal { ..draft.proposals[6], rule: sliding("Island deal", 500, 1400).rule },
+  ]
+  with_tool(() => {
+    expect briefing_on(draft, each("", "--plain")) == halves_briefing.utf8_lossy()
   })
 }
