@@ -1,4 +1,5 @@
 import sim
+import ./plain
 import ./samples
 import ./treaty { CatchablePercent, Range }
 import ./units { Percent, Tons }
@@ -20,6 +21,10 @@ fn Fishery.fish_for(edit self, quotas: [Tons], edit sea: [Row]) -> (Landings, Li
 }
 
 fn season(tons_by_age: [Tons; 3], trips: [Trip], catchable: CatchablePercent = 75) -> Aftermath {
+  season_in(tons_by_age.map(tons => F32(tons)), trips, catchable)
+}
+
+fn season_in(tons_by_age: [F32], trips: [Trip], catchable: CatchablePercent) -> Aftermath {
   biology = Biology {
     ..samples.herring().stock,
     oldest_age: 3,
@@ -34,7 +39,7 @@ fn season(tons_by_age: [Tons; 3], trips: [Trip], catchable: CatchablePercent = 7
   })
 
   var fishery = Fishery(biology, fleets)
-  var sea: List<Row> = tons_by_age.map(tons => [F32(tons); width])
+  var sea: List<Row> = tons_by_age.map(tons => [tons; width])
   (_, landings) = fishery.fish_for(trips.map(trip => trip.quota), edit sea)
   Aftermath { landed: landings.map(tons => Int(tons)), left: sea.map(tons => tons[0]) }
 }
@@ -91,6 +96,82 @@ fn expect_honest_season(sea: [Tons; 3], trips: [Trip], catchable: CatchablePerce
   expect F64(landed.sum()) + left[0] + left[1] + left[2] <= F64(before) * (1.0 + rounding)
   for age, tons in sea {
     expect F32(tons) * (1.0 - rounding - units.fraction(catchable)) <= left[age] <= F32(tons)
+  }
+}
+
+// Each age has anything from no fish, or the least that a float holds, to the most that's allowed.
+fn any_sea() -> List<F32> {
+  List.filled_by(3, _ => {
+    most = sim.one_of([F32(1000), 0.0, 1e-42, 1e-19, 1e-6, 1.0, 1e6, 1e9, stock.max_age_tons])
+    most * (F32(1 + Sim.below(100)) / 100.0)
+  })
+}
+
+fn any_trips() -> List<Trip> {
+  List.filled_by(1 + Sim.below(4), _ => {
+    fleet = samples.any_fleet(100, oldest_age: 3)
+    Trip {
+      quota: u32(Sim.below(sim.one_of([3000, 2, 3_000_000, units.max_tons]) + 1)),
+      from: fleet.ages.low,
+      to: fleet.ages.high,
+      others: fleet.other_ages_percent,
+    }
+  })
+}
+
+// The tons that a fleet wants of each age, which add up to its quota if it can catch anything.
+fn Trip.wants(self, sea: [F32]) -> List<F64> {
+  liked = List.filled_by(3, age => {
+    F64(sea[age]) * if @from <= age + 1 <= @to { 1.0 } else { F64(@others.units) / 10_000.0 }
+  })
+
+  liked.map(tons => if tons > 0.0 { F64(@quota) * tons / liked.sum() } else { 0.0 })
+}
+
+// This allows for the fleets' aim, and for a thousand roundings of a 32-bit float.
+fn slack(tons: F64) -> F64 { tons * 1e-4 + 1e-40 }
+
+test "each age is divided in proportion to what the fleets want of it" (
+  catchable: CatchablePercent,
+) {
+  for _ in 0..20 {
+    (sea, trips) = (any_sea(), any_trips())
+    Aftermath { landed, left } = season_in(sea, trips, catchable)
+    wants = trips.map(trip => trip.wants(sea))
+    var due = List.filled(trips.size, 0.0)
+    for age, tons in sea {
+      wanted = wants.sum(by_age => by_age[age])
+      taken = min(wanted, F64(tons) * F64(catchable.units) / 10_000.0)
+      expect (F64(tons) - taken - left[age]).abs() <= slack(tons)
+      if wanted == 0.0 { continue }
+      for fleet, by_age in wants { due[fleet] += taken * by_age[age] / wanted }
+    }
+
+    for fleet, tons in due {
+      expect tons - slack(tons) - 1.0 <= F64(landed[fleet]) <= tons + slack(tons)
+    }
+  }
+}
+
+test "entering a fleet as several changes no catch or stock, but for rounding" (
+  catchable: CatchablePercent,
+) {
+  for _ in 0..20 {
+    (sea, trips) = (any_sea(), any_trips())
+    last = trips.size - 1
+    quotas = plain.split(trips[last].quota, samples.any_shares(2 + Sim.below(9)))
+    parts = quotas.map(quota => Trip { ..trips[last], quota })
+    whole = season_in(sea, trips, catchable)
+    split = season_in(sea, trips[..last] + parts, catchable)
+    for age, tons in sea {
+      expect F64(split.left[age] - whole.left[age]).abs() <= slack(tons)
+    }
+
+    // Each part's landing is rounded down by itself.
+    for fleet, tons in whole.landed {
+      landings = if fleet < last { split.landed[fleet..fleet + 1] } else { split.landed[last..] }
+      expect F64(landings.sum() - tons).abs() <= F64(landings.size) + slack(F64(tons))
+    }
   }
 }
 

@@ -83,6 +83,20 @@ pub spec fn Season.is_in_range(self) -> Bool {
     and every tons in @sea { stock.is_in_range(tons) }
 }
 
+// A fleet with a gram or more to catch wants its whole quota, however much more that is than there
+// is. So several that share a quota and prefer the same ages want what one would.
+pub proof fn wants_its_whole_quota(s: Season, fleet: Int) {
+  spec available = s.available(fleet, s.sea.size)
+
+  require s.is_in_range(), available >= 1e-6
+
+  spec quota = F64(s.quota(fleet))
+  claim quota <= F64(s.effort(fleet)) * F64(available) <= quota * 1.00003
+
+  available_is_in_range(s, fleet, s.sea.size)
+  unfold s.effort(fleet)
+}
+
 // No fleet catches fish that aren't there. What it takes of an age is no more than the fleets
 // before it have left, and it's gone when the next one comes.
 pub proof fn takes_only_what_is_there(s: Season, fleet: Int, age: Int) {
