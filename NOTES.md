@@ -22,6 +22,7 @@
    futures collapse.
 10. A plan only judges. It changes no survey, limit, quota or catch, so `--follow` prints the same with
     or without it.
+11. Entering a fleet as several with the same preferences changes no catch or stock, but for rounding.
 
 ## Other rules
 - A collapse counts even if the stock recovers. With a plan, the level is its floor before the deadline
@@ -60,10 +61,13 @@
 - A year goes: survey and spawning, limit, fishing, and then growth and natural death. The young join
   the next year, at age 1.
 - The stock starts with the mix of ages of an unfished one. Fish stop growing at the oldest age.
-- Fleets that together want too much of an age are cut back in proportion. What a fleet can't catch
-  isn't made up from other ages, passed to another fleet or carried to the next year.
-- Catches are rounded down to whole tons. A fleet may kill 0.002% more than its quota, and doesn't
-  land that.
+- A fleet wants its whole quota, even if that's more than there is. It spreads that over the ages in
+  proportion to each age's tons times how readily it catches it. Where the fleets together want more
+  than the catchable share of an age, that share is divided in proportion to what each wants of it.
+- What a fleet can't catch isn't made up from other ages, passed to another fleet or carried to the next
+  year. One with nothing to catch lands nothing, and a stock that's fished to nothing gets a briefing.
+- Each fleet's catch is rounded down to whole tons, so a country that's short of fish can land up to a
+  ton less for each fleet that it lists. A fleet may kill 0.002% more than its quota, and doesn't land that.
 - `max_change_percent` holds only if this year's and last year's estimates both reach
   `full_above_tons`, and last year's limit wasn't 0. The step is rounded up to a whole ton.
 - A steepness of 0.2 is accepted unless the stock runs away in some future, so more futures or another

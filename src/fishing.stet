@@ -2,7 +2,7 @@
 part proofs/free_hauls, proofs/hauls
 
 import ./gears { Band, Gear, Net, fleets_before }
-import ./lanes { Row, TonsRow, at_most, row, width }
+import ./lanes { Row, TonsRow, at_least, at_most, row, width }
 import ./season_model { Seasons }
 import ./stock { all_in_range }
 import ./treaty { Age, Biology, Fleet }
@@ -12,6 +12,11 @@ import ./units
 // floats' own rounding can't leave them a ton short. The excess leaves the sea and isn't landed.
 // With 100 ages, there are 204 roundings of up to 2^-24 each, or 0.000012 in all.
 const aim = 1.00002
+
+// A fleet with less than this to catch makes the effort that it would for this much, which keeps
+// the floats in range. It still wants far more than is catchable, and there's no ton for it to
+// land.
+const gram = 1e-6
 
 // At least 1% of each age can't be caught, and the roundings of this many fleets can't use that up.
 // More fleets are allowed, but their catches are always counted.
@@ -27,7 +32,7 @@ pub type Fishery {
   catchable_share: F32,
 
   // The rest is scratch space, which each season overwrites.
-  efforts: List<Row>,               // the share of an age that each net tries to catch
+  efforts: List<Row>,               // the share of an age that each net wants
   total_effort: Row = lanes.zeros,  // of the main nets
   caught: List<Row>,                // for each fleet
   landings: Landings = :counted,
@@ -118,7 +123,8 @@ pub spec fn Fishery.seasons(self, sea: [Row], quotas: [TonsRow]) -> Seasons {
   Seasons { sea, fleets: @fleets, quotas, catchable: @catchable_share }
 }
 
-// Works out the share of its preferred fish that each fleet has to catch to fill its quota.
+// Works out the share of its preferred fish that each fleet has to catch to fill its quota. That's
+// over 1 if it wants more than there is.
 simd fn Fishery.set_efforts(edit self, sea: [Row], quotas: [TonsRow]) {
   spec model = old @seasons(sea, quotas)
   proved require quotas.size == @fleets.size, all_in_range(sea)
@@ -130,7 +136,7 @@ simd fn Fishery.set_efforts(edit self, sea: [Row], quotas: [TonsRow]) {
   for fleet, gear in @fleets {
     available = gear.available(sea)
     quota = quotas[fleet]
-    effort = row(k => at_most(F32(i32(quota[k])) * aim / available[k], 1.0))
+    effort = row(k => F32(i32(quota[k])) * aim / at_least(available[k], gram))
     prove every k in 0..width { identical(effort[k], model.lane(k).effort(fleet)) } by {
       season_model.available_in_lane(model, k, fleet, sea.size)
     }
@@ -174,7 +180,7 @@ inline fn Fishery.has_plenty(self, model: ProofOnly<Seasons>) -> Bool {
   true
 }
 
-// Returns the share of each of a band's ages that the fleets together try to catch.
+// Returns the share of each of a band's ages that the fleets together want.
 inline fn demand_on(band: Band, efforts: [Row]) -> Row {
   claim every k in 0..width {
     identical(result[k], summed(efforts, band.nets, band.nets.size, k))

@@ -175,7 +175,7 @@ test "entering a fleet as several changes no catch or stock, but for rounding" (
   }
 }
 
-// Fishes the same sea twice, the second time beside an empty lane, which forces a count.
+// Fishes the same sea twice, the second time beside an empty lane, where any quota forces a count.
 fn expect_count_agrees(tons_by_age: [F32], fleets: [Fleet], quotas: [Tons]) -> Landings {
   biology = Biology { ..samples.herring().stock, oldest_age: tons_by_age.size }
   var fishery = Fishery(biology, fleets)
@@ -183,7 +183,8 @@ fn expect_count_agrees(tons_by_age: [F32], fleets: [Fleet], quotas: [Tons]) -> L
   var patchy = sea.map(tons => row(k => if k == width - 1 { F32(0) } else { tons[k] }))
 
   (landings, landed) = fishery.fish_for(quotas, edit sea)
-  expect fishery.fish_for(quotas, edit patchy) == (:counted, landed)
+  forced: Landings = if quotas.any(tons => tons > 0) { :counted } else { landings }
+  expect fishery.fish_for(quotas, edit patchy) == (forced, landed)
   expect patchy.map(tons => tons[0]) == sea.map(tons => tons[0])
   landings
 }

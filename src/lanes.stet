@@ -65,6 +65,11 @@ pub inline fn at_most(value: F32, most: F32) -> F32 {
   if value < most { value } else { most }
 }
 
+// It gives `least` if `value` is NaN.
+pub inline fn at_least(value: F32, least: F32) -> F32 {
+  if value > least { value } else { least }
+}
+
 // Rounds down.
 pub inline fn whole_tons(tons: Row) -> TonsRow {
   row(k => u32(tons[k].to_int_clamped(0, units.max_tons)))

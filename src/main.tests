@@ -83,9 +83,9 @@ test "an uncertain proposal is marked, and a safer one is recommended" with scen
 
       Norland (a lean year is under 80,000 tons)
       Proposal     Share  Average catch    Poor    Good  Lean years
-      Modest      45.00%         76,375  76,500  76,500       40.00
-      Close call  45.00%         84,066  84,600  84,600        0.30  UNCERTAIN
-      Bold        45.00%         88,888  90,000  90,000        0.57  TOO RISKY
+      Modest      45.00%         76,374  76,500  76,500       40.00
+      Close call  45.00%         84,061  84,600  84,600        0.30  UNCERTAIN
+      Bold        45.00%         88,877  90,000  90,000        0.57  TOO RISKY
 
       """)
   })
@@ -519,6 +519,17 @@ test "two halves land what the whole fleet does, but for rounding each down" wit
          4      1730    1646    380            171      40             143      {tons}                  66      15       49.8%
 
       """
+  })
+}
+
+test "a stock that's fished to nothing still gets a briefing, in lanes or not" with scenarios {
+  var draft = small_herring(years: 300, futures: 3, seed: 1)
+  draft.proposals = [fixed("Everything", units.max_tons)]
+  with_tool(() => {
+    expect briefing_on(draft, "--follow 1").lines()[301].words().list().join(" ")
+      == "300 0 0 1000000000 450000000 0 375000000 0 175000000 0 0.0%"
+    expect briefing_on(draft).contains("Everything        100.00%   100.00%  TOO RISKY")
+    expect briefing_on(draft) == briefing_on(draft, "--plain")
   })
 }
 

@@ -303,11 +303,11 @@ fn fish(draft: Treaty, quotas: [Tons], edit sea: [F32]) -> List<Tons> {
   catches
 }
 
+// Less than a gram to catch counts as a gram.
 fn needed_effort(fleet: Fleet, fleet_quota: Tons, sea: [F32]) -> F32 {
   var available: F32 = 0.0
   for i, tons in sea { available += tons * liking(fleet, i + 1) }
-  wanted = F32(fleet_quota) * 1.00002
-  if wanted < available { wanted / available } else { 1.0 }
+  F32(fleet_quota) * 1.00002 / max(available, 1e-6)
 }
 
 fn liking(fleet: Fleet, age: Int) -> F32 {

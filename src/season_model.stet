@@ -30,10 +30,10 @@ pub spec fn Season.available(self, fleet: Int, ages: Int) -> F32 {
 pub spec fn Season.effort(self, fleet: Int) -> F32 {
   opaque
 
-  lesser(F32(@quota(fleet)) * 1.00002 / @available(fleet, @sea.size), 1.0)
+  F32(@quota(fleet)) * 1.00002 / greater(@available(fleet, @sea.size), 1e-6)
 }
 
-// The share of an age that the first `fleets` fleets try to catch.
+// The share of an age that the first `fleets` fleets want.
 pub spec fn Season.demand(self, age: Int, fleets: Int) -> F32 {
   if fleets <= 0 { return 0.0 }
   @demand(age, fleets - 1) + @wanted_share(fleets - 1, age)
@@ -75,6 +75,10 @@ pub spec fn Season.landed(self, fleet: Int) -> Int {
 
 pub spec fn lesser(a: F32, b: F32) -> F32 {
   if a < b { a } else { b }
+}
+
+spec fn greater(a: F32, b: F32) -> F32 {
+  if a > b { a } else { b }
 }
 
 pub spec fn Season.is_in_range(self) -> Bool {

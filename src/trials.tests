@@ -113,7 +113,7 @@ fn booming(seed: Int) -> Treaty {
 }
 
 test "a stock that runs away is refused from the same year on, in lanes or not" {
-  (first_spawning_age, seed, fatal_year) = each((1, 495, 43), (2, 8071, 25))
+  (first_spawning_age, seed, fatal_year) = each((1, 169, 36), (2, 8071, 25))
   var draft = booming(seed)
   draft.stock.first_spawning_age = first_spawning_age
   draft.terms.years = fatal_year - 1

@@ -30,7 +30,7 @@ sed -e 's/"futures": 171/"futures": 10000000/' -e 's/risk_percent": 5/risk_perce
 sed -e 's/171 futures/10,000,000 futures/' -e 's/at most 5%/at most 0.01%/' -e 's/ 5.00%/ 0.01%/' \
   "$(dirname "$0")/pond.out" | diff - many
 
-# A large negotiation's briefing has the figures that the program gave before it was tuned.
+# A large negotiation's briefing is the saved one, since `--plain` would take many minutes.
 summit="$(dirname "$0")/../examples/summit.json"
 "$PROGRAM" "$summit" > summit
 diff "$(dirname "$0")/summit.out" summit

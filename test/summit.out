@@ -34,9 +34,9 @@ Rate 25             2.35%     2.41%  acceptable  Rate 19
 Norland (a lean year is under 55,000 tons)
 Proposal     Share  Average catch    Poor     Good  Lean years
 Fixed 140k  30.00%         41,994  42,000   42,000       50.00
-Fixed 190k  30.00%         56,289  57,000   57,000        0.74  TOO RISKY
-Fixed 250k  30.00%         64,222  30,594   75,000        7.48  TOO RISKY
-Fixed 380k  30.00%         38,589  17,684   77,915       32.78  TOO RISKY
+Fixed 190k  30.00%         56,290  57,000   57,000        0.74  TOO RISKY
+Fixed 250k  30.00%         64,236  30,640   75,000        7.49  TOO RISKY
+Fixed 380k  30.00%         38,656  17,766   77,984       32.70  TOO RISKY
 Rate 8      30.00%         54,529  44,864   64,844       29.02
 Rate 9      30.00%         58,349  47,791   69,588       24.44
 Rate 10     28.00%         57,473  46,463   69,058       24.96
@@ -62,8 +62,8 @@ Vestmark (a lean year is under 40,000 tons)
 Proposal     Share  Average catch    Poor    Good  Lean years
 Fixed 140k  22.50%         31,495  31,500  31,500       50.00
 Fixed 190k  22.50%         42,206  42,750  42,750        0.74  TOO RISKY
-Fixed 250k  22.50%         48,031  22,560  56,250        7.67  TOO RISKY
-Fixed 380k  22.50%         28,322  12,877  57,441       32.90  TOO RISKY
+Fixed 250k  22.50%         48,020  22,526  56,250        7.69  TOO RISKY
+Fixed 380k  22.50%         28,268  12,860  57,339       32.87  TOO RISKY
 Rate 8      22.50%         40,897  33,648  48,633       27.23
 Rate 9      22.50%         43,762  35,843  52,191       22.44
 Rate 10     22.00%         45,158  36,507  54,260       20.27
@@ -88,9 +88,9 @@ Rate 25     22.50%         59,428  46,489  72,470       13.51
 Skerry Isles (a lean year is under 34,000 tons)
 Proposal     Share  Average catch    Poor    Good  Lean years
 Fixed 140k  17.50%         24,496  24,500  24,500       50.00
-Fixed 190k  17.50%         32,804  33,250  33,250       50.00  TOO RISKY
-Fixed 250k  17.50%         37,049  16,690  43,750        8.34  TOO RISKY
-Fixed 380k  17.50%         20,781   9,617  42,392       35.12  TOO RISKY
+Fixed 190k  17.50%         32,805  33,250  33,250       50.00  TOO RISKY
+Fixed 250k  17.50%         37,059  16,716  43,750        8.34  TOO RISKY
+Fixed 380k  17.50%         20,803   9,607  42,432       34.80  TOO RISKY
 Rate 8      17.50%         31,809  26,170  37,826       32.30
 Rate 9      17.50%         34,037  27,878  40,593       28.19
 Rate 10     20.00%         41,052  33,188  49,327       16.34
@@ -115,9 +115,9 @@ Rate 25     17.50%         46,222  36,158  56,365       15.65
 Eastfirth (a lean year is under 25,000 tons)
 Proposal     Share  Average catch    Poor    Good  Lean years
 Fixed 140k  14.00%         19,597  19,600  19,600       50.00
-Fixed 190k  14.00%         26,273  26,600  26,600        0.71  TOO RISKY
-Fixed 250k  14.00%         30,039  14,496  35,000        7.38  TOO RISKY
-Fixed 380k  14.00%         18,365   8,575  36,838       32.23  TOO RISKY
+Fixed 190k  14.00%         26,271  26,600  26,600        0.72  TOO RISKY
+Fixed 250k  14.00%         30,015  14,417  35,000        7.40  TOO RISKY
+Fixed 380k  14.00%         18,235   8,457  36,659       32.38  TOO RISKY
 Rate 8      14.00%         25,447  20,936  30,261       27.49
 Rate 9      14.00%         27,230  22,302  32,474       22.72
 Rate 10     14.00%         28,737  23,232  34,529       19.19
@@ -142,9 +142,9 @@ Rate 25     14.00%         36,977  28,927  45,092       13.61
 Sudholm (a lean year is under 18,000 tons)
 Proposal     Share  Average catch    Poor    Good  Lean years
 Fixed 140k  10.00%         13,998  14,000  14,000       50.00
-Fixed 190k  10.00%         18,761  19,000  19,000        0.75  TOO RISKY
-Fixed 250k  10.00%         21,389  10,154  25,000        7.61  TOO RISKY
-Fixed 380k  10.00%         12,817   5,913  25,866       32.52  TOO RISKY
+Fixed 190k  10.00%         18,760  19,000  19,000        0.75  TOO RISKY
+Fixed 250k  10.00%         21,372  10,102  25,000        7.65  TOO RISKY
+Fixed 380k  10.00%         12,742   5,858  25,766       32.51  TOO RISKY
 Rate 8      10.00%         18,176  14,955  21,615       27.95
 Rate 9      10.00%         19,450  15,930  23,196       23.24
 Rate 10     10.00%         20,526  16,594  24,664       19.67
@@ -170,8 +170,8 @@ Far Banks (a lean year is under 10,000 tons)
 Proposal    Share  Average catch    Poor    Good  Lean years
 Fixed 140k  6.00%          8,399   8,400   8,400       50.00
 Fixed 190k  6.00%         11,245  11,400  11,400        0.80  TOO RISKY
-Fixed 250k  6.00%         12,675   5,681  15,000        8.50  TOO RISKY
-Fixed 380k  6.00%          7,011   3,199  14,326       33.73  TOO RISKY
+Fixed 250k  6.00%         12,682   5,698  15,000        8.47  TOO RISKY
+Fixed 380k  6.00%          7,033   3,217  14,357       33.61  TOO RISKY
 Rate 8      6.00%         10,906   8,973  12,969       23.40
 Rate 9      6.00%         11,670   9,558  13,918       18.29
 Rate 10     6.00%         12,316   9,956  14,798       15.23
