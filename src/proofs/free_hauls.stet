@@ -98,19 +98,17 @@ proof fn first_hauls_leave_the_same(
   first_hauls_leave_the_same(model, efforts, nets, age, k, count - 1)
   next_net(model, efforts, nets, age, count - 1)
   season_model.share_is_in_range(s, fleet, age)
+  season_model.takes_only_what_is_there(s, fleet, age)
   limit_can_wait(
     less_hauls(s.tons(age), efforts, nets, count - 1, k),
-    s.wanted_share(fleet, age),
-    s.tons(age),
+    s.wanted_share(fleet, age) * s.tons(age),
   )
 }
 
-proof fn limit_can_wait(left: F32, share: F32, tons: F32) {
-  require 0.0 <= share <= 1.0, stock.is_in_range(tons)
-
+proof fn limit_can_wait(left: F32, haul: F32) {
   spec there = at_least_none(left)
-  claim identical(
-    at_least_none(left - share * tons),
-    there - season_model.lesser(share * tons, there),
-  )
+
+  require haul >= 0.0, there <= stock.max_age_tons
+
+  claim identical(at_least_none(left - haul), there - season_model.lesser(haul, there))
 }

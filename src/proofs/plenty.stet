@@ -115,7 +115,7 @@ proof fn trace_keeps_up(
 }
 
 proof fn catch_keeps_up(s: Season, fleet: Int, ages: Int) {
-  require s.has_plenty(), 0 <= fleet < s.fleets.size, 0 <= ages <= s.sea.size
+  require s.has_plenty(), 0 <= fleet < s.fleets.size, 0 <= ages <= s.sea.size, s.effort(fleet) < 1.0
 
   claim keeps_up(s.caught(fleet, ages), s.effort(fleet), s.available(fleet, ages), ages)
 
@@ -148,7 +148,7 @@ proof fn sums_are_in_range(s: Season, fleet: Int, ages: Int) {
 }
 
 proof fn aim_covers_rounding(quota: Tons, caught: F32, available: F32, ages: Int) {
-  spec effort = F32(quota) * 1.00002 / available
+  spec effort = F32(quota) * 1.00002 / greater(available, 1e-6)
 
   require quota > 0, is_amount(available), available <= 1e27, 0.0 <= caught <= 1e27, effort < 1.0
   require keeps_up(caught, effort, available, ages)
@@ -197,7 +197,7 @@ pub proof fn demand_is_within_peak(s: Season, age: Int, peak: Int, fleets: Int) 
 }
 
 proof fn sums_keep_order(a: F32, b: F32, larger_a: F32, larger_b: F32) {
-  require 0.0 <= a <= larger_a, 0.0 <= b <= larger_b <= 1.0
+  require 0.0 <= a <= larger_a, 0.0 <= b <= larger_b <= max_effort
 
   claim a + b <= larger_a + larger_b
 
@@ -205,9 +205,10 @@ proof fn sums_keep_order(a: F32, b: F32, larger_a: F32, larger_b: F32) {
 }
 
 proof fn small_ratio_has_larger_divisor(wanted: F32, available: F32) {
-  require 0.9 <= wanted <= 2e9, is_amount(available), available <= 1e27, wanted / available < 1.0
+  require 0.9 <= wanted <= 2e9, is_amount(available), available <= 1e27
+  require wanted / greater(available, 1e-6) < 1.0
 
   claim available >= 0.5
 
-  prove if 0.0 < available <= 0.5 { wanted / available >= 1.0 }
+  prove if available <= 0.5 { wanted / greater(available, 1e-6) >= 1.0 }
 }

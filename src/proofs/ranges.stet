@@ -1,6 +1,9 @@
 // In a sea that's in range, nothing overflows, and so it's safe to skip what a fleet can't catch.
 part of season_model
 
+// This is more than the largest quota over a gram.
+const max_effort: F32 = 2e15
+
 pub proof fn available_is_in_range(s: Season, fleet: Int, ages: Int) {
   require s.is_in_range(), 0 <= ages <= 100
 
@@ -12,7 +15,7 @@ pub proof fn available_is_in_range(s: Season, fleet: Int, ages: Int) {
 pub proof fn share_is_in_range(s: Season, fleet: Int, age: Int) {
   require s.is_in_range()
 
-  claim 0.0 <= s.wanted_share(fleet, age) <= s.effort(fleet) <= 1.0
+  claim 0.0 <= s.wanted_share(fleet, age) <= s.effort(fleet) <= max_effort
 
   available_is_in_range(s, fleet, s.sea.size)
   ratio_is_in_range(s.quota(fleet), s.available(fleet, s.sea.size))
@@ -21,9 +24,9 @@ pub proof fn share_is_in_range(s: Season, fleet: Int, age: Int) {
 proof fn ratio_is_in_range(quota: Tons, available: F32) {
   require is_amount(available)
 
-  claim 0.0 <= lesser(F32(quota) * 1.00002 / available, 1.0) <= 1.0
+  claim 0.0 <= F32(quota) * 1.00002 / greater(available, 1e-6) <= max_effort
 
-  prove F32(quota) * 1.00002 >= 0.0
+  prove 0.0 <= F32(quota) * 1.00002 <= 1.1e9
 }
 
 proof fn demand_is_in_range(s: Season, age: Int, fleets: Int) {
@@ -59,7 +62,7 @@ proof fn left_is_in_range(s: Season, age: Int, fleets: Int) {
 }
 
 proof fn haul_is_in_range(share: F32, in_reach: F32, there: F32) {
-  require 0.0 <= share <= 1.0, 0.0 <= in_reach <= 1e27, stock.is_in_range(there)
+  require 0.0 <= share <= max_effort, 0.0 <= in_reach <= 1e27, stock.is_in_range(there)
 
   spec taken = lesser(share * in_reach, there)
   claim 0.0 <= taken <= there
