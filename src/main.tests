@@ -17,6 +17,8 @@ const bases_rates: [u8] = embed "../test/bases_rates.out"
 const bases_plan: [u8] = embed "../test/bases_plan.out"
 const bases_zero: [u8] = embed "../test/bases_zero.out"
 const halves_briefing: [u8] = embed "../test/halves.out"
+const short_fixed: [u8] = embed "../test/short_fixed.out"
+const short_plan: [u8] = embed "../test/short_plan.out"
 
 fn with_tool(scene: fn()) {
   scenarios.run(main, autostart: false, files: [("pond.json", pond.utf8_lossy())], scene)
@@ -542,5 +544,44 @@ test "fleets that all run short of their fish get a briefing, in lanes or not" w
   ]
   with_tool(() => {
     expect briefing_on(draft, each("", "--plain")) == halves_briefing.utf8_lossy()
+  })
+}
+
+test "a year is short if its limit is even a ton under the bases, or is closed" with scenarios {
+  var draft = samples.herring()
+  draft.terms = Terms { ..draft.terms, years: 5, futures: 200, seed: 1 }
+  based = [
+    fixed("Far short", 20_000),
+    fixed("A ton short", 99_999),
+    fixed("Just enough", 100_000),
+    fixed("Closed with bases", 0),
+  ]
+  draft.proposals = based.map(proposal => {
+    with_bases(proposal, [("Norland", 90_000), ("Skerry Isles", 10_000)])
+  })
+
+  draft.proposals.push(fixed("Closed", 0))
+  with_tool(() => {
+    expect briefing_on(draft, each("", "--plain")) == short_fixed.utf8_lossy()
+  })
+}
+
+fn small_depleted(years: treaty.Years, seed: Int) -> Treaty {
+  var draft = small_herring(years, futures: 200, seed)
+  depleted = samples.depleted()
+  draft.terms.rebuilding = depleted.terms.rebuilding
+  draft.stock.starting_percent = depleted.stock.starting_percent
+  draft
+}
+
+test "a rate's short years come after a plan's columns, and so does their legend" with scenarios {
+  var draft = small_depleted(years: 12, seed: 2)
+  draft.proposals = [
+    sliding("Sliding scale", 500, 1400),
+    with_bases(sliding("Island base", 500, 1400), [("Skerry Isles", 20)]),
+    sliding("Late start", 900, 1800),
+  ]
+  with_tool(() => {
+    expect briefing_on(draft, each("", "--plain")) == short_plan.utf8_lossy()
   })
 }
