@@ -1,10 +1,7 @@
 # Notes
 
 ## Open questions
-- **What should happen when a year's limit is less than the bases together?** The ticket on base tons
-  doesn't say. Paying them in full would break rule 1, or reopen a fishery that its rule has closed. So
-  the limit stands, and is divided in proportion to the bases. A country with no base then gets nothing.
-  Delegates might prefer an order of priority, or to go by the shares in such a year.
+None.
 
 ## Rules that must always hold
 1. The national quotas add up to exactly the catch limit, in whole tons, whatever the bases. If the
@@ -57,6 +54,8 @@
   that's short of the bases, by their running total.
 - Bases may add up to more than a rule's fixed tons or its cap, or than a billion. What a country goes
   without in a short year isn't made up later.
+- "Short years" goes by the limit alone. A year in which a country gets its base as quota but can't catch
+  it isn't short.
 - A name in `base_tons` has to be typed exactly as the country's is, as in `share_percents`.
 - A year goes: survey and spawning, limit, fishing, and then growth and natural death. The young join
   the next year, at age 1.

@@ -49,6 +49,17 @@ pub inline fn Bases.rest_of(self, limit: TonsRow) -> TonsRow {
   row(k => limit[k] - min(limit[k], most_paid))
 }
 
+// Counts those of the first `used` lanes whose limit is less than the bases together.
+pub inline fn Bases.count_short(self, limit: TonsRow, used: Size) -> Size {
+  require used <= width
+
+  claim result == range_list(0, used).count(k => limit[k] < @total)
+
+  if @total == 0 { return 0 }
+  owed = u32(min(@total, units.max_tons + 1))  // Lanes of 32 bits compare faster.
+  lanes.count(used, k => limit[k] < owed)
+}
+
 // Adds each country's base to its share of the rest. A limit that's short of the bases is divided
 // in proportion to them, by rounding their running total.
 pub simd fn Bases.pay(self, limit: TonsRow, edit quotas: [TonsRow]) {

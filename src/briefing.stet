@@ -11,7 +11,10 @@ pub fn write(draft: Treaty, outcomes: [Outcome]) -> Text {
 
   var sections: List<Text> = [comparison(draft, outcomes)]
   for country in 0..draft.countries.size { sections.push(prospects(draft, outcomes, country)) }
-  sections.push(if draft.terms.rebuilding is none { legend } else { legend + plan_legend })
+  var notes: Text = legend
+  if draft.terms.rebuilding is not none { notes.add(plan_legend) }
+  if draft.has_bases() { notes.add(bases_legend) }
+  sections.push(notes)
   "{heading(draft)}\n{advice(draft, outcomes)}\n{sections.join("\n")}"
 }
 
@@ -30,6 +33,12 @@ const plan_legend = """
   the average catch until then. Both count towards improving. "At least" allows
   for luck, and can make a proposal UNCERTAIN too. "First year" is the earliest
   deadline at which it would reach the agreed chance.
+
+  """
+
+const bases_legend = """
+  "Short years" are those in which the limit is less than the bases together.
+  The bases are then cut, and a country without one gets nothing.
 
   """
 
@@ -106,8 +115,10 @@ spec fn may_recommend(name: Str, draft: Treaty, outcomes: [Outcome]) -> Bool {
 }
 
 fn comparison(draft: Treaty, outcomes: [Outcome]) -> Text {
+  has_bases = draft.has_bases()
   var figures: List<Text> = ["Collapse risk", "Could be"]
   if draft.terms.rebuilding is not none { figures.append(["Rebuilt", "At least", "First year"]) }
+  if has_bases { figures.push("Short years") }
   var rows: List<List<Text>> = [["Proposal"] + figures + ["Standing", "Improved on by"]]
   for index, tried in outcomes {
     var cells: List<Text> = [
@@ -116,6 +127,7 @@ fn comparison(draft: Treaty, outcomes: [Outcome]) -> Text {
       "{verdict.could_be(tried)}%",
     ]
     if draft.terms.rebuilding is some(plan) { cells.append(plan_cells(tried, plan)) }
+    if has_bases { cells.push("{tried.short_years}") }
     cells.push(label(verdict.standing(tried, draft.terms)))
     cells.push(name_list(improvers(draft, outcomes, tried)))
     rows.push(cells)

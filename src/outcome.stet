@@ -21,7 +21,8 @@ pub data Outcome {
   futures: FutureCount,
   collapses: Size,
   rebuilt: Size = 0,
-  on_target: List<Size> = [],  // how many futures ended each year at or above the plan's target
+  on_target: List<Size> = [],   // how many futures ended each year at or above the plan's target
+  short_years: Hundredths = 0,  // in a future, on average, with a limit that's less than the bases
   prospects: List<Prospect>,
 } where collapses <= futures, rebuilt <= futures, on_target.all(count => count <= futures)
 
@@ -60,11 +61,12 @@ pub type Tally {
   pub readonly futures: Size = 0,
   pub readonly collapses: Size = 0,
   pub readonly on_target: List<Size>,  // for each year, if there's a plan
+  pub readonly short_years: Size = 0,  // in all the futures together
   countries: List<CountryTally>,
 }
 
 pub fn Tally.new(terms: Terms, countries: Size, margin: Margin) -> Tally {
-  claim result.futures == 0 and result.collapses == 0
+  claim result.futures == 0 and result.collapses == 0 and result.short_years == 0
   claim result.deadline == terms.rebuilding?.by_year
   claim every count in result.on_target { count == 0 }
 
@@ -85,7 +87,7 @@ pub fn Tally.new(terms: Terms, countries: Size, margin: Margin) -> Tally {
 
 // Returns an empty tally, for another core to fill and this one to merge.
 pub fn Tally.branch(self) -> Tally {
-  claim result.futures == 0 and result.collapses == 0
+  claim result.futures == 0 and result.collapses == 0 and result.short_years == 0
   claim every count in result.on_target { count == 0 }
 
   countries = @countries.map(country => {
@@ -114,16 +116,24 @@ pub inline fn Tally.add_plan_year(
   }
 }
 
-// Adds the futures in a block's first `count` lanes, of which `collapses` collapsed.
-pub simd fn Tally.add_block(edit self, count: Size, collapses: Size, fortunes: [Fortunes]) {
+// Adds the futures in a block's first `count` lanes, with their collapses and their short years.
+pub simd fn Tally.add_block(
+  edit self,
+  count: Size,
+  collapses: Size,
+  short_years: Size,
+  fortunes: [Fortunes],
+) {
   require collapses <= count <= width
 
   claim @futures == old @futures + count
   claim @collapses == old @collapses + collapses
+  claim @short_years == old @short_years + short_years
 
   used = masks.bitmask_x64(k => k < count)
   @futures += count
   @collapses += collapses
+  @short_years += short_years
   (years, half) = (F64(@years), F64(@years / 2))
   for index, edit country in @countries {
     fortune = fortunes[index]
@@ -139,11 +149,13 @@ pub simd fn Tally.add_block(edit self, count: Size, collapses: Size, fortunes: [
 pub fn Tally.merge(edit self, branch: Tally) {
   claim @futures == old @futures + branch.futures
   claim @collapses == old @collapses + branch.collapses
+  claim @short_years == old @short_years + branch.short_years
   claim @on_target.size == old @on_target.size
   claim every year, count in @on_target { count == (old @on_target)[year] + branch.on_target[year] }
 
   @futures += branch.futures
   @collapses += branch.collapses
+  @short_years += branch.short_years
   for year, edit count in @on_target { count += branch.on_target[year] }
   for index, edit country in @countries {
     more = branch.countries[index]
@@ -180,7 +192,14 @@ pub fn Tally.outcome(edit self) -> Outcome? {
   }
 
   rebuilt = @deadline.map(year => @on_target[year - 1]) else 0
-  Outcome { futures: @futures, collapses: @collapses, rebuilt, on_target: @on_target, prospects }
+  Outcome {
+    futures: @futures,
+    collapses: @collapses,
+    rebuilt,
+    on_target: @on_target,
+    short_years: Hundredths.units(rounded_ratio(@short_years * 100, @futures)),
+    prospects,
+  }
 }
 
 fn rounded_ratio(total: i128, count: Int) -> Int { Int((total + count / 2) / count) }

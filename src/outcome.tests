@@ -7,7 +7,7 @@ fn empty_tally(years: Years, futures: Int) -> Tally {
 fn Tally.add_future(edit self, has_collapsed: Bool, catches: [Int], lean_below: Tons) {
   var fortunes = Fortunes()
   for tons in catches { fortunes.add_year([Tons(u32(tons)); width], lean_below) }
-  @add_block(1, Int(has_collapsed), [fortunes])
+  @add_block(1, Int(has_collapsed), short_years: 0, [fortunes])
 }
 
 test "tallies are merged into an average, a range and a count of collapses" {

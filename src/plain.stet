@@ -19,12 +19,14 @@ type Ledger { tons: i128 = 0, early_tons: i128 = 0, lean_years: Int = 0, average
 
 fn try_proposal(draft: Treaty, proposal: Proposal) -> Outcome {
   terms = draft.terms
-  var collapses = 0, ledgers = List.filled(draft.countries.size, Ledger {})
+  var collapses = 0, short_years = 0, ledgers = List.filled(draft.countries.size, Ledger {})
   var rebuilt = 0, on_target = List<Size>()
   if terms.rebuilding is not none { on_target.grow_to(terms.years, 0) }
+  owed = draft.bases_under(proposal).sum(base => Int(base))
   for future in 0..terms.futures {
     years = follow(draft, proposal, future)
     collapses += Int(has_collapsed(years, terms))
+    short_years += years.count(year => year.limit < owed)
     if terms.rebuilding is some(plan) {
       target = fraction(plan.target_percent)
       rebuilt += Int(years[plan.by_year - 1].ending_share >= target)
@@ -45,6 +47,7 @@ fn try_proposal(draft: Treaty, proposal: Proposal) -> Outcome {
     collapses,
     rebuilt,
     on_target,
+    short_years: Hundredths.units(nearest(short_years * 100, terms.futures)),
     prospects: ledgers.map(ledger => ledger.prospect(terms)),
   }
 }

@@ -15,7 +15,7 @@ import ./treaty { Proposal, Rule, Treaty }
 import ./units
 
 // What a proposal decides, in the form that the yearly round needs.
-pub type Policy { rule: Rule, sharing: Sharing }
+pub type Policy { rule: Rule, pub readonly sharing: Sharing }
 
 pub fn Policy.new(draft: Treaty, proposal: Proposal) -> Policy {
   claim result.rule == proposal.rule

@@ -164,6 +164,11 @@ pub fn Treaty.bases_under(self, proposal: Proposal) -> List<Tons> {
   @countries.map(country => Tons(proposal.base_of(country)))
 }
 
+// Returns true if any proposal has a base above 0.
+pub fn Treaty.has_bases(self) -> Bool {
+  @proposals.any(proposal => proposal.base_tons.any((_, tons) => tons > 0))
+}
+
 fn is_name(text: Str) -> Bool {
   not as_read(text).is_empty() and not text.chars.any(c => c < ' ' or c.is_unsafe_to_print())
 }

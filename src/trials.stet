@@ -113,6 +113,12 @@ spec fn count_on_target(entry: Entry, count: Int, plan: Plan) -> Int {
   range_list(0, count).count(k => 0 <= k < width and entry.year.ending_share[k] >= target)
 }
 
+// In how many of the first `count` futures a year's limit was less than the bases together.
+spec fn count_short(entry: Entry, count: Int, policy: Policy) -> Int {
+  owed = policy.sharing.bases.tons.sum(base => Int(base))
+  range_list(0, count).count(k => 0 <= k < width and entry.year.limit[k] < owed)
+}
+
 // Follows a block of futures, and adds the first `count` to the tally. `fortunes` is scratch space.
 simd fn try_proposal(
   draft: Treaty,
@@ -135,16 +141,22 @@ simd fn try_proposal(
     }
   }
 
+  claim if succeeds {
+    tally.short_years
+      == old tally.short_years + model.history.sum(entry => count_short(entry, count, policy))
+  }
+
   collapse_below = units.fraction(draft.terms.collapse_below_percent)
   floor = units.fraction(draft.terms.floor_percent())
   deadline = draft.terms.rebuilding?.by_year else 1  // With no plan, no year is before it.
 
   // These are the lowest shares before the deadline year, and from then on.
   var lowest_early = [F32.infinity(); width], lowest_late = [F32.infinity(); width]
-  var years_done = 0
+  var years_done = 0, short_years = 0
   for edit fortune in fortunes { fortune = Fortunes() }
   model.follow(policy, year => {
     invariant years_done == model.history.size
+    invariant short_years == model.history.sum(entry => count_short(entry, count, policy))
     invariant every k in 0..width {
       not lowest_early[k].is_nan()
         and not lowest_late[k].is_nan()
@@ -176,6 +188,7 @@ simd fn try_proposal(
       fortune.add_year(year.catches[country], u32(draft.countries[country].lean_below_tons))
     }
 
+    short_years += policy.sharing.bases.count_short(year.limit, count)
     if draft.terms.rebuilding is some(plan) {
       target = units.fraction(plan.target_percent)
       on_target = lanes.count(count, k => year.ending_share[k] >= target)
@@ -184,5 +197,5 @@ simd fn try_proposal(
   })
 
   collapses = lanes.count(count, k => (lowest_early[k] < floor) | (lowest_late[k] < collapse_below))
-  tally.add_block(count, collapses, fortunes)
+  tally.add_block(count, collapses, short_years, fortunes)
 }

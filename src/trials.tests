@@ -234,3 +234,20 @@ test "a plan changes no year of any future, and no country's catches" (seed: Int
       == without[index].prospects
   }
 }
+
+test "each proposal gets its own short years, over many jobs and after a retry" {
+  var draft = samples.depleted()
+  draft.terms = Terms { ..draft.terms, years: 4, futures: 391, rebuilding: none }
+  draft.proposals.truncate(3)
+  for edit proposal in draft.proposals { proposal.base_tons["Skerry Isles"] = 100_000 }
+  expected = plain.run(draft)
+  expect Set.of(expected.map(tried => tried.short_years.units)).size == 3
+  expect run(draft, cores: 3, margin: each(usual_margin, 0.0)) == expected
+}
+
+test "the largest limit covers bases of a billion tons, and not a ton more" {
+  (more, short_years) = each((0, 0), (1, 40))
+  var draft = with_fixed_limit(units.max_tons)
+  draft.proposals[0].base_tons = Map.of_pairs([("Norland", units.max_tons), ("Vestmark", more)])
+  expect each(run(draft), plain.run(draft))[0].short_years.units == short_years * 100
+}

@@ -159,3 +159,11 @@ test "the first year is the earliest that's shown to have the agreed chance, eve
   expect first_year(Outcome { ..offer([]), on_target: [1000] }, 70) == 1
   expect first_year(Outcome { ..offer([]), on_target: [700, 743] }, 70) is none
 }
+
+test "short years count towards no standing, improvement or recommendation" {
+  paid = offer([5, 5])
+  short = Outcome { ..paid, short_years: 40 }
+  expect standing(short, risk_of(5)) == :acceptable
+  expect not improves_on(paid, short) and not improves_on(short, paid)
+  expect recommend(each([short, paid], [paid, short]), risk_of(5)) == 0
+}

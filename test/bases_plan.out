@@ -6,10 +6,10 @@ Before that year, a collapse is a fall below 15%.
 
 No proposal is recommended: none is shown to be within the agreed risk and the plan.
 
-Proposal      Collapse risk  Could be  Rebuilt  At least  First year  Standing  Improved on by
-By shares             0.00%     4.31%   39.00%    29.34%       never  TOO SLOW  -
-Island base           0.00%     4.31%   40.50%    30.71%       never  TOO SLOW  -
-More for all          2.50%     8.38%    5.00%     2.01%       never  TOO SLOW  -
+Proposal      Collapse risk  Could be  Rebuilt  At least  First year  Short years  Standing  Improved on by
+By shares             0.00%     4.31%   39.00%    29.34%       never         0.00  TOO SLOW  -
+Island base           0.00%     4.31%   40.50%    30.71%       never         0.00  TOO SLOW  -
+More for all          2.50%     8.38%    5.00%     2.01%       never         0.00  TOO SLOW  -
 
 Norland (a lean year is under 80 tons)
 Proposal       Share  Average catch  Early  Poor  Good  Lean years
@@ -39,3 +39,5 @@ only that figure is over the agreed risk, and more futures may settle it.
 the average catch until then. Both count towards improving. "At least" allows
 for luck, and can make a proposal UNCERTAIN too. "First year" is the earliest
 deadline at which it would reach the agreed chance.
+"Short years" are those in which the limit is less than the bases together.
+The bases are then cut, and a country without one gets nothing.

@@ -5,10 +5,10 @@ The agreed risk of one is at most 5%.
 Recommended: Base for share
 Each country gets at least 95% of its best average catch within the agreed risk.
 
-Proposal        Collapse risk  Could be  Standing    Improved on by
-By shares               0.00%     4.31%  acceptable  -
-Base for share          0.00%     4.31%  acceptable  -
-Two bases               0.00%     4.31%  acceptable  -
+Proposal        Collapse risk  Could be  Short years  Standing    Improved on by
+By shares               0.00%     4.31%         0.00  acceptable  -
+Base for share          0.00%     4.31%         0.00  acceptable  -
+Two bases               0.00%     4.31%         0.00  acceptable  -
 
 Norland (a lean year is under 80 tons)
 Proposal         Share  Average catch  Poor  Good  Lean years
@@ -34,3 +34,5 @@ worse for any country's average catch or lean years, or for the risk of
 collapse, and is better for at least one of them.
 "Could be" allows for luck in the futures drawn. A proposal is UNCERTAIN if
 only that figure is over the agreed risk, and more futures may settle it.
+"Short years" are those in which the limit is less than the bases together.
+The bases are then cut, and a country without one gets nothing.
