@@ -19,6 +19,7 @@ const bases_zero: [u8] = embed "../test/bases_zero.out"
 const halves_briefing: [u8] = embed "../test/halves.out"
 const short_fixed: [u8] = embed "../test/short_fixed.out"
 const short_plan: [u8] = embed "../test/short_plan.out"
+const closure_briefing: [u8] = embed "../test/closure.out"
 
 fn with_tool(scene: fn()) {
   scenarios.run(main, autostart: false, files: [("pond.json", pond.utf8_lossy())], scene)
@@ -363,12 +364,17 @@ fn with_bases(proposal: Proposal, bases: [(Text, treaty.EnteredTons)]) -> Propos
 
 fn rate(name: Text, rule: RateRule) -> Proposal { Proposal { name, rule: :rate(rule) } }
 
-// The Skerry Isles give up most of their share for a base.
-fn traded(proposal: Proposal) -> Proposal {
-  shares: Map<Text, units.Percent> =
-    Map.of_pairs([("Norland", 51), ("Vestmark", 42.5), ("Skerry Isles", 6.5)])
+fn with_shares(proposal: Proposal, percents: [units.Percent; 3]) -> Proposal {
+  shares: Map<Text, units.Percent> = Map.of_pairs([
+    ("Norland", percents[0]),
+    ("Vestmark", percents[1]),
+    ("Skerry Isles", percents[2]),
+  ])
   Proposal { ..proposal, share_percents: shares }
 }
+
+// The Skerry Isles give up most of their share for a base.
+fn traded(proposal: Proposal) -> Proposal { with_shares(proposal, [51, 42.5, 6.5]) }
 
 // It's a thousandth of the herring's size, so that odd tons show.
 fn fjord() -> Treaty {
@@ -584,4 +590,14 @@ test "a rate's short years come after a plan's columns, and so does their legend
   with_tool(() => {
     expect briefing_on(draft, each("", "--plain")) == short_plan.utf8_lossy()
   })
+}
+
+test "closing the fishery isn't recommended for being listed first" with scenarios {
+  var draft = small_depleted(years: 15, seed: 1)
+  draft.proposals = [
+    fixed("Closure", 0),
+    with_shares(sliding("Mainland", 900, 1800), [50, 50, 0]),
+    with_shares(sliding("North", 900, 1800), [80, 0, 20]),
+  ]
+  with_tool(() => { expect briefing_on(draft) == closure_briefing.utf8_lossy() })
 }
