@@ -167,3 +167,58 @@ test "short years count towards no standing, improvement or recommendation" {
   expect not improves_on(paid, short) and not improves_on(short, paid)
   expect recommend(each([short, paid], [paid, short]), risk_of(5)) == 0
 }
+
+data Fraction { tons: Int, best: Int }
+
+fn Fraction.is_below(self, other: Fraction) -> Bool { @tons * other.best < other.tons * @best }
+
+// Each country's catch over its best under any of `safe`, smallest first.
+fn fractions(tried: Outcome, safe: [Outcome]) -> List<Fraction> {
+  var found = List<Fraction>()
+  for country, prospect in tried.prospects {
+    best = safe.map(other => other.prospects[country].average_tons).max() else 0
+    found.push(
+      if best == 0 {
+        Fraction { tons: 1, best: 1 }
+      } else {
+        Fraction { tons: prospect.average_tons, best }
+      }
+    )
+  }
+
+  found.sort_with((a, b) => a.is_below(b))
+  found
+}
+
+fn is_fairer(a: Outcome, b: Outcome, safe: [Outcome]) -> Bool {
+  others = fractions(b, safe)
+  for rank, fraction in fractions(a, safe) {
+    if others[rank].is_below(fraction) { return true }
+    if fraction.is_below(others[rank]) { return false }
+  }
+
+  false
+}
+
+// Draws proposals whose catches are among `tons`, and lists them in several orders.
+fn expect_the_fairest(tons: [Int]) {
+  countries = 1 + Sim.below(4)
+  var outcomes = List.filled_by(2 + Sim.below(5), _ => {
+    catches = List.filled_by(countries, _ => sim.one_of(tons))
+    offer(catches, sim.one_of([0, 1, 29, 30]), Hundredths.units(Sim.below(2)))
+  })
+
+  safe = outcomes.filter(tried => tried.collapses < 30)
+  for _ in 0..6 {
+    outcomes.swap(0, Sim.below(outcomes.size))
+    chosen = recommend(outcomes, risk_of(5))
+    expect (chosen is none) == safe.is_empty()
+    if chosen is some(index) {
+      expect not safe.any(other => is_fairer(other, outcomes[index], safe))
+    }
+  }
+}
+
+test "no acceptable proposal is fairer than the recommended one, in any order" (_run: u8) {
+  expect_the_fairest([0, 1, 2, 3, 6])
+}
