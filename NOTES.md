@@ -20,6 +20,7 @@ None.
 10. A plan only judges. It changes no survey, limit, quota or catch, so `--follow` prints the same with
     or without it.
 11. Entering a fleet as several with the same preferences changes no catch or stock, but for rounding.
+12. No acceptable proposal is fairer than the recommended one, in whatever order they're listed.
 
 ## Other rules
 - A collapse counts even if the stock recovers. With a plan, the level is its floor before the deadline
@@ -29,17 +30,17 @@ None.
 - "First year" goes by "At least" alone, and may come after the deadline. It doesn't say that the stock
   stays on target, or that the proposal would be within the agreed risk with that deadline.
 - A risk exactly at the agreed one isn't too risky. It's shown rounded up.
-- The acceptable proposal that's recommended is the one that's kindest to the country that gives up
-  most, as a share of its best average catch under any acceptable proposal. The others are still shown
-  as acceptable, since the choice among them is political.
+- The fairest acceptable proposal is recommended. Each country's printed average catch is taken as a share
+  of its best under any acceptable proposal, or as 100% if that's 0. The smallest share decides, then the
+  second smallest, and so on. The others are still shown as acceptable, since the choice is political.
 - "Improves on" compares each country's average catch and lean years, and the risk of collapse. With a
   plan, it also compares each country's "Early" and the number of futures rebuilt.
 - A stock that stays exactly at the level of a collapse, or at a plan's floor or target, may be
   rounded to either side of it.
 - Proposals are compared on catches and lean years as they're printed, and on the exact counts of
   collapses and of futures rebuilt. One that isn't acceptable can still be listed as improving on another.
-- Among equally fair proposals, the first listed is chosen, and then any later one that improves on
-  the choice so far.
+- Among proposals whose shares all tie, the first listed is chosen, and then any later one that improves
+  on the choice so far.
 - Two proposals, or two countries, can't have names that differ only in the kind or number of spaces,
   in invisible characters or in how an accent was typed. Case counts, and names are printed as typed.
   Look-alike letters of different alphabets make different names.

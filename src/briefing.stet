@@ -91,8 +91,7 @@ fn advice(draft: Treaty, outcomes: [Outcome]) -> Text {
     else return "No proposal is recommended: none is shown to be within {bounds}.\n"
   name = draft.proposals[chosen].name
   prove may_recommend(name, draft, outcomes)
-  rivals = verdict.only_acceptable(outcomes, terms)
-  percent = verdict.least_points_of_best(outcomes[chosen], rivals) / 100
+  percent = verdict.least_percent_of_best(outcomes[chosen], outcomes, terms)
   """
     Recommended: {name}
     Each country gets at least {percent}% of its best average catch within {bounds}.

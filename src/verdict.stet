@@ -216,42 +216,56 @@ pub fn recommend(outcomes: [Outcome], terms: Terms) -> Int? {
   chosen
 }
 
-// Finds the acceptable proposal that's kindest to the country that gives up most for it.
+// Finds the acceptable proposal that's kindest to the country that gives up most for it, then to
+// the next, and so on.
 fn fairest(outcomes: [Outcome], terms: Terms) -> Int? {
   claim match result {
     some(index) => 0 <= index < outcomes.size and is_acceptable(outcomes[index], terms)
     none => every tried in outcomes { not is_acceptable(tried, terms) }
   }
 
-  rivals = only_acceptable(outcomes, terms)
-  var best: Int? = none, best_points = 0
+  bests = best_catches(outcomes, terms)
+  var chosen: Int? = none, chosen_shares = List<Int>()
   for index, tried in outcomes {
     if standing(tried, terms) is not :acceptable { continue }
-    points = least_points_of_best(tried, rivals)
-    if best is none or points > best_points { (best, best_points) = (index, points) }
+    shares = shares_of_best(tried, bests)
+    if chosen is none or shares > chosen_shares { (chosen, chosen_shares) = (index, shares) }
   }
 
-  best
+  chosen
 }
 
-pub fn only_acceptable(outcomes: [Outcome], terms: Terms) -> List<Outcome> {
-  outcomes.filter(tried => standing(tried, terms) is :acceptable)
+// The smallest share of its best catch that `tried` gives any country, in percent rounded down.
+pub fn least_percent_of_best(tried: Outcome, outcomes: [Outcome], terms: Terms) -> Int {
+  least = shares_of_best(tried, best_catches(outcomes, terms)).first() else whole
+  least / 100
 }
 
-// Compares each country's catch under `tried` with the most that any of `rivals` gives it, and
-// returns the smallest of those shares, in basis points.
-pub fn least_points_of_best(tried: Outcome, rivals: [Outcome]) -> Int {
-  var least = whole
-  for other in rivals {
-    for country, prospect in tried.prospects {
-      elsewhere = other.prospects[country].average_tons
-      if elsewhere > 0 {
-        least = min(least, prospect.average_tons * whole / elsewhere)
-      }
-    }
+// Each country's largest average catch under any acceptable proposal.
+fn best_catches(outcomes: [Outcome], terms: Terms) -> List<Int> {
+  var bests = List.filled(outcomes.first()?.prospects.size else 0, 0)
+  for tried in outcomes {
+    if standing(tried, terms) is not :acceptable { continue }
+    for country, edit best in bests { best = max(best, tried.prospects[country].average_tons) }
   }
 
-  least
+  bests
+}
+
+// The countries' catches as shares of their best, smallest first. Lists compare by their first
+// items, then their second and so on, so the fairer proposal has the greater list.
+fn shares_of_best(tried: Outcome, bests: [Int]) -> List<Int> {
+  List
+    .filled_by(
+      bests.size,
+      country => share_of(tried.prospects[country].average_tons, bests[country]),
+    )
+    .sorted()
+}
+
+// In basis points.
+fn share_of(tons: Int, best: Int) -> Int {
+  if best == 0 { whole } else { tons * whole / best }
 }
 
 pub spec fn is_too_risky(tried: Outcome, max_risk: AgreedRisk) -> Bool {
