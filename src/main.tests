@@ -20,6 +20,7 @@ const halves_briefing: [u8] = embed "../test/halves.out"
 const short_fixed: [u8] = embed "../test/short_fixed.out"
 const short_plan: [u8] = embed "../test/short_plan.out"
 const closure_briefing: [u8] = embed "../test/closure.out"
+const near_tie_briefing: [u8] = embed "../test/near_tie.out"
 
 fn with_tool(scene: fn()) {
   scenarios.run(main, autostart: false, files: [("pond.json", pond.utf8_lossy())], scene)
@@ -600,4 +601,12 @@ test "closing the fishery isn't recommended for being listed first" with scenari
     with_shares(sliding("North", 900, 1800), [80, 0, 20]),
   ]
   with_tool(() => { expect briefing_on(draft) == closure_briefing.utf8_lossy() })
+}
+
+// A's smallest share is 94.221%, and B's is 94.222%.
+test "a near tie goes to the fairer proposal" with scenarios {
+  var draft = samples.herring()
+  draft.terms = Terms { ..draft.terms, years: 5, futures: 200, seed: 1 }
+  draft.proposals = [fixed("A", 100_000), with_shares(fixed("B", 100_000), [42.4, 39.8, 17.8])]
+  with_tool(() => { expect briefing_on(draft) == near_tie_briefing.utf8_lossy() })
 }

@@ -222,3 +222,11 @@ fn expect_the_fairest(tons: [Int]) {
 test "no acceptable proposal is fairer than the recommended one, in any order" (_run: u8) {
   expect_the_fairest([0, 1, 2, 3, 6])
 }
+
+test "the smallest shares decide, even if they differ by a billionth of a billionth" {
+  most: Int = units.max_tons
+  fairer = offer([most - 1, most - 1])
+  other = offer([most, most - 2])
+  expect recommend([other, fairer], risk_of(5)) == 1
+  expect recommend([fairer, other], risk_of(5)) == 0
+}
