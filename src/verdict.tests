@@ -221,6 +221,10 @@ fn expect_the_fairest(tons: [Int]) {
 
 test "no acceptable proposal is fairer than the recommended one, in any order" (_run: u8) {
   expect_the_fairest([0, 1, 2, 3, 6])
+
+  // These are a few tons apart, at any size.
+  most = 4 + Sim.below(sim.one_of([1_000_000_000, 100_000, 100]) - 3)
+  expect_the_fairest([most, most - 1, most - 2, most - 3])
 }
 
 test "the smallest shares decide, even if they differ by a billionth of a billionth" {
