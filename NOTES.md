@@ -32,7 +32,8 @@ None.
 - A risk exactly at the agreed one isn't too risky. It's shown rounded up.
 - The fairest acceptable proposal is recommended. Each country's printed average catch is taken as a share
   of its best under any acceptable proposal, or as 100% if that's 0. The smallest share decides, then the
-  second smallest, and so on. The others are still shown as acceptable, since the choice is political.
+  second smallest, and so on. They're compared exactly, though the percent that's printed is rounded down.
+  The others are still shown as acceptable, since the choice among them is political.
 - "Improves on" compares each country's average catch and lean years, and the risk of collapse. With a
   plan, it also compares each country's "Early" and the number of futures rebuilt.
 - A stock that stays exactly at the level of a collapse, or at a plan's floor or target, may be

@@ -7,9 +7,11 @@ import ./sieve { Margin, Sieve, Target }
 import ./treaty { FutureCount, Terms, Years }
 import ./units { Hundredths, Tons }
 
+pub type AverageTons = Int where 0 <= it <= units.max_tons
+
 // What one country can expect. Its catch in a future is the average over that future's years.
 pub data Prospect {
-  average_tons: Int,
+  average_tons: AverageTons,
   early_tons: Int = 0,  // the average up to a plan's deadline, if there's a plan
   low_tons: Int,        // the 10th percentile of the futures
   high_tons: Int,       // the 90th

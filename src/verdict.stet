@@ -1,7 +1,7 @@
 // Compares the proposals' outcomes. A proposal is known here by its position in the treaty.
 part proofs/luck
 
-import ./outcome { Outcome }
+import ./outcome { AverageTons, Outcome }
 import ./treaty { AgreedChance, AgreedRisk, FutureCount, Terms }
 import ./units { Hundredths, whole }
 
@@ -225,7 +225,7 @@ fn fairest(outcomes: [Outcome], terms: Terms) -> Int? {
   }
 
   bests = best_catches(outcomes, terms)
-  var chosen: Int? = none, chosen_shares = List<Int>()
+  var chosen: Int? = none, chosen_shares = List<i128>()
   for index, tried in outcomes {
     if standing(tried, terms) is not :acceptable { continue }
     shares = shares_of_best(tried, bests)
@@ -237,13 +237,13 @@ fn fairest(outcomes: [Outcome], terms: Terms) -> Int? {
 
 // The smallest share of its best catch that `tried` gives any country, in percent rounded down.
 pub fn least_percent_of_best(tried: Outcome, outcomes: [Outcome], terms: Terms) -> Int {
-  least = shares_of_best(tried, best_catches(outcomes, terms)).first() else whole
-  least / 100
+  least = shares_of_best(tried, best_catches(outcomes, terms)).first() else full_share
+  Int(least * 100 / full_share)
 }
 
 // Each country's largest average catch under any acceptable proposal.
-fn best_catches(outcomes: [Outcome], terms: Terms) -> List<Int> {
-  var bests = List.filled(outcomes.first()?.prospects.size else 0, 0)
+fn best_catches(outcomes: [Outcome], terms: Terms) -> List<AverageTons> {
+  var bests = List.filled(outcomes.first()?.prospects.size else 0, AverageTons(0))
   for tried in outcomes {
     if standing(tried, terms) is not :acceptable { continue }
     for country, edit best in bests { best = max(best, tried.prospects[country].average_tons) }
@@ -254,18 +254,17 @@ fn best_catches(outcomes: [Outcome], terms: Terms) -> List<Int> {
 
 // The countries' catches as shares of their best, smallest first. Lists compare by their first
 // items, then their second and so on, so the fairer proposal has the greater list.
-fn shares_of_best(tried: Outcome, bests: [Int]) -> List<Int> {
-  List
-    .filled_by(
-      bests.size,
-      country => share_of(tried.prospects[country].average_tons, bests[country]),
-    )
-    .sorted()
+fn shares_of_best(tried: Outcome, bests: [AverageTons]) -> List<i128> {
+  shares = List.filled_by(bests.size, i => share_of(tried.prospects[i].average_tons, bests[i]))
+  shares.sorted()
 }
 
-// In basis points.
-fn share_of(tons: Int, best: Int) -> Int {
-  if best == 0 { whole } else { tons * whole / best }
+// A share is counted in this many parts. Two fractions of up to a billion tons are equal or at
+// least a part apart, so they compare just as their counts do.
+const full_share: i128 = 1_000_000_000_000_000_000
+
+fn share_of(tons: AverageTons, best: AverageTons) -> i128 {
+  if best == 0 { full_share } else { tons * full_share / best }
 }
 
 pub spec fn is_too_risky(tried: Outcome, max_risk: AgreedRisk) -> Bool {
