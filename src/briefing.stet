@@ -99,8 +99,8 @@ fn advice(draft: Treaty, outcomes: [Outcome]) -> Text {
     """
 }
 
-// No proposal by this name is or could be over the agreed risk or short of the plan, or is improved
-// on.
+// No proposal by this name is or could be over the agreed risk or short of the plan, is less fair
+// than another that's acceptable, or is improved on.
 spec fn may_recommend(name: Str, draft: Treaty, outcomes: [Outcome]) -> Bool {
   every index, proposal in draft.proposals {
     if proposal.name == name {
@@ -108,6 +108,7 @@ spec fn may_recommend(name: Str, draft: Treaty, outcomes: [Outcome]) -> Bool {
         and not verdict.is_too_risky(outcomes[index], draft.terms.max_risk_percent)
         and not verdict.is_too_slow(outcomes[index], draft.terms)
         and verdict.is_acceptable(outcomes[index], draft.terms)
+        and verdict.is_fairest(outcomes[index], outcomes, draft.terms)
         and every other in outcomes { not verdict.is_improvement(other, outcomes[index]) }
     }
   }

@@ -1,5 +1,5 @@
 // Compares the proposals' outcomes. A proposal is known here by its position in the treaty.
-part proofs/luck
+part proofs/fairness, proofs/luck
 
 import ./outcome { AverageTons, Outcome }
 import ./treaty { AgreedChance, AgreedRisk, FutureCount, Terms }
@@ -193,6 +193,9 @@ pub fn recommend(outcomes: [Outcome], terms: Terms) -> Int? {
   // Nor could it be over the agreed risk or short of the plan, and only pass by luck.
   claim if result is some(chosen) { is_acceptable(outcomes[chosen], terms) }
 
+  // No acceptable proposal is fairer, wherever it's listed.
+  claim if result is some(chosen) { is_fairest(outcomes[chosen], outcomes, terms) }
+
   // There's a recommendation if any proposal is shown to be within both.
   claim if result is none {
     every tried in outcomes { not is_acceptable(tried, terms) }
@@ -201,14 +204,16 @@ pub fn recommend(outcomes: [Outcome], terms: Terms) -> Int? {
   // Several may be equally fair, and then one of them may still improve on another.
   var chosen = try fairest(outcomes, terms)
   for index, other in outcomes {
-    // An improvement is never riskier or slower, so the choice stays acceptable.
+    // An improvement is never riskier, slower or less fair.
     invariant 0 <= chosen < outcomes.size and is_acceptable(outcomes[chosen], terms)
+    invariant is_fairest(outcomes[chosen], outcomes, terms)
 
     // One pass is enough, since whatever improves on a new choice improved on the old one too.
     invariant every done in 0..index { not is_improvement(outcomes[done], outcomes[chosen]) }
 
     if improves_on(other, outcomes[chosen]) {
       proof improvements_stay_acceptable(other, outcomes[chosen], terms)
+      proof improvements_are_as_fair(other, outcomes[chosen], best_catches(outcomes, terms))
       chosen = index
     }
   }
@@ -224,9 +229,21 @@ fn fairest(outcomes: [Outcome], terms: Terms) -> Int? {
     none => every tried in outcomes { not is_acceptable(tried, terms) }
   }
 
+  claim if result is some(index) { is_fairest(outcomes[index], outcomes, terms) }
+
   bests = best_catches(outcomes, terms)
   var chosen: Int? = none, chosen_shares = List<i128>()
   for index, tried in outcomes {
+    invariant if chosen is some(at) {
+      0 <= at < index and chosen_shares == shares_of_best(outcomes[at], bests)
+    }
+
+    invariant every done in 0..index {
+      if is_acceptable(outcomes[done], terms) {
+        chosen is not none and shares_of_best(outcomes[done], bests) <= chosen_shares
+      }
+    }
+
     if standing(tried, terms) is not :acceptable { continue }
     shares = shares_of_best(tried, bests)
     if chosen is none or shares > chosen_shares { (chosen, chosen_shares) = (index, shares) }
@@ -243,6 +260,9 @@ pub fn least_percent_of_best(tried: Outcome, outcomes: [Outcome], terms: Terms) 
 
 // Each country's largest average catch under any acceptable proposal.
 fn best_catches(outcomes: [Outcome], terms: Terms) -> List<AverageTons> {
+  claim outcomes.is_empty() or result.size == outcomes[0].prospects.size
+  claim every country, best in result { is_best_catch(best, country, outcomes, terms) }
+
   var bests = List.filled(outcomes.first()?.prospects.size else 0, AverageTons(0))
   for tried in outcomes {
     if standing(tried, terms) is not :acceptable { continue }
@@ -255,8 +275,19 @@ fn best_catches(outcomes: [Outcome], terms: Terms) -> List<AverageTons> {
 // The countries' catches as shares of their best, smallest first. Lists compare by their first
 // items, then their second and so on, so the fairer proposal has the greater list.
 fn shares_of_best(tried: Outcome, bests: [AverageTons]) -> List<i128> {
-  shares = List.filled_by(bests.size, i => share_of(tried.prospects[i].average_tons, bests[i]))
-  shares.sorted()
+  claim result.is_sorted() and is_permutation(result, shares_by_country(tried, bests))
+
+  shares_by_country(tried, bests).sorted()
+}
+
+fn shares_by_country(tried: Outcome, bests: [AverageTons]) -> List<i128> {
+  require bests.size <= tried.prospects.size
+
+  claim result.size == bests.size and every country, best in bests {
+    result[country] == share_of(tried.prospects[country].average_tons, best)
+  }
+
+  List.filled_by(bests.size, i => share_of(tried.prospects[i].average_tons, bests[i]))
 }
 
 // A share is counted in this many parts. Two fractions of up to a billion tons are equal or at
@@ -265,6 +296,41 @@ const full_share: i128 = 1_000_000_000_000_000_000
 
 fn share_of(tons: AverageTons, best: AverageTons) -> i128 {
   if best == 0 { full_share } else { tons * full_share / best }
+}
+
+spec fn is_best_catch(best: Int, country: Size, outcomes: [Outcome], terms: Terms) -> Bool {
+  (every tried in outcomes {
+    if is_acceptable(tried, terms) {
+      tried.prospects.get(country) is some(prospect) and prospect.average_tons <= best
+    }
+  })
+    and (best == 0 or any tried in outcomes {
+      is_acceptable(tried, terms) and tried.prospects.get(country)?.average_tons == best
+    })
+}
+
+// No rounding makes two shares tie, or puts them in the wrong order. With a best of 0, the share
+// is 1.
+pub proof fn shares_compare_exactly(
+  a: AverageTons,
+  a_best: AverageTons,
+  b: AverageTons,
+  b_best: AverageTons,
+) {
+  require a_best > 0, b_best > 0
+
+  claim (share_of(a, a_best) < share_of(b, b_best)) == (a * b_best < b * a_best)
+  claim share_of(a, 0) == share_of(b_best, b_best)
+
+  parts_keep_order(a, a_best, b, b_best)
+  parts_keep_order(b, b_best, a, a_best)
+}
+
+pub spec fn is_fairest(tried: Outcome, outcomes: [Outcome], terms: Terms) -> Bool {
+  bests = best_catches(outcomes, terms)
+  every other in outcomes {
+    if is_acceptable(other, terms) { shares_of_best(other, bests) <= shares_of_best(tried, bests) }
+  }
 }
 
 pub spec fn is_too_risky(tried: Outcome, max_risk: AgreedRisk) -> Bool {
