@@ -77,6 +77,7 @@ fn improvers_shown(names: [Text]) -> Text {
 test "one proposal with a comma in its name isn't taken for two, nor a dash for none" {
   expect improvers_shown(["Steady, capped", "Ten-ton"]) == `"Steady, capped", Ten-ton`
   expect improvers_shown(["-"]) == `"-"`
+  expect improvers_shown(["-\u{2800}"]) == "\"-\u{2800}\""
   expect improvers_shown([]) == "-"
 }
 

@@ -610,3 +610,13 @@ test "a near tie goes to the fairer proposal" with scenarios {
   draft.proposals = [fixed("A", 100_000), with_shares(fixed("B", 100_000), [42.4, 39.8, 17.8])]
   with_tool(() => { expect briefing_on(draft) == near_tie_briefing.utf8_lossy() })
 }
+
+test "two proposals whose names differ by a blank make the treaty invalid" with scenarios {
+  with_tool(() => {
+    write_file("twins.json", samples.herring_text().replace("Status quo", `Island deal\u2800`))
+    expect run_command("twins.json") == CommandResult {
+      exit_code: 1,
+      stderr: "fishstock: invalid treaty: has two proposals with one name\n",
+    }
+  })
+}

@@ -158,6 +158,13 @@ test "a space doesn't make a new name, and a filler isn't one" {
   expect complaint("Island deal", "\u{3164}").contains("isn't blank")
 }
 
+test "a Braille or a musical blank doesn't make a new name, and isn't one" {
+  blank = each("\u{2800}", "\u{1d159}")
+  expect complaint("Status quo", each("Island deal{blank}", "Island{blank}deal"))
+    == "has two proposals with one name"
+  expect complaint("Island deal", blank).contains("isn't blank")
+}
+
 fn any_char_with(property: Str) -> Char {
   ranges = unicode.property_ranges(property) else panic("Unicode has this property")
   at = 2 * Sim.below(ranges.size / 2)
