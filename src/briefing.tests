@@ -81,6 +81,12 @@ test "one proposal with a comma in its name isn't taken for two, nor a dash for 
   expect improvers_shown([]) == "-"
 }
 
+test "no spelling of a dash is taken for none" (_run: u8) {
+  name = samples.respelled("-")
+  if name.chars.any(c => c.is_unsafe_to_print()) { return }  // A treaty can't have such a name.
+  expect improvers_shown([name]) == "\"{name}\""
+}
+
 test "different lists of better proposals never read alike, however they're punctuated" {
   pieces: List<Text> = ["A", ", ", "-", "\""]
   short = pieces + pieces.flat_map(start => pieces.map(piece => start + piece))

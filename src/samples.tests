@@ -1,5 +1,6 @@
 // Treaties that several modules' tests share.
 import sim
+import unicode
 import ./lanes { width }
 import ./treaty {
   Biology, Country, FixedRule, Fleet, Plan, Proposal, Range, RateRule, Rule, Terms, Treaty,
@@ -134,3 +135,33 @@ fn any_percent() -> Percent {
 }
 
 fn any_noise() -> F32 { sim.one_of([F32(0.4), 0.0, 2.0]) }
+
+fn any_char_with(property: Str) -> Char {
+  ranges = unicode.property_ranges(property) else panic("Unicode has this property")
+  at = 2 * Sim.below(ranges.size / 2)
+  code = ranges[at] + Sim.below(ranges[at + 1] - ranges[at] + 1)
+  Char.of(u32(code)) else panic("no surrogate has this property")
+}
+
+pub fn any_invisible() -> Char { any_char_with("Default_Ignorable_Code_Point") }
+
+fn any_spaces(count: Int) -> Text {
+  var spaces = ""
+  for _ in 0..count {
+    spaces.push_char(sim.one_of([' ', any_char_with("Space_Separator"), '\u{2800}', '\u{1d159}']))
+  }
+
+  spaces
+}
+
+// Spells a name in another way, which a reader would take for the same.
+pub fn respelled(name: Str) -> Text {
+  var spelling = any_spaces(Sim.below(2))
+  for c in sim.one_of([unicode.nfc(name), unicode.nfd(name)]).chars {
+    if c == ' ' { spelling.add(any_spaces(1 + Sim.below(2))) } else { spelling.push_char(c) }
+
+    if Sim.below(8) == 0 { spelling.push_char(any_invisible()) }
+  }
+
+  spelling + any_spaces(Sim.below(2))
+}

@@ -1,5 +1,4 @@
 import sim
-import unicode
 import ./samples
 
 fn complaint(original: Str, replacement: Str) -> Text {
@@ -165,31 +164,6 @@ test "a Braille or a musical blank doesn't make a new name, and isn't one" {
   expect complaint("Island deal", blank).contains("isn't blank")
 }
 
-fn any_char_with(property: Str) -> Char {
-  ranges = unicode.property_ranges(property) else panic("Unicode has this property")
-  at = 2 * Sim.below(ranges.size / 2)
-  code = ranges[at] + Sim.below(ranges[at + 1] - ranges[at] + 1)
-  Char.of(u32(code)) else panic("no surrogate has this property")
-}
-
-// Spells a name in another way, which a reader would take for the same.
-fn respelled(name: Str) -> Text {
-  var spelling = " ".repeat(Sim.below(2))
-  for c in sim.one_of([unicode.nfc(name), unicode.nfd(name)]).chars {
-    if c == ' ' {
-      for _ in 0..=Sim.below(2) { spelling.push_char(any_char_with("Space_Separator")) }
-    } else {
-      spelling.push_char(c)
-    }
-
-    if Sim.below(8) == 0 {
-      spelling.push_char(any_char_with("Default_Ignorable_Code_Point"))
-    }
-  }
-
-  spelling + " ".repeat(Sim.below(2))
-}
-
 // Renames two of the example's proposals, or two of its countries.
 fn accepts_names(first: Text, second: Text) -> Bool {
   (one, other) = each((`"Status quo"`, `"Island deal"`), (`"Norland"`, `"Vestmark"`))
@@ -201,8 +175,14 @@ fn accepts_names(first: Text, second: Text) -> Bool {
 
 test "no spelling of a name passes for another name, or of a blank for a name" (_run: u8) {
   name = sim.one_of(["Færøerne", "Île Verte", "한국 제안"])
-  expect not accepts_names(respelled(name), respelled(name))
-  expect not accepts_names(name, " {any_char_with("Default_Ignorable_Code_Point")}")
+  expect not accepts_names(samples.respelled(name), samples.respelled(name))
+  expect not accepts_names(name, " {samples.any_invisible()}")
+  expect not accepts_names(name, samples.respelled(" "))
+}
+
+test "no spelling of a blank passes for the name of a stock or a fleet" (_run: u8) {
+  named = each(`"Northern Shelf herring"`, `"trawlers"`)
+  expect complaint(named, json.encode(samples.respelled(" "))).contains("isn't blank")
 }
 
 test "names that a reader can tell apart are accepted" {
