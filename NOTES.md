@@ -45,7 +45,8 @@ None.
 - Two proposals, or two countries, can't have names that differ only in the kind or number of spaces,
   in invisible characters or in how an accent was typed. Case counts, and names are printed as typed.
   Look-alike letters of different alphabets make different names.
-- Under "Improved on by", a name is quoted if it has a comma or a quote, or is just a dash.
+- U+2800, the Braille blank, and U+1D159 count as spaces in any name, so neither is a name by itself.
+- Under "Improved on by", a name is quoted if it has a comma or a quote, or reads as just a dash.
 - "No proposal is recommended" is an answer, so the exit code is 0. It says that each is over the
   agreed risk if all are too risky, and otherwise that none is shown to be within it (and the plan).
 - When a refusal of a treaty states a range, it's that field's own.

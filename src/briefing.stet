@@ -184,7 +184,8 @@ fn name_list(names: [Text]) -> Text {
 
 // A name that could be taken for the list's own punctuation is quoted, as in CSV.
 fn listed_name(name: Str) -> Text {
-  if not (name.has(',') or name.has('"') or name.trim() == "-") { return name }
+  is_dash = name.has('-') and treaty.as_read(name) == "-"
+  if not (name.has(',') or name.has('"') or is_dash) { return name }
   doubled = name.replace(`"`, `""`)
   "\"{doubled}\""
 }

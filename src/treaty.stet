@@ -181,10 +181,15 @@ fn are_distinct(names: [Name]) -> Bool {
 
 // Leaves out what a reader can't see: invisible characters, the kind and number of spaces, and how
 // an accent was typed.
-fn as_read(name: Str) -> Text {
+pub fn as_read(name: Str) -> Text {
   visible = unicode.split_where(name, unicode.is_default_ignorable).join("")
-  unicode.words(unicode.nfc(visible)).join(" ")
+  spaced = unicode.split_where(visible, is_blank_symbol).join(" ")
+  unicode.words(unicode.nfc(spaced)).join(" ")
 }
+
+// The Braille blank and the musical null notehead print as spaces, though Unicode calls them
+// symbols.
+fn is_blank_symbol(c: Char) -> Bool { c is '\u{2800}' | '\u{1d159}' }
 
 fn share_reaching(age: Age, yearly_death: Percent) -> F32 {
   (1.0 - units.fraction(yearly_death)).powi(age - 1)
