@@ -83,10 +83,20 @@ for treaty in bases.json wild_bases.json; do
   done
 done
 
+# So each of the wild stock's 1,000 years is short, under all 7 proposals.
+test "$(grep -c '%  *1000.00  ' lanes)" -eq 7
+
 # The printed quotas still add up to the limit, and a limit that's short goes to those with a base.
 "$PROGRAM" bases.json --follow 17 > years
 test "$(awk '$1 ~ /^[0-9]+$/ && $4 == $5 + $7 + $9' years | wc -l)" -eq 200
 test "$(awk '$1 ~ /^[0-9]+$/ && $4 > 0 && $4 < 40001 { print $7 }' years | sort -u)" = 0
+
+# Fleets that want far more old fish than there are get the plain run's briefing too.
+sed -e 's/"futures": 10000/"futures": 1001/' -e 's/"ages": {[^}]*}/"ages": { "low": 12, "high": 12 }/' \
+  "$example" > scarce.json
+"$PROGRAM" scarce.json > lanes
+"$PROGRAM" scarce.json --plain > plain
+diff plain lanes
 
 # The 71st of these futures runs away. The 70 before it get the plain run's briefing, and any more
 # get none, whichever thread meets it.
