@@ -32,6 +32,11 @@ It exits with 1 for an invalid treaty, 2 for a wrong option or an unreadable fil
 written. A treaty is also invalid if its stock grows past 10²⁴ tons in any future, which takes a steepness at or
 very near 0.2 and very noisy spawning.
 
+## The fairest proposal
+Of the acceptable proposals, the fairest is recommended. Each country's printed average catch is taken as a share of its best
+under any of them, or as 100% if its best is 0. The proposal whose smallest share is largest wins. Where those tie exactly, the
+second smallest decides, and so on. The briefing gives the winner's smallest share, rounded down.
+
 ## Luck in the draw
 "Collapse risk" is the share of the tried futures that collapsed, which another seed would change. "Could be" allows
 for that. If C of N futures collapsed, it's the least risk u, in steps of 0.01% from 0.01% up, for which
@@ -127,6 +132,15 @@ A base never raises the limit, so it isn't a guaranteed catch. **A limit that's 
 proportion to them,** and a country with no base gets nothing that year. With bases of 30,000 and 10,000, a limit of 20,000
 gives 15,000 and 5,000, and a closed fishery stays closed. "Base" still shows the tons as entered.
 
+So if any proposal has a base above 0, the first table has "Short years". It's the average number of years in a future whose
+limit is less than that proposal's bases together, closed years included. It counts towards no standing, improvement or
+recommendation.
+
+    Proposal       Collapse risk  Could be  Short years  Standing    Improved on by
+    Sliding scale          0.08%     0.23%         0.00  acceptable  -
+    Island deal            0.07%     0.21%         0.00  acceptable  -
+    Island base            0.07%     0.21%         0.13  acceptable  -
+
 ## Speed
 Each SIMD lane follows one future, 64 at a time on every core. These times are for four cores with AVX-512.
 
@@ -202,6 +216,7 @@ whole. `--plain` and `--follow` use a second simulation, the *plain run*, of whi
   - If it doesn't, each is at most its base, and less than a ton from its part of the limit in proportion to the bases.
 - **Catches.** No fleet or country lands more than its quota. A country's catch is what its fleets landed.
 - **Fishing.** No fleet takes more fish of an age than the fleets before it have left.
+  - A fleet with a gram or more to catch wants its whole quota, to within 0.003%, however little there is.
   - The shortcuts for speed change nothing: a season lands and leaves exactly what [a model with none](src/season_model.stet) does.
   - What the fleets land together has left the sea, as long as no age has over ten billion tons. Rounding may account
     for 0.001% of the landings, and for each fleet, a kilogram and a 16-millionth of the sea.
@@ -216,6 +231,7 @@ whole. `--plain` and `--follow` use a second simulation, the *plain run*, of whi
 - **Rebuilding.** For each year, a batch counts just the futures that ended it at or above the target, and adding loses none
   of those either. The number rebuilt is the count for the deadline year. "At least" and "First year" are exactly as defined
   above. "At least" is never above "Rebuilt", and never falls when more of the same number of futures are rebuilt.
+- **Short years.** Each batch counts just its futures' years whose limit is less than the bases together, and adding loses none.
 - **Luck.** "Could be" is exactly the figure defined above. It's never below the collapse risk shown, and never falls
   when more of the same number of futures collapse. The fewest futures are as given above.
 - **Standings.** A proposal is judged acceptable just when "Could be" is at most the agreed risk and, with a plan, "At least"
@@ -226,6 +242,7 @@ whole. `--plain` and `--follow` use a second simulation, the *plain run*, of whi
 - **The recommendation.** Going by the run's figures, the proposal that a printed briefing recommends is acceptable, so it's
   never too risky or too slow, and no other improves on it. One is named if any is acceptable, and otherwise the briefing
   gives the right reason.
+  - No acceptable proposal is fairer, wherever it's listed. Shares compare just as their exact fractions do.
 - **Lost output.** If writing a briefing, the years for `--follow` or the help fails, the exit code is 3.
 
 **Enforced by the compiler,** except in the plain run: a catch rule's only inputs are its own terms and the surveys. That a
@@ -240,14 +257,15 @@ survey has the agreed noise and bias, and so doesn't give away the true stock, i
   - The bases, shares, preferred ages, `catchable_percent` and `full_above_tons` that are used are those in the file, and go to
     the right countries and fleets.
   - Collapses and rebuilding go by the stock that was fished, as a share of its unfished spawning stock.
-- That the recommended proposal is the fairest, and the percent in "Each country gets at least…". In a near tie, the one
-  that's listed first can win though it's slightly less fair ([REVIEWS.md](REVIEWS.md)).
+- That scarce fish are divided in proportion to what each fleet wants, and that entering a fleet as several with the same
+  preferences changes no catch or stock, but for rounding.
+- Which of several equally fair proposals is recommended, and the percent in "Each country gets at least…".
 - That stocks, surveys, limits and catches match the plain run's to the last bit, and that `--plain` gives the same briefing,
   with or without a plan or base tons.
 - That a plan changes no survey, limit, quota or catch.
 - That a stock that grows past 10²⁴ tons stops the whole run, and that no other does.
-- The biology, the random draws, the average and early catches, lean years and percentiles, and the briefing's tables,
-  including that each row shows its own figures and standing.
+- The biology, the random draws, the average and early catches, lean years, average short years and percentiles, and the
+  briefing's tables, including that each row shows its own figures and standing.
 - That a lucky pass is as rare as is said above, taking the futures to be independent.
 
 **Checked on every run:**
