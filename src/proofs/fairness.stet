@@ -9,8 +9,6 @@ proof fn improvements_are_as_fair(better: Outcome, worse: Outcome, bests: [Avera
 
   (lows, highs) = (shares_by_country(worse, bests), shares_by_country(better, bests))
   (low_ranks, high_ranks) = (shares_of_best(worse, bests), shares_of_best(better, bests))
-  prove lows.size == highs.size == bests.size
-  prove every i in 0..lows.size { lows[i] <= highs[i] }
   prove every rank in 0..bests.size { low_ranks[rank] <= high_ranks[rank] } by {
     sorting_keeps_the_lead(lows, highs, low_ranks, high_ranks, rank)
   }
@@ -33,8 +31,6 @@ proof fn sorting_keeps_the_lead(
 
   level = high_ranks[rank]
   more_are_low(lows, highs, level)
-  prove low_ranks.count(share => share <= level) == lows.count(share => share <= level)
-  prove high_ranks.count(share => share <= level) == highs.count(share => share <= level)
   rank_is_within_count(low_ranks, rank, level)
   rank_is_within_count(high_ranks, rank, level)
 }
@@ -54,7 +50,6 @@ proof fn rank_is_within_count(ranks: [i128], rank: Int, level: i128) {
 
   claim (ranks[rank] <= level) == (rank < ranks.count(share => share <= level))
 
-  count_join(ranks[..rank], ranks[rank..], share => share <= level)
   count_join(ranks[..rank + 1], ranks[rank + 1..], share => share <= level)
 }
 
@@ -72,11 +67,6 @@ proof fn parts_keep_order(
   claim if a * b_best < b * a_best { low < high }
 
   both = a_best * b_best
-  prove 0 < both <= full_share
-  prove low * a_best <= a * full_share
   prove low * both <= a * b_best * full_share
-  prove (high + 1) * b_best > b * full_share
   prove (high + 1) * both > b * a_best * full_share
-  prove if a * b_best <= b * a_best { (high + 1) * both > low * both }
-  prove if a * b_best < b * a_best { (high + 1) * both > (low + 1) * both }
 }

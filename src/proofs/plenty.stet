@@ -209,6 +209,4 @@ proof fn small_ratio_has_larger_divisor(wanted: F32, available: F32) {
   require wanted / greater(available, 1e-6) < 1.0
 
   claim available >= 0.5
-
-  prove if available <= 0.5 { wanted / greater(available, 1e-6) >= 1.0 }
 }
