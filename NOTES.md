@@ -1,7 +1,12 @@
 # Notes
 
 ## Open questions
-None.
+- **Should other characters that can print as a blank count as spaces?** Only the two that the ticket names
+  do. U+13441, the hieroglyphic blank, still makes a new name. So does U+3164, the Hangul filler, in place
+  of the space in "Island deal", since it counts as invisible and joins the words.
+- **What of a fleet whose preferred ages are quite empty?** It can want its whole quota from the other ages
+  without wanting more of any than there is. The ticket says both that it wants its whole quota, and that
+  such catches stay as they were, when it could get less. It wants its whole quota, which rule 11 needs.
 
 ## Rules that must always hold
 1. The national quotas add up to exactly the catch limit, in whole tons, whatever the bases. If the
