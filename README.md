@@ -28,17 +28,18 @@ The briefing begins like this, and goes on with a table for each country.
     Steady hand            0.04%     0.16%  acceptable  -
     Island deal            0.07%     0.21%  acceptable  -
 
-It exits with 1 for an invalid treaty, 2 for a wrong option or an unreadable file, and 3 if its answer couldn't be
+It exits with 0 even if no proposal is recommended. It exits with 1 for an invalid treaty, 2 for a wrong option or an unreadable file, and 3 if its answer couldn't be
 written. A treaty is also invalid if its stock grows past 10²⁴ tons in any future, which takes a steepness at or
 very near 0.2 and very noisy spawning.
 
 ## The fairest proposal
 Of the acceptable proposals, the fairest is recommended. Each country's printed average catch is taken as a share of its best
 under any of them, or as 100% if its best is 0. The proposal whose smallest share is largest wins. Where those tie exactly, the
-second smallest decides, and so on. The briefing gives the winner's smallest share, rounded down.
+second smallest decides, and so on. The briefing gives the winner's smallest share, rounded down. The others are still
+shown as acceptable, since the choice among them is political.
 
 ## Luck in the draw
-"Collapse risk" is the share of the tried futures that collapsed, which another seed would change. "Could be" allows
+"Collapse risk" is the share of the tried futures that collapsed, rounded up, which another seed would change. "Could be" allows
 for that. If C of N futures collapsed, it's the least risk u, in steps of 0.01% from 0.01% up, for which
 N·u − C ≥ 3·√(N·u·(1 − u)).
 
@@ -106,7 +107,7 @@ A proposal's standing is the first of these that applies.
 To improve on another, a proposal also has to rebuild no fewer futures and lower no country's "Early", and raising either
 counts as better. An agreed chance of c% needs as many futures as an agreed risk of (100 − c)%.
 
-"First year" doesn't say that the stock stays on target. Moving the deadline also moves the end of the floor, and so can
+"First year" may come after the deadline, and doesn't say that the stock stays on target. Moving the deadline also moves the end of the floor, and so can
 change the risk: run the treaty again before agreeing on a new one. With a floor of 0, no fall before the deadline counts
 as a collapse, however deep.
 
