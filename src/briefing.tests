@@ -1,7 +1,7 @@
 import sim
 import ./outcome { Prospect }
 import ./plain
-import ./samples
+import ./samples { fixed, only, with_bases }
 import ./trials
 
 // At the example's agreed risk, up to 1,386 collapses in these futures are acceptable, and over
@@ -61,12 +61,11 @@ test "one proposal is named, and it's as fair as any that's safe" (_run: u8) {
 
 // Returns what's printed under "Improved on by", for a proposal that all of `names` improve on.
 fn improvers_shown(names: [Text]) -> Text {
-  var draft = samples.herring()
-  draft.proposals.truncate(1)
+  var draft = only(samples.herring(), ["Status quo"])
   worst = Outcome { futures: 1, collapses: 1, prospects: [] }
   var outcomes: List<Outcome> = [worst]
   for name in names {
-    draft.proposals.push(treaty.Proposal { ..draft.proposals[0], name })
+    draft.proposals.push(fixed(name, 0))
     outcomes.push(Outcome { ..worst, collapses: 0 })
   }
 
@@ -124,8 +123,7 @@ test "the heading gives the plan, whose floor is the usual level unless it has i
 }
 
 test "the advice names the plan, unless every proposal is too risky" {
-  var draft = samples.depleted()
-  draft.proposals.truncate(1)
+  draft = only(samples.depleted(), ["Closure"])
   tried = Outcome { futures: 1000, collapses: 0, rebuilt: 1000, prospects: [] }
   expect advice(draft, [tried]) == """
     Recommended: Closure
@@ -174,8 +172,10 @@ test "with a plan, every table has the same standing, and it agrees with the fig
 
 test "only a country with a base above 0 gets the column, which has each base as entered" {
   var draft = samples.herring()
-  draft.proposals.truncate(2)
-  draft.proposals[1].base_tons = Map.of_pairs([("Vestmark", 1_000_000_000), ("Norland", 0)])
+  draft.proposals = [
+    fixed("Status quo", 380_000),
+    with_bases(fixed("Deep cut", 190_000), [("Vestmark", 1_000_000_000), ("Norland", 0)]),
+  ]
   prospect = Prospect { average_tons: 2000, low_tons: 1000, high_tons: 3000, lean_years: 4 }
   safe = Outcome { futures: 1000, collapses: 0, prospects: [prospect; 3] }
   outcomes = [safe, Outcome { ..safe, collapses: 1000 }]

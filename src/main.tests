@@ -2,13 +2,14 @@
 import json
 import server/scenarios { CommandResult, run_command, write_file }
 import ./futures
-import ./samples
-import ./treaty { Fleet, Plan, Proposal, Range, RateRule, Terms }
+import ./samples {
+  all_prefer, fixed, herring_for, in_halves, named, only, rate, sliding, small_depleted,
+  small_herring, with_bases, with_shares,
+}
+import ./treaty { Plan, Proposal, Range, RateRule, Terms }
 import ./units
 
-const pond: [u8] = embed "../test/pond.json"
 const pond_briefing: [u8] = embed "../test/pond.out"
-const depleted_pond: [u8] = embed "../test/depleted_pond.json"
 const depleted_pond_briefing: [u8] = embed "../test/depleted_pond.out"
 const depleted_briefing: [u8] = embed "../test/depleted.out"
 const bases_fixed: [u8] = embed "../test/bases_fixed.out"
@@ -23,7 +24,7 @@ const closure_briefing: [u8] = embed "../test/closure.out"
 const near_tie_briefing: [u8] = embed "../test/near_tie.out"
 
 fn with_tool(scene: fn()) {
-  scenarios.run(main, autostart: false, files: [("pond.json", pond.utf8_lossy())], scene)
+  scenarios.run(main, autostart: false, files: [("pond.json", samples.pond_text())], scene)
 }
 
 test "a treaty that can be worked out by hand gives its briefing, in lanes or not" with scenarios {
@@ -35,7 +36,10 @@ test "a treaty that can be worked out by hand gives its briefing, in lanes or no
 
 test "nothing is recommended if every proposal is too risky" with scenarios {
   with_tool(() => {
-    write_file("strict.json", pond.replace(`below_percent": 20`, `below_percent": 99`))
+    write_file(
+      "strict.json",
+      samples.pond_text().replace(`below_percent": 20`, `below_percent": 99`),
+    )
     output = run_command("strict.json").stdout
     expect output.contains("No proposal is recommended: each is over the agreed risk.\n")
     expect not output.contains("Recommended:") and not output.contains("acceptable")
@@ -44,7 +48,7 @@ test "nothing is recommended if every proposal is too risky" with scenarios {
 
 test "nothing is recommended on too few futures, even if none collapsed" with scenarios {
   with_tool(() => {
-    write_file("few.json", pond.replace("171", "170"))
+    write_file("few.json", samples.pond_text().replace("171", "170"))
     ended = run_command(each("few.json", "few.json --plain"))
     expect ended.exit_code == 0
     expect ended.stdout.contains("""
@@ -58,10 +62,6 @@ test "nothing is recommended on too few futures, even if none collapsed" with sc
 
       """)
   })
-}
-
-fn fixed(name: Text, tons: Int) -> treaty.Proposal {
-  treaty.Proposal { name, rule: :fixed(treaty.FixedRule { tons }) }
 }
 
 fn briefing_on(draft: Treaty, options: Str = "") -> Text {
@@ -96,9 +96,8 @@ test "an uncertain proposal is marked, and a safer one is recommended" with scen
 }
 
 test "a proposal that's too risky also shows what its risk could be" with scenarios {
-  var draft = samples.herring()
+  var draft = only(samples.herring(), ["Status quo", "One quarter"])
   draft.terms.futures = 1000
-  draft.proposals = [draft.proposals[0], draft.proposals[2]]
   with_tool(() => {
     expect briefing_on(draft).contains("""
       No proposal is recommended: each is over the agreed risk.
@@ -170,9 +169,8 @@ test "the help lists the options" with scenarios {
 
 // This stock booms past the largest F32 in its 43rd year, and later dies out even with no fishing.
 test "a stock that grows too large to count isn't taken for a safe one" with scenarios {
-  var draft = treaty.parse(pond)
+  var draft = only(samples.pond(), ["Timid"])
   draft.terms = treaty.Terms { ..draft.terms, years: 1000, futures: 1, seed: 8071 }
-  draft.proposals = [draft.proposals[1]]
   draft.stock = treaty.Biology {
     ..draft.stock,
     unfished_tons: Range { low: 1_000_000, high: 1_000_000 },
@@ -200,7 +198,7 @@ test "a stock that grows too large to count isn't taken for a safe one" with sce
 
 test "a plan that can be worked out by hand gives its briefing, in lanes or not" with scenarios {
   with_tool(() => {
-    write_file("plan.json", depleted_pond)
+    write_file("plan.json", samples.depleted_pond_text())
     expect run_command(each("plan.json", "plan.json --plain"))
       == CommandResult { stdout: depleted_pond_briefing.utf8_lossy() }
   })
@@ -216,13 +214,13 @@ test "with the last year as the deadline, the early catch is the average one" wi
   var draft = samples.depleted()
   plan = Plan { target_percent: 32.5, by_year: 12, min_chance_percent: 62.25, floor_percent: 0 }
   draft.terms = Terms { ..draft.terms, years: 12, futures: 301, seed: 1, rebuilding: plan }
-  late_start = draft.proposals[4]
+  late_start = named(draft, "Late start")
   draft.proposals = [
     fixed("Token", 40_000),
-    draft.proposals[1],
-    Proposal { name: "One tenth", rule: :rate(RateRule { percent: 10 }) },
+    named(draft, "One quarter"),
+    rate("One tenth", RateRule { percent: 10 }),
     late_start,
-    Proposal { ..samples.herring().proposals[6], rule: late_start.rule },
+    Proposal { ..named(samples.herring(), "Island deal"), rule: late_start.rule },
   ]
   with_tool(() => {
     expect briefing_on(draft, each("", "--plain")).starts_with("""
@@ -345,7 +343,10 @@ test "a plan that doesn't fit the terms is refused by its field's name" with sce
     ("target_percent", "30", "19.99"),
   )
   with_tool(() => {
-    write_file("plan.json", depleted_pond.replace("{field}\": {fitting}", "{field}\": {unfit}"))
+    write_file(
+      "plan.json",
+      samples.depleted_pond_text().replace("{field}\": {fitting}", "{field}\": {unfit}"),
+    )
     ended = run_command("plan.json")
     expect ended.exit_code == 1 and ended.stdout == "" and ended.stderr.contains(field)
   })
@@ -359,44 +360,13 @@ test "a future is followed in the same way with a plan or without" with scenario
   })
 }
 
-fn with_bases(proposal: Proposal, bases: [(Text, treaty.EnteredTons)]) -> Proposal {
-  Proposal { ..proposal, base_tons: Map.of_pairs(bases) }
-}
-
-fn rate(name: Text, rule: RateRule) -> Proposal { Proposal { name, rule: :rate(rule) } }
-
-fn with_shares(proposal: Proposal, percents: [units.Percent; 3]) -> Proposal {
-  shares: Map<Text, units.Percent> = Map.of_pairs([
-    ("Norland", percents[0]),
-    ("Vestmark", percents[1]),
-    ("Skerry Isles", percents[2]),
-  ])
-  Proposal { ..proposal, share_percents: shares }
-}
-
-// The Skerry Isles give up most of their share for a base.
-fn traded(proposal: Proposal) -> Proposal { with_shares(proposal, [51, 42.5, 6.5]) }
-
-// It's a thousandth of the herring's size, so that odd tons show.
-fn fjord() -> Treaty {
-  var draft = samples.herring()
-  draft.terms = Terms { ..draft.terms, years: 10, futures: 200, seed: 1 }
-  draft.stock.name = "Fjord herring"
-  draft.stock.unfished_tons = Range { low: 3600, high: 4400 }
-  for edit country in draft.countries { country.lean_below_tons /= 1000 }
-  draft
-}
-
 test "base tons come out of a fixed limit before the shares do" with scenarios {
-  var draft = samples.herring()
-  draft.terms = Terms { ..draft.terms, years: 8, futures: 200, seed: 1 }
+  var draft = herring_for(years: 8, futures: 200)
+  traded = with_shares(fixed("Base for share", 120_000), [51, 42.5, 6.5])
   draft.proposals = [
     fixed("By shares", 120_000),
     with_bases(fixed("Island base", 120_000), [("Skerry Isles", 20_000)]),
-    with_bases(traded(fixed("Base for share", 120_000)), [
-      ("Skerry Isles", 30_000),
-      ("Norland", 0),
-    ]),
+    with_bases(traded, [("Skerry Isles", 30_000), ("Norland", 0)]),
   ]
   with_tool(() => {
     expect briefing_on(draft, each("", "--plain")) == bases_fixed.utf8_lossy()
@@ -404,8 +374,7 @@ test "base tons come out of a fixed limit before the shares do" with scenarios {
 }
 
 test "a future that's followed shows whole quotas, with their bases" with scenarios {
-  var draft = fjord()
-  draft.terms = Terms { ..draft.terms, years: 6, futures: 3, seed: 6 }
+  var draft = small_herring(years: 6, futures: 3, seed: 6)
   steady = rate("Two bases", RateRule { percent: 15, max_change_percent: 20 })
   draft.proposals = [
     with_bases(steady, [("Skerry Isles", 25), ("Vestmark", 8)]),
@@ -417,11 +386,12 @@ test "a future that's followed shows whole quotas, with their bases" with scenar
 }
 
 test "a rate can have base tons, for several countries" with scenarios {
-  var draft = fjord()
+  var draft = small_herring(years: 10, futures: 200)
+  traded = with_shares(rate("Base for share", RateRule { percent: 15 }), [51, 42.5, 6.5])
   averaged = rate("Two bases", RateRule { percent: 12, surveys_averaged: 2 })
   draft.proposals = [
     rate("By shares", RateRule { percent: 15 }),
-    with_bases(traded(rate("Base for share", RateRule { percent: 15 })), [("Skerry Isles", 30)]),
+    with_bases(traded, [("Skerry Isles", 30)]),
     with_bases(averaged, [("Skerry Isles", 15), ("Vestmark", 10)]),
   ]
   with_tool(() => {
@@ -430,7 +400,7 @@ test "a rate can have base tons, for several countries" with scenarios {
 }
 
 test "base tons and a plan each add their own column" with scenarios {
-  var draft = fjord()
+  var draft = small_herring(years: 10, futures: 200)
   draft.terms.rebuilding = Plan { target_percent: 45, by_year: 6, min_chance_percent: 60 }
   draft.proposals = [
     rate("By shares", RateRule { percent: 10 }),
@@ -443,8 +413,7 @@ test "base tons and a plan each add their own column" with scenarios {
 }
 
 test "bases of nothing leave the briefing as it was" with scenarios {
-  var draft = samples.herring()
-  draft.terms = Terms { ..draft.terms, years: 5, futures: 200 }
+  var draft = herring_for(years: 5, futures: 200, seed: 2027)
   draft.proposals = [
     with_bases(fixed("Empty", 120_000), []),
     with_bases(fixed("Zero", 100_001), [("Skerry Isles", 0)]),
@@ -466,32 +435,11 @@ test "a base that's out of range, or for no country, makes the treaty invalid" w
   })
 }
 
-// Gives each country just one fleet, which prefers one age.
-fn all_prefer(
-  take draft: Treaty,
-  age: treaty.Age,
-  other_ages_percent: units.Percent = 0,
-) -> Treaty {
-  for edit country in draft.countries {
-    country.fleets = [
-      Fleet { name: "boats", ages: Range { low: age, high: age }, other_ages_percent },
-    ]
-  }
-
-  draft
-}
-
-fn in_halves(take draft: Treaty, country: Size) -> Treaty {
-  half = Fleet { ..draft.countries[country].fleets[0], share_percent: 50 }
-  draft.countries[country].fleets = [half, half]
-  draft
-}
-
 test "a fleet that's entered as two halves doesn't change a risk" with scenarios {
-  var draft = all_prefer(samples.herring(), 12, other_ages_percent: 5)
-  draft.proposals = [draft.proposals[2]]
+  draft = all_prefer(only(samples.herring(), ["One quarter"]), 12, other_ages_percent: 5)
   with_tool(() => {
-    expect briefing_on(each(draft, in_halves(draft, 0))).contains("One quarter         13.15%")
+    expect briefing_on(each(draft, in_halves(draft, "Norland")))
+      .contains("One quarter         13.15%")
   })
 }
 
@@ -502,22 +450,10 @@ test "scarce fish are landed in proportion to the quotas" with scenarios {
   })
 }
 
-// It's a thousandth of the herring's size, so that odd tons show.
-fn small_herring(years: treaty.Years, futures: treaty.FutureCount, seed: Int) -> Treaty {
-  var draft = fjord()
-  draft.terms = Terms { ..draft.terms, years, futures, seed }
-  draft.stock.name = "Northern Shelf herring"
-  draft
-}
-
-fn sliding(name: Text, closed_below_tons: Int, full_above_tons: Int) -> Proposal {
-  rate(name, RateRule { percent: 20, closed_below_tons, full_above_tons })
-}
-
 test "two halves land what the whole fleet does, but for rounding each down" with scenarios {
-  var whole = all_prefer(small_herring(years: 4, futures: 1, seed: 1), 11)
+  var whole = all_prefer(small_herring(years: 4, futures: 1), 11)
   whole.proposals = [fixed("Status quo", 380)]
-  (draft, tons) = each((whole, 34), (in_halves(whole, 1), 33))
+  (draft, tons) = each((whole, 34), (in_halves(whole, "Vestmark"), 33))
   with_tool(() => {
     expect briefing_on(draft, "--follow 1") == """
       Status quo, in future 1
@@ -532,7 +468,7 @@ test "two halves land what the whole fleet does, but for rounding each down" wit
 }
 
 test "a stock that's fished to nothing still gets a briefing, in lanes or not" with scenarios {
-  var draft = small_herring(years: 300, futures: 3, seed: 1)
+  var draft = small_herring(years: 300, futures: 3)
   draft.proposals = [fixed("Everything", units.max_tons)]
   with_tool(() => {
     expect briefing_on(draft, "--follow 1").lines()[301].words().list().join(" ")
@@ -543,11 +479,12 @@ test "a stock that's fished to nothing still gets a briefing, in lanes or not" w
 }
 
 test "fleets that all run short of their fish get a briefing, in lanes or not" with scenarios {
-  var draft = in_halves(all_prefer(small_herring(years: 25, futures: 200, seed: 13), 12, 5), 0)
+  whole = all_prefer(small_herring(years: 25, futures: 200, seed: 13), 12, other_ages_percent: 5)
+  var draft = in_halves(whole, "Norland")
   draft.proposals = [
     fixed("Status quo", 380),
-    draft.proposals[2],
-    Proposal { ..draft.proposals[6], rule: sliding("Island deal", 500, 1400).rule },
+    named(draft, "One quarter"),
+    Proposal { ..named(draft, "Island deal"), rule: sliding("Island deal", 500, 1400).rule },
   ]
   with_tool(() => {
     expect briefing_on(draft, each("", "--plain")) == halves_briefing.utf8_lossy()
@@ -555,8 +492,7 @@ test "fleets that all run short of their fish get a briefing, in lanes or not" w
 }
 
 test "a year is short if its limit is even a ton under the bases, or is closed" with scenarios {
-  var draft = samples.herring()
-  draft.terms = Terms { ..draft.terms, years: 5, futures: 200, seed: 1 }
+  var draft = herring_for(years: 5, futures: 200)
   based = [
     fixed("Far short", 20_000),
     fixed("A ton short", 99_999),
@@ -573,16 +509,8 @@ test "a year is short if its limit is even a ton under the bases, or is closed" 
   })
 }
 
-fn small_depleted(years: treaty.Years, seed: Int) -> Treaty {
-  var draft = small_herring(years, futures: 200, seed)
-  depleted = samples.depleted()
-  draft.terms.rebuilding = depleted.terms.rebuilding
-  draft.stock.starting_percent = depleted.stock.starting_percent
-  draft
-}
-
 test "a rate's short years come after a plan's columns, and so does their legend" with scenarios {
-  var draft = small_depleted(years: 12, seed: 2)
+  var draft = small_depleted(years: 12, futures: 200, seed: 2)
   draft.proposals = [
     sliding("Sliding scale", 500, 1400),
     with_bases(sliding("Island base", 500, 1400), [("Skerry Isles", 20)]),
@@ -594,7 +522,7 @@ test "a rate's short years come after a plan's columns, and so does their legend
 }
 
 test "closing the fishery isn't recommended for being listed first" with scenarios {
-  var draft = small_depleted(years: 15, seed: 1)
+  var draft = small_depleted(years: 15, futures: 200)
   draft.proposals = [
     fixed("Closure", 0),
     with_shares(sliding("Mainland", 900, 1800), [50, 50, 0]),
@@ -605,8 +533,7 @@ test "closing the fishery isn't recommended for being listed first" with scenari
 
 // A's smallest share is 94.221%, and B's is 94.222%.
 test "a near tie goes to the fairer proposal" with scenarios {
-  var draft = samples.herring()
-  draft.terms = Terms { ..draft.terms, years: 5, futures: 200, seed: 1 }
+  var draft = herring_for(years: 5, futures: 200)
   draft.proposals = [fixed("A", 100_000), with_shares(fixed("B", 100_000), [42.4, 39.8, 17.8])]
   with_tool(() => { expect briefing_on(draft) == near_tie_briefing.utf8_lossy() })
 }

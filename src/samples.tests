@@ -1,27 +1,115 @@
-// Treaties that several modules' tests share.
+// The tests' treaties: first the examples, then ways to change them, and then generated ones.
 import sim
 import unicode
 import ./lanes { width }
 import ./treaty {
-  Biology, Country, FixedRule, Fleet, Plan, Proposal, Range, RateRule, Rule, Terms, Treaty,
+  Age, Biology, Country, EnteredTons, FixedRule, Fleet, FutureCount, Plan, Proposal, Range,
+  RateRule, Rule, Terms, Treaty, Years,
 }
 import ./units { Hundredths, Percent, Tons }
 
 const herring_bytes: [u8] = embed "../examples/herring.json"
+const depleted_bytes: [u8] = embed "../examples/depleted.json"
+const pond_bytes: [u8] = embed "../test/pond.json"
+const depleted_pond_bytes: [u8] = embed "../test/depleted_pond.json"
 
 pub fn herring_text() -> Text { herring_bytes.utf8_lossy() }
+pub fn pond_text() -> Text { pond_bytes.utf8_lossy() }
+pub fn depleted_pond_text() -> Text { depleted_pond_bytes.utf8_lossy() }
 
 pub fn herring() -> Treaty { treaty.parse(herring_bytes) }
-
-const depleted_bytes: [u8] = embed "../examples/depleted.json"
 
 // The same herring, starting at 10% to 16%, with a plan to rebuild it.
 pub fn depleted() -> Treaty { treaty.parse(depleted_bytes) }
 
-const pond_bytes: [u8] = embed "../test/depleted_pond.json"
+// One year of a stock with no luck in it, which can be worked out by hand.
+pub fn pond() -> Treaty { treaty.parse(pond_bytes) }
 
 // A stock with no luck in it, which starts at 12%, and collapses below 20%.
-pub fn depleted_pond() -> Treaty { treaty.parse(pond_bytes) }
+pub fn depleted_pond() -> Treaty { treaty.parse(depleted_pond_bytes) }
+
+pub fn herring_for(years: Years, futures: FutureCount, seed: Int = 1) -> Treaty {
+  var draft = herring()
+  draft.terms = Terms { ..draft.terms, years, futures, seed }
+  draft
+}
+
+// It's a thousandth of the herring's size, so that odd tons show.
+pub fn small_herring(years: Years, futures: FutureCount, seed: Int = 1) -> Treaty {
+  var draft = herring_for(years, futures, seed)
+  draft.stock.unfished_tons = Range { low: 3600, high: 4400 }
+  for edit country in draft.countries { country.lean_below_tons /= 1000 }
+  draft
+}
+
+// The small herring, with the depleted one's start and plan.
+pub fn small_depleted(years: Years, futures: FutureCount, seed: Int = 1) -> Treaty {
+  var draft = small_herring(years, futures, seed)
+  draft.terms.rebuilding = depleted().terms.rebuilding
+  draft.stock.starting_percent = depleted().stock.starting_percent
+  draft
+}
+
+// The herring in 21 futures, with a fixed limit as its only proposal.
+pub fn herring_at(tons: EnteredTons) -> Treaty {
+  var draft = herring()
+  draft.terms.futures = 21
+  draft.proposals = [fixed("fixed", tons)]
+  draft
+}
+
+pub fn named(draft: Treaty, name: Str) -> Proposal {
+  draft.proposals.first_where(proposal => proposal.name == name) else panic("no such proposal")
+}
+
+// Keeps just these of the treaty's proposals.
+pub fn only(draft: Treaty, names: [Str]) -> Treaty {
+  Treaty { ..draft, proposals: names.map(name => named(draft, name)) }
+}
+
+pub fn fixed(name: Text, tons: EnteredTons) -> Proposal {
+  Proposal { name, rule: :fixed(FixedRule { tons }) }
+}
+
+pub fn rate(name: Text, rule: RateRule) -> Proposal { Proposal { name, rule: :rate(rule) } }
+
+pub fn sliding(name: Text, closed_below_tons: Int, full_above_tons: Int) -> Proposal {
+  rate(name, RateRule { percent: 20, closed_below_tons, full_above_tons })
+}
+
+pub fn with_bases(proposal: Proposal, bases: [(Text, EnteredTons)]) -> Proposal {
+  Proposal { ..proposal, base_tons: Map.of_pairs(bases) }
+}
+
+// The shares are for the herring's countries, in their order.
+pub fn with_shares(proposal: Proposal, percents: [Percent; 3]) -> Proposal {
+  shares: Map<Text, Percent> = Map.of_pairs([
+    ("Norland", percents[0]),
+    ("Vestmark", percents[1]),
+    ("Skerry Isles", percents[2]),
+  ])
+  Proposal { ..proposal, share_percents: shares }
+}
+
+// Gives each country just one fleet, which prefers one age.
+pub fn all_prefer(take draft: Treaty, age: Age, other_ages_percent: Percent = 0) -> Treaty {
+  for edit country in draft.countries {
+    country.fleets = [
+      Fleet { name: "boats", ages: Range { low: age, high: age }, other_ages_percent },
+    ]
+  }
+
+  draft
+}
+
+// Enters a country's only fleet as two.
+pub fn in_halves(take draft: Treaty, country_name: Str) -> Treaty {
+  edit country = draft.countries.first_where(country => country.name == country_name)
+    else panic("no such country")
+  half = Fleet { ..country.fleets[0], share_percent: 50 }
+  country.fleets = [half, half]
+  draft
+}
 
 // Makes a short, valid treaty, whose numbers are often at the very ends of their ranges.
 pub fn any_treaty() -> Treaty {

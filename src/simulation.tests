@@ -1,4 +1,4 @@
-import ./samples
+import ./samples { fixed, named, rate, with_bases }
 import ./treaty { Range, SurveyError }
 import ./units
 import ./plain
@@ -12,7 +12,7 @@ fn history(draft: Treaty, proposal: Proposal, first: Size = 0) -> List<Year<Row,
 
 test "a modest fixed limit is shared out and landed in full" {
   draft = samples.herring()
-  years = history(draft, draft.proposals[1])
+  years = history(draft, named(draft, "Deep cut"))
   expect years.size == 40
   expect years[0].quotas.map(tons => Int(tons[7])) == [85_500, 71_250, 33_250]
   expect years[0].catches == years[0].quotas
@@ -22,18 +22,13 @@ test "a proposal's own shares go to the countries that it names" {
   draft = samples.herring()
   shares: Map<Text, units.Percent> =
     Map.of_pairs([("Skerry Isles", 90), ("Norland", 10), ("Vestmark", 0)])
-  years = history(draft, Proposal { ..draft.proposals[1], share_percents: shares })
+  years = history(draft, Proposal { ..named(draft, "Deep cut"), share_percents: shares })
   expect years[0].quotas.map(tons => Int(tons[0])) == [19_000, 0, 171_000]
 }
 
 test "a country gets its base, and its share of the rest" {
   draft = samples.herring()
-  proposal = Proposal {
-    name: "Island base",
-    rule: :fixed(treaty.FixedRule { tons: 120_000 }),
-    base_tons: Map.of_pairs([("Skerry Isles", 20_000)]),
-  }
-
+  proposal = with_bases(fixed("Island base", 120_000), [("Skerry Isles", 20_000)])
   year = history(draft, proposal)[each(0, 1)]
   expect year.quotas.map(tons => Int(tons[7])) == [45_000, 37_500, 37_500]
   expect year.catches == year.quotas
@@ -41,12 +36,8 @@ test "a country gets its base, and its share of the rest" {
 
 test "a base doesn't open a fishery that its rule has closed" {
   draft = samples.herring()
-  proposal = Proposal {
-    name: "Closed",
-    rule: :rate(treaty.RateRule { percent: 20, closed_below_tons: units.max_tons }),
-    base_tons: Map.of_pairs([("Skerry Isles", 20_000), ("Norland", 1)]),
-  }
-
+  closed = rate("Closed", treaty.RateRule { percent: 20, closed_below_tons: units.max_tons })
+  proposal = with_bases(closed, [("Skerry Isles", 20_000), ("Norland", 1)])
   for year in history(draft, proposal) {
     expect year.quotas == [lanes.no_tons; 3] and year.catches == year.quotas
   }
@@ -58,7 +49,7 @@ test "a rule is fooled by a survey that counts every fish twice" {
   fooled.survey.bias = Range { low: 2.0, high: 2.0 }
   fooled.stock.starting_percent = Range { low: 20, high: 27.5 }
 
-  proposal = honest.proposals[each(2..7)]
+  proposal = each(honest.proposals.filter(proposal => proposal.rule is :rate(_)))
   real = history(honest, proposal)[0]
   halved = history(fooled, proposal)[0]
   expect halved.spawners == lanes.row(k => real.spawners[k] / 2.0)
@@ -85,7 +76,7 @@ fn expect_plain_answers(draft: Treaty, proposal: Proposal, first: Size) {
 
 test "each lane of the example matches a plain run, to the last bit" {
   draft = samples.herring()
-  expect_plain_answers(draft, draft.proposals[each(0..7)], 32)
+  expect_plain_answers(draft, each(draft.proposals), 32)
 }
 
 test "each lane of any treaty matches a plain run" (first: u16) {
@@ -115,12 +106,11 @@ test "every year's books balance" (first: u16) {
   }
 }
 
-const pond: [u8] = embed "../test/pond.json"
-
 test "a stock that dwindles to nothing still matches a plain run" {
-  var draft = treaty.parse(pond)
+  var draft = samples.pond()
   draft.terms.years = 70
   draft.stock.steepness = Range { low: 0.2, high: 0.3 }
-  expect history(draft, draft.proposals[0])[69].spawners == lanes.zeros
-  expect_plain_answers(draft, draft.proposals[0], 0)
+  greedy = named(draft, "Greedy")
+  expect history(draft, greedy)[69].spawners == lanes.zeros
+  expect_plain_answers(draft, greedy, 0)
 }

@@ -1,5 +1,5 @@
 import sim
-import ./samples
+import ./samples { named, with_bases }
 
 fn complaint(original: Str, replacement: Str) -> Text {
   _ = parse(samples.herring_text().replace(original, replacement)) catch e { return "{e}" }
@@ -11,8 +11,8 @@ test "the example is read, with defaults for what it leaves out" {
   expect draft.countries[1].share_percent == 37.5
   expect draft.countries[1].fleets[0].share_percent == 100
   expect draft.stock.catchable_percent == 90
-  expect draft.proposals[0].rule == :fixed(FixedRule { tons: 380_000 })
-  expect draft.proposals[2].rule == :rate(RateRule { percent: 25 })
+  expect named(draft, "Status quo").rule == :fixed(FixedRule { tons: 380_000 })
+  expect named(draft, "One quarter").rule == :rate(RateRule { percent: 25 })
 }
 
 test "a value that's out of range is refused with its place" {
@@ -108,10 +108,10 @@ fn base_complaint(bases: Str) -> Text {
 }
 
 test "bases go to the countries that they name, and the others have none" {
-  var draft = samples.herring()
-  draft.proposals[1].base_tons = Map.of_pairs([("Skerry Isles", 20_000), ("Norland", 7)])
-  expect draft.bases_under(draft.proposals[1]) == [7, 0, 20_000]
-  expect draft.bases_under(draft.proposals[0]) == [0, 0, 0]
+  draft = samples.herring()
+  based = with_bases(named(draft, "Deep cut"), [("Skerry Isles", 20_000), ("Norland", 7)])
+  expect draft.bases_under(based) == [7, 0, 20_000]
+  expect draft.bases_under(named(draft, "Status quo")) == [0, 0, 0]
 }
 
 test "a base is a whole number from 0 to a billion, whatever the limit and the other bases" {
@@ -181,8 +181,8 @@ test "no spelling of a name passes for another name, or of a blank for a name" (
 }
 
 test "no spelling of a blank passes for the name of a stock or a fleet" (_run: u8) {
-  named = each(`"Northern Shelf herring"`, `"trawlers"`)
-  expect complaint(named, json.encode(samples.respelled(" "))).contains("isn't blank")
+  name = each(`"Northern Shelf herring"`, `"trawlers"`)
+  expect complaint(name, json.encode(samples.respelled(" "))).contains("isn't blank")
 }
 
 test "names that a reader can tell apart are accepted" {

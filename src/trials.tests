@@ -1,29 +1,22 @@
 import sim
 import ./outcome { Prospect }
 import ./plain
-import ./samples
-import ./treaty { FixedRule, Plan, Range }
+import ./samples { fixed, herring_at, herring_for, only }
+import ./treaty { Plan, Range }
 import ./units { Hundredths }
-
-fn with_fixed_limit(tons: units.Tons) -> Treaty {
-  var draft = samples.herring()
-  draft.terms.futures = 21
-  draft.proposals = [Proposal { name: "fixed", rule: :fixed(FixedRule { tons }) }]
-  draft
-}
 
 test "with no fishing, the stock is safe and every year is lean" {
   idle = Prospect { average_tons: 0, low_tons: 0, high_tons: 0, lean_years: 40 }
-  expect run(with_fixed_limit(0))
+  expect run(herring_at(0))
     == [Outcome { futures: 21, collapses: 0, prospects: [idle, idle, idle] }]
 }
 
 test "unlimited fishing ruins every future" {
-  expect run(with_fixed_limit(units.max_tons))[0].collapses == 21
+  expect run(herring_at(units.max_tons))[0].collapses == 21
 }
 
 test "a year is lean only if the catch is below the country's level" {
-  var draft = with_fixed_limit(1000)
+  var draft = herring_at(1000)
   draft.countries[0].lean_below_tons = 450
   draft.countries[1].lean_below_tons = 376
   prospects = run(draft)[0].prospects
@@ -33,7 +26,7 @@ test "a year is lean only if the catch is below the country's level" {
 }
 
 test "a collapse counts even if the stock recovers" {
-  var draft = with_fixed_limit(0)
+  var draft = herring_at(0)
   draft.stock.starting_percent = Range { low: 10, high: 10 }
   expect plain.follow(draft, draft.proposals[0], 0)[39].ending_share > 0.5
   expect run(draft)[0].collapses == 21
@@ -65,22 +58,22 @@ test "so do those of any treaty with base tons, with a plan or without" (
 test "a proposal's outcome doesn't depend on what else is proposed" {
   var draft = samples.herring()
   draft.terms.futures = 21
-  expect run(Treaty { ..draft, proposals: [draft.proposals[5]] }) == [run(draft)[5]]
+  outcomes = run(draft)
+  for index, proposal in draft.proposals {
+    expect run(only(draft, [proposal.name])) == [outcomes[index]]
+  }
 }
 
 test "a percentile that's missed is found on another try" {
-  var draft = samples.herring()
-  (draft.terms.years, draft.terms.futures) = (2, 700)
-  draft.proposals.truncate(3)
+  herring = herring_for(years: 2, futures: 700, seed: 2027)
+  draft = only(herring, ["One quarter", "Status quo", "Deep cut"])
   var tallies = tally_all(draft, cores: 1, margin: 0.0)
-  expect tallies[2].outcome() is none
+  expect tallies[0].outcome() is none
   expect run(draft, cores: each(1, 3), margin: 0.0) == plain.run(draft)
 }
 
 test "jobs that overlap may finish in any order" (seed: Int) {
-  var draft = samples.herring()
-  draft.terms = Terms { ..draft.terms, years: 1, futures: 300, seed }
-  draft.proposals = [draft.proposals[2]]
+  draft = only(herring_for(years: 1, futures: 300, seed), ["One quarter"])
   policies = [Policy(draft, draft.proposals[0])]
   var agenda = Agenda { tallies: [Tally(draft.terms, 3, usual_margin)] }, running = List<Job>()
   loop {
@@ -95,9 +88,7 @@ test "jobs that overlap may finish in any order" (seed: Int) {
 
 // Nothing limits this stock's young, and it runs away in about one future in a hundred.
 fn booming(seed: Int) -> Treaty {
-  var draft = samples.herring()
-  draft.terms = Terms { ..draft.terms, futures: 1, seed }
-  draft.proposals = [draft.proposals[1], draft.proposals[5]]
+  var draft = only(herring_for(years: 40, futures: 1, seed), ["Deep cut", "Steady hand"])
   draft.stock = treaty.Biology {
     ..draft.stock,
     steepness: Range { low: 0.2, high: 0.2 },
@@ -150,7 +141,7 @@ test "each proposal gets the count of its own collapses, over many jobs and afte
 }
 
 test "a stock that's exactly at the agreed level hasn't collapsed" {
-  var draft = with_fixed_limit(0)
+  var draft = herring_at(0)
   draft.stock.starting_percent = Range { low: 0, high: 0 }
   draft.terms.collapse_below_percent = 0
   expect run(draft)[0].collapses == 0
@@ -163,7 +154,7 @@ test "a stock that's exactly at the agreed level hasn't collapsed" {
 fn recovering(plan: Plan) -> Treaty {
   var draft = samples.depleted_pond()
   draft.terms = Terms { ..draft.terms, years: 6, futures: 3, rebuilding: plan }
-  draft.proposals = [Proposal { name: "closed", rule: :fixed(FixedRule { tons: 0 }) }]
+  draft.proposals = [fixed("closed", 0)]
   draft
 }
 
@@ -247,7 +238,7 @@ test "each proposal gets its own short years, over many jobs and after a retry" 
 
 test "the largest limit covers bases of a billion tons, and not a ton more" {
   (more, short_years) = each((0, 0), (1, 40))
-  var draft = with_fixed_limit(units.max_tons)
+  var draft = herring_at(units.max_tons)
   draft.proposals[0].base_tons = Map.of_pairs([("Norland", units.max_tons), ("Vestmark", more)])
   expect each(run(draft), plain.run(draft))[0].short_years.units == short_years * 100
 }

@@ -1,4 +1,4 @@
-Fjord herring: 200 futures of 10 years (seed 1)
+Northern Shelf herring: 200 futures of 10 years (seed 1)
 A collapse is a fall below 15% of the unfished spawning stock.
 The agreed risk of one is at most 5%.
 The plan is to rebuild to 45% by year 6, with a chance of at least 60%.

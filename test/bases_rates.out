@@ -1,4 +1,4 @@
-Fjord herring: 200 futures of 10 years (seed 1)
+Northern Shelf herring: 200 futures of 10 years (seed 1)
 A collapse is a fall below 15% of the unfished spawning stock.
 The agreed risk of one is at most 5%.
 
