@@ -28,12 +28,12 @@ sed -e 's/"futures": 171/"futures": 10000000/' -e 's/risk_percent": 5/risk_perce
   "$(dirname "$0")/pond.json" > many.json
 "$PROGRAM" many.json > many
 sed -e 's/171 futures/10,000,000 futures/' -e 's/at most 5%/at most 0.01%/' -e 's/ 5.00%/ 0.01%/' \
-  "$(dirname "$0")/pond.out" | diff - many
+  "$(dirname "$0")/expected/pond.out" | diff - many
 
 # A large negotiation's briefing is the saved one, since `--plain` would take many minutes.
 summit="$(dirname "$0")/../examples/summit.json"
 "$PROGRAM" "$summit" > summit
-diff "$(dirname "$0")/summit.out" summit
+diff "$(dirname "$0")/expected/summit.out" summit
 
 # Jobs finish in any order on real threads, and the number of cores changes nothing.
 sed -e 's/"futures": 500000/"futures": 2001/' -e 's/"years": 50/"years": 15/' "$summit" > small.json
