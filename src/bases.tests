@@ -1,6 +1,9 @@
 import sim
+import server/scenarios
+import ./main { expected, output_for }
 import ./plain
-import ./samples
+import ./samples { fixed, herring_for, rate, small_herring, with_bases, with_shares }
+import ./treaty { Plan, RateRule }
 
 fn payments(limit: TonsRow, tons: [Tons]) -> List<TonsRow> {
   var paid = List.filled(tons.size, lanes.no_tons)
@@ -45,4 +48,57 @@ test "each lane pays what the plain run does, and leaves the rest" (countries: u
     expect rows.sum(paid => Int(paid[k])) + rest[k] == limit[k]
     for country, paid in rows { expect paid[k] <= tons[country] }
   }
+}
+
+test "base tons come out of a fixed limit before the shares do" with scenarios {
+  var draft = herring_for(years: 8, futures: 200)
+  traded = with_shares(fixed("Base for share", 120_000), [51, 42.5, 6.5])
+  draft.proposals = [
+    fixed("By shares", 120_000),
+    with_bases(fixed("Island base", 120_000), [("Skerry Isles", 20_000)]),
+    with_bases(traded, [("Skerry Isles", 30_000), ("Norland", 0)]),
+  ]
+  expect output_for(draft, each("", "--plain")) == expected("bases_fixed")
+}
+
+test "a future that's followed shows whole quotas, with their bases" with scenarios {
+  var draft = small_herring(years: 6, futures: 3, seed: 6)
+  steady = rate("Two bases", RateRule { percent: 15, max_change_percent: 20 })
+  draft.proposals = [
+    with_bases(steady, [("Skerry Isles", 25), ("Vestmark", 8)]),
+    with_bases(fixed("Odd tons", 101), [("Norland", 1), ("Skerry Isles", 97)]),
+  ]
+  expect output_for(draft, "--follow 2") == expected("bases_followed")
+}
+
+test "a rate can have base tons, for several countries" with scenarios {
+  var draft = small_herring(years: 10, futures: 200)
+  traded = with_shares(rate("Base for share", RateRule { percent: 15 }), [51, 42.5, 6.5])
+  averaged = rate("Two bases", RateRule { percent: 12, surveys_averaged: 2 })
+  draft.proposals = [
+    rate("By shares", RateRule { percent: 15 }),
+    with_bases(traded, [("Skerry Isles", 30)]),
+    with_bases(averaged, [("Skerry Isles", 15), ("Vestmark", 10)]),
+  ]
+  expect output_for(draft, each("", "--plain")) == expected("bases_rates")
+}
+
+test "base tons and a plan each add their own column" with scenarios {
+  var draft = small_herring(years: 10, futures: 200)
+  draft.terms.rebuilding = Plan { target_percent: 45, by_year: 6, min_chance_percent: 60 }
+  draft.proposals = [
+    rate("By shares", RateRule { percent: 10 }),
+    with_bases(rate("Island base", RateRule { percent: 10 }), [("Skerry Isles", 20)]),
+    with_bases(rate("More for all", RateRule { percent: 22 }), [("Skerry Isles", 20)]),
+  ]
+  expect output_for(draft, each("", "--plain")) == expected("bases_plan")
+}
+
+test "bases of nothing leave the briefing as it was" with scenarios {
+  var draft = herring_for(years: 5, futures: 200, seed: 2027)
+  draft.proposals = [
+    with_bases(fixed("Empty", 120_000), []),
+    with_bases(fixed("Zero", 100_001), [("Skerry Isles", 0)]),
+  ]
+  expect output_for(draft) == expected("bases_zero")
 }

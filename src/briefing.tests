@@ -1,8 +1,6 @@
 import sim
 import ./outcome { Prospect }
-import ./plain
 import ./samples { fixed, only, with_bases }
-import ./trials
 
 // At the example's agreed risk, up to 1,386 collapses in these futures are acceptable, and over
 // 1,500 are too risky. Few values make for ties.
@@ -187,41 +185,4 @@ test "only a country with a base above 0 gets the column, which has each base as
 
     """
   expect not prospects(draft, outcomes, each(0, 2)).contains("Base")
-}
-
-// In all the futures together, the years in which some country's quota is under its base.
-fn years_unpaid(draft: Treaty, proposal: treaty.Proposal) -> Int {
-  var unpaid = 0
-  for future in 0..draft.terms.futures {
-    for year in plain.follow(draft, proposal, future) {
-      var is_paid = true
-      for country, base in draft.bases_under(proposal) {
-        if year.quotas[country] < base { is_paid = false }
-      }
-
-      unpaid += Int(not is_paid)
-    }
-  }
-
-  unpaid
-}
-
-test "no base goes unpaid without the briefing saying how often" (seed: Int, has_plan: Bool) {
-  var draft = samples.any_treaty_with_bases()
-  draft.terms.seed = seed
-  if has_plan { draft.terms.rebuilding = samples.any_plan(draft.terms) }
-  printed = write(draft, trials.run(draft))
-  has_base = draft.proposals.any(proposal => proposal.base_tons.any((_, tons) => tons > 0))
-  expect printed.contains("  Short years  Standing") == has_base
-  expect printed.ends_with("a country without one gets nothing.\n") == has_base
-  if not has_base { return }
-
-  futures = draft.terms.futures
-  for proposal in draft.proposals {
-    average = Hundredths.units((200 * years_unpaid(draft, proposal) + futures) / (2 * futures))
-    row = printed.lines().filter(line => line.starts_with(proposal.name))[0]
-    expect ["acceptable", "UNCERTAIN", "TOO"].any(
-      standing => row.contains(" {average}  {standing}")
-    )
-  }
 }

@@ -1,7 +1,9 @@
 import sim
+import server/scenarios
+import ./main { expected, output_for }
 import ./plain
-import ./samples
-import ./treaty { CatchablePercent, Range }
+import ./samples { all_prefer, fixed, in_halves, named, only, sliding, small_herring }
+import ./treaty { CatchablePercent, Proposal, Range }
 import ./units { Percent, Tons }
 
 type SmallAge = Int where 1 <= it <= 3
@@ -210,16 +212,53 @@ test "a subnormal amount of fish isn't overdrawn" {
 }
 
 test "the catches of a great many fleets are counted, even when there's plenty" {
-  (count, expected) = each(
+  (count, landings) = each(
     (max_uncounted_fleets, Landings.whole_quotas),
     (max_uncounted_fleets + 1, Landings.counted),
   )
   fleets = List.filled(count, Fleet { name: "boats", ages: Range { low: 1, high: 1 } })
   sea = [F32(100_001), 0.0, 0.0, 0.0, 0.0]
-  expect expect_count_agrees(sea, fleets, List.filled(count, Tons(8))) == expected
+  expect expect_count_agrees(sea, fleets, List.filled(count, Tons(8))) == landings
 }
 
 test "an empty sea is never taken for plenty" {
   expect season([0, 0, 0], [Trip { quota: each(0, 1, units.max_tons), others: each(0, 50) }])
     == Aftermath { landed: [0], left: [0.0, 0.0, 0.0] }
+}
+
+test "scarce fish are landed in proportion to the quotas" with scenarios {
+  first_year = output_for(all_prefer(samples.herring(), 11), "--follow 1").lines()[2]
+  expect first_year.words().list()[4..10].join(" ") == "171000 48480 142500 40400 66500 18853"
+}
+
+test "a fleet that's entered as two halves doesn't change a risk" with scenarios {
+  draft = all_prefer(only(samples.herring(), ["One quarter"]), 12, other_ages_percent: 5)
+  expect output_for(each(draft, in_halves(draft, "Norland"))).contains("One quarter         13.15%")
+}
+
+test "two halves land what the whole fleet does, but for rounding each down" with scenarios {
+  var whole = all_prefer(small_herring(years: 4, futures: 1), 11)
+  whole.proposals = [fixed("Status quo", 380)]
+  (draft, saved) = each((whole, "whole"), (in_halves(whole, "Vestmark"), "halves"))
+  expect output_for(draft, "--follow 1") == expected("{saved}_followed")
+}
+
+test "a stock that's fished to nothing still gets a briefing, in lanes or not" with scenarios {
+  var draft = small_herring(years: 300, futures: 3)
+  draft.proposals = [fixed("Everything", units.max_tons)]
+  expect output_for(draft, "--follow 1").lines()[301].words().list().join(" ")
+    == "300 0 0 1000000000 450000000 0 375000000 0 175000000 0 0.0%"
+  expect output_for(draft).contains("Everything        100.00%   100.00%  TOO RISKY")
+  expect output_for(draft) == output_for(draft, "--plain")
+}
+
+test "fleets that all run short of their fish get a briefing, in lanes or not" with scenarios {
+  whole = all_prefer(small_herring(years: 25, futures: 200, seed: 13), 12, other_ages_percent: 5)
+  var draft = in_halves(whole, "Norland")
+  draft.proposals = [
+    fixed("Status quo", 380),
+    named(draft, "One quarter"),
+    Proposal { ..named(draft, "Island deal"), rule: sliding("Island deal", 500, 1400).rule },
+  ]
+  expect output_for(draft, each("", "--plain")) == expected("halves")
 }

@@ -1,3 +1,5 @@
+import server/scenarios { CommandResult }
+import ./main { run_on }
 import ./samples
 
 test "each year's figures are under their own headings" {
@@ -17,4 +19,21 @@ test "each year's figures are under their own headings" {
        2       750     610    300            200      70             100       0       25.0%
 
     """
+}
+
+test "one future can be followed year by year" with scenarios {
+  greedy = """
+    Greedy, in future 3
+    Year  Spawners  Survey  Limit  East quota  caught  West quota  caught  Stock left
+       1      1001    1001   1500         900     540         600     360       19.0%
+
+    Timid, in future 3
+    """
+  expect run_on(samples.pond_text(), "--follow 3").stdout.starts_with(greedy)
+  expect run_on(samples.pond_text(), "--follow 172") == CommandResult {
+    exit_code: 2,
+    stderr: "fishstock: --follow must be 1 to 171 for this treaty\n",
+  }
+
+  expect run_on(samples.pond_text(), "--follow 0").exit_code == 2
 }

@@ -58,6 +58,32 @@ pub fn herring_at(tons: EnteredTons) -> Treaty {
   draft
 }
 
+// Nothing limits this stock's young, and it runs away in about one future in a hundred.
+pub fn booming(seed: Int) -> Treaty {
+  var draft = only(herring_for(years: 40, futures: 1, seed), ["Deep cut", "Steady hand"])
+  draft.stock = Biology {
+    ..draft.stock,
+    steepness: Range { low: 0.2, high: 0.2 },
+    natural_death_percent: Range { low: 90, high: 90 },
+    growth_rate: Range { low: 10.0, high: 10.0 },
+    first_spawning_age: 1,
+    full_spawning_age: 2,
+    spawning_noise: 2.0,
+    spawning_persistence: 0.9,
+  }
+
+  draft
+}
+
+// Every future of this stock is the same. Unfished, it ends its years at 16.4%, 21.2%, 26.3%,
+// 31.3%, 36.3% and 41.1%.
+pub fn recovering(plan: Plan) -> Treaty {
+  var draft = depleted_pond()
+  draft.terms = Terms { ..draft.terms, years: 6, futures: 3, rebuilding: plan }
+  draft.proposals = [fixed("closed", 0)]
+  draft
+}
+
 pub fn named(draft: Treaty, name: Str) -> Proposal {
   draft.proposals.first_where(proposal => proposal.name == name) else panic("no such proposal")
 }

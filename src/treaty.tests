@@ -1,4 +1,6 @@
 import sim
+import server/scenarios { CommandResult }
+import ./main { run_on }
 import ./samples { named, with_bases }
 
 fn complaint(original: Str, replacement: Str) -> Text {
@@ -89,6 +91,16 @@ test "a plan has to fit the rest of the terms, and the refusal names the field" 
     == `"terms": has a rebuilding.floor_percent above collapse_below_percent`
 }
 
+test "a plan that doesn't fit the terms is refused by its field's name" with scenarios {
+  (field, fitting, unfit) = each(
+    ("by_year", "5", "13"),
+    ("floor_percent", "10", "20.01"),
+    ("target_percent", "30", "19.99"),
+  )
+  ended = run_on(samples.depleted_pond_text().replace("{field}\": {fitting}", "{field}\": {unfit}"))
+  expect ended.exit_code == 1 and ended.stdout == "" and ended.stderr.contains(field)
+}
+
 test "the agreed chance can't be nothing or a certainty" {
   expect plan_complaint(": 70", each(": 0.01", ": 99.99")) == "accepted"
   expect plan_complaint(": 70", each(": 0", ": 100"))
@@ -132,6 +144,17 @@ test "only the treaty's countries can have a base, even one of 0" {
     == "has a proposal whose base_tons has a name that isn't one of the treaty's countries"
 }
 
+test "a base that's out of range, or for no country, makes the treaty invalid" with scenarios {
+  (base, reason) = each(
+    (`"Skerry Isle": 20000`, "the treaty's countries"),
+    (`"Skerry Isles": -1`, "0 to 1000000000"),
+  )
+  source = samples.herring_text().replace(`"Deep cut"`, "\"Typo\", \"base_tons\": \{ {base} }")
+  ended = run_on(source)
+  expect ended.exit_code == 1 and ended.stdout == ""
+  expect ended.stderr.contains("base_tons") and ended.stderr.contains(reason)
+}
+
 test "a misspelled field isn't mistaken for a missing one" {
   expect complaint(`"seed"`, `"sed"`).contains("Did you mean seed?")
 }
@@ -162,6 +185,14 @@ test "a Braille or a musical blank doesn't make a new name, and isn't one" {
   expect complaint("Status quo", each("Island deal{blank}", "Island{blank}deal"))
     == "has two proposals with one name"
   expect complaint("Island deal", blank).contains("isn't blank")
+}
+
+test "two proposals whose names differ by a blank make the treaty invalid" with scenarios {
+  source = samples.herring_text().replace("Status quo", `Island deal\u2800`)
+  expect run_on(source) == CommandResult {
+    exit_code: 1,
+    stderr: "fishstock: invalid treaty: has two proposals with one name\n",
+  }
 }
 
 // Renames two of the example's proposals, or two of its countries.
