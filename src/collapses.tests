@@ -1,11 +1,22 @@
 import ./plain
-import ./samples { herring_at, recovering }
+import ./samples { herring_at, herring_for, recovering }
 import ./treaty { Plan, Range }
 import ./trials
 import ./units { Percent }
 
 test "unlimited fishing ruins every future" {
   expect trials.run(herring_at(units.max_tons))[0].collapses == 21
+}
+
+test "the collapses are the futures that end some year below the agreed level" {
+  var draft = herring_for(years: 3, futures: 391, seed: 2027)
+  draft.terms.collapse_below_percent = 35
+  counted = draft.proposals.map(proposal => {
+    histories = List.filled_by(391, future => plain.follow(draft, proposal, future))
+    histories.count(years => years.any(year => year.ending_share < 0.35))
+  })
+
+  expect trials.run(draft, cores: 3).map(tried => tried.collapses) == counted
 }
 
 test "a collapse counts even if the stock recovers" {

@@ -20,27 +20,15 @@ test "a year is lean only if the catch is below the country's level" {
   expect prospects[1].lean_years == 40
 }
 
-test "any treaty's outcomes match a plain run's" (seed: Int) {
-  var draft = samples.any_treaty()
-  draft.terms.seed = seed
-  expect run(draft) == plain.run(draft)
-}
-
-test "so do those of any treaty with a plan" (seed: Int) {
-  var draft = samples.any_treaty()
-  draft.terms.seed = seed
-  draft.terms.rebuilding = samples.any_plan(draft.terms)
-  expect run(draft) == plain.run(draft)
-}
-
-test "so do those of any treaty with base tons, with a plan or without" (
-  seed: Int,
-  has_plan: Bool,
-) {
-  var draft = samples.any_treaty_with_bases()
-  draft.terms.seed = seed
-  if has_plan { draft.terms.rebuilding = samples.any_plan(draft.terms) }
-  expect run(draft) == plain.run(draft)
+// A slow test gets only so many runs, so each of them draws several treaties.
+test "any treaty's outcomes match a plain run's, with or without bases or a plan" (seed: Int) {
+  (has_plan, has_bases) = (each(false, true), each(false, true))
+  for _ in 0..20 {
+    var draft = if has_bases { samples.any_treaty_with_bases() } else { samples.any_treaty() }
+    draft.terms.seed = seed
+    if has_plan { draft.terms.rebuilding = samples.any_plan(draft.terms) }
+    expect run(draft) == plain.run(draft)
+  }
 }
 
 test "a proposal's outcome doesn't depend on what else is proposed" {
@@ -74,36 +62,31 @@ test "jobs that overlap may finish in any order" (seed: Int) {
   expect agenda.tallies[0].outcome() == run(draft)[0]
 }
 
-test "each proposal gets the count of its own collapses, over many jobs and after a retry" {
-  var draft = samples.herring()
-  draft.terms = Terms { ..draft.terms, years: 3, futures: 391, collapse_below_percent: 35 }
-  draft.proposals.truncate(4)
-  expected = draft.proposals.map(proposal => {
-    histories = List.filled_by(391, future => plain.follow(draft, proposal, future))
-    histories.count(years => years.any(year => year.ending_share < 0.35))
-  })
+test "each proposal gets its own figures, over many jobs and after a retry" {
+  (has_plan, has_bases) = (each(false, true), each(false, true))
+  herring = herring_for(years: 4, futures: 391, seed: 2027)
+  var draft = only(herring, ["Status quo", "Deep cut", "One quarter", "One tenth"])
+  draft.terms.collapse_below_percent = 35
+  if has_plan {
+    draft.terms.rebuilding = Plan {
+      target_percent: 36,
+      by_year: 3,
+      min_chance_percent: 70,
+      floor_percent: 33,
+    }
+  }
 
-  expect Set.of(expected).size == 4  // Or else two could be swapped unnoticed.
-  outcomes = run(draft, cores: 3, margin: each(usual_margin, 0.0))
-  expect outcomes.map(tried => tried.collapses) == expected
-}
+  if has_bases {
+    for edit proposal in draft.proposals { proposal.base_tons["Skerry Isles"] = 250_000 }
+  }
 
-test "each proposal gets its own figures for a plan, over many jobs and after a retry" {
-  var draft = samples.depleted()
-  plan = Plan { target_percent: 18, by_year: 3, min_chance_percent: 70, floor_percent: 10 }
-  draft.terms = Terms { ..draft.terms, years: 4, futures: 391, rebuilding: plan }
-  draft.proposals.truncate(3)
-  expected = plain.run(draft)
-  expect Set.of(expected.map(tried => tried.rebuilt)).size == 3
-  expect run(draft, cores: 3, margin: each(usual_margin, 0.0)) == expected
-}
+  plainly = plain.run(draft)
+  expect run(draft, cores: 3, margin: each(usual_margin, 0.0)) == plainly
 
-test "each proposal gets its own short years, over many jobs and after a retry" {
-  var draft = samples.depleted()
-  draft.terms = Terms { ..draft.terms, years: 4, futures: 391, rebuilding: none }
-  draft.proposals.truncate(3)
-  for edit proposal in draft.proposals { proposal.base_tons["Skerry Isles"] = 100_000 }
-  expected = plain.run(draft)
-  expect Set.of(expected.map(tried => tried.short_years.units)).size == 3
-  expect run(draft, cores: 3, margin: each(usual_margin, 0.0)) == expected
+  // No two proposals have the same figure, or else they could be swapped unnoticed.
+  expect Set.of(plainly.map(tried => tried.collapses)).size == 4
+  if has_plan { expect Set.of(plainly.map(tried => tried.rebuilt)).size == 4 }
+  if has_bases {
+    expect Set.of(plainly.map(tried => tried.short_years.units)).size == 4
+  }
 }
