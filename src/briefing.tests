@@ -1,6 +1,8 @@
 import sim
+import server/scenarios
+import ./main { expected, output_for }
 import ./outcome { Prospect }
-import ./samples { fixed, only, with_bases }
+import ./samples { fixed, herring_for, only, with_bases }
 
 // At the example's agreed risk, up to 1,386 collapses in these futures are acceptable, and over
 // 1,500 are too risky. Few values make for ties.
@@ -78,6 +80,17 @@ test "one proposal with a comma in its name isn't taken for two, nor a dash for 
   expect improvers_shown([]) == "-"
 }
 
+test "names are only quoted where they're listed as improvements" with scenarios {
+  var draft = herring_for(years: 5, futures: 200)
+  draft.proposals = [
+    fixed("Least", 40_000),
+    fixed("-", 60_000),
+    fixed("Steady, capped", 80_000),
+    fixed(`The "big" one`, 100_000),
+  ]
+  expect output_for(draft) == expected("quoted_names")
+}
+
 test "no spelling of a dash is taken for none" (_run: u8) {
   name = samples.respelled("-")
   if name.chars.any(c => c.is_unsafe_to_print()) { return }  // A treaty can't have such a name.
@@ -145,7 +158,7 @@ test "with a plan, every table has the same standing, and it agrees with the fig
   printed = write(draft, outcomes)
   for index, proposal in draft.proposals {
     Outcome { collapses, rebuilt, .. } = outcomes[index]
-    expected = if collapses > 1500 {
+    standing = if collapses > 1500 {
       "TOO RISKY"
     } else if rebuilt < 21_000 {
       "TOO SLOW"
@@ -156,12 +169,12 @@ test "with a plan, every table has the same standing, and it agrees with the fig
     }
 
     rows = printed.lines().filter(line => line.starts_with(proposal.name))
-    expect rows[0].contains(expected) and rows.size == 4
+    expect rows[0].contains(standing) and rows.size == 4
     for mark in ["TOO RISKY", "TOO SLOW", "UNCERTAIN"] {
-      expect rows.all(line => line.contains(mark) == (mark == expected))
+      expect rows.all(line => line.contains(mark) == (mark == standing))
     }
 
-    expect expected == "acceptable" or not printed.contains("Recommended: {proposal.name}\n")
+    expect standing == "acceptable" or not printed.contains("Recommended: {proposal.name}\n")
     figures = rows[0].words().filter(word => word.ends_with("%"))
     expect (figures[2] == "69.99%") == (rebuilt == 20_999)
     expect (figures[3] == "69.99%") == (rebuilt == 21_238)

@@ -2,7 +2,7 @@ import sim
 import server/scenarios
 import ./main { expected, output_for }
 import ./plain
-import ./samples { all_prefer, fixed, in_halves, named, only, sliding, small_herring }
+import ./samples { all_prefer, fixed, herring_for, in_halves, named, only, sliding, small_herring }
 import ./treaty { CatchablePercent, Proposal, Range }
 import ./units { Percent, Tons }
 
@@ -261,4 +261,30 @@ test "fleets that all run short of their fish get a briefing, in lanes or not" w
     Proposal { ..named(draft, "Island deal"), rule: sliding("Island deal", 500, 1400).rule },
   ]
   expect output_for(draft, each("", "--plain")) == expected("halves")
+}
+
+// No fish lives to 60. East's fleet also catches the other ages, and West's doesn't.
+test "a fleet whose preferred ages are empty wants its quota from the others" with scenarios {
+  var draft = samples.pond()
+  draft.terms = treaty.Terms { ..draft.terms, years: 3, futures: 1 }
+  draft.stock = Biology {
+    ..draft.stock,
+    unfished_tons: Range { low: 1000, high: 1000 },
+    natural_death_percent: Range { low: 90, high: 90 },
+    growth_rate: Range { low: 10.0, high: 10.0 },
+    steepness: Range { low: 0.8, high: 0.8 },
+    oldest_age: 60,
+    catchable_percent: 55.55,
+  }
+
+  draft = all_prefer(draft, 60)
+  draft.countries[0].fleets[0].other_ages_percent = 5
+  draft.proposals = [fixed("Within reach", 500), fixed("Out of reach", 2000)]
+  expect output_for(draft, "--follow 1") == expected("empty_ages_followed")
+}
+
+test "a sea that's empty from the start gets a briefing" with scenarios {
+  var draft = only(herring_for(years: 5, futures: 70), ["Status quo", "One quarter"])
+  draft.stock.starting_percent = Range { low: 0, high: 0 }
+  expect output_for(draft) == expected("empty_sea")
 }

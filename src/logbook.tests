@@ -1,3 +1,4 @@
+import json
 import server/scenarios { CommandResult }
 import ./main { run_on }
 import ./samples
@@ -36,4 +37,12 @@ test "one future can be followed year by year" with scenarios {
   }
 
   expect run_on(samples.pond_text(), "--follow 0").exit_code == 2
+}
+
+test "a future past the treaty's last can't be followed" with scenarios {
+  draft = samples.only(samples.herring_for(years: 5, futures: 200), ["Status quo"])
+  expect run_on(json.encode(draft), "--follow 201") == CommandResult {
+    exit_code: 2,
+    stderr: "fishstock: --follow must be 1 to 200 for this treaty\n",
+  }
 }

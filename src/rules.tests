@@ -1,3 +1,6 @@
+import server/scenarios
+import ./main { expected, output_for }
+import ./samples
 import ./treaty { RateRule }
 
 fn limits(rule: Rule, surveys: [F32]) -> List<Int> {
@@ -46,4 +49,20 @@ test "a limit that has shrunk to little or nothing can grow again" {
   rule = RateRule { percent: 10, max_change_percent: 10 }
   expect limits(:rate(rule), [10.0, 5000.0, 5000.0]) == [1, 2, 3]
   expect limits(:rate(rule), [1.0, 5000.0]) == [0, 500]
+}
+
+test "a rate with every clause, and bases, can be followed as a stock recovers" with scenarios {
+  var draft = samples.small_depleted(years: 14, futures: 2)
+  draft.terms.rebuilding = none
+  proposal = samples.rate("Every clause", RateRule {
+    percent: 15,
+    closed_below_tons: 600,
+    full_above_tons: 1000,
+    surveys_averaged: 2,
+    max_change_percent: 10,
+    max_tons: 210,
+  })
+
+  draft.proposals = [samples.with_bases(proposal, [("Norland", 50), ("Skerry Isles", 25)])]
+  expect output_for(draft, "--follow 2") == expected("every_clause_followed")
 }

@@ -5,7 +5,7 @@ import ./futures
 import ./main { run_on }
 import ./outcome { Runaway }
 import ./plain
-import ./samples { booming, only }
+import ./samples { booming, fixed, only }
 import ./treaty { Range }
 import ./trials
 
@@ -32,6 +32,18 @@ test "a runaway in a later job stops the run, but one past the last future doesn
   expect plain.run(draft) fails Runaway {}
 }
 
+fn refusal() -> CommandResult {
+  reason = "has a stock that grows past 10^24 tons, so raise its steepness"
+  CommandResult { exit_code: 1, stderr: "fishstock: invalid treaty: {reason}\n" }
+}
+
+test "a treaty whose stock runs away under a closure is invalid" with scenarios {
+  var draft = booming(seed: 8071)
+  (draft.terms.years, draft.stock.first_spawning_age) = (60, 2)
+  draft.proposals = [fixed("Closure", 0)]
+  expect run_on(json.encode(draft)) == refusal()
+}
+
 // This stock booms past the largest F32 in its 43rd year, and later dies out even with no fishing.
 test "a stock that grows too large to count isn't taken for a safe one" with scenarios {
   var draft = only(samples.pond(), ["Timid"])
@@ -51,8 +63,5 @@ test "a stock that grows too large to count isn't taken for a safe one" with sce
   }
 
   expect share < 1e-6
-  expect run_on(json.encode(draft), each("", "--plain", "--follow 1")) == CommandResult {
-    exit_code: 1,
-    stderr: "fishstock: invalid treaty: has a stock that grows past 10^24 tons, so raise its steepness\n",
-  }
+  expect run_on(json.encode(draft), each("", "--plain", "--follow 1")) == refusal()
 }
