@@ -2,7 +2,6 @@ import ./plain
 import ./samples { herring_at, herring_for, recovering }
 import ./treaty { Plan, Range }
 import ./trials
-import ./units { Percent }
 
 test "unlimited fishing ruins every future" {
   expect trials.run(herring_at(units.max_tons))[0].collapses == 21

@@ -2,10 +2,11 @@
 // which the futures are added can't change a figure.
 import masks
 import math
-import ./lanes { Row, TonsRow, row, width }
+import ./catches { Fortunes }
+import ./lanes { TonsRow, row, width }
 import ./sieve { Margin, Sieve, Target }
 import ./treaty { FutureCount, Terms, Years }
-import ./units { Hundredths, Tons }
+import ./units { Hundredths }
 
 pub type AverageTons = Int where 0 <= it <= units.max_tons
 
@@ -36,17 +37,6 @@ pub Runaway is Shown {
   fn text(self) -> LogLine {
     "has a stock that grows past 10^24 tons, so raise its steepness"
   }
-}
-
-// A country's totals in each of a block's futures. They're whole numbers that floats hold exactly,
-// being at most 1,000 years of a billion tons, and floats need no test for overflow.
-pub type Fortunes { tons: [F64; width], lean_years: Row }
-
-pub fn Fortunes.new() -> Fortunes { Fortunes { tons: [0.0; width], lean_years: lanes.zeros } }
-
-pub inline fn Fortunes.add_year(edit self, caught: TonsRow, lean_below: Tons) {
-  for k in 0..width { @tons[k] += F64(i32(caught[k])) }  // An i32 converts faster.
-  @lean_years = row(k => if caught[k] < lean_below { @lean_years[k] + 1.0 } else { @lean_years[k] })
 }
 
 type CountryTally {

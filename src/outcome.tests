@@ -1,3 +1,5 @@
+import ./units { Tons }
+
 fn empty_tally(years: Years, futures: Int) -> Tally {
   terms = Terms { years, futures, collapse_below_percent: 20, max_risk_percent: 5 }
   Tally(terms, countries: 1, margin: 5.0)

@@ -60,6 +60,12 @@ pub fn Terms.floor_percent(self) -> Percent {
   @rebuilding?.floor_percent else @collapse_below_percent
 }
 
+// A future collapses if it ends this year below this level.
+pub inline fn Terms.collapse_percent_in(self, year: Int) -> Percent {
+  is_early = @rebuilding is some(plan) and year < plan.by_year
+  if is_early { @floor_percent() } else { @collapse_below_percent }
+}
+
 // Each future draws its own value from each range.
 pub data Biology is Json {
   name: Name,

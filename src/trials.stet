@@ -1,12 +1,14 @@
 // Tries every proposal on every future, on all cores.
 import parallel
+import ./catches { Fortunes, add_catches }
+import ./collapses { Collapses, has_collapsed }
 import ./futures
-import ./lanes { at_most, row, width }
-import ./outcome { Fortunes, Outcome, Runaway, Tally }
+import ./lanes { width }
+import ./outcome { Outcome, Runaway, Tally }
 import ./sieve { Margin }
 import ./simulation { Entry, Policy, Simulation }
-import ./treaty { Plan, Proposal, Terms, Treaty }
-import ./units { Percent }
+import ./treaty { Plan, Proposal, Treaty }
+import ./units
 
 // At this margin, a sieve misses a few times in a million.
 const usual_margin = 5.0
@@ -92,21 +94,6 @@ fn carry_out(take job: Job, draft: Treaty, policies: [Policy]) -> List<Tally> us
   job.tallies
 }
 
-// A future has collapsed if it ends any year below that year's level.
-spec fn has_collapsed(history: [Entry], k: Int, terms: Terms) -> Bool {
-  0 <= k < width and any index, entry in history {
-    entry.year.ending_share[k] < F32(collapse_level(index + 1, terms).units) / 10_000.0
-  }
-}
-
-spec fn collapse_level(year: Int, terms: Terms) -> Percent {
-  if terms.rebuilding is some(plan) and year < plan.by_year and plan.floor_percent is some(floor) {
-    floor
-  } else {
-    terms.collapse_below_percent
-  }
-}
-
 // How many of the first `count` futures ended a year with at least the plan's target.
 spec fn count_on_target(entry: Entry, count: Int, plan: Plan) -> Int {
   target = F32(plan.target_percent.units) / 10_000.0
@@ -146,24 +133,12 @@ simd fn try_proposal(
       == old tally.short_years + model.history.sum(entry => count_short(entry, count, policy))
   }
 
-  collapse_below = units.fraction(draft.terms.collapse_below_percent)
-  floor = units.fraction(draft.terms.floor_percent())
-  deadline = draft.terms.rebuilding?.by_year else 1  // With no plan, no year is before it.
-
-  // These are the lowest shares before the deadline year, and from then on.
-  var lowest_early = [F32.infinity(); width], lowest_late = [F32.infinity(); width]
-  var years_done = 0, short_years = 0
+  var years_done = 0, collapsed = Collapses(), short_years = 0
   for edit fortune in fortunes { fortune = Fortunes() }
   model.follow(policy, year => {
     invariant years_done == model.history.size
     invariant short_years == model.history.sum(entry => count_short(entry, count, policy))
-    invariant every k in 0..width {
-      not lowest_early[k].is_nan()
-        and not lowest_late[k].is_nan()
-        and (lowest_early[k] < floor or lowest_late[k] < collapse_below)
-          == has_collapsed(model.history, k, draft.terms)
-    }
-
+    invariant collapsed.are_those_in(model.history, draft.terms)
     invariant tally.on_target.size == old tally.on_target.size
     invariant if draft.terms.rebuilding is some(plan) {
       years_done <= tally.on_target.size and every index, total in tally.on_target {
@@ -178,16 +153,8 @@ simd fn try_proposal(
     }
 
     years_done += 1
-    if years_done < deadline {
-      lowest_early = row(k => at_most(year.ending_share[k], lowest_early[k]))
-    } else {
-      lowest_late = row(k => at_most(year.ending_share[k], lowest_late[k]))
-    }
-
-    for country, edit fortune in fortunes {
-      fortune.add_year(year.catches[country], u32(draft.countries[country].lean_below_tons))
-    }
-
+    collapsed.add_year(years_done, year.ending_share, draft.terms)
+    add_catches(edit fortunes, year.catches, draft.countries)
     short_years += policy.sharing.bases.count_short(year.limit, count)
     if draft.terms.rebuilding is some(plan) {
       target = units.fraction(plan.target_percent)
@@ -196,6 +163,5 @@ simd fn try_proposal(
     }
   })
 
-  collapses = lanes.count(count, k => (lowest_early[k] < floor) | (lowest_late[k] < collapse_below))
-  tally.add_block(count, collapses, short_years, fortunes)
+  tally.add_block(count, collapsed.count(count), short_years, fortunes)
 }

@@ -2,7 +2,7 @@ import sim
 import ./outcome { Prospect }
 import ./plain
 import ./samples { herring_at, herring_for, only }
-import ./treaty { Plan }
+import ./treaty { Plan, Terms }
 
 test "with no fishing, the stock is safe and every year is lean" {
   idle = Prospect { average_tons: 0, low_tons: 0, high_tons: 0, lean_years: 40 }
