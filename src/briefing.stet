@@ -1,7 +1,7 @@
 // Writes what the delegates read.
 import unicode { Align }
 import ./outcome { Outcome }
-import ./treaty { AgreedChance, AgreedRisk, Plan, Treaty }
+import ./treaty { AgreedChance, AgreedRisk, FutureCount, Plan, Treaty }
 import ./units { Hundredths, Percent }
 import ./verdict { Standing }
 
@@ -137,10 +137,11 @@ fn comparison(draft: Treaty, outcomes: [Outcome]) -> Text {
 }
 
 fn plan_cells(tried: Outcome, plan: Plan) -> List<Text> {
+  (futures, recovery) = (tried.futures, tried.under_plan())
   [
-    "{shown_chance(tried)}%",
-    "{verdict.at_least(tried.futures, tried.rebuilt)}%",
-    if verdict.first_year(tried, plan.min_chance_percent) is some(year) {
+    "{shown_chance(futures, recovery.rebuilt())}%",
+    "{verdict.at_least(futures, recovery.rebuilt())}%",
+    if verdict.first_year(futures, recovery.on_target, plan.min_chance_percent) is some(year) {
       "{year}"
     } else {
       "never"
@@ -200,14 +201,16 @@ fn shown_risk(tried: Outcome) -> Hundredths {
 
 // It's rounded down, so that a proposal that's just under the agreed chance never looks to reach
 // it.
-fn shown_chance(tried: Outcome) -> Hundredths {
+fn shown_chance(futures: FutureCount, rebuilt: Size) -> Hundredths {
+  require rebuilt <= futures
+
   claim every agreed: AgreedChance {
-    (result < agreed) == (tried.rebuilt * 10_000 < agreed.units * tried.futures)
+    (result < agreed) == (rebuilt * 10_000 < agreed.units * futures)
   }
 
-  claim result >= verdict.at_least(tried.futures, tried.rebuilt)
+  claim result >= verdict.at_least(futures, rebuilt)
 
-  Hundredths.units(tried.rebuilt * units.whole / tried.futures)
+  Hundredths.units(rebuilt * units.whole / futures)
 }
 
 fn prospects(draft: Treaty, outcomes: [Outcome], country: Size) -> Text {
@@ -225,7 +228,10 @@ fn prospects(draft: Treaty, outcomes: [Outcome], country: Size) -> Text {
     var cells: List<Text> = [proposal.name, "{draft.shares_under(proposal)[country]}%"]
     if has_base { cells.push(bases[index].with_commas()) }
     cells.push(prospect.average_tons.with_commas())
-    if has_plan { cells.push(prospect.early_tons.with_commas()) }
+    if has_plan {
+      cells.push(outcomes[index].under_plan().early_tons[country].with_commas())
+    }
+
     cells.append([
       prospect.low_tons.with_commas(),
       prospect.high_tons.with_commas(),

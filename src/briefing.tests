@@ -1,7 +1,7 @@
 import sim
 import server/scenarios
 import ./main { expected, output_for }
-import ./outcome { Prospect }
+import ./outcome { Prospect, with_rebuilt }
 import ./samples { fixed, herring_for, only, with_bases }
 
 // At the example's agreed risk, up to 1,386 collapses in these futures are acceptable, and over
@@ -135,15 +135,15 @@ test "the heading gives the plan, whose floor is the usual level unless it has i
 
 test "the advice names the plan, unless every proposal is too risky" {
   draft = only(samples.depleted(), ["Closure"])
-  tried = Outcome { futures: 1000, collapses: 0, rebuilt: 1000, prospects: [] }
-  expect advice(draft, [tried]) == """
+  tried = Outcome { futures: 1000, collapses: 0, prospects: [] }
+  expect advice(draft, [with_rebuilt(tried, 1000)]) == """
     Recommended: Closure
     Each country gets at least 100% of its best average catch within the agreed risk and the plan.
 
     """
-  expect advice(draft, [Outcome { ..tried, rebuilt: each(0, 700) }])
+  expect advice(draft, [with_rebuilt(tried, each(0, 700))])
     == "No proposal is recommended: none is shown to be within the agreed risk and the plan.\n"
-  expect advice(draft, [Outcome { ..tried, collapses: 51, rebuilt: each(0, 1000) }])
+  expect advice(draft, [with_rebuilt(Outcome { ..tried, collapses: 51 }, each(0, 1000))])
     == "No proposal is recommended: each is over the agreed risk.\n"
 }
 
@@ -152,12 +152,12 @@ test "the advice names the plan, unless every proposal is too risky" {
 test "with a plan, every table has the same standing, and it agrees with the figures" (_run: u8) {
   draft = samples.depleted()
   outcomes = draft.proposals.map(_ => {
-    Outcome { ..any_outcome(), rebuilt: sim.one_of([30_000, 0, 20_999, 21_000, 21_238, 21_239]) }
+    with_rebuilt(any_outcome(), sim.one_of([30_000, 0, 20_999, 21_000, 21_238, 21_239]))
   })
 
   printed = write(draft, outcomes)
   for index, proposal in draft.proposals {
-    Outcome { collapses, rebuilt, .. } = outcomes[index]
+    (collapses, rebuilt) = (outcomes[index].collapses, outcomes[index].under_plan().rebuilt())
     standing = if collapses > 1500 {
       "TOO RISKY"
     } else if rebuilt < 21_000 {

@@ -3,31 +3,38 @@
 import masks
 import math
 import ./catches { Fortunes }
-import ./lanes { TonsRow, row, width }
+import ./lanes { Row, TonsRow, row, width }
+import ./rebuilding { Recovery, RecoveryTally }
 import ./sieve { Margin, Sieve, Target }
 import ./treaty { FutureCount, Terms, Years }
-import ./units { Hundredths }
+import ./units { Hundredths, rounded_ratio }
 
 pub type AverageTons = Int where 0 <= it <= units.max_tons
 
 // What one country can expect. Its catch in a future is the average over that future's years.
 pub data Prospect {
   average_tons: AverageTons,
-  early_tons: Int = 0,  // the average up to a plan's deadline, if there's a plan
-  low_tons: Int,        // the 10th percentile of the futures
-  high_tons: Int,       // the 90th
+  low_tons: Int,   // the 10th percentile of the futures
+  high_tons: Int,  // the 90th
   lean_years: Hundredths,
 }
 
-// Without a plan, no future is rebuilt and `on_target` is empty.
 pub data Outcome {
   futures: FutureCount,
   collapses: Size,
-  rebuilt: Size = 0,
-  on_target: List<Size> = [],   // how many futures ended each year at or above the plan's target
+  recovery: Recovery? = none,   // if there's a plan
   short_years: Hundredths = 0,  // in a future, on average, with a limit that's less than the bases
   prospects: List<Prospect>,
-} where collapses <= futures, rebuilt <= futures, on_target.all(count => count <= futures)
+}
+  where collapses <= futures,
+    if recovery is some(found) {
+      found.on_target.all(count => count <= futures) and found.early_tons.size == prospects.size
+    }
+
+// This is only for the outcome of a treaty that has a plan.
+pub fn Outcome.under_plan(self) -> read Recovery {
+  @recovery else panic("a run with a plan has figures for it")
+}
 
 // There's no outcome if the stock outgrows the model in any future, since neither that future's
 // catches nor whether it collapses can be known.
@@ -39,28 +46,21 @@ pub Runaway is Shown {
   }
 }
 
-type CountryTally {
-  total_tons: i128 = 0,
-  early_tons: i128 = 0,
-  lean_years: Int = 0,
-  poor: Sieve,
-  good: Sieve,
-}
+type CountryTally { total_tons: i128 = 0, lean_years: Int = 0, poor: Sieve, good: Sieve }
 
 pub type Tally {
   years: Years,
-  pub readonly deadline: Years?,
   pub readonly futures: Size = 0,
   pub readonly collapses: Size = 0,
-  pub readonly on_target: List<Size>,  // for each year, if there's a plan
-  pub readonly short_years: Size = 0,  // in all the futures together
+  pub readonly recovery: RecoveryTally?,  // if there's a plan
+  pub readonly short_years: Size = 0,     // in all the futures together
   countries: List<CountryTally>,
 }
 
 pub fn Tally.new(terms: Terms, countries: Size, margin: Margin) -> Tally {
   claim result.futures == 0 and result.collapses == 0 and result.short_years == 0
-  claim result.deadline == terms.rebuilding?.by_year
-  claim every count in result.on_target { count == 0 }
+  claim result.recovery?.plan == terms.rebuilding
+  claim if result.recovery is some(recovery) { recovery.is_empty() }
 
   total = terms.futures
   tenth = (total - 1) / 10
@@ -71,8 +71,7 @@ pub fn Tally.new(terms: Terms, countries: Size, margin: Margin) -> Tally {
 
   Tally {
     years: terms.years,
-    deadline: terms.rebuilding?.by_year,
-    on_target: List.filled(if terms.rebuilding is none { 0 } else { terms.years }, Size(0)),
+    recovery: terms.rebuilding.map(plan => RecoveryTally(plan, terms.years, countries)),
     countries: List.filled(countries, country),
   }
 }
@@ -80,32 +79,26 @@ pub fn Tally.new(terms: Terms, countries: Size, margin: Margin) -> Tally {
 // Returns an empty tally, for another core to fill and this one to merge.
 pub fn Tally.branch(self) -> Tally {
   claim result.futures == 0 and result.collapses == 0 and result.short_years == 0
-  claim every count in result.on_target { count == 0 }
+  claim result.recovery?.plan == @recovery?.plan
+  claim if result.recovery is some(recovery) { recovery.is_empty() }
 
   countries = @countries.map(country => {
     CountryTally { poor: country.poor.branch(), good: country.good.branch() }
   })
 
-  on_target = List.filled(@on_target.size, Size(0))
-  Tally { years: @years, deadline: @deadline, on_target, countries }
+  recovery = @recovery.map(full => RecoveryTally(full.plan, @years, countries.size))
+  Tally { years: @years, recovery, countries }
 }
 
-// Under a plan, this is called as each of a block's years ends. `fortunes` are the totals so far,
-// and `on_target` of the futures in the first `count` lanes are at or above the target.
+// This is called as each of a block's years ends, and does nothing if there's no plan.
 pub inline fn Tally.add_plan_year(
   edit self,
   year: Years,
+  ending_share: Row,
   count: Size,
-  on_target: Size,
   fortunes: [Fortunes],
 ) {
-  require on_target <= count <= width
-
-  @on_target[year - 1] += on_target
-  if year != @deadline { return }
-  for index, edit country in @countries {
-    country.early_tons += Int(math.sum(fortunes[index].tons[..count]))
-  }
+  if edit @recovery is some(recovery) { recovery.add_year(year, ending_share, count, fortunes) }
 }
 
 // Adds the futures in a block's first `count` lanes, with their collapses and their short years.
@@ -142,17 +135,22 @@ pub fn Tally.merge(edit self, branch: Tally) {
   claim @futures == old @futures + branch.futures
   claim @collapses == old @collapses + branch.collapses
   claim @short_years == old @short_years + branch.short_years
-  claim @on_target.size == old @on_target.size
-  claim every year, count in @on_target { count == (old @on_target)[year] + branch.on_target[year] }
+  claim match old @recovery {
+    some(first) =>
+      @recovery is some(sum) and branch.recovery is some(more) and sum.is_sum_of(first, more)
+    none => @recovery is none
+  }
 
   @futures += branch.futures
   @collapses += branch.collapses
   @short_years += branch.short_years
-  for year, edit count in @on_target { count += branch.on_target[year] }
+  if edit @recovery is some(recovery) {
+    recovery.merge(branch.recovery else panic("a branch has its tally's plan"))
+  }
+
   for index, edit country in @countries {
     more = branch.countries[index]
     country.total_tons += more.total_tons
-    country.early_tons += more.early_tons
     country.lean_years += more.lean_years
     country.poor.merge(more.poor)
     country.good.merge(more.good)
@@ -166,32 +164,26 @@ pub fn Tally.outcome(edit self) -> Outcome? {
     found.futures == old @futures and found.collapses == old @collapses
   }
 
-  // Only those that are on target at the deadline are rebuilt.
   claim if result is some(found) {
-    found.on_target == old @on_target
-      and found.rebuilt == if old @deadline is some(year) { found.on_target[year - 1] } else { 0 }
+    found.recovery?.deadline == (old @recovery)?.plan.by_year
+      and found.recovery?.on_target == (old @recovery)?.on_target
   }
 
   var prospects = List<Prospect>()
   for edit country in @countries {
     prospects.push(Prospect {
       average_tons: rounded_ratio(country.total_tons, @futures * @years),
-      early_tons: @deadline.map(year => rounded_ratio(country.early_tons, @futures * year)) else 0,
       low_tons: try country.poor.percentile(),
       high_tons: try country.good.percentile(),
       lean_years: Hundredths.units(rounded_ratio(country.lean_years * 100, @futures)),
     })
   }
 
-  rebuilt = @deadline.map(year => @on_target[year - 1]) else 0
   Outcome {
     futures: @futures,
     collapses: @collapses,
-    rebuilt,
-    on_target: @on_target,
+    recovery: @recovery.map(totals => totals.recovery(@futures)),
     short_years: Hundredths.units(rounded_ratio(@short_years * 100, @futures)),
     prospects,
   }
 }
-
-fn rounded_ratio(total: i128, count: Int) -> Int { Int((total + count / 2) / count) }

@@ -1,5 +1,17 @@
 import ./units { Tons }
 
+// Gives an outcome the figures for a plan whose deadline is year 10.
+pub fn with_rebuilt(tried: Outcome, rebuilt: Size, early_tons: [Int]? = none) -> Outcome {
+  Outcome {
+    ..tried,
+    recovery: Recovery {
+      deadline: 10,
+      on_target: List.filled(10, rebuilt),
+      early_tons: early_tons else List.filled(tried.prospects.size, 0),
+    },
+  }
+}
+
 fn empty_tally(years: Years, futures: Int) -> Tally {
   terms = Terms { years, futures, collapse_below_percent: 20, max_risk_percent: 5 }
   Tally(terms, countries: 1, margin: 5.0)

@@ -7,6 +7,7 @@ import ./bases { paid_to }
 import ./logbook { Year }
 import ./outcome { Outcome, Prospect, Runaway }
 import ./quotas { due_to }
+import ./rebuilding { Recovery }
 import ./treaty { Biology, Fleet, Proposal, RateRule, Rule, Terms, Treaty }
 import ./units { BasisPoints, Hundredths, Percent, Tons, fraction }
 
@@ -20,7 +21,7 @@ type Ledger { tons: i128 = 0, early_tons: i128 = 0, lean_years: Int = 0, average
 fn try_proposal(draft: Treaty, proposal: Proposal) -> Outcome {
   terms = draft.terms
   var collapses = 0, short_years = 0, ledgers = List.filled(draft.countries.size, Ledger {})
-  var rebuilt = 0, on_target = List<Size>()
+  var on_target = List<Size>()
   if terms.rebuilding is not none { on_target.grow_to(terms.years, 0) }
   owed = draft.bases_under(proposal).sum(base => Int(base))
   for future in 0..terms.futures {
@@ -29,7 +30,6 @@ fn try_proposal(draft: Treaty, proposal: Proposal) -> Outcome {
     short_years += years.count(year => year.limit < owed)
     if terms.rebuilding is some(plan) {
       target = fraction(plan.target_percent)
-      rebuilt += Int(years[plan.by_year - 1].ending_share >= target)
       for index, year in years { on_target[index] += Int(year.ending_share >= target) }
     }
 
@@ -45,8 +45,11 @@ fn try_proposal(draft: Treaty, proposal: Proposal) -> Outcome {
   Outcome {
     futures: terms.futures,
     collapses,
-    rebuilt,
-    on_target,
+    recovery: terms.rebuilding.map(plan => Recovery {
+      deadline: plan.by_year,
+      on_target,
+      early_tons: ledgers.map(ledger => nearest(ledger.early_tons, terms.futures * plan.by_year)),
+    }),
     short_years: Hundredths.units(nearest(short_years * 100, terms.futures)),
     prospects: ledgers.map(ledger => ledger.prospect(terms)),
   }
@@ -70,8 +73,6 @@ fn Ledger.prospect(self, terms: Terms) -> Prospect {
   tenth = (ranked.size - 1) / 10
   Prospect {
     average_tons: nearest(@tons, terms.futures * terms.years),
-    early_tons: terms.rebuilding.map(plan => nearest(@early_tons, terms.futures * plan.by_year))
-      else 0,
     low_tons: ranked[tenth],
     high_tons: ranked[ranked.size - 1 - tenth],
     lean_years: Hundredths.units(nearest(@lean_years * 100, terms.futures)),

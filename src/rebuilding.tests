@@ -1,26 +1,25 @@
 import server/scenarios { CommandResult }
 import ./main { expected, output_for, run_on }
-import ./outcome { Prospect }
 import ./plain
 import ./samples { fixed, named, rate, recovering }
-import ./treaty { Plan, Proposal, Range, RateRule, Terms, Treaty }
+import ./treaty { Proposal, Range, RateRule, Terms, Treaty }
 import ./trials
 import ./units { Hundredths }
 
 test "a future is rebuilt just if it ends the deadline year on target" {
   (by_year, rebuilt) = each((3, 0), (4, 3))
   draft = recovering(Plan { target_percent: 30, by_year, min_chance_percent: 70 })
-  tried = each(trials.run(draft), plain.run(draft))[0]
-  expect tried.on_target == [0, 0, 0, 3, 3, 3] and tried.rebuilt == rebuilt
+  recovery = each(trials.run(draft), plain.run(draft))[0].under_plan()
+  expect recovery.on_target == [0, 0, 0, 3, 3, 3] and recovery.rebuilt() == rebuilt
 }
 
 // The fishery only opens in year 5, when it takes 40% of 3,132 tons, of which East has 60%.
 test "reaching the target and falling back doesn't count, and the deadline year's catch is early" {
   var draft = recovering(Plan { target_percent: 30, by_year: 5, min_chance_percent: 70 })
   draft.proposals[0].rule = :rate(treaty.RateRule { percent: 40, closed_below_tons: 3000 })
-  tried = each(trials.run(draft), plain.run(draft))[0]
-  expect tried.on_target == [0, 0, 0, 3, 0, 3] and tried.rebuilt == 0
-  expect tried.prospects.map(prospect => prospect.early_tons) == [150, 100]
+  recovery = each(trials.run(draft), plain.run(draft))[0].under_plan()
+  expect recovery.on_target == [0, 0, 0, 3, 0, 3] and recovery.rebuilt() == 0
+  expect recovery.early_tons == [150, 100]
 }
 
 test "a stock that's exactly at the target is rebuilt" {
@@ -33,7 +32,7 @@ test "a stock that's exactly at the target is rebuilt" {
     rebuilding: Plan { target_percent, by_year: 5, min_chance_percent: 70 },
   }
 
-  expect each(trials.run(draft), plain.run(draft))[0].rebuilt == rebuilt
+  expect each(trials.run(draft), plain.run(draft))[0].under_plan().rebuilt() == rebuilt
 }
 
 test "a plan changes no year of any future, and no country's catches" (seed: Int) {
@@ -47,8 +46,7 @@ test "a plan changes no year of any future, and no country's catches" (seed: Int
   (with_plan, without) = (trials.run(planned), trials.run(draft))
   for index, proposal in draft.proposals {
     expect plain.follow(planned, proposal, 0) == plain.follow(draft, proposal, 0)
-    expect with_plan[index].prospects.map(prospect => Prospect { ..prospect, early_tons: 0 })
-      == without[index].prospects
+    expect with_plan[index].prospects == without[index].prospects
   }
 }
 

@@ -5,10 +5,10 @@ import ./collapses { Collapses, has_collapsed }
 import ./futures
 import ./lanes { width }
 import ./outcome { Outcome, Runaway, Tally }
+import ./rebuilding { has_counted }
 import ./sieve { Margin }
 import ./simulation { Entry, Policy, Simulation }
-import ./treaty { Plan, Proposal, Treaty }
-import ./units
+import ./treaty { Proposal, Treaty }
 
 // At this margin, a sieve misses a few times in a million.
 const usual_margin = 5.0
@@ -94,12 +94,6 @@ fn carry_out(take job: Job, draft: Treaty, policies: [Policy]) -> List<Tally> us
   job.tallies
 }
 
-// How many of the first `count` futures ended a year with at least the plan's target.
-spec fn count_on_target(entry: Entry, count: Int, plan: Plan) -> Int {
-  target = F32(plan.target_percent.units) / 10_000.0
-  range_list(0, count).count(k => 0 <= k < width and entry.year.ending_share[k] >= target)
-}
-
 // In how many of the first `count` futures a year's limit was less than the bases together.
 spec fn count_short(entry: Entry, count: Int, policy: Policy) -> Int {
   owed = policy.sharing.bases.tons.sum(base => Int(base))
@@ -115,6 +109,8 @@ simd fn try_proposal(
   edit fortunes: [Fortunes],
   edit tally: Tally,
 ) {
+  require tally.recovery?.plan == draft.terms.rebuilding
+
   claim if succeeds { tally.futures == old tally.futures + count }
   claim if succeeds {
     tally.collapses
@@ -122,10 +118,8 @@ simd fn try_proposal(
         + range_list(0, count).count(k => has_collapsed(model.history, k, draft.terms))
   }
 
-  claim if succeeds and draft.terms.rebuilding is some(plan) {
-    every index, entry in model.history {
-      tally.on_target[index] == (old tally.on_target)[index] + count_on_target(entry, count, plan)
-    }
+  claim if succeeds {
+    has_counted(tally.recovery, old tally.recovery, model.history, count)
   }
 
   claim if succeeds {
@@ -139,28 +133,13 @@ simd fn try_proposal(
     invariant years_done == model.history.size
     invariant short_years == model.history.sum(entry => count_short(entry, count, policy))
     invariant collapsed.are_those_in(model.history, draft.terms)
-    invariant tally.on_target.size == old tally.on_target.size
-    invariant if draft.terms.rebuilding is some(plan) {
-      years_done <= tally.on_target.size and every index, total in tally.on_target {
-        total
-          == (old tally.on_target)[index]
-            + if index < years_done {
-              count_on_target(model.history[index], count, plan)
-            } else {
-              0
-            }
-      }
-    }
+    invariant has_counted(tally.recovery, old tally.recovery, model.history, count)
 
     years_done += 1
     collapsed.add_year(years_done, year.ending_share, draft.terms)
     add_catches(edit fortunes, year.catches, draft.countries)
     short_years += policy.sharing.bases.count_short(year.limit, count)
-    if draft.terms.rebuilding is some(plan) {
-      target = units.fraction(plan.target_percent)
-      on_target = lanes.count(count, k => year.ending_share[k] >= target)
-      tally.add_plan_year(years_done, count, on_target, fortunes)
-    }
+    tally.add_plan_year(years_done, year.ending_share, count, fortunes)
   })
 
   tally.add_block(count, collapsed.count(count), short_years, fortunes)

@@ -2,7 +2,7 @@ import sim
 import ./outcome { Prospect }
 import ./plain
 import ./samples { herring_at, herring_for, only }
-import ./treaty { Plan, Terms }
+import ./treaty { Plan }
 
 test "with no fishing, the stock is safe and every year is lean" {
   idle = Prospect { average_tons: 0, low_tons: 0, high_tons: 0, lean_years: 40 }
@@ -85,7 +85,10 @@ test "each proposal gets its own figures, over many jobs and after a retry" {
 
   // No two proposals have the same figure, or else they could be swapped unnoticed.
   expect Set.of(plainly.map(tried => tried.collapses)).size == 4
-  if has_plan { expect Set.of(plainly.map(tried => tried.rebuilt)).size == 4 }
+  if has_plan {
+    expect Set.of(plainly.map(tried => tried.under_plan().rebuilt())).size == 4
+  }
+
   if has_bases {
     expect Set.of(plainly.map(tried => tried.short_years.units)).size == 4
   }

@@ -25,3 +25,6 @@ pub inline fn share_rounded_up(tons: Tons, share: BasisPoints) -> Tons {
 
   tons / whole * share + (tons % whole * share + whole - 1) / whole
 }
+
+// Rounds to the nearest whole number.
+pub fn rounded_ratio(total: i128, count: Int) -> Int { Int((total + count / 2) / count) }

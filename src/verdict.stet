@@ -17,8 +17,9 @@ pub fn standing(tried: Outcome, terms: Terms) -> Standing {
   proof within_just_if_bounded(tried.futures, tried.collapses, max_risk.units)
   if tried.collapses * whole > max_risk.units * tried.futures { return :too_risky }
   if terms.rebuilding is some(plan) {
-    if tried.rebuilt * whole < plan.min_chance_percent.units * tried.futures { return :too_slow }
-    if at_least(tried.futures, tried.rebuilt) < plan.min_chance_percent { return :uncertain }
+    rebuilt = tried.under_plan().rebuilt()
+    if rebuilt * whole < plan.min_chance_percent.units * tried.futures { return :too_slow }
+    if at_least(tried.futures, rebuilt) < plan.min_chance_percent { return :uncertain }
   }
 
   if is_upper_bound(tried.futures, tried.collapses, max_risk.units) {
@@ -45,28 +46,28 @@ pub fn at_least(futures: FutureCount, rebuilt: Size) -> Hundredths {
 }
 
 // The earliest year that, as the deadline, would be shown to have the agreed chance.
-pub fn first_year(tried: Outcome, min_chance: AgreedChance) -> Int? {
+pub fn first_year(futures: FutureCount, on_target: [Size], min_chance: AgreedChance) -> Int? {
   claim if result is some(year) {
-    1 <= year <= tried.on_target.size
-      and is_shown_likely(tried.futures, tried.on_target[year - 1], min_chance)
+    1 <= year <= on_target.size and is_shown_likely(futures, on_target[year - 1], min_chance)
   }
 
-  claim every index, count in tried.on_target {
-    if is_shown_likely(tried.futures, count, min_chance) {
-      result is some(year) and year <= index + 1
-    }
+  claim every index, count in on_target {
+    if is_shown_likely(futures, count, min_chance) { result is some(year) and year <= index + 1 }
   }
 
-  for index, count in tried.on_target {
-    if at_least(tried.futures, count) >= min_chance { return index + 1 }
+  for index, count in on_target {
+    if at_least(futures, count) >= min_chance { return index + 1 }
   }
 
   none
 }
 
 pub proof fn acceptable_just_if_both_figures_are_within(tried: Outcome, terms: Terms) {
+  require terms.rebuilding is none or tried.recovery is not none
+
   spec meets_plan = if terms.rebuilding is some(plan) {
-    at_least(tried.futures, tried.rebuilt) >= plan.min_chance_percent
+    tried.recovery is some(recovery)
+      and at_least(tried.futures, recovery.rebuilt()) >= plan.min_chance_percent
   }
 
   claim (standing(tried, terms) is :acceptable)
@@ -93,21 +94,23 @@ pub proof fn more_collapses_never_look_safer(fewer: Outcome, more: Outcome) {
 // However few collapse, an agreed risk of r percent takes at least 900 / r − 9 futures. However
 // many are rebuilt, so does an agreed chance of 100 − r percent.
 pub proof fn needs_enough_futures(tried: Outcome, terms: Terms) {
+  require terms.rebuilding is none or tried.recovery is not none
+
   spec are_enough = (tried.futures + 9) * terms.max_risk_percent.units >= 90_000
     and if terms.rebuilding is some(plan) {
       (tried.futures + 9) * (10_000 - plan.min_chance_percent.units) >= 90_000
     }
 
-  spec are_all_rebuilt = terms.rebuilding is none or tried.rebuilt == tried.futures
+  spec are_all_rebuilt = terms.rebuilding is none or tried.recovery?.rebuilt() == tried.futures
   claim if standing(tried, terms) is :acceptable { are_enough }
   claim if are_enough and tried.collapses == 0 and are_all_rebuilt {
     standing(tried, terms) is :acceptable
   }
 
   bounds_need_enough_futures(tried.futures, tried.collapses, terms.max_risk_percent.units)
-  if terms.rebuilding is some(plan) {
+  if terms.rebuilding is some(plan) and tried.recovery is some(recovery) {
     most_missed = whole - plan.min_chance_percent.units
-    bounds_need_enough_futures(tried.futures, tried.futures - tried.rebuilt, most_missed)
+    bounds_need_enough_futures(tried.futures, tried.futures - recovery.rebuilt(), most_missed)
   }
 }
 
@@ -149,7 +152,9 @@ fn is_upper_bound(futures: FutureCount, failures: Size, points: RiskPoints) -> B
 
 // Counts of futures can only be compared if they're out of the same number of futures.
 pub fn are_comparable(a: Outcome, b: Outcome) -> Bool {
-  a.futures == b.futures and a.prospects.size == b.prospects.size
+  a.futures == b.futures
+    and a.prospects.size == b.prospects.size
+    and a.recovery?.deadline == b.recovery?.deadline
 }
 
 // Returns true if nobody is worse off under `a` than under `b`, and somebody is better off.
@@ -169,11 +174,17 @@ fn is_no_worse(a: Outcome, b: Outcome) -> Bool {
   for country, offered in a.prospects {
     other = b.prospects[country]
     if offered.average_tons < other.average_tons { return false }
-    if offered.early_tons < other.early_tons { return false }
     if offered.lean_years > other.lean_years { return false }
   }
 
-  a.collapses <= b.collapses and a.rebuilt >= b.rebuilt
+  if a.recovery is some(offered) and b.recovery is some(other) {
+    if offered.rebuilt() < other.rebuilt() { return false }
+    for country, tons in offered.early_tons {
+      if tons < other.early_tons[country] { return false }
+    }
+  }
+
+  a.collapses <= b.collapses
 }
 
 pub fn recommend(outcomes: [Outcome], terms: Terms) -> Int? {
@@ -339,13 +350,15 @@ pub spec fn is_too_risky(tried: Outcome, max_risk: AgreedRisk) -> Bool {
 
 pub spec fn is_too_slow(tried: Outcome, terms: Terms) -> Bool {
   terms.rebuilding is some(plan)
-    and tried.rebuilt * 10_000 / tried.futures < plan.min_chance_percent.units
+    and tried.recovery is some(recovery)
+    and recovery.rebuilt() * 10_000 / tried.futures < plan.min_chance_percent.units
 }
 
 pub spec fn is_acceptable(tried: Outcome, terms: Terms) -> Bool {
   is_shown_within(tried.futures, tried.collapses, terms.max_risk_percent.units)
     and if terms.rebuilding is some(plan) {
-      is_shown_likely(tried.futures, tried.rebuilt, plan.min_chance_percent)
+      tried.recovery is some(recovery)
+        and is_shown_likely(tried.futures, recovery.rebuilt(), plan.min_chance_percent)
     }
 }
 
@@ -373,12 +386,19 @@ spec fn allows_for_luck(futures: Int, failures: Int, points: Int) -> Bool {
 spec fn nobody_loses(a: Outcome, b: Outcome) -> Bool {
   a.prospects.size == b.prospects.size
     and a.collapses <= b.collapses
-    and a.rebuilt >= b.rebuilt
+    and nobody_loses_by_plan(a, b)
     and every i in 0..a.prospects.size {
       a.prospects[i].average_tons >= b.prospects[i].average_tons
-        and a.prospects[i].early_tons >= b.prospects[i].early_tons
         and a.prospects[i].lean_years <= b.prospects[i].lean_years
     }
+}
+
+spec fn nobody_loses_by_plan(a: Outcome, b: Outcome) -> Bool {
+  offered = a.recovery else return b.recovery is none
+  b.recovery is some(other)
+    and offered.rebuilt() >= other.rebuilt()
+    and offered.early_tons.size == other.early_tons.size
+    and every i in 0..offered.early_tons.size { offered.early_tons[i] >= other.early_tons[i] }
 }
 
 pub spec fn is_improvement(a: Outcome, b: Outcome) -> Bool {

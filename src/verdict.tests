@@ -1,5 +1,5 @@
 import sim
-import ./outcome { Prospect }
+import ./outcome { Prospect, with_rebuilt }
 
 fn offer(catches: [Int], collapses: Size = 0, lean_years: Hundredths = 0) -> Outcome {
   prospects = catches.map(tons => Prospect {
@@ -110,7 +110,7 @@ fn chance_of(min_chance_percent: AgreedChance) -> Terms {
 }
 
 fn rebuilding(rebuilt: Size, catches: [Int] = [5], collapses: Size = 0) -> Outcome {
-  Outcome { ..offer(catches, collapses), rebuilt }
+  with_rebuilt(offer(catches, collapses), rebuilt)
 }
 
 // A 70% chance gives 700 rebuilt in 1,000, and three standard deviations are 43.5.
@@ -141,23 +141,21 @@ test "a proposal that may be too slow isn't recommended, and doesn't raise expec
 
 test "an improvement rebuilds no fewer futures, and leaves nobody less before the deadline" {
   base = rebuilding(800, [5, 5])
-  var sooner = copy base
-  sooner.prospects[1].early_tons += 1
+  sooner = with_rebuilt(offer([5, 5]), 800, early_tons: [0, 1])
   expect improves_on(each(sooner, rebuilding(801, [5, 5])), base)
   expect not improves_on(rebuilding(799, [9, 9]), base)
   expect not improves_on(rebuilding(999, [9, 9]), sooner)
 }
 
 test "the fairest goes by average catch, however much another gives early" {
-  var sooner = rebuilding(999, [4])
-  sooner.prospects[0].early_tons = 900
+  sooner = with_rebuilt(offer([4]), 999, early_tons: [900])
   expect recommend([sooner, rebuilding(744, [5])], chance_of(70)) == 1
 }
 
 test "the first year is the earliest that's shown to have the agreed chance, even if it doesn't last" {
-  expect first_year(Outcome { ..offer([]), on_target: [0, 743, 744, 0, 1000] }, 70) == 3
-  expect first_year(Outcome { ..offer([]), on_target: [1000] }, 70) == 1
-  expect first_year(Outcome { ..offer([]), on_target: [700, 743] }, 70) is none
+  expect first_year(1000, on_target: [0, 743, 744, 0, 1000], 70) == 3
+  expect first_year(1000, on_target: [1000], 70) == 1
+  expect first_year(1000, on_target: [700, 743], 70) is none
 }
 
 test "short years count towards no standing, improvement or recommendation" {

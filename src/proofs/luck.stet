@@ -47,8 +47,8 @@ proof fn improvements_stay_acceptable(better: Outcome, worse: Outcome, terms: Te
   (n, most) = (worse.futures, terms.max_risk_percent.units)
   within_just_if_bounded(n, worse.collapses, most)
   fewer_failures_are_as_safe(n, better.collapses, worse.collapses, most)
-  if terms.rebuilding is some(plan) {
+  if terms.rebuilding is some(plan) and better.recovery is some(a) and worse.recovery is some(b) {
     most_missed = whole - plan.min_chance_percent.units
-    fewer_failures_are_as_safe(n, n - better.rebuilt, n - worse.rebuilt, most_missed)
+    fewer_failures_are_as_safe(n, n - a.rebuilt(), n - b.rebuilt(), most_missed)
   }
 }
