@@ -233,8 +233,8 @@ fn prospects(draft: Treaty, outcomes: [Outcome], country: Size) -> Text {
     }
 
     cells.append([
-      prospect.low_tons.with_commas(),
-      prospect.high_tons.with_commas(),
+      prospect.poor_tons.with_commas(),
+      prospect.good_tons.with_commas(),
       "{prospect.lean_years}",
     ])
     standing = verdict.standing(outcomes[index], draft.terms)

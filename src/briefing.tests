@@ -9,8 +9,8 @@ import ./samples { fixed, herring_for, only, with_bases }
 fn any_outcome() -> Outcome {
   prospects = List.filled_by(3, _ => Prospect {
     average_tons: sim.one_of([0, 100, 250, 300]),
-    low_tons: 0,
-    high_tons: 300,
+    poor_tons: 0,
+    good_tons: 300,
     lean_years: Hundredths.units(Sim.below(2)),
   })
 
@@ -187,7 +187,7 @@ test "only a country with a base above 0 gets the column, which has each base as
     fixed("Status quo", 380_000),
     with_bases(fixed("Deep cut", 190_000), [("Vestmark", 1_000_000_000), ("Norland", 0)]),
   ]
-  prospect = Prospect { average_tons: 2000, low_tons: 1000, high_tons: 3000, lean_years: 4 }
+  prospect = Prospect { average_tons: 2000, poor_tons: 1000, good_tons: 3000, lean_years: 4 }
   safe = Outcome { futures: 1000, collapses: 0, prospects: [prospect; 3] }
   outcomes = [safe, Outcome { ..safe, collapses: 1000 }]
   expect prospects(draft, outcomes, 1) == """

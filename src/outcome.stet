@@ -14,9 +14,9 @@ pub type AverageTons = Int where 0 <= it <= units.max_tons
 // What one country can expect. Its catch in a future is the average over that future's years.
 pub data Prospect {
   average_tons: AverageTons,
-  low_tons: Int,   // the 10th percentile of the futures
-  high_tons: Int,  // the 90th
-  lean_years: Hundredths,
+  poor_tons: Int,          // the 10th percentile of the futures
+  good_tons: Int,          // the 90th
+  lean_years: Hundredths,  // in a future, on average
 }
 
 pub data Outcome {
@@ -46,19 +46,20 @@ pub Runaway is Shown {
   }
 }
 
-type CountryTally { total_tons: i128 = 0, lean_years: Int = 0, poor: Sieve, good: Sieve }
+// The totals here and in `Tally` are for all the futures together.
+type CountryTally { total_tons: i128 = 0, total_lean_years: Int = 0, poor: Sieve, good: Sieve }
 
 pub type Tally {
   years: Years,
   pub readonly futures: Size = 0,
   pub readonly collapses: Size = 0,
   pub readonly recovery: RecoveryTally?,  // if there's a plan
-  pub readonly short_years: Size = 0,     // in all the futures together
+  pub readonly total_short_years: Size = 0,
   countries: List<CountryTally>,
 }
 
 pub fn Tally.new(terms: Terms, countries: Size, margin: Margin) -> Tally {
-  claim result.futures == 0 and result.collapses == 0 and result.short_years == 0
+  claim result.futures == 0 and result.collapses == 0 and result.total_short_years == 0
   claim result.recovery?.plan == terms.rebuilding
   claim if result.recovery is some(recovery) { recovery.is_empty() }
 
@@ -78,7 +79,7 @@ pub fn Tally.new(terms: Terms, countries: Size, margin: Margin) -> Tally {
 
 // Returns an empty tally, for another core to fill and this one to merge.
 pub fn Tally.branch(self) -> Tally {
-  claim result.futures == 0 and result.collapses == 0 and result.short_years == 0
+  claim result.futures == 0 and result.collapses == 0 and result.total_short_years == 0
   claim result.recovery?.plan == @recovery?.plan
   claim if result.recovery is some(recovery) { recovery.is_empty() }
 
@@ -106,24 +107,24 @@ pub simd fn Tally.add_block(
   edit self,
   count: Size,
   collapses: Size,
-  short_years: Size,
+  total_short_years: Size,
   fortunes: [Fortunes],
 ) {
   require collapses <= count <= width
 
   claim @futures == old @futures + count
   claim @collapses == old @collapses + collapses
-  claim @short_years == old @short_years + short_years
+  claim @total_short_years == old @total_short_years + total_short_years
 
   used = masks.bitmask_x64(k => k < count)
   @futures += count
   @collapses += collapses
-  @short_years += short_years
+  @total_short_years += total_short_years
   (years, half) = (F64(@years), F64(@years / 2))
   for index, edit country in @countries {
     fortune = fortunes[index]
     country.total_tons += Int(math.sum(fortune.tons[..count]))
-    country.lean_years += Int(math.sum(fortune.lean_years[..count]))
+    country.total_lean_years += Int(math.sum(fortune.lean_years[..count]))
     yearly_tons: TonsRow =
       row(k => u32(((fortune.tons[k] + half) / years).to_int_clamped(0, units.max_tons)))
     country.poor.add_row(yearly_tons, used)
@@ -134,7 +135,7 @@ pub simd fn Tally.add_block(
 pub fn Tally.merge(edit self, branch: Tally) {
   claim @futures == old @futures + branch.futures
   claim @collapses == old @collapses + branch.collapses
-  claim @short_years == old @short_years + branch.short_years
+  claim @total_short_years == old @total_short_years + branch.total_short_years
   claim match old @recovery {
     some(first) =>
       @recovery is some(sum) and branch.recovery is some(more) and sum.is_sum_of(first, more)
@@ -143,7 +144,7 @@ pub fn Tally.merge(edit self, branch: Tally) {
 
   @futures += branch.futures
   @collapses += branch.collapses
-  @short_years += branch.short_years
+  @total_short_years += branch.total_short_years
   if edit @recovery is some(recovery) {
     recovery.merge(branch.recovery else panic("a branch has its tally's plan"))
   }
@@ -151,7 +152,7 @@ pub fn Tally.merge(edit self, branch: Tally) {
   for index, edit country in @countries {
     more = branch.countries[index]
     country.total_tons += more.total_tons
-    country.lean_years += more.lean_years
+    country.total_lean_years += more.total_lean_years
     country.poor.merge(more.poor)
     country.good.merge(more.good)
   }
@@ -173,9 +174,9 @@ pub fn Tally.outcome(edit self) -> Outcome? {
   for edit country in @countries {
     prospects.push(Prospect {
       average_tons: rounded_ratio(country.total_tons, @futures * @years),
-      low_tons: try country.poor.percentile(),
-      high_tons: try country.good.percentile(),
-      lean_years: Hundredths.units(rounded_ratio(country.lean_years * 100, @futures)),
+      poor_tons: try country.poor.percentile(),
+      good_tons: try country.good.percentile(),
+      lean_years: Hundredths.units(rounded_ratio(country.total_lean_years * 100, @futures)),
     })
   }
 
@@ -183,7 +184,7 @@ pub fn Tally.outcome(edit self) -> Outcome? {
     futures: @futures,
     collapses: @collapses,
     recovery: @recovery.map(totals => totals.recovery(@futures)),
-    short_years: Hundredths.units(rounded_ratio(@short_years * 100, @futures)),
+    short_years: Hundredths.units(rounded_ratio(@total_short_years * 100, @futures)),
     prospects,
   }
 }

@@ -21,7 +21,7 @@ fn empty_tally(years: Years, futures: Int) -> Tally {
 fn Tally.add_future(edit self, has_collapsed: Bool, catches: [Int], lean_below: Tons) {
   var fortunes = Fortunes()
   for tons in catches { fortunes.add_year([Tons(u32(tons)); width], lean_below) }
-  @add_block(1, Int(has_collapsed), short_years: 0, [fortunes])
+  @add_block(1, Int(has_collapsed), total_short_years: 0, [fortunes])
 }
 
 test "tallies are merged into an average, a range and a count of collapses" {
@@ -30,17 +30,17 @@ test "tallies are merged into an average, a range and a count of collapses" {
   for n in 1..=60 { early.add_future(n <= 3, [n * 20, 0], lean_below: 1) }
   for n in 61..=100 { late.add_future(n == 100, [n * 10, n * 10], lean_below: 1) }
   late.merge(early)
-  prospect = Prospect { average_tons: 505, low_tons: 100, high_tons: 910, lean_years: 0.6 }
+  prospect = Prospect { average_tons: 505, poor_tons: 100, good_tons: 910, lean_years: 0.6 }
   expect late.outcome() == Outcome { futures: 100, collapses: 4, prospects: [prospect] }
 }
 
 test "a single future is its own range" {
   most = units.max_tons
-  (short_years, tons) = each((1, most), (500, most), (501, most - 1), (1000, most - 1))
+  (lean_count, tons) = each((1, most), (500, most), (501, most - 1), (1000, most - 1))
   var tally = empty_tally(years: 1000, futures: 1)
-  catches = List.filled_by(1000, year => most - Int(year < short_years))
+  catches = List.filled_by(1000, year => most - Int(year < lean_count))
   tally.add_future(false, catches, lean_below: units.max_tons)
-  lean_years = Hundredths.units(short_years * 100)
-  prospect = Prospect { average_tons: tons, low_tons: tons, high_tons: tons, lean_years }
+  lean_years = Hundredths.units(lean_count * 100)
+  prospect = Prospect { average_tons: tons, poor_tons: tons, good_tons: tons, lean_years }
   expect tally.outcome() == Outcome { futures: 1, collapses: 0, prospects: [prospect] }
 }

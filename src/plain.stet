@@ -20,14 +20,14 @@ type Ledger { tons: i128 = 0, early_tons: i128 = 0, lean_years: Int = 0, average
 
 fn try_proposal(draft: Treaty, proposal: Proposal) -> Outcome {
   terms = draft.terms
-  var collapses = 0, short_years = 0, ledgers = List.filled(draft.countries.size, Ledger {})
+  var collapses = 0, total_short_years = 0, ledgers = List.filled(draft.countries.size, Ledger {})
   var on_target = List<Size>()
   if terms.rebuilding is not none { on_target.grow_to(terms.years, 0) }
   owed = draft.bases_under(proposal).sum(base => Int(base))
   for future in 0..terms.futures {
     years = follow(draft, proposal, future)
     collapses += Int(has_collapsed(years, terms))
-    short_years += years.count(year => year.limit < owed)
+    total_short_years += years.count(year => year.limit < owed)
     if terms.rebuilding is some(plan) {
       target = fraction(plan.target_percent)
       for index, year in years { on_target[index] += Int(year.ending_share >= target) }
@@ -50,7 +50,7 @@ fn try_proposal(draft: Treaty, proposal: Proposal) -> Outcome {
       on_target,
       early_tons: ledgers.map(ledger => nearest(ledger.early_tons, terms.futures * plan.by_year)),
     }),
-    short_years: Hundredths.units(nearest(short_years * 100, terms.futures)),
+    short_years: Hundredths.units(nearest(total_short_years * 100, terms.futures)),
     prospects: ledgers.map(ledger => ledger.prospect(terms)),
   }
 }
@@ -73,8 +73,8 @@ fn Ledger.prospect(self, terms: Terms) -> Prospect {
   tenth = (ranked.size - 1) / 10
   Prospect {
     average_tons: nearest(@tons, terms.futures * terms.years),
-    low_tons: ranked[tenth],
-    high_tons: ranked[ranked.size - 1 - tenth],
+    poor_tons: ranked[tenth],
+    good_tons: ranked[ranked.size - 1 - tenth],
     lean_years: Hundredths.units(nearest(@lean_years * 100, terms.futures)),
   }
 }

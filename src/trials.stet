@@ -123,24 +123,24 @@ simd fn try_proposal(
   }
 
   claim if succeeds {
-    tally.short_years
-      == old tally.short_years + model.history.sum(entry => count_short(entry, count, policy))
+    tally.total_short_years
+      == old tally.total_short_years + model.history.sum(entry => count_short(entry, count, policy))
   }
 
-  var years_done = 0, collapsed = Collapses(), short_years = 0
+  var years_done = 0, collapsed = Collapses(), total_short_years = 0
   for edit fortune in fortunes { fortune = Fortunes() }
   model.follow(policy, year => {
     invariant years_done == model.history.size
-    invariant short_years == model.history.sum(entry => count_short(entry, count, policy))
+    invariant total_short_years == model.history.sum(entry => count_short(entry, count, policy))
     invariant collapsed.are_those_in(model.history, draft.terms)
     invariant has_counted(tally.recovery, old tally.recovery, model.history, count)
 
     years_done += 1
     collapsed.add_year(years_done, year.ending_share, draft.terms)
     add_catches(edit fortunes, year.catches, draft.countries)
-    short_years += policy.sharing.bases.count_short(year.limit, count)
+    total_short_years += policy.sharing.bases.count_short(year.limit, count)
     tally.add_plan_year(years_done, year.ending_share, count, fortunes)
   })
 
-  tally.add_block(count, collapsed.count(count), short_years, fortunes)
+  tally.add_block(count, collapsed.count(count), total_short_years, fortunes)
 }

@@ -5,7 +5,7 @@ import ./samples { herring_at, herring_for, only }
 import ./treaty { Plan }
 
 test "with no fishing, the stock is safe and every year is lean" {
-  idle = Prospect { average_tons: 0, low_tons: 0, high_tons: 0, lean_years: 40 }
+  idle = Prospect { average_tons: 0, poor_tons: 0, good_tons: 0, lean_years: 40 }
   expect run(herring_at(0))
     == [Outcome { futures: 21, collapses: 0, prospects: [idle, idle, idle] }]
 }
@@ -16,7 +16,7 @@ test "a year is lean only if the catch is below the country's level" {
   draft.countries[1].lean_below_tons = 376
   prospects = run(draft)[0].prospects
   expect prospects[0]
-    == Prospect { average_tons: 450, low_tons: 450, high_tons: 450, lean_years: 0 }
+    == Prospect { average_tons: 450, poor_tons: 450, good_tons: 450, lean_years: 0 }
   expect prospects[1].lean_years == 40
 }
 

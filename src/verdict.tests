@@ -4,8 +4,8 @@ import ./outcome { Prospect, with_rebuilt }
 fn offer(catches: [Int], collapses: Size = 0, lean_years: Hundredths = 0) -> Outcome {
   prospects = catches.map(tons => Prospect {
     average_tons: tons,
-    low_tons: tons,
-    high_tons: tons,
+    poor_tons: tons,
+    good_tons: tons,
     lean_years,
   })
 
