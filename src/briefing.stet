@@ -1,5 +1,6 @@
 // Writes what the delegates read.
 import unicode { Align }
+import ./luck
 import ./outcome { Outcome }
 import ./treaty { AgreedChance, AgreedRisk, FutureCount, Plan, Treaty }
 import ./units { Hundredths, Percent }
@@ -124,7 +125,7 @@ fn comparison(draft: Treaty, outcomes: [Outcome]) -> Text {
     var cells: List<Text> = [
       draft.proposals[index].name,
       "{shown_risk(tried)}%",
-      "{verdict.could_be(tried)}%",
+      "{luck.highest_risk(tried.futures, tried.collapses)}%",
     ]
     if draft.terms.rebuilding is some(plan) { cells.append(plan_cells(tried, plan)) }
     if has_bases { cells.push("{tried.short_years}") }
@@ -140,8 +141,8 @@ fn plan_cells(tried: Outcome, plan: Plan) -> List<Text> {
   (futures, recovery) = (tried.futures, tried.under_plan())
   [
     "{shown_chance(futures, recovery.rebuilt())}%",
-    "{verdict.at_least(futures, recovery.rebuilt())}%",
-    if verdict.first_year(futures, recovery.on_target, plan.min_chance_percent) is some(year) {
+    "{luck.lowest_chance(futures, recovery.rebuilt())}%",
+    if luck.first_year(futures, recovery.on_target, plan.min_chance_percent) is some(year) {
       "{year}"
     } else {
       "never"
@@ -194,7 +195,7 @@ fn listed_name(name: Str) -> Text {
 // It's rounded up, so that a proposal that's just over the agreed risk never looks within it.
 fn shown_risk(tried: Outcome) -> Hundredths {
   claim every agreed: AgreedRisk { (result > agreed) == verdict.is_too_risky(tried, agreed) }
-  claim result <= verdict.could_be(tried)
+  claim result <= luck.highest_risk(tried.futures, tried.collapses)
 
   Hundredths.units((tried.collapses * units.whole).ceil_div(tried.futures))
 }
@@ -208,7 +209,7 @@ fn shown_chance(futures: FutureCount, rebuilt: Size) -> Hundredths {
     (result < agreed) == (rebuilt * 10_000 < agreed.units * futures)
   }
 
-  claim result >= verdict.at_least(futures, rebuilt)
+  claim result >= luck.lowest_chance(futures, rebuilt)
 
   Hundredths.units(rebuilt * units.whole / futures)
 }

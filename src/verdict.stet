@@ -1,9 +1,10 @@
 // Compares the proposals' outcomes. A proposal is known here by its position in the treaty.
-part proofs/fairness, proofs/luck
+part proofs/fairness
 
+import ./luck
 import ./outcome { AverageTons, Outcome }
-import ./treaty { AgreedChance, AgreedRisk, FutureCount, Terms }
-import ./units { Hundredths, whole }
+import ./treaty { AgreedRisk, Terms }
+import ./units { whole }
 
 pub type Standing = acceptable | uncertain | too_slow | too_risky
 
@@ -13,53 +14,16 @@ pub fn standing(tried: Outcome, terms: Terms) -> Standing {
   claim (result is :too_slow)
     == (is_too_slow(tried, terms) and not is_too_risky(tried, terms.max_risk_percent))
 
-  max_risk = terms.max_risk_percent
-  proof within_just_if_bounded(tried.futures, tried.collapses, max_risk.units)
-  if tried.collapses * whole > max_risk.units * tried.futures { return :too_risky }
+  Outcome { futures, collapses, .. } = tried
+  if collapses * whole > terms.max_risk_percent.units * futures { return :too_risky }
   if terms.rebuilding is some(plan) {
     rebuilt = tried.under_plan().rebuilt()
-    if rebuilt * whole < plan.min_chance_percent.units * tried.futures { return :too_slow }
-    if at_least(tried.futures, rebuilt) < plan.min_chance_percent { return :uncertain }
+    if rebuilt * whole < plan.min_chance_percent.units * futures { return :too_slow }
+    if not luck.shows_likely(futures, rebuilt, plan.min_chance_percent) { return :uncertain }
   }
 
-  if is_upper_bound(tried.futures, tried.collapses, max_risk.units) {
-    :acceptable
-  } else {
-    :uncertain
-  }
-}
-
-// How high the risk could be, in percent, if the futures drawn were lucky.
-pub fn could_be(tried: Outcome) -> Hundredths {
-  claim is_least_bound(tried.futures, tried.collapses, result.units)
-
-  Hundredths.units(least_bound(tried.futures, tried.collapses))
-}
-
-// How low the chance of rebuilding could be, in percent, if the futures drawn were lucky.
-pub fn at_least(futures: FutureCount, rebuilt: Size) -> Hundredths {
-  require rebuilt <= futures
-
-  claim is_least_bound(futures, futures - rebuilt, 10_000 - result.units)
-
-  Hundredths.units(whole - least_bound(futures, futures - rebuilt))
-}
-
-// The earliest year that, as the deadline, would be shown to have the agreed chance.
-pub fn first_year(futures: FutureCount, on_target: [Size], min_chance: AgreedChance) -> Int? {
-  claim if result is some(year) {
-    1 <= year <= on_target.size and is_shown_likely(futures, on_target[year - 1], min_chance)
-  }
-
-  claim every index, count in on_target {
-    if is_shown_likely(futures, count, min_chance) { result is some(year) and year <= index + 1 }
-  }
-
-  for index, count in on_target {
-    if at_least(futures, count) >= min_chance { return index + 1 }
-  }
-
-  none
+  if not luck.shows_within(futures, collapses, terms.max_risk_percent) { return :uncertain }
+  :acceptable
 }
 
 pub proof fn acceptable_just_if_both_figures_are_within(tried: Outcome, terms: Terms) {
@@ -67,28 +31,11 @@ pub proof fn acceptable_just_if_both_figures_are_within(tried: Outcome, terms: T
 
   spec meets_plan = if terms.rebuilding is some(plan) {
     tried.recovery is some(recovery)
-      and at_least(tried.futures, recovery.rebuilt()) >= plan.min_chance_percent
+      and luck.lowest_chance(tried.futures, recovery.rebuilt()) >= plan.min_chance_percent
   }
 
   claim (standing(tried, terms) is :acceptable)
-    == (could_be(tried) <= terms.max_risk_percent and meets_plan)
-}
-
-pub proof fn more_rebuilt_never_looks_worse(futures: FutureCount, fewer: Size, more: Size) {
-  require fewer <= more <= futures
-
-  claim at_least(futures, fewer) <= at_least(futures, more)
-
-  points = whole - at_least(futures, fewer).units
-  fewer_failures_are_as_safe(futures, futures - more, futures - fewer, points)
-}
-
-pub proof fn more_collapses_never_look_safer(fewer: Outcome, more: Outcome) {
-  require fewer.futures == more.futures, fewer.collapses <= more.collapses
-
-  claim could_be(fewer) <= could_be(more)
-
-  fewer_failures_are_as_safe(more.futures, fewer.collapses, more.collapses, could_be(more).units)
+    == (luck.highest_risk(tried.futures, tried.collapses) <= terms.max_risk_percent and meets_plan)
 }
 
 // However few collapse, an agreed risk of r percent takes at least 900 / r − 9 futures. However
@@ -107,47 +54,11 @@ pub proof fn needs_enough_futures(tried: Outcome, terms: Terms) {
     standing(tried, terms) is :acceptable
   }
 
-  bounds_need_enough_futures(tried.futures, tried.collapses, terms.max_risk_percent.units)
+  luck.bounds_need_enough_futures(tried.futures, tried.collapses, terms.max_risk_percent.units)
   if terms.rebuilding is some(plan) and tried.recovery is some(recovery) {
     most_missed = whole - plan.min_chance_percent.units
-    bounds_need_enough_futures(tried.futures, tried.futures - recovery.rebuilt(), most_missed)
+    luck.bounds_need_enough_futures(tried.futures, tried.futures - recovery.rebuilt(), most_missed)
   }
-}
-
-// A risk in basis points.
-type RiskPoints = Int where 1 <= it <= whole
-
-// How high the risk of some failure could be, given how many of the futures had it.
-fn least_bound(futures: FutureCount, failures: Size) -> RiskPoints {
-  require failures <= futures
-
-  claim is_least_bound(futures, failures, result)
-
-  var too_low = 0, enough = whole
-  while enough - too_low > 1 {
-    invariant 0 <= too_low < enough <= whole and allows_for_luck(futures, failures, enough)
-
-    // Halving works because no risk is a bound if a higher one isn't.
-    invariant every lower in 1..=too_low { not allows_for_luck(futures, failures, lower) }
-
-    middle = (too_low + enough) / 2
-    proof within_just_if_bounded(futures, failures, middle)
-    if is_upper_bound(futures, failures, middle) { enough = middle } else { too_low = middle }
-  }
-
-  enough
-}
-
-// Returns true if this risk would be expected to give at least three standard deviations more
-// failures than were seen. Both sides are squared, to be exact.
-fn is_upper_bound(futures: FutureCount, failures: Size, points: RiskPoints) -> Bool {
-  require failures <= futures
-
-  claim result == allows_for_luck(futures, failures, points)
-
-  expected = i128(futures * points)
-  spare = expected - failures * whole
-  spare >= 0 and spare * spare >= 9 * expected * (whole - points)
 }
 
 // Counts of futures can only be compared if they're out of the same number of futures.
@@ -355,32 +266,11 @@ pub spec fn is_too_slow(tried: Outcome, terms: Terms) -> Bool {
 }
 
 pub spec fn is_acceptable(tried: Outcome, terms: Terms) -> Bool {
-  is_shown_within(tried.futures, tried.collapses, terms.max_risk_percent.units)
+  luck.is_shown_within(tried.futures, tried.collapses, terms.max_risk_percent.units)
     and if terms.rebuilding is some(plan) {
       tried.recovery is some(recovery)
-        and is_shown_likely(tried.futures, recovery.rebuilt(), plan.min_chance_percent)
+        and luck.is_shown_likely(tried.futures, recovery.rebuilt(), plan.min_chance_percent)
     }
-}
-
-spec fn is_shown_likely(futures: Int, rebuilt: Int, min_chance: AgreedChance) -> Bool {
-  is_shown_within(futures, futures - rebuilt, 10_000 - min_chance.units)
-}
-
-// Some risk up to `most` would be expected to give far more failures than were seen.
-spec fn is_shown_within(futures: Int, failures: Int, most: Int) -> Bool {
-  any points in 1..=most { allows_for_luck(futures, failures, points) }
-}
-
-spec fn is_least_bound(futures: Int, failures: Int, points: Int) -> Bool {
-  1 <= points <= 10_000
-    and allows_for_luck(futures, failures, points)
-    and every lower in 1..points { not allows_for_luck(futures, failures, lower) }
-}
-
-// This is N·u − C ≥ 3·√(N·u·(1 − u)), for C failures in N futures and a risk u in basis points.
-spec fn allows_for_luck(futures: Int, failures: Int, points: Int) -> Bool {
-  spare = futures * points - failures * 10_000
-  spare >= 0 and spare * spare >= 9 * futures * points * (10_000 - points)
 }
 
 spec fn nobody_loses(a: Outcome, b: Outcome) -> Bool {
@@ -403,4 +293,18 @@ spec fn nobody_loses_by_plan(a: Outcome, b: Outcome) -> Bool {
 
 pub spec fn is_improvement(a: Outcome, b: Outcome) -> Bool {
   nobody_loses(a, b) and not nobody_loses(b, a)
+}
+
+proof fn improvements_stay_acceptable(better: Outcome, worse: Outcome, terms: Terms) {
+  require better.futures == worse.futures, is_improvement(better, worse)
+
+  claim if is_acceptable(worse, terms) { is_acceptable(better, terms) }
+
+  (n, most) = (worse.futures, terms.max_risk_percent.units)
+  luck.within_just_if_bounded(n, worse.collapses, most)
+  luck.fewer_failures_are_as_safe(n, better.collapses, worse.collapses, most)
+  if terms.rebuilding is some(plan) and better.recovery is some(a) and worse.recovery is some(b) {
+    most_missed = whole - plan.min_chance_percent.units
+    luck.fewer_failures_are_as_safe(n, n - a.rebuilt(), n - b.rebuilt(), most_missed)
+  }
 }

@@ -1,5 +1,7 @@
 import sim
 import ./outcome { Prospect, with_rebuilt }
+import ./treaty { AgreedChance }
+import ./units { Hundredths }
 
 fn offer(catches: [Int], collapses: Size = 0, lean_years: Hundredths = 0) -> Outcome {
   prospects = catches.map(tons => Prospect {
@@ -90,20 +92,6 @@ test "nearly all draws pass a proposal that's well within the agreed risk" {
   expect chance_of_passing(0.035, futures: 10_000, agreed: 5) > 0.999
 }
 
-fn could_be_after(collapses: Size, futures: Int) -> Hundredths {
-  could_be(Outcome { futures, collapses, prospects: [] })
-}
-
-test "how high a risk could be is exact, from one future to the most" {
-  expect could_be_after(0, futures: 171) == 5.00
-  expect could_be_after(0, futures: 170) == 5.03
-  expect could_be_after(0, futures: 1) == 90
-  expect could_be_after(1, futures: 1) == 100
-  expect could_be_after(0, futures: 10_000_000) == 0.01
-  expect could_be_after(5_000_000, futures: 10_000_000) == 50.05
-  expect could_be_after(10_000_000, futures: 10_000_000) == 100
-}
-
 fn chance_of(min_chance_percent: AgreedChance) -> Terms {
   plan = treaty.Plan { target_percent: 30, by_year: 10, min_chance_percent }
   Terms { ..risk_of(5), rebuilding: plan }
@@ -121,15 +109,6 @@ test "with a plan, a standing is the first of too risky, too slow and uncertain 
   expect standing(rebuilding(each(700, 743)), terms) == :uncertain
   expect standing(rebuilding(1000, collapses: 30), terms) == :uncertain
   expect standing(rebuilding(744, collapses: 29), terms) == :acceptable
-}
-
-test "how low a chance could be is exact, from one future to the most" {
-  expect at_least(171, rebuilt: 171) == 95
-  expect at_least(170, rebuilt: 170) == 94.97
-  expect at_least(600, rebuilt: 441) == 67.77
-  expect at_least(1, rebuilt: 1) == 10
-  expect at_least(each(1, 10_000_000), rebuilt: 0) == 0
-  expect at_least(10_000_000, rebuilt: 10_000_000) == 99.99
 }
 
 test "a proposal that may be too slow isn't recommended, and doesn't raise expectations" {
@@ -150,12 +129,6 @@ test "an improvement rebuilds no fewer futures, and leaves nobody less before th
 test "the fairest goes by average catch, however much another gives early" {
   sooner = with_rebuilt(offer([4]), 999, early_tons: [900])
   expect recommend([sooner, rebuilding(744, [5])], chance_of(70)) == 1
-}
-
-test "the first year is the earliest that's shown to have the agreed chance, even if it doesn't last" {
-  expect first_year(1000, on_target: [0, 743, 744, 0, 1000], 70) == 3
-  expect first_year(1000, on_target: [1000], 70) == 1
-  expect first_year(1000, on_target: [700, 743], 70) is none
 }
 
 test "short years count towards no standing, improvement or recommendation" {

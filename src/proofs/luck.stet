@@ -1,7 +1,7 @@
 // Why one comparison, at the agreed risk, settles whether a proposal is shown to be within it.
-part of verdict
+part of luck
 
-proof fn within_just_if_bounded(futures: FutureCount, failures: Size, most: RiskPoints) {
+pub proof fn within_just_if_bounded(futures: FutureCount, failures: Size, most: RiskPoints) {
   claim is_shown_within(futures, failures, most) == allows_for_luck(futures, failures, most)
 
   prove every low in 1..=most {
@@ -27,28 +27,14 @@ proof fn higher_is_a_bound_too(n: FutureCount, failures: Size, low: Int, high: I
   prove 9 * n * low * (10_000 - low) * high * high >= 9 * n * high * (10_000 - high) * low * low
 }
 
-proof fn fewer_failures_are_as_safe(futures: Int, fewer: Int, more: Int, points: Int) {
+pub proof fn fewer_failures_are_as_safe(futures: Int, fewer: Int, more: Int, points: Int) {
   require fewer <= more
 
   claim if allows_for_luck(futures, more, points) { allows_for_luck(futures, fewer, points) }
 }
 
-proof fn bounds_need_enough_futures(futures: FutureCount, failures: Size, most: RiskPoints) {
+pub proof fn bounds_need_enough_futures(futures: FutureCount, failures: Size, most: RiskPoints) {
   spec are_enough = (futures + 9) * most >= 90_000
   claim if is_shown_within(futures, failures, most) { are_enough }
   claim if are_enough and failures == 0 { is_shown_within(futures, failures, most) }
-}
-
-proof fn improvements_stay_acceptable(better: Outcome, worse: Outcome, terms: Terms) {
-  require better.futures == worse.futures, is_improvement(better, worse)
-
-  claim if is_acceptable(worse, terms) { is_acceptable(better, terms) }
-
-  (n, most) = (worse.futures, terms.max_risk_percent.units)
-  within_just_if_bounded(n, worse.collapses, most)
-  fewer_failures_are_as_safe(n, better.collapses, worse.collapses, most)
-  if terms.rebuilding is some(plan) and better.recovery is some(a) and worse.recovery is some(b) {
-    most_missed = whole - plan.min_chance_percent.units
-    fewer_failures_are_as_safe(n, n - a.rebuilt(), n - b.rebuilt(), most_missed)
-  }
 }
