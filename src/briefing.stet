@@ -1,10 +1,13 @@
 // Writes what the delegates read.
 import unicode { Align }
+import ./fairness
+import ./improvements
 import ./luck
 import ./outcome { Outcome }
+import ./standings { Standing }
 import ./treaty { AgreedChance, AgreedRisk, FutureCount, Plan, Treaty }
 import ./units { Hundredths, Percent }
-import ./verdict { Standing }
+import ./verdict
 
 // `outcomes` has one for each of the treaty's proposals.
 pub fn write(draft: Treaty, outcomes: [Outcome]) -> Text {
@@ -66,9 +69,9 @@ fn heading(draft: Treaty) -> Text {
 fn advice(draft: Treaty, outcomes: [Outcome]) -> Text {
   // It either names a proposal that's shown to be within the terms, or says why there's none.
   spec agreed = draft.terms.max_risk_percent
-  claim if every tried in outcomes { verdict.is_too_risky(tried, agreed) } {
+  claim if every tried in outcomes { standings.is_too_risky(tried, agreed) } {
     result == "No proposal is recommended: each is over the agreed risk.\n"
-  } else if every tried in outcomes { not verdict.is_acceptable(tried, draft.terms) } {
+  } else if every tried in outcomes { not standings.is_acceptable(tried, draft.terms) } {
     result
       == if draft.terms.rebuilding is none {
         "No proposal is recommended: none is shown to be within the agreed risk.\n"
@@ -83,7 +86,7 @@ fn advice(draft: Treaty, outcomes: [Outcome]) -> Text {
   }
 
   terms = draft.terms
-  if outcomes.all(tried => verdict.standing(tried, terms) is :too_risky) {
+  if outcomes.all(tried => standings.standing(tried, terms) is :too_risky) {
     return "No proposal is recommended: each is over the agreed risk.\n"
   }
 
@@ -92,7 +95,7 @@ fn advice(draft: Treaty, outcomes: [Outcome]) -> Text {
     else return "No proposal is recommended: none is shown to be within {bounds}.\n"
   name = draft.proposals[chosen].name
   prove may_recommend(name, draft, outcomes)
-  percent = verdict.least_percent_of_best(outcomes[chosen], outcomes, terms)
+  percent = fairness.least_percent_of_best(outcomes[chosen], outcomes, terms)
   """
     Recommended: {name}
     Each country gets at least {percent}% of its best average catch within {bounds}.
@@ -106,11 +109,11 @@ spec fn may_recommend(name: Str, draft: Treaty, outcomes: [Outcome]) -> Bool {
   every index, proposal in draft.proposals {
     if proposal.name == name {
       index < outcomes.size
-        and not verdict.is_too_risky(outcomes[index], draft.terms.max_risk_percent)
-        and not verdict.is_too_slow(outcomes[index], draft.terms)
-        and verdict.is_acceptable(outcomes[index], draft.terms)
-        and verdict.is_fairest(outcomes[index], outcomes, draft.terms)
-        and every other in outcomes { not verdict.is_improvement(other, outcomes[index]) }
+        and not standings.is_too_risky(outcomes[index], draft.terms.max_risk_percent)
+        and not standings.is_too_slow(outcomes[index], draft.terms)
+        and standings.is_acceptable(outcomes[index], draft.terms)
+        and fairness.is_fairest(outcomes[index], outcomes, draft.terms)
+        and every other in outcomes { not improvements.is_improvement(other, outcomes[index]) }
     }
   }
 }
@@ -129,7 +132,7 @@ fn comparison(draft: Treaty, outcomes: [Outcome]) -> Text {
     ]
     if draft.terms.rebuilding is some(plan) { cells.append(plan_cells(tried, plan)) }
     if has_bases { cells.push("{tried.short_years}") }
-    cells.push(label(verdict.standing(tried, draft.terms)))
+    cells.push(label(standings.standing(tried, draft.terms)))
     cells.push(name_list(improvers(draft, outcomes, tried)))
     rows.push(cells)
   }
@@ -166,15 +169,15 @@ table label(standing: Standing) -> Str {
 fn improvers(draft: Treaty, outcomes: [Outcome], tried: Outcome) -> List<Text> {
   claim every name in result {
     any rival, other in outcomes {
-      draft.proposals.get(rival)?.name == name and verdict.is_improvement(other, tried)
+      draft.proposals.get(rival)?.name == name and improvements.is_improvement(other, tried)
     }
   }
 
-  claim result.size == outcomes.count(other => verdict.is_improvement(other, tried))
+  claim result.size == outcomes.count(other => improvements.is_improvement(other, tried))
 
   var names = List<Text>()
   for rival, other in outcomes {
-    if verdict.improves_on(other, tried) { names.push(draft.proposals[rival].name) }
+    if improvements.improves_on(other, tried) { names.push(draft.proposals[rival].name) }
   }
 
   names
@@ -194,7 +197,7 @@ fn listed_name(name: Str) -> Text {
 
 // It's rounded up, so that a proposal that's just over the agreed risk never looks within it.
 fn shown_risk(tried: Outcome) -> Hundredths {
-  claim every agreed: AgreedRisk { (result > agreed) == verdict.is_too_risky(tried, agreed) }
+  claim every agreed: AgreedRisk { (result > agreed) == standings.is_too_risky(tried, agreed) }
   claim result <= luck.highest_risk(tried.futures, tried.collapses)
 
   Hundredths.units((tried.collapses * units.whole).ceil_div(tried.futures))
@@ -238,7 +241,7 @@ fn prospects(draft: Treaty, outcomes: [Outcome], country: Size) -> Text {
       prospect.good_tons.with_commas(),
       "{prospect.lean_years}",
     ])
-    standing = verdict.standing(outcomes[index], draft.terms)
+    standing = standings.standing(outcomes[index], draft.terms)
     if standing is not :acceptable { cells.push(label(standing)) }
     rows.push(cells)
   }

@@ -18,7 +18,7 @@ fn any_outcome() -> Outcome {
 }
 
 // In percent, the least that any country gets of its best catch.
-fn fairness(tried: Outcome, safe: [Outcome]) -> Int {
+fn least_percent(tried: Outcome, safe: [Outcome]) -> Int {
   var least = 100
   for country, prospect in tried.prospects {
     best = safe.map(other => other.prospects[country].average_tons).max() else 0
@@ -53,9 +53,9 @@ test "one proposal is named, and it's as fair as any that's safe" (_run: u8) {
   safe = outcomes.filter(tried => tried.collapses <= 1386)
   expect names.size == min(safe.size, 1)
 
-  best = safe.map(tried => fairness(tried, safe)).max() else return
+  best = safe.map(tried => least_percent(tried, safe)).max() else return
   chosen = draft.proposals.find_where(proposal => proposal.name == names[0]) else panic("unknown")
-  expect outcomes[chosen].collapses <= 1386 and fairness(outcomes[chosen], safe) == best
+  expect outcomes[chosen].collapses <= 1386 and least_percent(outcomes[chosen], safe) == best
   expect printed.contains("at least {best}% of its best")
 }
 

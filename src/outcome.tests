@@ -1,5 +1,21 @@
 import ./units { Tons }
 
+// An outcome of 1,000 futures, with these catches for the countries.
+pub fn offer(catches: [Int], collapses: Size = 0, lean_years: Hundredths = 0) -> Outcome {
+  prospects = catches.map(tons => Prospect {
+    average_tons: tons,
+    poor_tons: tons,
+    good_tons: tons,
+    lean_years,
+  })
+
+  Outcome { futures: 1000, collapses, prospects }
+}
+
+pub fn planned_offer(rebuilt: Size, catches: [Int] = [5], collapses: Size = 0) -> Outcome {
+  with_rebuilt(offer(catches, collapses), rebuilt)
+}
+
 // Gives an outcome the figures for a plan whose deadline is year 10.
 pub fn with_rebuilt(tried: Outcome, rebuilt: Size, early_tons: [Int]? = none) -> Outcome {
   Outcome {

@@ -3,8 +3,8 @@ import sim
 import unicode
 import ./lanes { width }
 import ./treaty {
-  Age, Biology, Country, EnteredTons, FixedRule, Fleet, FutureCount, Plan, Proposal, Range,
-  RateRule, Rule, Terms, Treaty, Years,
+  Age, AgreedChance, AgreedRisk, Biology, Country, EnteredTons, FixedRule, Fleet, FutureCount, Plan,
+  Proposal, Range, RateRule, Rule, Terms, Treaty, Years,
 }
 import ./units { Hundredths, Percent, Tons }
 
@@ -82,6 +82,16 @@ pub fn recovering(plan: Plan) -> Treaty {
   draft.terms = Terms { ..draft.terms, years: 6, futures: 3, rebuilding: plan }
   draft.proposals = [fixed("closed", 0)]
   draft
+}
+
+pub fn risk_of(max_risk_percent: AgreedRisk) -> Terms {
+  Terms { collapse_below_percent: 15, max_risk_percent }
+}
+
+// A plan with this agreed chance, and an agreed risk of 5%.
+pub fn chance_of(min_chance_percent: AgreedChance) -> Terms {
+  plan = Plan { target_percent: 30, by_year: 10, min_chance_percent }
+  Terms { ..risk_of(5), rebuilding: plan }
 }
 
 pub fn named(draft: Treaty, name: Str) -> Proposal {

@@ -1,7 +1,23 @@
 import server/scenarios
 import ./main { expected, output_for, run_on }
-import ./samples { fixed, only }
-import ./treaty { Plan, Terms }
+import ./outcome { offer, planned_offer }
+import ./samples { chance_of, fixed, only, risk_of }
+import ./treaty { Plan }
+
+test "a risk at the limit is uncertain, and one more collapse is too risky" {
+  expect standing(offer([], collapses: 50), risk_of(5)) == :uncertain
+  expect standing(offer([], collapses: 51), risk_of(5)) == :too_risky
+}
+
+// A 70% chance gives 700 rebuilt in 1,000, and three standard deviations are 43.5.
+test "with a plan, a standing is the first of too risky, too slow and uncertain that applies" {
+  terms = chance_of(70)
+  expect standing(planned_offer(each(0, 700, 1000), collapses: 51), terms) == :too_risky
+  expect standing(planned_offer(each(0, 699), collapses: each(0, 50)), terms) == :too_slow
+  expect standing(planned_offer(each(700, 743)), terms) == :uncertain
+  expect standing(planned_offer(1000, collapses: 30), terms) == :uncertain
+  expect standing(planned_offer(744, collapses: 29), terms) == :acceptable
+}
 
 test "nothing is recommended if every proposal is too risky" with scenarios {
   output = run_on(samples.pond_text().replace(`below_percent": 20`, `below_percent": 99`)).stdout

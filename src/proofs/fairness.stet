@@ -1,6 +1,20 @@
 // Why a proposal that improves on the fairest is as fair, and why shares needn't be kept as
 // fractions.
-part of verdict
+part of fairness
+
+pub proof fn improvements_stay_fairest(
+  better: Outcome,
+  worse: Outcome,
+  outcomes: [Outcome],
+  terms: Terms,
+) {
+  require is_improvement(better, worse), is_fairest(worse, outcomes, terms)
+  require not outcomes.is_empty(), worse.prospects.size == outcomes[0].prospects.size
+
+  claim is_fairest(better, outcomes, terms)
+
+  improvements_are_as_fair(better, worse, best_catches(outcomes, terms))
+}
 
 proof fn improvements_are_as_fair(better: Outcome, worse: Outcome, bests: [AverageTons]) {
   require is_improvement(better, worse), bests.size == worse.prospects.size
