@@ -13,16 +13,14 @@ import ./verdict
 pub fn write(draft: Treaty, outcomes: [Outcome]) -> Text {
   claim result.starts_with("{heading(draft)}\n{advice(draft, outcomes)}")
 
-  var sections: List<Text> = [comparison(draft, outcomes)]
+  Comparison { table, legend } = comparison(draft, outcomes)
+  var sections: List<Text> = [table]
   for country in 0..draft.countries.size { sections.push(prospects(draft, outcomes, country)) }
-  var notes: Text = legend
-  if draft.terms.rebuilding is not none { notes.add(plan_legend) }
-  if draft.has_bases() { notes.add(bases_legend) }
-  sections.push(notes)
+  sections.push(legend)
   "{heading(draft)}\n{advice(draft, outcomes)}\n{sections.join("\n")}"
 }
 
-const legend = """
+const usual_legend = """
   Catches are in tons a year. One future in ten averages less than "Poor",
   and one in ten more than "Good". A proposal improves on another if it's no
   worse for any country's average catch or lean years, or for the risk of
@@ -118,47 +116,74 @@ spec fn may_recommend(name: Str, draft: Treaty, outcomes: [Outcome]) -> Bool {
   }
 }
 
-fn comparison(draft: Treaty, outcomes: [Outcome]) -> Text {
-  has_bases = draft.has_bases()
-  var figures: List<Text> = ["Collapse risk", "Could be"]
-  if draft.terms.rebuilding is not none { figures.append(["Rebuilt", "At least", "First year"]) }
-  if has_bases { figures.push("Short years") }
-  var rows: List<List<Text>> = [["Proposal"] + figures + ["Standing", "Improved on by"]]
-  for index, tried in outcomes {
-    var cells: List<Text> = [
-      draft.proposals[index].name,
-      "{shown_risk(tried)}%",
-      "{luck.highest_risk(tried.futures, tried.collapses)}%",
-    ]
-    if draft.terms.rebuilding is some(plan) { cells.append(plan_cells(tried, plan)) }
-    if has_bases { cells.push("{tried.short_years}") }
-    cells.push(label(standings.standing(tried, draft.terms)))
-    cells.push(name_list(improvers(draft, outcomes, tried)))
-    rows.push(cells)
-  }
+// A column has a cell for each proposal.
+type Column { title: Text, cells: List<Text>, align: Align }
 
-  format_figures(rows, figures.size)
+fn words(take title: Text, take cells: List<Text>) -> Column {
+  Column { title, cells, align: :left }
 }
 
-fn plan_cells(tried: Outcome, plan: Plan) -> List<Text> {
-  (futures, recovery) = (tried.futures, tried.under_plan())
+fn figures(take title: Text, take cells: List<Text>) -> Column {
+  Column { title, cells, align: :right }
+}
+
+fn tons(take title: Text, amounts: [Int]) -> Column {
+  figures(title, amounts.map(amount => amount.with_commas()))
+}
+
+// Every table begins with the proposals' names.
+fn format_columns(draft: Treaty, rest: [Column]) -> Text {
+  columns = [words("Proposal", draft.proposals.map(proposal => proposal.name))] + rest
+  var rows: List<List<Text>> = [columns.map(column => column.title)]
+  for index in 0..draft.proposals.size { rows.push(columns.map(column => column.cells[index])) }
+  unicode.format_table(rows, columns.map(column => column.align))
+}
+
+// The first table, and the legend that ends the briefing, which grows with that table's columns.
+type Comparison { table: Text, legend: Text }
+
+fn comparison(draft: Treaty, outcomes: [Outcome]) -> Comparison {
+  var legend: Text = usual_legend
+  var columns: List<Column> = [
+    figures("Collapse risk", outcomes.map(tried => "{shown_risk(tried)}%")),
+    figures(
+      "Could be",
+      outcomes.map(tried => "{luck.highest_risk(tried.futures, tried.collapses)}%"),
+    ),
+  ]
+  if draft.terms.rebuilding is some(plan) {
+    columns.append(plan_columns(outcomes, plan))
+    legend.add(plan_legend)
+  }
+
+  if draft.has_bases() {
+    columns.push(figures("Short years", outcomes.map(tried => "{tried.short_years}")))
+    legend.add(bases_legend)
+  }
+
+  columns.append([
+    words("Standing", outcomes.map(tried => label(standings.standing(tried, draft.terms)))),
+    words("Improved on by", outcomes.map(tried => name_list(improvers(draft, outcomes, tried)))),
+  ])
+  Comparison { table: format_columns(draft, columns), legend }
+}
+
+fn plan_columns(outcomes: [Outcome], plan: Plan) -> List<Column> {
   [
-    "{shown_chance(futures, recovery.rebuilt())}%",
-    "{luck.lowest_chance(futures, recovery.rebuilt())}%",
-    if luck.first_year(futures, recovery.on_target, plan.min_chance_percent) is some(year) {
-      "{year}"
-    } else {
-      "never"
-    },
+    figures("Rebuilt", outcomes.map(tried => {
+      "{shown_chance(tried.futures, tried.under_plan().rebuilt())}%"
+    })),
+    figures("At least", outcomes.map(tried => {
+      "{luck.lowest_chance(tried.futures, tried.under_plan().rebuilt())}%"
+    })),
+    figures("First year", outcomes.map(tried => {
+      first = luck.first_year(tried.futures, tried.under_plan().on_target, plan.min_chance_percent)
+      if first is some(year) { "{year}" } else { "never" }
+    })),
   ]
 }
 
-// Each row has a name, then this many figures, and then any words.
-fn format_figures(rows: [List<Text>], figures: Size) -> Text {
-  unicode.format_table(rows, [Align.left] + List.filled(figures, Align.right))
-}
-
-table label(standing: Standing) -> Str {
+table label(standing: Standing) -> Text {
   :acceptable => "acceptable"
   :uncertain  => "UNCERTAIN"
   :too_slow   => "TOO SLOW"
@@ -218,37 +243,30 @@ fn shown_chance(futures: FutureCount, rebuilt: Size) -> Hundredths {
 }
 
 fn prospects(draft: Treaty, outcomes: [Outcome], country: Size) -> Text {
-  has_plan = draft.terms.rebuilding is not none
-  bases = draft.proposals.map(proposal => proposal.base_of(draft.countries[country]))
-  has_base = bases.any(base => base > 0)
-  var figures: List<Text> = ["Share"]
-  if has_base { figures.push("Base") }
-  figures.push("Average catch")
-  if has_plan { figures.push("Early") }
-  figures.append(["Poor", "Good", "Lean years"])
-  var rows: List<List<Text>> = [["Proposal"] + figures]
-  for index, proposal in draft.proposals {
-    prospect = outcomes[index].prospects[country]
-    var cells: List<Text> = [proposal.name, "{draft.shares_under(proposal)[country]}%"]
-    if has_base { cells.push(bases[index].with_commas()) }
-    cells.push(prospect.average_tons.with_commas())
-    if has_plan {
-      cells.push(outcomes[index].under_plan().early_tons[country].with_commas())
-    }
+  party = draft.countries[country]
+  shares = draft.proposals.map(proposal => draft.shares_under(proposal)[country])
+  bases = draft.proposals.map(proposal => Int(proposal.base_of(party)))
+  found = outcomes.map(tried => tried.prospects[country])
 
-    cells.append([
-      prospect.poor_tons.with_commas(),
-      prospect.good_tons.with_commas(),
-      "{prospect.lean_years}",
-    ])
-    standing = standings.standing(outcomes[index], draft.terms)
-    if standing is not :acceptable { cells.push(label(standing)) }
-    rows.push(cells)
+  var columns: List<Column> = [figures("Share", shares.map(share => "{share}%"))]
+  if bases.any(base => base > 0) { columns.push(tons("Base", bases)) }
+  columns.push(tons("Average catch", found.map(prospect => Int(prospect.average_tons))))
+  if draft.terms.rebuilding is not none {
+    columns.push(tons("Early", outcomes.map(tried => tried.under_plan().early_tons[country])))
   }
 
-  party = draft.countries[country]
+  columns.append([
+    tons("Poor", found.map(prospect => prospect.poor_tons)),
+    tons("Good", found.map(prospect => prospect.good_tons)),
+    figures("Lean years", found.map(prospect => "{prospect.lean_years}")),
+    words("", outcomes.map(tried => warning(standings.standing(tried, draft.terms)))),
+  ])
   "{party.name} (a lean year is under {party.lean_below_tons.with_commas()} tons)\n"
-    + format_figures(rows, figures.size)
+    + format_columns(draft, columns)
+}
+
+fn warning(standing: Standing) -> Text {
+  if standing is :acceptable { "" } else { label(standing) }
 }
 
 fn percent_text(percent: Percent) -> Text { "{percent.text().without_trailing_zeros()}%" }

@@ -69,7 +69,7 @@ fn improvers_shown(names: [Text]) -> Text {
     outcomes.push(Outcome { ..worst, collapses: 0 })
   }
 
-  printed = comparison(draft, outcomes)
+  printed = comparison(draft, outcomes).table
   printed.lines()[1].cut_text("TOO RISKY").1?.trim() else panic("the first row is too risky")
 }
 
