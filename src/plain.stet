@@ -307,11 +307,14 @@ fn fish(draft: Treaty, quotas: [Tons], edit sea: [F32]) -> List<Tons> {
   catches
 }
 
-// Less than a gram to catch counts as a gram.
+// A fleet aims a little over its quota, and less than a gram to catch counts as a gram.
+const aim = 1.00002
+const gram = 1e-6
+
 fn needed_effort(fleet: Fleet, fleet_quota: Tons, sea: [F32]) -> F32 {
   var available: F32 = 0.0
   for i, tons in sea { available += tons * liking(fleet, i + 1) }
-  F32(fleet_quota) * 1.00002 / max(available, 1e-6)
+  F32(fleet_quota) * aim / max(available, gram)
 }
 
 fn liking(fleet: Fleet, age: Int) -> F32 {

@@ -7,6 +7,13 @@ import ./lanes { Row, TonsRow, width }
 import ./stock { is_amount }
 import ./units { Tons }
 
+// These two are the model's own, so that a slip in fishing.stet's fails the proof.
+// A fleet aims this far over its quota, so that roundings can't leave it a ton short.
+const aim: F32 = 1.00002
+
+// A gram in tons. A fleet with less to catch makes the effort that it would for this much.
+const gram: F32 = 1e-6
+
 // `sea` has the tons at each age as the season opens, and each fleet has one of the `quotas`.
 pub spec data Season { sea: List<F32>, fleets: List<Gear>, quotas: List<Tons>, catchable: F32 }
 
@@ -30,7 +37,7 @@ pub spec fn Season.available(self, fleet: Int, ages: Int) -> F32 {
 pub spec fn Season.effort(self, fleet: Int) -> F32 {
   opaque
 
-  F32(@quota(fleet)) * 1.00002 / greater(@available(fleet, @sea.size), 1e-6)
+  F32(@quota(fleet)) * aim / greater(@available(fleet, @sea.size), gram)
 }
 
 // The share of an age that the first `fleets` fleets want.
@@ -92,7 +99,7 @@ pub spec fn Season.is_in_range(self) -> Bool {
 pub proof fn wants_its_whole_quota(s: Season, fleet: Int) {
   spec available = s.available(fleet, s.sea.size)
 
-  require s.is_in_range(), available >= 1e-6
+  require s.is_in_range(), available >= gram
 
   spec quota = F64(s.quota(fleet))
   claim quota <= F64(s.effort(fleet)) * F64(available) <= quota * 1.00003

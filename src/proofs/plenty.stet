@@ -148,14 +148,16 @@ proof fn sums_are_in_range(s: Season, fleet: Int, ages: Int) {
 }
 
 proof fn aim_covers_rounding(quota: Tons, caught: F32, available: F32, ages: Int) {
-  spec effort = F32(quota) * 1.00002 / greater(available, 1e-6)
+  spec effort = F32(quota) * aim / greater(available, gram)
 
   require quota > 0, is_amount(available), available <= 1e27, 0.0 <= caught <= 1e27, effort < 1.0
   require keeps_up(caught, effort, available, ages)
 
   claim caught.to_int_clamped(0, units.max_tons) >= quota
 
-  small_ratio_has_larger_divisor(F32(quota) * 1.00002, available)
+  small_ratio_has_larger_divisor(F32(quota) * aim, available)
+
+  // This is the aim, less the roundings in working out the effort.
   prove F64(effort) * F64(available) >= F64(quota) * 1.000019
 }
 
@@ -206,7 +208,7 @@ proof fn sums_keep_order(a: F32, b: F32, larger_a: F32, larger_b: F32) {
 
 proof fn small_ratio_has_larger_divisor(wanted: F32, available: F32) {
   require 0.9 <= wanted <= 2e9, is_amount(available), available <= 1e27
-  require wanted / greater(available, 1e-6) < 1.0
+  require wanted / greater(available, gram) < 1.0
 
   claim available >= 0.5
 }

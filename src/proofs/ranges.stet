@@ -24,9 +24,9 @@ pub proof fn share_is_in_range(s: Season, fleet: Int, age: Int) {
 proof fn ratio_is_in_range(quota: Tons, available: F32) {
   require is_amount(available)
 
-  claim 0.0 <= F32(quota) * 1.00002 / greater(available, 1e-6) <= max_effort
+  claim 0.0 <= F32(quota) * aim / greater(available, gram) <= max_effort
 
-  prove 0.0 <= F32(quota) * 1.00002 <= 1.1e9
+  prove 0.0 <= F32(quota) * aim <= 1.1e9
 }
 
 proof fn demand_is_in_range(s: Season, age: Int, fleets: Int) {
