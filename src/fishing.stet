@@ -142,7 +142,7 @@ simd fn Fishery.set_efforts(edit self, sea: [Row], quotas: [TonsRow]) {
     }
 
     @efforts[gears.main_net(fleet)] = effort
-    if gear.has_side_net {
+    if gear.has_side_net() {
       @efforts[gears.side_net(fleet)] = row(k => effort[k] * gear.others)
     }
 

@@ -7,35 +7,37 @@ import ./treaty { Fleet }
 import ./units
 
 // A fleet's liking is 1 for the ages in `start..end`, and `others` for the rest.
-pub data Gear { start: Size, end: Size, others: F32, has_side_net: Bool = true }
-  where start < end, 0.0 <= others <= 1.0, has_side_net or others == 0.0
+pub data Gear { start: Size, end: Size, others: F32 } where start < end, 0.0 <= others <= 1.0
 
-// Ages with a liking of 0 are skipped.
 pub fn Gear.new(fleet: Fleet) -> Gear {
   others = units.fraction(fleet.other_ages_percent)
-  Gear { start: fleet.ages.low - 1, end: fleet.ages.high, others, has_side_net: others > 0.0 }
+  Gear { start: fleet.ages.low - 1, end: fleet.ages.high, others }
 }
+
+// A fleet without one skips the ages that it doesn't prefer.
+pub inline fn Gear.has_side_net(self) -> Bool { @others > 0.0 }
 
 // Adds up each age's tons times the liking for it. A liking of 0 or 1 needs no multiplication.
 pub inline fn Gear.available(self, sea: [Row]) -> Row {
-  proved require @has_side_net or stock.all_in_range(sea)
+  proved require @has_side_net() or stock.all_in_range(sea)
 
+  claim @end <= sea.size
   claim @is_liked(result, sea, sea.size)
 
   var total = lanes.zeros
-  if @has_side_net {
+  if @has_side_net() {
     for tons in sea[..@start] { total = row(k => total[k] + tons[k] * @others) }
   }
 
   preferred = sea[@start..@end]
-  proof if not @has_side_net { other_ages_add_nothing(self, sea) }
+  proof if not @has_side_net() { other_ages_add_nothing(self, sea) }
   for i, tons in preferred {
     invariant @is_liked(total, sea, @start + i)
 
     total = row(k => total[k] + tons[k])
   }
 
-  if @has_side_net {
+  if @has_side_net() {
     for i, tons in sea[@end..] {
       invariant @is_liked(total, sea, @end + i)
 
@@ -90,7 +92,7 @@ fn nets_at(age: Size, fleets: [Gear]) -> List<Net> {
   for fleet, gear in fleets {
     if gear.start <= age < gear.end {
       nets.push(main_net(fleet))
-    } else if gear.has_side_net {
+    } else if gear.has_side_net() {
       nets.push(side_net(fleet))
     }
   }
@@ -107,7 +109,7 @@ pub spec fn Gear.times_liking(self, amount: F32, age: Int) -> F32 {
 // None of the fleets in `first..end` has a net for this age.
 pub spec fn all_skip(fleets: [Gear], first: Int, end: Int, age: Int) -> Bool {
   0 <= first <= end <= fleets.size and every fleet in first..end {
-    not fleets[fleet].prefers(age) and not fleets[fleet].has_side_net
+    not fleets[fleet].prefers(age) and not fleets[fleet].has_side_net()
   }
 }
 
@@ -125,7 +127,7 @@ pub spec fn is_next_net(nets: [Net], i: Int, age: Int, fleets: [Gear]) -> Bool {
     and if fleets[fleet].prefers(age) {
       nets[i] % 2 == 0
     } else {
-      nets[i] % 2 == 1 and fleets[fleet].has_side_net
+      nets[i] % 2 == 1 and fleets[fleet].has_side_net()
     }
 }
 

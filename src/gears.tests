@@ -1,4 +1,4 @@
-const young = Gear { start: 0, end: 3, others: 0.0, has_side_net: false }
+const young = Gear { start: 0, end: 3, others: 0.0 }
 const middling = Gear { start: 2, end: 4, others: 0.25 }
 
 test "a fleet counts the ages that it doesn't prefer by its liking for them" {

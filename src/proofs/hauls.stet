@@ -19,7 +19,7 @@ spec fn are_efforts(efforts: [Row], fleets: Int, model: Seasons) -> Bool {
     and every fleet in 0..fleets, k in 0..width {
       (gear, effort) = (model.fleets[fleet], model.lane(k).effort(fleet))
       identical(efforts[2 * fleet][k], effort)
-        and if gear.has_side_net { identical(efforts[2 * fleet + 1][k], effort * gear.others) }
+        and if gear.has_side_net() { identical(efforts[2 * fleet + 1][k], effort * gear.others) }
     }
 }
 
