@@ -1,36 +1,82 @@
 # fishstock
 
-Countries that share a fish stock have to agree on a rule that turns each year's survey into a catch
-limit. This command tries their proposals on thousands of possible futures, and shows each country's
-likely catch and lean years, the risk of collapse, and which proposals another improves on for everyone.
+Countries that share a fish stock have to agree on a rule that turns each year's survey into a catch limit. Nobody knows
+exactly how large the stock is or how well it will breed, so this command tries each proposed rule on thousands of possible
+*futures*. Its briefing shows the risk of collapse, each country's likely catch and lean years, and which proposals another
+improves on for everyone. It recommends the fairest of those that are safe enough.
+
+## Getting a briefing
+The stock, the countries and their proposals go in one JSON file, the *treaty*. From the top of this project, build the
+program and run it on an example.
 
     stet build -o tmp/fishstock
-    tmp/fishstock examples/herring.json              # the briefing
-    tmp/fishstock examples/herring.json --plain      # the same, worked out one future at a time
-    tmp/fishstock examples/herring.json --follow 17  # one future's surveys, quotas and catches
-    tmp/fishstock examples/depleted.json             # a briefing with a rebuilding plan
+    tmp/fishstock examples/herring.json
 
-The briefing begins like this, and goes on with a table for each country.
+The briefing begins like this. It goes on with a table for each of the other two countries, and ends with a legend.
 
-    Northern Shelf herring: 10,000 futures of 40 years (seed 2027)
-    A collapse is a fall below 15% of the unfished spawning stock.
-    The agreed risk of one is at most 5%.
+```text
+Northern Shelf herring: 10,000 futures of 40 years (seed 2027)
+A collapse is a fall below 15% of the unfished spawning stock.
+The agreed risk of one is at most 5%.
 
-    Recommended: Island deal
-    Each country gets at least 97% of its best average catch within the agreed risk.
+Recommended: Island deal
+Each country gets at least 97% of its best average catch within the agreed risk.
 
-    Proposal       Collapse risk  Could be  Standing    Improved on by
-    Status quo            96.42%    96.94%  TOO RISKY   One quarter, One tenth, Sliding scale, Steady hand, Island deal
-    Deep cut               5.89%     6.64%  TOO RISKY   -
-    One quarter           31.04%    32.45%  TOO RISKY   -
-    One tenth              0.00%     0.09%  acceptable  -
-    Sliding scale          0.08%     0.23%  acceptable  -
-    Steady hand            0.04%     0.16%  acceptable  -
-    Island deal            0.07%     0.21%  acceptable  -
+Proposal       Collapse risk  Could be  Standing    Improved on by
+Status quo            96.42%    96.94%  TOO RISKY   One quarter, One tenth, Sliding scale, Steady hand, Island deal
+Deep cut               5.89%     6.64%  TOO RISKY   -
+One quarter           31.04%    32.45%  TOO RISKY   -
+One tenth              0.00%     0.09%  acceptable  -
+Sliding scale          0.08%     0.23%  acceptable  -
+Steady hand            0.04%     0.16%  acceptable  -
+Island deal            0.07%     0.21%  acceptable  -
 
-It exits with 0 even if no proposal is recommended. It exits with 1 for an invalid treaty, 2 for a wrong option or an unreadable file, and 3 if its answer couldn't be
-written. A treaty is also invalid if its stock grows past 10²⁴ tons in any future, which takes a steepness at or
-very near 0.2 and very noisy spawning.
+Norland (a lean year is under 80,000 tons)
+Proposal        Share  Average catch    Poor     Good  Lean years
+Status quo     45.00%         69,585  32,868  144,708       23.46  TOO RISKY
+Deep cut       45.00%         84,824  85,500   85,500        0.37  TOO RISKY
+One quarter    45.00%        127,880  96,372  160,426        6.32  TOO RISKY
+One tenth      45.00%         92,202  74,557  110,993       16.25
+Sliding scale  45.00%        119,771  91,373  149,308       11.46
+Steady hand    45.00%        105,843  86,685  123,070        6.12
+Island deal    43.50%        116,496  88,926  145,223       11.84
+```
+
+The first table is the same for everyone. "Collapse risk" is the share of the futures in which the stock collapsed, and
+"Could be" is how high that risk could be if those futures were lucky. Both have to be within the agreed risk for a proposal
+to be acceptable. One proposal *improves on* another if it's no worse for the risk, or for any country's average catch or
+lean years, and is better for at least one of them.
+
+Each country's table shows what it can expect. Catches are in tons a year.
+
+| Column | Meaning |
+|-|-|
+| Share | This is the country's part of each year's limit. |
+| Average catch | This is what it lands, over all the years and futures. It's less than its quota when its fleets run short of fish. |
+| Poor, Good | One future in ten averages less than "Poor", and one in ten more than "Good". |
+| Lean years | In an average future, its catch is under its own `lean_below_tons` in this many years. |
+
+So under "Island deal", Norland can expect 116,496 tons a year, with about 12 lean years in the 40. "One quarter" would give
+it more, but the stock collapses in nearly a third of the futures.
+
+To try your own proposals, copy the example and change it, as [The treaty file](#the-treaty-file) describes. Two options let
+you check an answer. `--plain` works out the same briefing slowly, one future at a time, and `--follow` prints one future's
+surveys, quotas and catches, year by year.
+
+    tmp/fishstock examples/herring.json --plain
+    tmp/fishstock examples/herring.json --follow 17
+
+The program exits with 0 when it has answered, even if no proposal is recommended. It exits with 1 for an invalid treaty,
+2 for a wrong option or an unreadable file, and 3 if its answer couldn't be written. A treaty is also invalid if its stock
+grows past 10²⁴ tons in any future, which takes a steepness at or very near 0.2 and very noisy spawning.
+
+## Limits to know of
+- An acceptable proposal that can't win can still change the winner, by raising a country's best catch. The next section
+  says how the best catches count.
+- `--follow` rounds "Stock left" to the nearest tenth, so a collapse below 15% can read as 15.0%.
+- No two proposals, or two countries, can have the same name, and extra spaces don't make a new one ([NOTES.md](NOTES.md) says
+  what counts as a space). But other characters that print as a blank can make a different name, as look-alike letters such
+  as a Latin and a Cyrillic "a" do. So two names that read the same can both be in a briefing.
 
 ## The fairest proposal
 Of the acceptable proposals, the fairest is recommended. Each country's printed average catch is taken as a share of its best
@@ -39,8 +85,8 @@ second smallest decides, and so on. The briefing gives the winner's smallest sha
 shown as acceptable, since the choice among them is political.
 
 ## Luck in the draw
-"Collapse risk" is the share of the tried futures that collapsed, rounded up, which another seed would change. "Could be" allows
-for that. If C of N futures collapsed, it's the least risk u, in steps of 0.01% from 0.01% up, for which
+"Collapse risk" is the share of the tried futures that collapsed, rounded up. Another seed would change it, and "Could be"
+allows for that. If C of N futures collapsed, it's the least risk u, in steps of 0.01% from 0.01% up, for which
 N·u − C ≥ 3·√(N·u·(1 − u)).
 
 | Standing, without a plan | Meaning |
@@ -70,23 +116,29 @@ A future is *rebuilt* if it ends year 10 with at least 30% of its own unfished s
 falling back doesn't count. It collapses if it ends one of years 1 to 9 below the floor of 7%, or year 10 or a later one
 below the usual 15%. A plan only judges: it changes no survey, limit, quota or catch, and `--follow` prints the same.
 
-    Recommended: Late start
-    Each country gets at least 100% of its best average catch within the agreed risk and the plan.
+    tmp/fishstock examples/depleted.json
 
-    Proposal       Collapse risk  Could be  Rebuilt  At least  First year  Standing    Improved on by
-    Closure                0.00%     0.09%   96.28%    95.66%           8  acceptable  -
-    One quarter           59.75%    61.22%   11.50%    10.57%       never  TOO RISKY   -
-    Sliding scale          0.10%     0.25%   61.35%    59.87%          13  TOO SLOW    -
-    Steady hand            0.05%     0.18%   71.77%    70.40%          10  acceptable  -
-    Late start             0.00%     0.09%   85.61%    84.52%           9  acceptable  -
+Here is part of what that prints.
 
-    Norland (a lean year is under 80,000 tons)
-    Proposal        Share  Average catch   Early    Poor     Good  Lean years
-    Closure        45.00%              0       0       0        0       40.00
-    One quarter    45.00%        103,164  58,366  70,441  136,004       15.37  TOO RISKY
-    Sliding scale  45.00%         99,515  38,361  72,099  128,274       16.81  TOO SLOW
-    Steady hand    45.00%         87,237  31,454  68,193  104,749       13.02
-    Late start     45.00%         94,225  28,038  66,372  123,626       19.88
+```text
+Recommended: Late start
+Each country gets at least 100% of its best average catch within the agreed risk and the plan.
+
+Proposal       Collapse risk  Could be  Rebuilt  At least  First year  Standing    Improved on by
+Closure                0.00%     0.09%   96.28%    95.66%           8  acceptable  -
+One quarter           59.75%    61.22%   11.50%    10.57%       never  TOO RISKY   -
+Sliding scale          0.10%     0.25%   61.35%    59.87%          13  TOO SLOW    -
+Steady hand            0.05%     0.18%   71.77%    70.40%          10  acceptable  -
+Late start             0.00%     0.09%   85.61%    84.52%           9  acceptable  -
+
+Norland (a lean year is under 80,000 tons)
+Proposal        Share  Average catch   Early    Poor     Good  Lean years
+Closure        45.00%              0       0       0        0       40.00
+One quarter    45.00%        103,164  58,366  70,441  136,004       15.37  TOO RISKY
+Sliding scale  45.00%         99,515  38,361  72,099  128,274       16.81  TOO SLOW
+Steady hand    45.00%         87,237  31,454  68,193  104,749       13.02
+Late start     45.00%         94,225  28,038  66,372  123,626       19.88
+```
 
 | Column | Meaning |
 |-|-|
@@ -120,14 +172,19 @@ Each year, a country's quota is its base plus its share of the rest of the limit
 shares of 45%, 37.5% and 17.5%, the quotas are 45,000, 37,500 and 37,500. The whole quota is split among the country's
 fleets, and is what `--follow` shows.
 
-A country that any proposal gives a base above 0 has a "Base" column. Here "Island base" is the herring's "Sliding scale"
-with the base above.
+In [examples/bases.json](examples/bases.json), "Island base" is the herring's "Sliding scale" with the base above.
 
-    Skerry Isles (a lean year is under 34,000 tons)
-    Proposal        Share    Base  Average catch    Poor    Good  Lean years
-    Sliding scale  17.50%       0         46,578  35,534  58,064       12.96
-    Island deal    20.00%       0         53,561  40,885  66,769       10.55
-    Island base    17.50%  20,000         63,801  52,811  75,257        4.02
+    tmp/fishstock examples/bases.json
+
+A country that any proposal gives a base above 0 has a "Base" column.
+
+```text
+Skerry Isles (a lean year is under 34,000 tons)
+Proposal        Share    Base  Average catch    Poor    Good  Lean years
+Sliding scale  17.50%       0         46,578  35,534  58,064       12.96
+Island deal    20.00%       0         53,561  40,885  66,769       10.55
+Island base    17.50%  20,000         63,801  52,811  75,257        4.02
+```
 
 A base never raises the limit, so it isn't a guaranteed catch. **A limit that's less than the bases together is divided in
 proportion to them,** and a country with no base gets nothing that year. With bases of 30,000 and 10,000, a limit of 20,000
@@ -137,10 +194,12 @@ So if any proposal has a base above 0, the first table has "Short years". It's t
 limit is less than that proposal's bases together, closed years included. It counts towards no standing, improvement or
 recommendation.
 
-    Proposal       Collapse risk  Could be  Short years  Standing    Improved on by
-    Sliding scale          0.08%     0.23%         0.00  acceptable  -
-    Island deal            0.07%     0.21%         0.00  acceptable  -
-    Island base            0.07%     0.21%         0.13  acceptable  -
+```text
+Proposal       Collapse risk  Could be  Short years  Standing    Improved on by
+Sliding scale          0.08%     0.23%         0.00  acceptable  -
+Island deal            0.07%     0.21%         0.00  acceptable  -
+Island base            0.07%     0.21%         0.13  acceptable  -
+```
 
 ## Speed
 Each SIMD lane follows one future, 64 at a time on every core. These times are for four cores with AVX-512.
@@ -199,34 +258,46 @@ the estimated spawning stock. A rate can also have these.
 | `max_change_percent` | The most that the limit moves in a year while the stock looks healthy |
 | `max_tons` [a billion] | A cap on the limit |
 
-No two proposals, or two countries, can have the same name. But look-alike letters of different alphabets, such as
-a Latin and a Cyrillic "a", make different names, so two that read the same can both be in a briefing.
-
 [NOTES.md](NOTES.md) has the model's finer points.
 
-## What's proved, and what's tested
-The proofs cover the steps below, for every input. Much of what joins those steps is only tested, and so is a briefing as a
-whole. `--plain` and `--follow` use a second simulation, the *plain run*, of which only the split into quotas is proved.
+## What's proved, and what's only tested
+The proofs cover single steps of the program, for every input. Much of what joins those steps is only tested, and so is a
+briefing as a whole. `--plain` and `--follow` use a second simulation, the *plain run*, of which only the split into quotas
+is proved.
 
-**Proved:**
-- **Quotas.** Each year's limit is split into whole-ton national quotas that add up to it exactly, whatever the bases.
-  They're the ones that the plain run gives for that limit.
-  - With no bases, each is less than a ton from its exact share. A country's quota is split among its fleets in that way too.
-  - If the limit covers the bases, each quota is at least its base, and less than a ton from that plus the exact share
-    of the rest.
-  - If it doesn't, each is at most its base, and less than a ton from its part of the limit in proportion to the bases.
-- **Catches.** No fleet or country lands more than its quota. A country's catch is what its fleets landed.
-- **Fishing.** No fleet takes more fish of an age than the fleets before it have left.
-  - A fleet with a gram or more to catch wants its whole quota, to within 0.003%, however little there is.
-  - The shortcuts for speed change nothing: a season lands and leaves exactly what [a model with none](src/season_model.stet) does.
-  - What the fleets land together has left the sea, as long as no age has over ten billion tons. Rounding may account
-    for 0.001% of the landings, and for each fleet, a kilogram and a 16-millionth of the sea.
+### The promises of SPEC.md
+1. **National quotas sum exactly to the limit in whole tons, matching a plain run.** It's proved that each year's limit is
+   split into whole-ton quotas that add up to it exactly, whatever the bases, and that they're the ones that the plain run
+   gives for that limit. It's only tested that the two runs reach the same limits, and print the same briefing.
+2. **Catch rules see only the surveys.** The compiler enforces that a rule's only inputs are its own terms and the surveys,
+   except in the plain run. It's only tested that a survey has the agreed noise and bias, and so doesn't give away the true
+   stock.
+3. **No fleet catches fish that aren't there.** It's proved that no fleet takes more fish of an age than the fleets before it
+   have left, and that no fleet or country lands more than its quota. What the fleets land together is proved to have left
+   the sea, to within the rounding below. The plain run's fishing is only tested.
+4. **A proposal over the agreed collapse risk is never recommended.** Going by the run's figures, it's proved that the
+   proposal that a printed briefing recommends is acceptable, so it's never too risky or too slow. The counting of collapses
+   is proved for each batch of futures. It's only tested that each future is counted once, and is judged by the stock that
+   was fished. The figures are estimates, so a risky proposal can still pass by [rare luck](#luck-in-the-draw).
+
+### Tolerances in the proofs
+- With no bases, each quota is less than a ton from its exact share. A country's quota is split among its fleets in that
+  way too.
+- If the limit covers the bases, each quota is at least its base, and less than a ton from that plus the exact share of the
+  rest. If it doesn't, each is at most its base, and less than a ton from its part of the limit in proportion to the bases.
+- That landed fish have left the sea is proved as long as no age has over ten billion tons. Rounding may account for 0.001%
+  of the landings, and for each fleet, a kilogram and a 16-millionth of the sea.
+- A fleet with a gram or more to catch wants its whole quota to within 0.003%, however little there is.
+- Before a rate's limit is held or capped, it's no more than its percent of an estimate of up to 10³⁰ tons, and is that much
+  (or a billion) if the estimate reaches `full_above_tons`. Both are to within two tons and a millionth.
+
+### What else is proved
+- **Fishing.** A country's catch is what its fleets landed. The shortcuts for speed change nothing: a season lands and leaves
+  exactly what [a model with none](src/season_model.stet) does.
 - **Limits.** A fixed rule gives its tons. A rate's estimate is the average of its latest surveys. Its limit is the sliding
   percent of that, held within `max_change_percent` and then capped. An estimate is *healthy* if it reaches `full_above_tons`.
   - The limit is 0 while the estimate is under `closed_below_tons`.
   - Between two healthy years, a limit that wasn't 0 never moves a whole ton more than `max_change_percent`.
-  - Before it's held or capped, it's no more than its percent of an estimate of up to 10³⁰ tons, and is that
-    much (or a billion) if the estimate is healthy. Both are to within two tons and a millionth.
 - **Collapses.** Each batch of up to 64 futures counts just those that ended some year below that year's level, which is a
   plan's floor before its deadline. Adding two counts together loses none.
 - **Rebuilding.** For each year, a batch counts just the futures that ended it at or above the target, and adding loses none
@@ -240,37 +311,39 @@ whole. `--plain` and `--follow` use a second simulation, the *plain run*, of whi
   just when its share rebuilt is under the agreed chance. Rounding either figure never moves it across the agreed one.
 - **Improvements.** One proposal improves on another just when none of these is worse and one is better: each country's
   average catch, early catch and lean years, the number of collapses and the number rebuilt.
-- **The recommendation.** Going by the run's figures, the proposal that a printed briefing recommends is acceptable, so it's
-  never too risky or too slow, and no other improves on it. One is named if any is acceptable, and otherwise the briefing
-  gives the right reason.
-  - No acceptable proposal is fairer, wherever it's listed. Shares compare just as their exact fractions do.
+- **The recommendation.** Going by the run's figures, no other proposal improves on the recommended one, and no acceptable
+  one is fairer, wherever it's listed. Shares compare just as their exact fractions do. One is named if any is acceptable,
+  and otherwise the briefing gives the right reason.
 - **Lost output.** If writing a briefing, the years for `--follow` or the help fails, the exit code is 3.
 
-**Enforced by the compiler,** except in the plain run: a catch rule's only inputs are its own terms and the surveys. That a
-survey has the agreed noise and bias, and so doesn't give away the true stock, is only tested.
-
-**Only tested:**
-- That a valid treaty is read as it's written and gets an answer, with no crash. That a refusal states its field's own range.
-- What joins the proved steps:
+### What else is only tested
+- A valid treaty is read as it's written and gets an answer, with no crash. A refusal states its field's own range.
+- The proved steps are joined up rightly:
   - Every proposal meets the same futures. Each is followed for all the treaty's years, and counted just once for each
     proposal, on any number of cores and when a proposal is run again.
   - Each year's limit comes from the proposal's own rule and that year's survey.
   - The bases, shares, preferred ages, `catchable_percent` and `full_above_tons` that are used are those in the file, and go to
     the right countries and fleets.
   - Collapses and rebuilding go by the stock that was fished, as a share of its unfished spawning stock.
-- That scarce fish are divided in proportion to what each fleet wants, and that entering a fleet as several with the same
-  preferences changes no catch or stock, but for rounding.
-- Which of several equally fair proposals is recommended, and the percent in "Each country gets at least…".
-- That stocks, surveys, limits and catches match the plain run's to the last bit, and that `--plain` gives the same briefing,
-  with or without a plan or base tons.
-- That a plan changes no survey, limit, quota or catch.
-- That a stock that grows past 10²⁴ tons stops the whole run, and that no other does.
-- The biology, the random draws, the average and early catches, lean years, average short years and percentiles, and the
-  briefing's tables, including that each row shows its own figures and standing.
-- That a lucky pass is as rare as is said above, taking the futures to be independent.
+- Scarce fish are divided in proportion to what each fleet wants. Entering a fleet as several with the same preferences
+  changes no catch or stock, but for rounding.
+- The right one of several equally fair proposals is recommended, and the percent in "Each country gets at least…" is right.
+- Stocks, surveys, limits and catches match the plain run's to the last bit, with or without a plan or base tons.
+- A plan changes no survey, limit, quota or catch.
+- A stock that grows past 10²⁴ tons stops the whole run, and no other does.
+- The biology and the random draws are right, and so are the average and early catches, lean years, average short years and
+  percentiles. Each row of the briefing's tables shows its own figures and standing.
+- A lucky pass is as rare as is said above, taking the futures to be independent.
 
-**Checked on every run:**
-- The treaty's ranges, that its shares add up to 100, that a plan fits its terms, that only its countries have bases, and
-  that each proposal's figures come from the right number of futures.
-- That the stock ends each year within 10²⁴ tons, so that one that has overflowed can't pass for safe. It isn't proved that
-  it stays so. The proofs above are about the years that pass this check.
+### What's checked on every run
+- The treaty's numbers are in range, its shares add up to 100, a plan fits its terms, and only its countries have bases.
+- Each proposal's figures come from the right number of futures.
+- The stock ends each year within 10²⁴ tons, so that one that has overflowed can't pass for safe. It isn't proved that it
+  stays so. The proofs above are about the years that pass this check.
+
+## Working on it
+`stet prove --thorough` checks the proofs, and `stet test --thorough --scripts` runs the tests. A subject's tests are in the
+file of its name in src/, such as src/rebuilding.tests. They build their treaties with src/samples.tests, and the whole
+outputs that they expect are in test/expected/. test/run.sh tries the built program, and checks the tables on this page.
+
+The plain run, the season model and the spec functions repeat the code that they check, on purpose. Keep them apart from it.

@@ -110,6 +110,12 @@ start_from "$examples/herring.json"
 expect_plain_briefing
 expect_line '^Recommended: Island deal$'
 
+check "the examples print every line that README.md shows of them"
+for name in herring depleted bases; do "$PROGRAM" "$examples/$name.json"; done > printed
+awk '/^```/ { is_output = !is_output; next } is_output' "$tests/../README.md" > shown
+test -s shown || fail "README.md shows no output"
+if grep -vxFf printed shown; then fail "no example prints those lines"; fi
+
 check "a wild stock gets the plain run's briefing"
 start_from_wild_stock
 expect_plain_briefing
