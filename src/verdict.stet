@@ -33,8 +33,10 @@ pub fn recommend(outcomes: [Outcome], terms: Terms) -> Int? {
   // Several may be equally fair, and then one of them may still improve on another.
   var chosen = try fairest(outcomes, terms)
   for index, other in outcomes {
-    // An improvement is never riskier, slower or less fair.
+    // An improvement is never riskier or slower.
     invariant 0 <= chosen < outcomes.size and is_acceptable(outcomes[chosen], terms)
+
+    // Nor is it less fair.
     invariant is_fairest(outcomes[chosen], outcomes, terms)
 
     // One pass is enough, since whatever improves on a new choice improved on the old one too.

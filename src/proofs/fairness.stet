@@ -64,6 +64,7 @@ proof fn rank_is_within_count(ranks: [i128], rank: Int, level: i128) {
 
   claim (ranks[rank] <= level) == (rank < ranks.count(share => share <= level))
 
+  // The shares up to this rank and those after it are counted apart.
   count_join(ranks[..rank + 1], ranks[rank + 1..], share => share <= level)
 }
 
