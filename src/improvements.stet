@@ -21,11 +21,12 @@ pub fn improves_on(a: Outcome, b: Outcome) -> Bool {
   is_no_worse(a, b) and not is_no_worse(b, a)
 }
 
-fn is_no_worse(a: Outcome, b: Outcome) -> Bool {
-  require are_comparable(a, b)
+inline fn is_no_worse(a: Outcome, b: Outcome) -> Bool {
+  proved require are_comparable(a, b)
 
   claim result == nobody_loses(a, b)
 
+  if a.collapses > b.collapses { return false }
   for country, offered in a.prospects {
     other = b.prospects[country]
     if offered.average_tons < other.average_tons { return false }
@@ -39,7 +40,7 @@ fn is_no_worse(a: Outcome, b: Outcome) -> Bool {
     }
   }
 
-  a.collapses <= b.collapses
+  true
 }
 
 pub spec fn is_improvement(a: Outcome, b: Outcome) -> Bool {
