@@ -132,11 +132,17 @@ fn tons(take title: Text, amounts: [Int]) -> Column {
 }
 
 // Every table begins with the proposals' names.
-fn format_columns(draft: Treaty, rest: [Column]) -> Text {
-  columns = [words("Proposal", draft.proposals.map(proposal => proposal.name))] + rest
-  var rows: List<List<Text>> = [columns.map(column => column.title)]
-  for index in 0..draft.proposals.size { rows.push(columns.map(column => column.cells[index])) }
-  unicode.format_table(rows, columns.map(column => column.align))
+fn format_columns(draft: Treaty, take columns: List<Column>) -> Text {
+  alignments = [Align.left] + columns.map(column => column.align)
+  var rows: List<List<Text>> = [["Proposal"]]
+  for proposal in draft.proposals { rows.push([proposal.name]) }
+  for column in take columns {
+    Column { title, cells, .. } = take column
+    rows[0].push(title)
+    for index, cell in take cells { rows[index + 1].push(cell) }
+  }
+
+  unicode.format_table(rows, alignments)
 }
 
 // The first table, and the legend that ends the briefing, which grows with that table's columns.
